@@ -1,0 +1,62 @@
+// Tasks, the waits that block them, and the grants that satisfy those waits.
+
+import bytes { Bytes }
+import json { Json }
+
+pub type NodeId = Int
+
+// A task lives on one node, and its number only has to be unique there. Tasks are ordered by
+// number and then by node.
+pub data Task { number: Int, node: NodeId }
+
+pub Task is Ordered
+pub Task is Bytes, Json
+
+pub Task is Shown {
+  fn text(self) -> Text { "task {@number} on node {@node}" }
+}
+
+// Tells one of a node's waits or questions from all its others, even those from before a restart.
+pub data Stamp { incarnation: Int, serial: Int }
+
+// Names one wait of one task, so that a late grant or finding can't be taken for the task's next.
+pub data WaitId { task: Task, stamp: Stamp }
+
+pub WaitId is Bytes, Json
+
+pub data Grant { giver: Task, wait: WaitId }
+
+// How many of the awaited tasks have to grant a wait.
+pub type Need = all | any | at_least(Int)
+
+// Returns none for a need that's negative, or more than so many tasks could meet.
+pub fn Need.out_of(self, task_count: Size) -> Size? {
+  needed = match self {
+    :all => task_count
+    :any => 1
+    :at_least(count) => count
+  }
+
+  if 0 <= needed <= task_count { needed } else { none }
+}
+
+// What's left of a wait: it takes `needed` more grants, each from another of the `awaited` tasks.
+pub data Wait {
+  id: WaitId,
+  awaited: Set<Task>,
+  needed: Size,
+  // A task that gives a grant while it waits isn't standing still, so that changes its wait too.
+  grants_given: Size = 0,
+}
+
+// Counts a grant, unless the giver isn't awaited or has been counted already.
+pub fn Wait.count_grant(edit self, giver: Task) {
+  claim @id == old @id
+  claim every task: Task {
+    @awaited.has(task) == (task != giver and (old @awaited).has(task))
+  }
+
+  claim @needed == if (old @awaited).has(giver) { max(old @needed - 1, 0) } else { old @needed }
+
+  if @awaited.swap_remove(giver) and @needed > 0 { @needed -= 1 }
+}

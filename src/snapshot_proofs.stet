@@ -1,0 +1,88 @@
+// Why `stuck_tasks` returns exactly the tasks that are stuck.
+
+part of snapshot
+
+spec fn Snapshot.depends_on(self, waiter: Task, giver: Task) -> Bool {
+  @waits.get(waiter) is some(wait) and wait.awaited.has(giver) and not @has_granted(giver, wait)
+}
+
+spec fn is_listed(dependents: Map<Task, Set<Task>>, giver: Task, waiter: Task) -> Bool {
+  dependents.get(giver) is some(waiters) and waiters.has(waiter)
+}
+
+spec fn Snapshot.are_shortfalls(self, shortfalls: Map<Task, Int>, suspects: Set<Task>) -> Bool {
+  every task: Task {
+    if @waits.get(task) is some(wait) {
+      shortfalls.has(task) and shortfalls[task] == wait.needed - @possible_grants(wait, suspects)
+    }
+  }
+}
+
+proof fn only_waiting_tasks_are_stuck(seen: Snapshot, suspects: Set<Task>) {
+  require every task: Task { suspects.has(task) == seen.waits.has(task) }
+  claim seen.has_all_stuck(suspects)
+}
+
+proof fn discounting_adds_a_grant(
+  seen: Snapshot,
+  before: Set<Task>,
+  after: Set<Task>,
+  giver: Task,
+) {
+  require before.has(giver)
+  require every task: Task { after.has(task) == (before.has(task) and task != giver) }
+  claim every task: Task {
+    if seen.waits.get(task) is some(wait) {
+      seen.possible_grants(wait, after)
+        == seen.possible_grants(wait, before) + Int(seen.depends_on(task, giver))
+    }
+  } by {
+    if seen.waits.has(task) { one_more_grant(seen, seen.waits[task], before, after, giver) }
+  }
+}
+
+proof fn one_more_grant(
+  seen: Snapshot,
+  wait: Wait,
+  before: Set<Task>,
+  after: Set<Task>,
+  giver: Task,
+) {
+  require before.has(giver)
+  require every task: Task { after.has(task) == (before.has(task) and task != giver) }
+  claim seen.possible_grants(wait, after)
+    == seen.possible_grants(wait, before)
+      + Int(wait.awaited.has(giver) and not seen.has_granted(giver, wait))
+
+  if wait.awaited.position(giver) is some(at) {
+    count_differs_at(
+      wait.awaited.keys(),
+      at,
+      task => not before.has(task) or seen.has_granted(task, wait),
+      task => not after.has(task) or seen.has_granted(task, wait),
+    )
+  }
+}
+
+proof fn discounting_keeps_the_stuck(
+  seen: Snapshot,
+  before: Set<Task>,
+  after: Set<Task>,
+  giver: Task,
+) {
+  require seen.has_all_stuck(before), not seen.is_held_up_by(giver, before)
+  require every task: Task { after.has(task) == (before.has(task) and task != giver) }
+  claim seen.has_all_stuck(after)
+
+  prove every tasks: Set<Task> {
+    if seen.is_stuck_set(tasks) { not tasks.has(giver) }
+  } by {
+    more_tasks_hold_up_too(seen, giver, tasks, before)
+  }
+}
+
+proof fn more_tasks_hold_up_too(seen: Snapshot, waiter: Task, fewer: Set<Task>, more: Set<Task>) {
+  claim if seen.is_held_up_by(waiter, fewer) and every task in fewer { more.has(task) } {
+    seen.is_held_up_by(waiter, more)
+  }
+}

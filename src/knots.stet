@@ -31,6 +31,9 @@ pub fn deadlock_of(seen: Snapshot, take knot: Set<Task>) -> Deadlock {
 pub fn knots_among(seen: Snapshot, stuck: Set<Task>) -> List<Set<Task>> {
   proved require seen.is_stuck_set(stuck)
   claim every knot in result { seen.is_stuck_set(knot) }
+  claim every knot in result {
+    every task in knot { stuck.has(task) }
+  }
 
   var edges = List<(Task, Task)>()
   for task in stuck {

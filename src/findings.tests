@@ -1,0 +1,48 @@
+import ./samples { snapshot_of, task, tasks, wait, wait_id }
+
+// Tasks 1 and 2 are a knot, 3 is behind them, 4 is a knot by itself, and 5 awaits a running task.
+fn suspicion() -> Suspicion {
+  Suspicion(snapshot_of([
+    wait(1, 2, [2, 9]),
+    wait(2, 1, [1]),
+    wait(3, 1, [1]),
+    wait(4, 1, [4]),
+    wait(5, 1, [9]),
+  ]))
+}
+
+fn deadlock(numbers: [Int]) -> Finding { :deadlock(deadlock_of(suspicion().seen, tasks(numbers))) }
+
+test "if nothing changed, each task gets its verdict" {
+  first = suspicion()
+  expect first.conclude([wait_id(3), wait_id(5)], first.seen.waits, Set())
+    == [deadlock([1, 2]), deadlock([4]), :stuck_behind(tasks([3])), :all_clear([wait_id(5)])]
+}
+
+type Change = ended | began_again | got_a_grant | gave_a_grant
+
+test "any change to a wait voids its knot and what's behind it, but no other knot" {
+  first = suspicion()
+  var rechecked = copy first.seen.waits
+  match each(Change.all) {
+    :ended => _ = rechecked.swap_remove(task(1))
+    :began_again => rechecked[task(1)].id.stamp.serial += 1
+    :got_a_grant => rechecked[task(1)].count_grant(task(9))
+    :gave_a_grant => rechecked[task(1)].grants_given += 1
+  }
+
+  expect first.conclude([], rechecked, Set())
+    == [:voided(tasks([1, 2])), deadlock([4]), :voided(tasks([3]))]
+}
+
+test "a change behind a knot doesn't void the knot" {
+  first = suspicion()
+  rechecked = first.seen.waits.filter((waiter, _) => waiter != task(3))
+  expect first.conclude([], rechecked, Set())
+    == [deadlock([1, 2]), deadlock([4]), :voided(tasks([3]))]
+}
+
+test "there's no all clear if a node was silent" {
+  first = Suspicion(snapshot_of([wait(5, 1, [9])]))
+  expect first.conclude([wait_id(5)], Map(), Set.of([9])) == [:unanswered(Set.of([9]))]
+}

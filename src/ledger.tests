@@ -1,0 +1,68 @@
+import ./samples { wait_id }
+import ./waits { Stamp }
+
+fn local(number: Int) -> Task { Task { number, node: 0 } }
+
+fn local_wait(number: Int, awaited: Int, serial: Int = 0) -> Wait {
+  id = WaitId { task: local(number), stamp: Stamp { incarnation: 0, serial } }
+  Wait { id, awaited: Set.of([local(awaited)]), needed: 1 }
+}
+
+// Each pair is a task and the task that it awaits.
+fn ledger_of(links: [(Int, Int)]) -> Ledger {
+  var ledger = Ledger()
+  for (waiter, awaited) in links { ledger.begin(local_wait(waiter, awaited), Clock.monotonic()) }
+  ledger
+}
+
+test "a description follows local waits, and leaves out unrelated ones" {
+  ledger = ledger_of([(1, 2), (2, 3), (3, 2), (4, 1)])
+  expect ledger.describe([local(1), local(9)]).waits.keys() == [local(1), local(2), local(3)]
+}
+
+test "a local grant counts at once" {
+  var ledger = ledger_of([(1, 2)])
+  ledger.give(Grant { giver: local(2), wait: local_wait(1, 2).id })
+  expect ledger.describe([local(1)]) == Snapshot {}
+  expect ledger.waits_since(Clock.monotonic()).is_empty()
+  expect ledger.undelivered_grants().is_empty()
+}
+
+test "a grant to another node is described until it's delivered" {
+  var ledger = Ledger()
+  grant = Grant { giver: local(1), wait: wait_id(7) }
+  ledger.give(grant)
+  ledger.begin(local_wait(1, 2), Clock.monotonic())
+  expect ledger.describe([local(1)]).grants.keys() == [grant]
+  expect ledger.undelivered_grants() == [grant]
+
+  ledger.forget(grant)
+  expect ledger.undelivered.is_empty()
+}
+
+test "a task that grants while it waits has changed" {
+  var ledger = ledger_of([(1, 2)])
+  before = ledger.describe([local(1)]).waits
+  ledger.give(Grant { giver: local(1), wait: wait_id(7) })
+  expect ledger.describe([local(1)]).waits != before
+}
+
+test "an earlier wait's id can neither grant nor end the next" {
+  var ledger = ledger_of([(1, 2)])
+  earlier = local_wait(1, 2).id
+  next = local_wait(1, 2, serial: 1)
+  expect ledger.end(earlier)
+  ledger.begin(next, Clock.monotonic())
+
+  ledger.count(Grant { giver: local(2), wait: earlier })
+  expect not ledger.end(earlier)
+  expect ledger.describe([local(1)]).waits.values() == [next]
+}
+
+test "only waits that are old enough are listed" {
+  now = Clock.monotonic()
+  var ledger = Ledger()
+  ledger.begin(local_wait(1, 3), now)
+  ledger.begin(local_wait(2, 3), now + 1us)
+  expect ledger.waits_since(now) == [local_wait(1, 3).id]
+}

@@ -1,0 +1,60 @@
+// What nodes say to each other. Any message may be lost, delayed, repeated or overtaken.
+
+import bytes { Bytes }
+
+import ./snapshot { Snapshot }
+import ./waits { Grant, NodeId, Stamp, Task }
+
+// A message for the caller to carry to another node.
+pub data Envelope { to: NodeId, payload: List<u8> }
+
+pub data Message { sender: NodeId, receiver: NodeId, body: Body }
+
+Message is Bytes
+
+pub type Body =
+  | question(Question)
+  | answer(Answer)
+  // The sender's tasks have given these grants.
+  | granted(List<Grant>)
+  // The sender has dealt with these grants, so their givers' node can forget them.
+  | counted(List<Grant>)
+
+// Both checks ask the same question, which is what some tasks are waiting for.
+pub data Question { round: RoundId, tasks: List<Task> }
+pub data Answer { round: RoundId, seen: Snapshot }
+pub data RoundId { probe: Stamp, number: Int }
+
+pub type MessageError = malformed | meant_for(NodeId)
+
+pub MessageError is Shown {
+  fn text(self) -> Text {
+    match self {
+      :malformed => "that isn't a deadlock detector's message"
+      :meant_for(node) => "that message is meant for node {node}"
+    }
+  }
+}
+
+pub fn Message.envelope(self) -> Envelope {
+  Envelope { to: @receiver, payload: bytes.encode(self) }
+}
+
+pub fn read_message(payload: [u8], receiver: NodeId) -> Message fails MessageError {
+  message = bytes.try_decode<Message>(payload) else fail :malformed
+  if message.receiver != receiver { fail :meant_for(message.receiver) }
+  if not message.is_first_hand() { fail :malformed }
+  message
+}
+
+// A node may only speak for its own tasks, since what it knows of others may be out of date.
+fn Message.is_first_hand(self) -> Bool {
+  match @body {
+    :question(_) => true
+    :answer(answer) => answer.seen.waits.all(
+      (task, wait) => task.node == @sender and wait.id.task == task
+    ) and answer.seen.grants.all(grant => grant.giver.node == @sender)
+    :granted(grants) => grants.all(grant => grant.giver.node == @sender)
+    :counted(grants) => grants.all(grant => grant.wait.task.node == @sender)
+  }
+}

@@ -1,0 +1,28 @@
+import ./samples { grant, snapshot_of, task, wait }
+
+const round = RoundId { probe: Stamp { incarnation: -1, serial: 5 }, number: 2 }
+
+// One of each kind of message that node 1 might send to node 2.
+fn bodies() -> List<Body> {
+  [
+    :question(Question { round, tasks: [task(2)] }),
+    :answer(Answer { round, seen: snapshot_of([wait(1, 1, [2, 3])], [grant(1, 2)]) }),
+    :granted([grant(1, 2)]),
+    :counted([grant(2, 1)]),
+  ]
+}
+
+test "a message reads back, but only whole and at its receiver" {
+  for body in bodies() {
+    message = Message { sender: 1, receiver: 2, body }
+    Envelope { to, payload } = message.envelope()
+    expect read_message(payload, to) == message
+    expect read_message(payload, 3) fails :meant_for(2)
+    for size in 0..payload.size { expect read_message(payload[..size], to) fails :malformed }
+  }
+}
+
+test "a node can't speak for another's tasks" {
+  message = Message { sender: 3, receiver: 2, body: bodies()[each(1..4)] }
+  expect read_message(message.envelope().payload, 2) fails :malformed
+}

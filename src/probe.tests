@@ -1,0 +1,102 @@
+import ./samples { snapshot_of, task, tasks, wait, wait_id }
+
+// Node 1's probe of task 1, with the test in the place of the other nodes.
+type Bench { probe: Probe, ledger: Ledger, now: MonotonicTime }
+
+fn Bench.new(awaited: [Int]) -> Bench {
+  now = Clock.monotonic()
+  var ledger = Ledger()
+  ledger.begin(wait(1, awaited.size, awaited), now)
+  Bench {
+    probe: Probe(1, Stamp { incarnation: 0, serial: 1 }, Timing {}, [wait_id(1)]),
+    ledger,
+    now,
+  }
+}
+
+fn Bench.advance(edit self) -> List<Finding>? { @probe.advance(@ledger, @now) }
+
+fn Bench.questions(edit self) -> Map<NodeId, Question> {
+  if @advance() is not none { panic("the probe ended early") }
+  Map.of(@probe.take_due_questions(@now), message => {
+    :question(question) = message.body else panic("a probe only asks questions")
+    (message.receiver, question)
+  })
+}
+
+// Answers that a node's task awaits one other.
+fn Bench.answer(edit self, question: Question, waiter: Int, awaited: Int) {
+  @probe.hear(waiter, Answer {
+    round: question.round,
+    seen: snapshot_of([wait(waiter, 1, [awaited])]),
+  })
+}
+
+test "a probe follows waits from node to node, and then rechecks them" {
+  var bench = Bench([2])
+  bench.answer(bench.questions()[2], 2, 3)
+  bench.answer(bench.questions()[3], 3, 1)
+
+  recheck = bench.questions()
+  expect recheck[2].tasks == [task(2)] and recheck[3].tasks == [task(3)]
+  bench.answer(recheck[2], 2, 3)
+  expect bench.advance() is none
+  bench.answer(recheck[3], 3, 1)
+  expect bench.advance() is some([:deadlock(found)]) and found.stuck == tasks([1, 2, 3])
+}
+
+test "an all clear needs no recheck" {
+  var bench = Bench([2])
+  round = bench.questions()[2].round
+  bench.probe.hear(2, Answer { round, seen: Snapshot {} })
+  expect bench.advance() is some([:all_clear(clear)]) and clear == [wait_id(1)]
+}
+
+test "a copy of the first answer doesn't confirm it" {
+  var bench = Bench([2])
+  first = bench.questions()[2]
+  bench.answer(first, 2, 1)
+  second = bench.questions()[2]
+  bench.answer(first, 2, 1)
+  expect bench.advance() is none
+
+  bench.answer(second, 2, 3)
+  expect bench.advance() is some([:voided(voided)]) and voided == tasks([1, 2])
+}
+
+test "a local wait that ends during the recheck voids the finding" {
+  var bench = Bench([2])
+  bench.answer(bench.questions()[2], 2, 1)
+  second = bench.questions()[2]
+  expect bench.ledger.end(wait_id(1))
+  bench.answer(second, 2, 1)
+  expect bench.advance() is some([:voided(_)])
+}
+
+test "only unanswered questions are sent again, and only when they're due" {
+  var bench = Bench([2, 3])
+  first = bench.questions()
+  bench.answer(first[2], 2, 1)
+  bench.now += 499ms
+  expect bench.questions().is_empty()
+  bench.now += 1ms
+  expect bench.questions() == Map.of_pairs([(3, first[3])])
+}
+
+test "a silent node doesn't hide a deadlock among the others" {
+  var bench = Bench([2, 3])
+  bench.answer(bench.questions()[2], 2, 1)
+  bench.now += 5s
+  bench.answer(bench.questions()[2], 2, 1)
+  expect bench.advance() is some([:deadlock(found), :unanswered(nodes)])
+    and found.stuck == tasks([1, 2])
+    and nodes == Set.of([3])
+}
+
+test "a node that falls silent before the recheck voids the finding" {
+  var bench = Bench([2])
+  bench.answer(bench.questions()[2], 2, 1)
+  expect bench.questions().has(2)
+  bench.now += 5s
+  expect bench.advance() is some([:voided(_), :unanswered(_)])
+}

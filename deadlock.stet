@@ -1,12 +1,171 @@
-// Finds deadlocks among tasks on different nodes.
+// Finds deadlocks among tasks on different nodes, where a task may wait for all, any or some number
+// of others.
+//
+// Each node has one Detector, and tells it of its own tasks' waits and grants. A Detector does no
+// input or output: the caller gives it the time, and carries its messages.
 
 pub module
 
-import ./src/waits
-
-pub type Stamp = waits.Stamp
+import ./src/findings
+import ./src/knots
+import ./src/ledger { Ledger }
+import ./src/messages { Body, Message }
+import ./src/probe { Probe }
+import ./src/waits { Grant, Wait }
 
 pub type NodeId = waits.NodeId
 pub type Task = waits.Task
 pub type WaitId = waits.WaitId
+pub type Stamp = waits.Stamp
 pub type Need = waits.Need
+pub type Timing = probe.Timing
+pub type Period = probe.Period
+pub type Envelope = messages.Envelope
+pub type MessageError = messages.MessageError
+pub type Finding = findings.Finding
+pub type Deadlock = knots.Deadlock
+
+// What the caller has to do next: carry these messages, and act on these findings.
+pub data Output { messages: List<Envelope> = [], findings: List<Finding> = [] }
+
+// Why a report of a wait or a grant was refused.
+pub type ReportError = not_local(Task) | already_waiting(Task) | impossible_need
+
+pub ReportError is Shown {
+  fn text(self) -> Text {
+    match self {
+      :not_local(task) => "{task} can only be reported by its own node"
+      :already_waiting(task) => "{task} has a wait that hasn't been ended"
+      :impossible_need => "a wait has to need between none and all of the tasks that it awaits"
+    }
+  }
+}
+
+pub type Detector {
+  pub readonly node: NodeId,
+  timing: Timing,
+  last_stamp: Stamp,
+  ledger: Ledger,
+  // All the long waits share one probe, since a probe each would gather a long queue over and over.
+  running: Probe? = none,
+  probe_at: MonotonicTime = MonotonicTime.distant_past(),
+  send_grants_at: MonotonicTime = MonotonicTime.distant_past(),
+}
+
+// The incarnation has to be different each time that a node starts, so that messages from before a
+// restart are recognized. A random number will do.
+pub fn Detector.new(node: NodeId, incarnation: Int, timing: Timing = Timing {}) -> Detector {
+  Detector { node, timing, last_stamp: Stamp { incarnation, serial: 0 }, ledger: Ledger() }
+}
+
+// Reports that one of this node's tasks is blocked until enough of the awaited tasks grant it. Send
+// them the result with your request, since they need it for `grant`. A task that's listed twice
+// counts once.
+pub fn Detector.begin_wait(
+  edit self,
+  task: Task,
+  need: Need,
+  awaited: [Task],
+  now: MonotonicTime,
+) -> WaitId fails ReportError {
+  claim if fails { identical(self, old self) }
+
+  if task.node != @node { fail :not_local(task) }
+  if @ledger.is_waiting(task) { fail :already_waiting(task) }
+  givers = Set.of(awaited)
+  needed = need.out_of(givers.size) else fail :impossible_need
+
+  id = WaitId { task, stamp: @next_stamp() }
+  @ledger.begin(Wait { id, awaited: givers, needed }, now)
+  id
+}
+
+// Reports that one of this node's tasks has given a wait, on any node, what it wanted from that
+// task. Report every grant as it's given, or the giver's next wait may look like a deadlock. It
+// does no harm to repeat one, or to grant a wait that has ended.
+pub fn Detector.grant(edit self, giver: Task, wait: WaitId) fails ReportError {
+  if giver.node != @node { fail :not_local(giver) }
+  @ledger.give(Grant { giver, wait })
+}
+
+// Reports that a task has stopped waiting, whether it was satisfied, gave up or was aborted.
+// Returns false if the wait is another node's or has already ended, so a victim is aborted just
+// once by `if detector.end_wait(found.victim) { … }`, however many nodes find it.
+pub fn Detector.end_wait(edit self, wait: WaitId) -> ignorable Bool { @ledger.end(wait) }
+
+// Stops sending grants to a node that has left the cluster, and whose tasks are gone.
+pub fn Detector.forget_node(edit self, node: NodeId) {
+  for grant in @ledger.undelivered_grants() {
+    if grant.wait.task.node == node { @ledger.forget(grant) }
+  }
+}
+
+// Starts a probe if one is due, and deals with messages that haven't been answered. Call it a few
+// times in each `resend_after`.
+pub fn Detector.tick(edit self, now: MonotonicTime) -> Output {
+  if @running is none and now >= @probe_at { @start_probe(now) }
+  var output = @advance_probe(now)
+  if now >= @send_grants_at {
+    @send_grants_at = now + @timing.resend_after
+    for node, grants in @ledger.undelivered_grants().group_by(grant => grant.wait.task.node) {
+      output.messages.push(@envelope(node, :granted(grants)))
+    }
+  }
+
+  output
+}
+
+// Takes in the payload of an Envelope from another node.
+pub fn Detector.receive(edit self, payload: [u8], now: MonotonicTime) -> Output fails MessageError {
+  claim if fails { identical(self, old self) }
+
+  Message { sender, body, .. } = messages.read_message(payload, @node)
+  match take body {
+    :question(question) => {
+      answer = messages.Answer { round: question.round, seen: @ledger.describe(question.tasks) }
+      Output { messages: [@envelope(sender, :answer(answer))] }
+    }
+    :answer(answer) => {
+      if edit @running is some(running) { running.hear(sender, answer) }
+      @advance_probe(now)
+    }
+    :granted(grants) => {
+      for grant in grants { @ledger.count(grant) }
+      Output { messages: [@envelope(sender, :counted(grants))] }
+    }
+    :counted(grants) => {
+      for grant in grants { @ledger.forget(grant) }
+      Output {}
+    }
+  }
+}
+
+fn Detector.start_probe(edit self, now: MonotonicTime) {
+  long_waits = @ledger.waits_since(now - @timing.probe_after)
+  if long_waits.is_empty() {
+    @probe_at = (@ledger.oldest_start() else now) + @timing.probe_after
+  } else {
+    stamp = @next_stamp()
+    @running = Probe(@node, stamp, @timing, long_waits)
+  }
+}
+
+fn Detector.advance_probe(edit self, now: MonotonicTime) -> Output {
+  edit running = @running else return Output {}
+  found = running.advance(@ledger, now) else return Output {
+    messages: running.take_due_questions(now).map(question => question.envelope()),
+  }
+
+  @running = none
+  @probe_at = now + @timing.probe_after
+  Output { findings: found }
+}
+
+fn Detector.next_stamp(edit self) -> Stamp {
+  @last_stamp.serial += 1
+  @last_stamp
+}
+
+fn Detector.envelope(self, receiver: NodeId, take body: Body) -> Envelope {
+  Message { sender: @node, receiver, body }.envelope()
+}

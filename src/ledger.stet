@@ -72,6 +72,11 @@ pub fn Ledger.forget(edit self, grant: Grant) {
   if granted.is_empty() { @undelivered.swap_remove(grant.giver) }
 }
 
+// When the oldest wait that still needs grants began.
+pub fn Ledger.oldest_start(self) -> MonotonicTime? {
+  @entries.filter_map((_, entry) => if entry.wait.needed > 0 { entry.since } else { none }).min()
+}
+
 // The waits that began no later than the cutoff, and still need grants.
 pub fn Ledger.waits_since(self, cutoff: MonotonicTime) -> List<WaitId> {
   @entries.filter_map((_, entry) => {

@@ -1,0 +1,142 @@
+const ann = Task { number: 1, node: 0 }
+const bob = Task { number: 2, node: 1 }
+const cat = Task { number: 3, node: 2 }
+
+// Three nodes, on a network that delivers every message at once.
+type Cluster { nodes: List<Detector>, now: MonotonicTime }
+
+fn Cluster.new() -> Cluster {
+  Cluster { nodes: List.filled_by(3, node => Detector(node, 0)), now: Clock.monotonic() }
+}
+
+fn Cluster.block(edit self, task: Task, need: Need, awaited: [Task]) -> ignorable WaitId {
+  @nodes[task.node].begin_wait(task, need, awaited, @now)
+}
+
+fn Cluster.run(edit self, node: NodeId) -> List<Finding> {
+  output = @nodes[node].tick(@now)
+  @carry(output)
+}
+
+// Delivers these messages and all that they lead to.
+fn Cluster.carry(edit self, take output: Output) -> List<Finding> {
+  while not output.messages.is_empty() {
+    more = @deliver(output.messages.remove(0))
+    output.messages.extend(more.messages)
+    output.findings.extend(more.findings)
+  }
+
+  output.findings
+}
+
+fn Cluster.deliver(edit self, envelope: Envelope) -> Output {
+  @nodes[envelope.to].receive(envelope.payload, @now)
+}
+
+test "every node finds the same deadlock, and the victim is aborted once" {
+  var cluster = Cluster()
+  cluster.block(ann, :all, [bob])
+  victim = cluster.block(bob, :all, [ann])
+  cluster.block(cat, :any, [ann, bob])
+  cluster.now += 1s
+
+  expect cluster.run(0) is [:deadlock(found)] and found.victim == victim
+  expect cluster.run(1) is [:deadlock(found)] and found.victim == victim
+  expect cluster.run(2) is [:deadlock(found), :stuck_behind(behind)]
+    and found.victim == victim
+    and found.stuck.keys() == [ann, bob]
+    and behind.keys() == [cat]
+
+  expect not cluster.nodes[0].end_wait(victim)
+  expect cluster.nodes[1].end_wait(victim)
+  expect not cluster.nodes[1].end_wait(victim)
+}
+
+test "a wait is probed once it's long, and again for as long as it lasts" {
+  var cluster = Cluster()
+  wait = cluster.block(ann, :any, [bob, cat])
+  cluster.block(bob, :all, [ann])
+  for _ in 0..2 {
+    cluster.now += 999ms
+    expect cluster.nodes[0].tick(cluster.now) == Output {}
+    cluster.now += 1ms
+    expect cluster.run(0) == [:all_clear([wait])]
+  }
+
+  cluster.block(cat, :at_least(1), [ann, bob])
+  cluster.now += 1s
+  expect cluster.run(0) is [:deadlock(found)] and found.stuck.keys() == [ann, bob, cat]
+}
+
+test "a deadlock on one node takes no messages" {
+  var cluster = Cluster()
+  neighbor = Task { number: 7, node: 0 }
+  cluster.block(ann, :all, [neighbor])
+  victim = cluster.block(neighbor, :all, [ann])
+  output = cluster.nodes[0].tick(cluster.now + 1s)
+  expect output.messages.is_empty()
+  expect output.findings is [:deadlock(found)] and found.victim == victim
+}
+
+test "a grant that's still on its way isn't a deadlock" {
+  var cluster = Cluster()
+  wait = cluster.block(ann, :all, [bob])
+  cluster.nodes[1].grant(bob, wait)
+  cluster.block(bob, :all, [ann])
+  cluster.now += 1s
+  expect cluster.run(0) == [:all_clear([wait])]
+}
+
+test "a grant that the first check misses at both ends voids the finding" {
+  var cluster = Cluster()
+  wait = cluster.block(ann, :all, [bob, cat])
+  cluster.nodes[1].grant(bob, wait)
+  cluster.now += 1s
+  cluster.block(bob, :all, [ann])
+
+  // Ann's wait is read before the grant arrives, and Bob's after his node has forgotten it.
+  questions = cluster.nodes[0].tick(cluster.now)
+  expect cluster.run(1).is_empty()
+  expect cluster.carry(questions) == [:voided(Set.of([ann, bob]))]
+}
+
+test "a grant is sent until it's counted, or its node is forgotten" {
+  var cluster = Cluster()
+  wait = cluster.block(ann, :all, [bob])
+  cluster.nodes[1].grant(bob, wait)
+  cluster.nodes[1].forget_node(2)
+  for _ in 0..3 {
+    expect cluster.nodes[1].tick(cluster.now).messages.map(lost => lost.to) == [0]
+    expect cluster.nodes[1].tick(cluster.now + 499ms) == Output {}
+    cluster.now += 500ms
+  }
+
+  if each(true, false) { _ = cluster.run(1) } else { cluster.nodes[1].forget_node(0) }
+  expect cluster.nodes[1].tick(cluster.now + 1h) == Output {}
+}
+
+test "an answer from before a restart is ignored" {
+  var cluster = Cluster()
+  cluster.block(ann, :all, [bob])
+  question = cluster.nodes[0].tick(cluster.now + 1s).messages[0]
+  stale = cluster.deliver(question).messages[0]
+
+  cluster.nodes[0] = Detector(0, incarnation: 1)
+  cluster.block(ann, :all, [bob])
+  cluster.block(bob, :all, [ann])
+  cluster.now += 1s
+  expect cluster.nodes[0].tick(cluster.now).messages.size == 1
+  expect cluster.deliver(stale) == Output {}
+}
+
+test "mistaken reports are refused" {
+  var cluster = Cluster()
+  expect cluster.nodes[0].begin_wait(bob, :all, [ann], cluster.now) fails :not_local(bob)
+  expect cluster.block(ann, :any, []) fails :impossible_need
+  expect cluster.block(ann, :at_least(2), [bob, bob]) fails :impossible_need
+
+  wait = cluster.block(ann, :all, [bob])
+  expect cluster.block(ann, :all, [cat]) fails :already_waiting(ann)
+  expect cluster.nodes[0].grant(bob, wait) fails :not_local(bob)
+  expect cluster.nodes[0].receive("hello", cluster.now) fails :malformed
+}

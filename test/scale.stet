@@ -1,0 +1,64 @@
+// Has every node of a cluster probe a great many waits at once, and prints how long that takes.
+// An argument sets the number of tasks.
+
+import deadlock { Detector, Finding, Output, Task }
+
+const node_count = 8
+
+type Shape = ring | queue | pairs | barrier
+
+fn task(number: Int) -> Task { Task { number, node: number % node_count } }
+
+fn Shape.awaited_by(self, number: Int, size: Size) -> List<Task> {
+  match self {
+    :ring => [task((number + 1) % size)]
+    :queue => [task(number + 1)]
+    :pairs => [task(number ^ 1)]
+    :barrier => if number == 0 {
+      List.filled_by(size - 1, other => task(other + 1))
+    } else {
+      [task(0)]
+    }
+  }
+}
+
+// How many deadlocks the nodes report between them. A pair is found by both of its nodes.
+table expected_reports(shape: Shape, size: Size) -> Int {
+  :ring or :barrier | _ => node_count
+  :queue            | _ => 0
+  :pairs            | _ => size - size % 2
+}
+
+fn probe_everywhere(shape: Shape, size: Size) -> List<Finding> {
+  start = Clock.monotonic()
+  var nodes = List.filled_by(node_count, node => Detector(node, incarnation: 0))
+  for number in 0..size {
+    waiter = task(number)
+    _ = nodes[waiter.node].begin_wait(waiter, :all, shape.awaited_by(number, size), start)
+  }
+
+  var outputs = Deque<Output>(), findings = List<Finding>()
+  for edit node in nodes { outputs.push_back(node.tick(start + 1s)) }
+  while outputs.pop_front() is some(output) {
+    findings.extend(output.findings)
+    for message in output.messages {
+      outputs.push_back(nodes[message.to].receive(message.payload, start + 1s))
+    }
+  }
+
+  findings
+}
+
+fn main() {
+  size = match Env.args() {
+    [count] => Size(count.to_int() else panic("the argument is a number of tasks"))
+    else => 20_000
+  }
+
+  for shape in Shape.all {
+    start = Clock.monotonic()
+    reports = probe_everywhere(shape, size).count(finding => finding is :deadlock(_))
+    Console.print("{shape.name} of {size} tasks: {reports} reports in {Clock.monotonic() - start}")
+    if reports != expected_reports(shape, size) { panic("that's the wrong number of reports") }
+  }
+}

@@ -78,6 +78,16 @@ test "a deadlock on one node takes no messages" {
   expect output.findings is [:deadlock(found)] and found.victim == victim
 }
 
+test "a long chain of young waits is followed to its end, here or on another node" {
+  var cluster = Cluster()
+  node = each(0, 1)
+  chain = List.filled_by(200, at => Task { number: 10 + at, node }) + [ann]
+  cluster.block(ann, :all, [chain[0]])
+  cluster.now += 1s
+  for at in 0..200 { cluster.block(chain[at], :all, [chain[at + 1]]) }
+  expect cluster.run(0) is [:deadlock(found)] and found.stuck == Set.of(chain)
+}
+
 test "a grant that's still on its way isn't a deadlock" {
   var cluster = Cluster()
   wait = cluster.block(ann, :all, [bob])

@@ -6,6 +6,10 @@
 import ./snapshot { Snapshot }
 import ./waits { Grant, NodeId, Task, Wait, WaitId }
 
+// A node doesn't remember what it has told a probe, so without a limit it could volunteer the same
+// long chain in every round. The probe asks for whatever is left out.
+const max_volunteered_links = 32
+
 pub type Ledger {
   entries: Map<Task, Entry>,
   // For each task, the waits on other nodes that it has granted, and that may not know it yet.
@@ -84,19 +88,33 @@ pub fn Ledger.waits_since(self, cutoff: MonotonicTime) -> List<WaitId> {
   })
 }
 
-// Returns the unsatisfied waits of these tasks, and of any others here that they lead to, with the
-// undelivered grants of each. Following the waits here saves a probe a round trip for each link.
+// Returns the unsatisfied waits of these tasks, and of some others here that they lead to, with the
+// undelivered grants of each. Volunteering the others saves a probe a round trip for each link.
 pub fn Ledger.describe(self, tasks: [Task]) -> Snapshot {
-  var seen = Snapshot {}, pending = copy tasks
-  while pending.pop() is some(task) {
-    entry = @entries.get(task) else continue
-    if entry.wait.needed == 0 or seen.waits.has(task) { continue }
-    seen.waits[task] = entry.wait
-    for awaited in entry.wait.awaited { pending.push(awaited) }
-    if @undelivered.get(task) is some(granted) {
-      for wait in granted { seen.grants.add(Grant { giver: task, wait }) }
-    }
+  var seen = Snapshot {}
+  for task in tasks {
+    if @unsatisfied_wait(task) is some(wait) { seen.waits[task] = wait }
+  }
+
+  var leads = seen.waits.values().flat_map(wait => wait.awaited.keys())
+  var allowance = max_volunteered_links
+  while leads.pop() is some(task) {
+    wait = @unsatisfied_wait(task) else continue
+    if seen.waits.has(task) or wait.awaited.size > allowance { continue }
+    allowance -= wait.awaited.size
+    seen.waits[task] = wait
+    leads.extend(wait.awaited.keys())
+  }
+
+  for giver, _ in seen.waits {
+    granted = @undelivered.get(giver) else continue
+    for wait in granted { seen.grants.add(Grant { giver, wait }) }
   }
 
   seen
+}
+
+fn Ledger.unsatisfied_wait(self, task: Task) -> read Wait? {
+  entry = try @entries.get(task)
+  if entry.wait.needed > 0 { entry.wait } else { none }
 }

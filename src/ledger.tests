@@ -66,3 +66,9 @@ test "only waits that are old enough are listed" {
   ledger.begin(local_wait(2, 3), now + 1us)
   expect ledger.waits_since(now) == [local_wait(1, 3).id]
 }
+
+test "a description volunteers only so much, but has all that was asked for" {
+  ledger = ledger_of(List.filled_by(100, number => (number, number + 1)))
+  expect ledger.describe([local(0)]).waits.size == 1 + max_volunteered_links
+  expect ledger.describe(List.filled_by(100, local)).waits.size == 100
+}

@@ -68,8 +68,7 @@ pub fn Probe.advance(edit self, ledger: Ledger, now: MonotonicTime) -> List<Find
   if @rounds.is_open() { return none }
 
   if edit @phase is :gathering(gathering) {
-    gathering.add(ledger.describe(gathering.frontier))
-    @rounds.ask_about(gathering.take_frontier(), now)
+    @rounds.ask_about(gathering.explore(ledger), now)
     if @rounds.is_open() { return none }
 
     suspicion = Suspicion(replace(edit gathering.seen, Snapshot {}))
@@ -110,9 +109,16 @@ fn Gathering.add(edit self, take news: Snapshot) {
   }
 }
 
-// Empties the frontier, and returns those of its tasks whose waits haven't come in unasked.
-fn Gathering.take_frontier(edit self) -> List<Task> {
-  replace(edit @frontier, []).filter(task => not @seen.waits.has(task))
+// Follows the frontier as far as this node's ledger goes, and returns the tasks that it stops at.
+fn Gathering.explore(edit self, ledger: Ledger) -> List<Task> {
+  var reached = List<Task>()
+  while not @frontier.is_empty() {
+    tasks = replace(edit @frontier, []).filter(task => not @seen.waits.has(task))
+    @add(ledger.describe(tasks))
+    reached.append(tasks.filter(task => not @seen.waits.has(task)))
+  }
+
+  reached
 }
 
 fn Recheck.add(edit self, take news: Snapshot) {

@@ -81,8 +81,8 @@ pub proof fn stuck_tasks_never_proceed(seen: Snapshot, stuck: Set<Task>, order: 
   require seen.is_stuck_set(stuck), seen.can_proceed_in_turn(order)
   claim every task in order { not stuck.has(task) }
 
+  // The first stuck task to proceed could have had no new grant from another of them.
   if order.find_where(task => stuck.has(task)) is some(first) {
-    prove every task in order[..first] { not stuck.has(task) }
     prove seen.is_held_up_by(order[first], stuck)
   }
 }

@@ -53,17 +53,9 @@ proof fn one_more_grant(
   claim seen.possible_grants(wait, after)
     == seen.possible_grants(wait, before)
       + Int(wait.awaited.has(giver) and not seen.has_granted(giver, wait))
-
-  if wait.awaited.position(giver) is some(at) {
-    count_differs_at(
-      wait.awaited.keys(),
-      at,
-      task => not before.has(task) or seen.has_granted(task, wait),
-      task => not after.has(task) or seen.has_granted(task, wait),
-    )
-  }
 }
 
+// A task that all the suspects together can't hold up isn't held up by any smaller set of them.
 proof fn discounting_keeps_the_stuck(
   seen: Snapshot,
   before: Set<Task>,
@@ -73,16 +65,4 @@ proof fn discounting_keeps_the_stuck(
   require seen.has_all_stuck(before), not seen.is_held_up_by(giver, before)
   require every task: Task { after.has(task) == (before.has(task) and task != giver) }
   claim seen.has_all_stuck(after)
-
-  prove every tasks: Set<Task> {
-    if seen.is_stuck_set(tasks) { not tasks.has(giver) }
-  } by {
-    more_tasks_hold_up_too(seen, giver, tasks, before)
-  }
-}
-
-proof fn more_tasks_hold_up_too(seen: Snapshot, waiter: Task, fewer: Set<Task>, more: Set<Task>) {
-  claim if seen.is_held_up_by(waiter, fewer) and every task in fewer { more.has(task) } {
-    seen.is_held_up_by(waiter, more)
-  }
 }

@@ -6,6 +6,9 @@
   grant looks like a deadlock in both checks.
 - **Is a task stuck if it awaits one that has finished without granting?** Taken as no. Nodes report
   only waits and grants, so any task that isn't waiting counts as able to proceed.
+- **Does the "stuck set" include tasks that are only queued behind a deadlock?** Taken as no, and
+  they're reported beside it. Otherwise the set, and so the victim, would depend on where a probe
+  began. Each separate deadlock is a finding of its own, which only a change to its own waits voids.
 
 ## Rules that must always hold
 1. A task is reported stuck only if too few of those it awaits can ever proceed. A grant that's
@@ -15,3 +18,16 @@
 4. The task to abort is part of the deadlock, and never one that's only queued behind it.
 5. A deadlock that lasts is found once messages get through, and never gets an all clear.
 6. Messages that are lost, late, repeated or out of order never cause a false report.
+
+## Other rules
+- A node runs one probe at a time, for all its long waits. A silent node therefore delays all of that
+  node's findings, by `give_up_after` in each probe.
+- A silent node's tasks count as able to proceed, so a deadlock that doesn't depend on them is still
+  reported.
+- A wait has changed if it ended, was replaced or got a grant, or if its task gave one.
+- A cycle that also awaits another deadlock is reported as stuck behind it, and only gets a victim
+  of its own once that one is broken.
+- A deadlock that grows is a new stuck set, and may get a second victim.
+- A task may await itself, which can be a deadlock of one.
+- A wait that needs no grants is accepted, and never probed. One that needs more than the tasks it
+  awaits is refused.

@@ -68,6 +68,16 @@ test "a wait is probed once it's long, and again for as long as it lasts" {
   expect cluster.run(0) is [:deadlock(found)] and found.stuck.keys() == [ann, bob, cat]
 }
 
+test "a young wait doesn't put off an older one's probe, or join it" {
+  var cluster = Cluster()
+  older = cluster.block(ann, :all, [bob])
+  cluster.now += 600ms
+  cluster.block(Task { number: 7, node: 0 }, :all, [bob])
+  expect cluster.run(0).is_empty()
+  cluster.now += 400ms
+  expect cluster.run(0) == [:all_clear([older])]
+}
+
 test "a deadlock on one node takes no messages" {
   var cluster = Cluster()
   neighbor = Task { number: 7, node: 0 }
@@ -123,6 +133,17 @@ test "a grant is sent until it's counted, or its node is forgotten" {
 
   if each(true, false) { _ = cluster.run(1) } else { cluster.nodes[1].forget_node(0) }
   expect cluster.nodes[1].tick(cluster.now + 1h) == Output {}
+}
+
+test "forgetting a node keeps the grants to those numbered above and below it" {
+  var detector = Detector(0, incarnation: 0)
+  stamp = Stamp { incarnation: 0, serial: 1 }
+  for node in 1..=3 {
+    detector.grant(ann, WaitId { task: Task { number: 1, node }, stamp })
+  }
+
+  detector.forget_node(2)
+  expect detector.tick(Clock.monotonic()).messages.map(message => message.to).sorted() == [1, 3]
 }
 
 test "an answer from before a restart is ignored" {

@@ -93,6 +93,17 @@ test "a silent node doesn't hide a deadlock among the others" {
     and nodes == Set.of([3])
 }
 
+test "a silent node isn't asked again when another wait leads to it" {
+  var bench = Bench([2, 3])
+  round = bench.questions()[2].round
+  leads_back = Wait { ..wait(2, 1, []), awaited: Set.of([Task { number: 9, node: 3 }]) }
+  bench.probe.hear(2, Answer { round, seen: snapshot_of([leads_back]) })
+  bench.now += 4999ms
+  expect bench.advance() is none
+  bench.now += 1ms
+  expect bench.advance() is some([:unanswered(nodes)]) and nodes == Set.of([3])
+}
+
 test "a node that falls silent before the recheck voids the finding" {
   var bench = Bench([2])
   bench.answer(bench.questions()[2], 2, 1)

@@ -1,7 +1,9 @@
 // Runs detectors on a hostile network, and judges each finding by what a model that sees the whole
 // cluster knows. The model is written from the spec, and uses only the package's public types.
 
-import deadlock { Detector, Envelope, Finding, Need, NodeId, Output, Task, Timing, WaitId }
+import deadlock {
+  Deadlock, Detector, Envelope, Finding, Need, NodeId, Output, Task, Timing, WaitId,
+}
 import random { Rng }
 
 const node_count = 3
@@ -10,15 +12,18 @@ const longest_period = 10s
 // A grant is in `granted` from the moment that it's given.
 type TrueWait { id: WaitId, needed: Int, awaited: Set<Task>, granted: Set<Task> = Set() }
 
+// Some tasks' waits at one moment.
+type Waits = Map<Task, TrueWait>
+
 type World {
   rng: Rng,
   now: MonotonicTime,
   nodes: List<Detector>,
   tasks: List<Task>,
-  waits: Map<Task, TrueWait> = Map(),
+  waits: Waits = Map(),
   network: List<Envelope> = [],
-  // For each node, the sets of tasks that have truly been stuck since its last probe ended.
-  history: List<List<Set<Task>>>,
+  // For each node, the waits that were truly stuck at each moment since its last probe ended.
+  history: List<List<Waits>>,
   // For each node, the tasks that have kept each other stuck for all of that time. A probe may miss
   // a deadlock that forms while it runs, but not these.
   lasting: List<Set<Task>>,
@@ -35,7 +40,7 @@ fn World.new(seed: Int, task_count: Size) -> World {
     now: Clock.monotonic(),
     nodes,
     tasks: List.filled_by(task_count, number => Task { number, node: number % node_count }),
-    history: List.filled(node_count, [Set<Task>()]),
+    history: List.filled(node_count, [Waits()]),
     lasting: List.filled(node_count, Set<Task>()),
   }
 }
@@ -52,29 +57,52 @@ fn start_node(node: NodeId, edit rng: Rng) -> Detector {
   Detector(node, rng.below(1 << 50), timing)
 }
 
-// Those of the tasks that could never proceed, even if all other tasks did.
-fn World.stuck_among(self, take tasks: Set<Task>) -> Set<Task> {
-  while tasks.keys().first_where(task => @could_proceed(task, tasks)) is some(free) {
-    tasks.swap_remove(free)
+// Those of the waits that could never be satisfied, even if all other tasks proceeded.
+fn stuck_among(take waits: Waits) -> Waits {
+  loop {
+    free = waits.keys().filter(task => waits[task].could_be_satisfied(waits))
+    if free.is_empty() { return waits }
+    for task in free { waits.swap_remove(task) }
+  }
+}
+
+fn TrueWait.could_be_satisfied(self, blocked: Waits) -> Bool {
+  @awaited.count(giver => @granted.has(giver) or not blocked.has(giver)) >= @needed
+}
+
+// The tasks that one is still waiting for, directly or through others of these.
+fn awaited_through(waits: Waits, waiter: Task) -> Set<Task> {
+  var reached = Set<Task>(), pending: List<Task> = [waiter]
+  while pending.pop() is some(task) {
+    wait = waits.get(task) else continue
+    for giver in wait.awaited.difference(wait.granted) {
+      if reached.add(giver) { pending.push(giver) }
+    }
   }
 
-  tasks
+  reached
 }
 
-fn World.could_proceed(self, task: Task, blocked: Set<Task>) -> Bool {
-  wait = @waits.get(task) else return true
-  wait.awaited.count(giver => wait.granted.has(giver) or not blocked.has(giver)) >= wait.needed
+// Whether the tasks keep each other stuck, each waits for all the rest, and the victim is the wait
+// of one of them.
+fn is_deadlock_in(waits: Waits, found: Deadlock) -> Bool {
+  if waits.get(found.victim.task)?.id != found.victim { return false }
+  own = stuck_among(waits.filter((task, _) => found.stuck.has(task)))
+  own.has(found.victim.task)
+    and found.stuck.all(task => awaited_through(own, task).has_all(found.stuck))
 }
 
-fn World.stuck(self) -> Set<Task> { @stuck_among(Set.of(@tasks)) }
+fn World.stuck(self) -> Waits { stuck_among(@waits) }
 
 fn World.remember(edit self) {
   stuck = @stuck()
-  for edit sets in @history {
-    if sets.last() != stuck { sets.push(stuck) }
+  for edit moments in @history {
+    if moments.last() != stuck { moments.push(stuck) }
   }
 
-  @lasting = @lasting.map(tasks => @stuck_among(tasks))
+  for edit tasks in @lasting {
+    tasks = Set.of(stuck_among(stuck.filter((task, _) => tasks.has(task))).keys())
+  }
 }
 
 fn World.any_task(edit self) -> Task { @tasks[@rng.below(@tasks.size)] }
@@ -147,7 +175,7 @@ fn World.act_on(edit self, node: NodeId, output: Output) {
   if output.findings.is_empty() { return }
   for finding in output.findings { @judge(node, finding) }
   @history[node] = [@stuck()]
-  @lasting[node] = @stuck()
+  @lasting[node] = Set.of(@stuck().keys())
 }
 
 fn World.judge(edit self, node: NodeId, finding: Finding) {
@@ -157,7 +185,7 @@ fn World.judge(edit self, node: NodeId, finding: Finding) {
       "all clear"
     }
     :deadlock(found) => {
-      expect @history[node].any(stuck => stuck.has_all(found.stuck))
+      expect @history[node].any(stuck => is_deadlock_in(stuck, found))
       expect @victims.get_or_insert(found.stuck.keys().sorted(), found.victim.task)
         == found.victim.task
       if @nodes[node].end_wait(found.victim) {
@@ -168,7 +196,7 @@ fn World.judge(edit self, node: NodeId, finding: Finding) {
       "deadlock"
     }
     :stuck_behind(tasks) => {
-      expect @history[node].any(stuck => stuck.has_all(tasks))
+      expect @history[node].any(stuck => tasks.all(task => stuck.has(task)))
       "stuck behind"
     }
     :voided(_) => "voided"

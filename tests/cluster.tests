@@ -15,46 +15,57 @@ type TrueWait { id: WaitId, needed: Int, awaited: Set<Task>, granted: Set<Task> 
 // Some tasks' waits at one moment.
 type Waits = Map<Task, TrueWait>
 
+type Node {
+  detector: Detector,
+  // The waits that were truly stuck at each moment since its last probe ended.
+  history: List<Waits> = [],
+  // The tasks that have kept each other stuck for all of that time. A probe may miss a deadlock
+  // that forms while it runs, but not these.
+  lasting: Set<Task> = Set(),
+}
+
 type World {
   rng: Rng,
   now: MonotonicTime,
-  nodes: List<Detector>,
+  nodes: Map<NodeId, Node>,
+  // How many nodes have left for good, each to be replaced by one with a new id.
+  departures: Size = 0,
   tasks: List<Task>,
   waits: Waits = Map(),
+  ended: List<WaitId> = [],
   network: List<Envelope> = [],
-  // For each node, the waits that were truly stuck at each moment since its last probe ended.
-  history: List<List<Waits>>,
-  // For each node, the tasks that have kept each other stuck for all of that time. A probe may miss
-  // a deadlock that forms while it runs, but not these.
-  lasting: List<Set<Task>>,
   // The victim that was suggested for each stuck set.
   victims: Map<List<Task>, Task> = Map(),
   kinds_found: Set<Text> = Set(),
+  cleared: Set<WaitId> = Set(),
 }
 
+// Each node numbers its tasks from 0, so only their nodes tell some of them apart.
 fn World.new(seed: Int, task_count: Size) -> World {
-  var rng = random.new(seed)
-  nodes = List.filled_by(node_count, node => start_node(node, edit rng))
-  World {
-    rng,
+  var world = World {
+    rng: random.new(seed),
     now: Clock.monotonic(),
-    nodes,
-    tasks: List.filled_by(task_count, number => Task { number, node: number % node_count }),
-    history: List.filled(node_count, [Waits()]),
-    lasting: List.filled(node_count, Set<Task>()),
+    nodes: Map(),
+    tasks: List.filled_by(task_count, at => Task {
+      number: at / node_count,
+      node: at % node_count,
+    }),
   }
+
+  for node in 0..node_count { world.start_node(node) }
+  world
 }
 
 // Nodes differ in their timing, so that one's probe can outrun another's grants.
-fn start_node(node: NodeId, edit rng: Rng) -> Detector {
+fn World.start_node(edit self, node: NodeId) {
   periods = [50ms, 500ms, longest_period]
   timing = Timing {
-    probe_after: periods[rng.below(2)],
-    resend_after: periods[rng.below(3)],
+    probe_after: periods[@rng.below(2)],
+    resend_after: periods[@rng.below(3)],
     give_up_after: 2s,
   }
 
-  Detector(node, rng.below(1 << 50), timing)
+  @nodes[node] = Node { detector: Detector(node, @rng.below(1 << 50), timing) }
 }
 
 // Those of the waits that could never be satisfied, even if all other tasks proceeded.
@@ -65,6 +76,8 @@ fn stuck_among(take waits: Waits) -> Waits {
     for task in free { waits.swap_remove(task) }
   }
 }
+
+fn TrueWait.is_satisfied(self) -> Bool { @granted.size >= @needed }
 
 fn TrueWait.could_be_satisfied(self, blocked: Waits) -> Bool {
   @awaited.count(giver => @granted.has(giver) or not blocked.has(giver)) >= @needed
@@ -96,12 +109,10 @@ fn World.stuck(self) -> Waits { stuck_among(@waits) }
 
 fn World.remember(edit self) {
   stuck = @stuck()
-  for edit moments in @history {
-    if moments.last() != stuck { moments.push(stuck) }
-  }
-
-  for edit tasks in @lasting {
-    tasks = Set.of(stuck_among(stuck.filter((task, _) => tasks.has(task))).keys())
+  for _, edit node in @nodes {
+    if node.history.last() == stuck { continue }
+    node.history.push(stuck)
+    node.lasting = Set.of(stuck_among(stuck.filter((task, _) => node.lasting.has(task))).keys())
   }
 }
 
@@ -110,17 +121,36 @@ fn World.any_task(edit self) -> Task { @tasks[@rng.below(@tasks.size)] }
 // A task that's running grants a wait or begins one, and one that has enough grants resumes.
 fn World.run_task(edit self, task: Task) {
   if @waits.get(task) is some(wait) {
-    if wait.granted.size >= wait.needed { @end_wait(task) }
+    if wait.is_satisfied() { @end_wait(task) }
     return
   }
 
   other = @any_task()
-  if edit @waits.get(other) is some(wait) and wait.awaited.has(task) {
-    wait.granted.add(task)
-    @nodes[task.node].grant(task, wait.id)
+  if @waits.get(other) is some(wait) and wait.awaited.has(task) {
+    @grant(task, wait.id)
   } else {
     @begin_wait(task)
   }
+}
+
+fn World.grant(edit self, giver: Task, id: WaitId) {
+  @nodes[giver.node].detector.grant(giver, id)
+  if edit @waits.get(id.task) is some(wait) and wait.id == id and wait.awaited.has(giver) {
+    wait.granted.add(giver)
+    @remember()
+  }
+}
+
+// The waiter may have begun another wait by now, for the same giver.
+fn World.grant_too_late(edit self, giver: Task) {
+  if @rng.choice(@ended.last_items(@tasks.size)) is some(id) { @grant(giver, id) }
+}
+
+// The giver may not be awaited, may have granted already, or may be waiting itself, as an aborted
+// task is if it releases its locks first.
+fn World.grant_out_of_turn(edit self, giver: Task) {
+  other = @any_task()
+  if @waits.get(other) is some(wait) { @grant(giver, wait.id) }
 }
 
 fn World.begin_wait(edit self, task: Task) {
@@ -138,35 +168,44 @@ fn World.begin_wait(edit self, task: Task) {
     :at_least(needed)
   }
 
-  id = @nodes[task.node].begin_wait(task, need, awaited.keys(), @now)
+  id = @nodes[task.node].detector.begin_wait(task, need, awaited.keys(), @now)
   @waits[task] = TrueWait { id, needed, awaited }
   @remember()
 }
 
 fn World.end_wait(edit self, task: Task) {
   wait = @waits.swap_remove(task) else return
-  @nodes[task.node].end_wait(wait.id)
+  @nodes[task.node].detector.end_wait(wait.id)
+  @ended.push(wait.id)
   @remember()
 }
 
 // The node comes back with new tasks, while messages to and from its old self are still about.
-fn World.restart(edit self, node: NodeId) {
-  @nodes[node] = start_node(node, edit @rng)
+fn World.restart(edit self, node: NodeId, new_id: NodeId) {
+  @nodes.swap_remove(node)
+  @start_node(new_id)
   @waits.retain((task, _) => task.node != node)
   for edit task in @tasks {
-    if task.node == node { task.number += 100 }
+    if task.node == node { task = Task { number: task.number + 100, node: new_id } }
   }
 
   @remember()
 }
 
+fn World.replace_node(edit self, departed: NodeId) {
+  @restart(departed, node_count + @departures)
+  @departures += 1
+  for _, edit node in @nodes { node.detector.forget_node(departed) }
+}
+
 fn World.tick(edit self, node: NodeId) {
-  output = @nodes[node].tick(@now)
+  output = @nodes[node].detector.tick(@now)
   @act_on(node, output)
 }
 
 fn World.deliver(edit self, envelope: Envelope) {
-  output = @nodes[envelope.to].receive(envelope.payload, @now)
+  edit node = @nodes.get(envelope.to) else return
+  output = node.detector.receive(envelope.payload, @now)
   @act_on(envelope.to, output)
 }
 
@@ -174,21 +213,23 @@ fn World.act_on(edit self, node: NodeId, output: Output) {
   @network.extend(output.messages)
   if output.findings.is_empty() { return }
   for finding in output.findings { @judge(node, finding) }
-  @history[node] = [@stuck()]
-  @lasting[node] = Set.of(@stuck().keys())
+  stuck = @stuck()
+  @nodes[node].lasting = Set.of(stuck.keys())
+  @nodes[node].history = [stuck]
 }
 
 fn World.judge(edit self, node: NodeId, finding: Finding) {
   @kinds_found.add(match finding {
     :all_clear(clear) => {
-      expect clear.all(wait => not @lasting[node].has(wait.task))
+      expect clear.all(wait => not @nodes[node].lasting.has(wait.task))
+      @cleared.extend(clear)
       "all clear"
     }
     :deadlock(found) => {
-      expect @history[node].any(stuck => is_deadlock_in(stuck, found))
+      expect @nodes[node].history.any(stuck => is_deadlock_in(stuck, found))
       expect @victims.get_or_insert(found.stuck.keys().sorted(), found.victim.task)
         == found.victim.task
-      if @nodes[node].end_wait(found.victim) {
+      if @nodes[node].detector.end_wait(found.victim) {
         expect @waits[found.victim.task].id == found.victim
         @end_wait(found.victim.task)
       }
@@ -196,7 +237,7 @@ fn World.judge(edit self, node: NodeId, finding: Finding) {
       "deadlock"
     }
     :stuck_behind(tasks) => {
-      expect @history[node].any(stuck => tasks.all(task => stuck.has(task)))
+      expect @nodes[node].history.any(stuck => tasks.all(task => stuck.has(task)))
       "stuck behind"
     }
     :voided(_) => "voided"
@@ -218,10 +259,16 @@ fn World.run_in_turmoil(edit self, steps: Size) {
     task = @any_task()
     @now += 10ms
     match @rng.below(500) {
-      0 => @restart(task.node)
+      0 => if @rng.below(2) == 0 {
+        @restart(task.node, task.node)
+      } else {
+        @replace_node(task.node)
+      }
       1..=2 => @now += 4s
       3..=19 => @end_wait(task)
-      20..=199 => @run_task(task)
+      20..=29 => @grant_too_late(task)
+      30..=34 => @grant_out_of_turn(task)
+      35..=199 => @run_task(task)
       200..=299 => @tick(task.node)
       else => @disturb_a_message()
     }
@@ -232,7 +279,7 @@ fn World.run_in_turmoil(edit self, steps: Size) {
 fn World.run_in_calm(edit self, periods: Size) {
   for _ in 0..periods {
     @now += longest_period
-    for node in 0..node_count { @tick(node) }
+    for node in @nodes.keys() { @tick(node) }
     while @network.pop() is some(envelope) { @deliver(envelope) }
   }
 }
@@ -241,9 +288,23 @@ fn run_world(seed: Int, task_count: Size, steps: Size) -> World {
   var world = World(seed, task_count)
   world.run_in_turmoil(steps)
 
-  // It takes a period to finish the probes that are under way, and then at most one for each abort.
-  world.run_in_calm(1 + task_count)
+  // A probe takes a period, and one more for each departed node that it asks. The probes that are
+  // under way have to finish, and then it takes at most one for each abort.
+  probe_periods = 1 + world.departures
+  world.run_in_calm((1 + task_count) * probe_periods)
   expect world.stuck().is_empty()
+
+  // A departed node is silent, so there's no all clear for as long as a wait leads to one.
+  for wait in world.waits.values() {
+    if wait.awaited.any(giver => not world.nodes.has(giver.node)) { world.end_wait(wait.id.task) }
+  }
+
+  // Every grant has been counted by now, so just the waits that lack one are still probed.
+  world.run_in_calm(probe_periods)
+  world.cleared.clear()
+  world.run_in_calm(1)
+  unsatisfied = world.waits.values().filter(wait => not wait.is_satisfied())
+  expect world.cleared == Set.of(unsatisfied.map(wait => wait.id))
   world
 }
 

@@ -6,6 +6,8 @@ import deadlock {
 }
 import random { Rng }
 
+import /src/messages { read_message }
+
 const node_count = 3
 const longest_period = 10s
 
@@ -38,6 +40,7 @@ type World {
   victims: Map<List<Task>, Task> = Map(),
   kinds_found: Set<Text> = Set(),
   cleared: Set<WaitId> = Set(),
+  answers_cut_short: Size = 0,
 }
 
 // Each node numbers its tasks from 0, so only their nodes tell some of them apart.
@@ -159,6 +162,10 @@ fn World.begin_wait(edit self, task: Task) {
 
   // Tasks that await themselves would crowd out the other deadlocks, unless they were rare.
   if awaited.has(task) and @rng.below(10) > 0 { return }
+  @block(task, awaited)
+}
+
+fn World.block(edit self, task: Task, take awaited: Set<Task>) {
   needed = 1 + @rng.below(awaited.size)
   need: Need = if needed == awaited.size {
     :all
@@ -171,6 +178,20 @@ fn World.begin_wait(edit self, task: Task) {
   id = @nodes[task.node].detector.begin_wait(task, need, awaited.keys(), @now)
   @waits[task] = TrueWait { id, needed, awaited }
   @remember()
+}
+
+// Makes a ring that goes through all of one node's tasks and then the next node's. A few of its
+// waits are for a crowd as well, and may be too wide to volunteer at all.
+fn World.block_in_a_ring(edit self) {
+  ring = @tasks.sorted_by(task => task.node)
+  for at, task in ring {
+    var awaited = Set.of([ring[(at + 1) % ring.size]])
+    if @rng.below(40) == 0 {
+      for _ in 0..@rng.below(60) { awaited.add(@any_task()) }
+    }
+
+    @block(task, awaited)
+  }
 }
 
 fn World.end_wait(edit self, task: Task) {
@@ -211,11 +232,23 @@ fn World.deliver(edit self, envelope: Envelope) {
 
 fn World.act_on(edit self, node: NodeId, output: Output) {
   @network.extend(output.messages)
+  @answers_cut_short += output.messages.count(envelope => @is_cut_short(envelope))
   if output.findings.is_empty() { return }
   for finding in output.findings { @judge(node, finding) }
   stuck = @stuck()
   @nodes[node].lasting = Set.of(stuck.keys())
   @nodes[node].history = [stuck]
+}
+
+// Whether a new answer leaves out a wait that it leads to on its own node. This only shows that a
+// run got so far, and has no part in judging it.
+fn World.is_cut_short(self, envelope: Envelope) -> Bool {
+  :answer(answer) = read_message(envelope.payload, envelope.to).body else return false
+  answer.seen.waits.any((task, wait) => {
+    left_out =
+      wait.awaited.filter(giver => giver.node == task.node and not answer.seen.waits.has(giver))
+    left_out.any(giver => @waits.get(giver) is some(its_wait) and not its_wait.is_satisfied())
+  })
 }
 
 fn World.judge(edit self, node: NodeId, finding: Finding) {
@@ -284,27 +317,33 @@ fn World.run_in_calm(edit self, periods: Size) {
   }
 }
 
-fn run_world(seed: Int, task_count: Size, steps: Size) -> World {
-  var world = World(seed, task_count)
-  world.run_in_turmoil(steps)
-
+fn World.expect_to_settle(edit self) {
   // A probe takes a period, and one more for each departed node that it asks. The probes that are
   // under way have to finish, and then it takes at most one for each abort.
-  probe_periods = 1 + world.departures
-  world.run_in_calm((1 + task_count) * probe_periods)
-  expect world.stuck().is_empty()
+  probe_periods = 1 + @departures
+  @run_in_calm((1 + @stuck().size) * probe_periods)
+  expect @stuck().is_empty()
 
-  // A departed node is silent, so there's no all clear for as long as a wait leads to one.
-  for wait in world.waits.values() {
-    if wait.awaited.any(giver => not world.nodes.has(giver.node)) { world.end_wait(wait.id.task) }
+  // A departed node is silent, so there's no all clear for as long as a wait leads to one. And a
+  // node that restarted has lost the grants that it hadn't delivered.
+  for wait in @waits.values() {
+    asks_departed_node = wait.awaited.any(giver => not @nodes.has(giver.node))
+    may_have_lost_a_grant = wait.granted.any(giver => not @tasks.has(giver))
+    if asks_departed_node or may_have_lost_a_grant { @end_wait(wait.id.task) }
   }
 
   // Every grant has been counted by now, so just the waits that lack one are still probed.
-  world.run_in_calm(probe_periods)
-  world.cleared.clear()
-  world.run_in_calm(1)
-  unsatisfied = world.waits.values().filter(wait => not wait.is_satisfied())
-  expect world.cleared == Set.of(unsatisfied.map(wait => wait.id))
+  @run_in_calm(probe_periods)
+  @cleared.clear()
+  @run_in_calm(1)
+  unsatisfied = @waits.values().filter(wait => not wait.is_satisfied())
+  expect @cleared == Set.of(unsatisfied.map(wait => wait.id))
+}
+
+fn run_world(seed: Int, task_count: Size, steps: Size) -> World {
+  var world = World(seed, task_count)
+  world.run_in_turmoil(steps)
+  world.expect_to_settle()
   world
 }
 
@@ -317,6 +356,18 @@ test "no finding is false, and every deadlock is broken in the end" (
   _ = run_world(seed, task_count, 5000)
 }
 
+test "a cluster settles after a restart has lost a grant" { _ = run_world(124554051614, 3, 5000) }
+
 test "a long run comes across every kind of finding" {
   expect run_world(1, each(3, 4, 6), 100_000).kinds_found.size == 5
+}
+
+test "findings are true in a cluster that's too large for one answer to describe" (seed: Int) {
+  var world = World(seed, 120)
+  world.block_in_a_ring()
+  world.run_in_calm(1)
+  expect world.answers_cut_short > 0 and world.kinds_found.has("deadlock")
+
+  world.run_in_turmoil(1000)
+  world.expect_to_settle()
 }

@@ -51,6 +51,17 @@ pub type Detector {
   probe_at: MonotonicTime = MonotonicTime.distant_past(),
   send_grants_at: MonotonicTime = MonotonicTime.distant_past(),
 }
+  // A node only keeps its own tasks' waits and grants, and its stamps never go back.
+  claim every task: Task {
+    if @ledger.is_waiting(task) { task.node == @node }
+  }
+  claim every grant: Grant {
+    if @ledger.is_undelivered(grant) { grant.giver.node == @node }
+  }
+  claim every method {
+    @last_stamp.incarnation == old @last_stamp.incarnation
+      and @last_stamp.serial >= old @last_stamp.serial
+  }
 
 // The incarnation has to be different each time that a node starts, so that messages from before a
 // restart are recognized. A random number will do.
@@ -68,7 +79,28 @@ pub fn Detector.begin_wait(
   awaited: [Task],
   now: MonotonicTime,
 ) -> WaitId fails ReportError {
+  spec giver_count = Set.of(awaited).size
+  spec wanted = need.count_among(giver_count)
+
+  claim succeeds
+    == (task.node == @node and not (old @ledger).is_waiting(task) and 0 <= wanted <= giver_count)
   claim if fails { identical(self, old self) }
+
+  // An accepted wait is recorded as it was given, and disturbs no other.
+  claim if succeeds {
+    @ledger.wait_of(task) is some(wait)
+      and wait.id == result
+      and wait.needed == wanted
+      and @ledger.start_of(task) == now
+      and every giver: Task { wait.awaited.has(giver) == awaited.has(giver) }
+  }
+
+  claim @ledger.differs_only_in(old @ledger, task)
+
+  // It gets the next stamp.
+  claim if succeeds {
+    result == WaitId { task, stamp: @last_stamp } and @last_stamp.serial > old @last_stamp.serial
+  }
 
   if task.node != @node { fail :not_local(task) }
   if @ledger.is_waiting(task) { fail :already_waiting(task) }
@@ -84,6 +116,26 @@ pub fn Detector.begin_wait(
 // task. Report every grant as it's given, or the giver's next wait may look like a deadlock. It
 // does no harm to repeat one, or to grant a wait that has ended.
 pub fn Detector.grant(edit self, giver: Task, wait: WaitId) fails ReportError {
+  spec given = Grant { giver, wait }
+  spec is_local = wait.task.node == giver.node
+
+  claim succeeds == (giver.node == @node)
+  claim if fails { identical(self, old self) }
+
+  // A grant is counted at once or else kept for delivery, and changes its giver's wait.
+  claim if succeeds {
+    @ledger.has_counted(old @ledger, if is_local { [given] } else { [] })
+  }
+
+  claim every grant: Grant {
+    @ledger.is_undelivered(grant)
+      == ((old @ledger).is_undelivered(grant) or (succeeds and grant == given and not is_local))
+  }
+
+  claim if succeeds and @ledger.is_waiting(giver) {
+    @ledger.wait_of(giver) != (old @ledger).wait_of(giver)
+  }
+
   if giver.node != @node { fail :not_local(giver) }
   @ledger.give(Grant { giver, wait })
 }
@@ -91,10 +143,22 @@ pub fn Detector.grant(edit self, giver: Task, wait: WaitId) fails ReportError {
 // Reports that a task has stopped waiting, whether it was satisfied, gave up or was aborted.
 // Returns false if the wait is another node's or has already ended, so a victim is aborted just
 // once by `if detector.end_wait(found.victim) { … }`, however many nodes find it.
-pub fn Detector.end_wait(edit self, wait: WaitId) -> ignorable Bool { @ledger.end(wait) }
+pub fn Detector.end_wait(edit self, wait: WaitId) -> ignorable Bool {
+  claim result == ((old @ledger).wait_of(wait.task)?.id == wait)
+  claim if result { not @ledger.is_waiting(wait.task) } else { identical(self, old self) }
+  claim @ledger.differs_only_in(old @ledger, wait.task)
+
+  @ledger.end(wait)
+}
 
 // Stops sending grants to a node that has left the cluster, and whose tasks are gone.
 pub fn Detector.forget_node(edit self, node: NodeId) {
+  // No other node loses a grant.
+  claim every grant: Grant {
+    @ledger.is_undelivered(grant)
+      == ((old @ledger).is_undelivered(grant) and grant.wait.task.node != node)
+  }
+
   for grant in @ledger.undelivered_grants() {
     if grant.wait.task.node == node { @ledger.forget(grant) }
   }

@@ -15,10 +15,59 @@ pub type Ledger {
   // For each task, the waits on other nodes that it has granted, and that may not know it yet.
   undelivered: Map<Task, Set<WaitId>>,
 }
+  claim every task, entry in @entries { entry.wait.id.task == task }
 
 type Entry { wait: Wait, since: MonotonicTime }
 
 pub fn Ledger.new() -> Ledger { Ledger { entries: Map(), undelivered: Map() } }
+
+pub spec fn Ledger.wait_of(self, task: Task) -> Wait? { @entries.get(task)?.wait }
+
+pub spec fn Ledger.start_of(self, task: Task) -> MonotonicTime? { @entries.get(task)?.since }
+
+// Whether a task has a wait that still needs grants.
+pub spec fn Ledger.is_blocked(self, task: Task) -> Bool {
+  @wait_of(task) is some(wait) and wait.needed > 0
+}
+
+pub spec fn Ledger.is_undelivered(self, grant: Grant) -> Bool {
+  @undelivered.get(grant.giver) is some(granted) and granted.has(grant.wait)
+}
+
+// Whether nothing but this task's wait differs from what it was before.
+pub spec fn Ledger.differs_only_in(self, before: Ledger, task: Task) -> Bool {
+  identical(@undelivered, before.undelivered) and every other: Task {
+    other == task or identical(@entries.get(other), before.entries.get(other))
+  }
+}
+
+// Whether each wait has counted those of these grants that are for it, and no wait began or ended.
+pub spec fn Ledger.has_counted(self, before: Ledger, grants: [Grant]) -> Bool {
+  every task: Task {
+    @start_of(task) == before.start_of(task)
+      and if before.wait_of(task) is some(was) {
+        @wait_of(task) is some(wait)
+          and wait.has_counted(was, grants)
+          and wait.grants_given >= was.grants_given
+      }
+  }
+}
+
+// Whether each of these tasks is blocked in just that wait.
+pub spec fn Ledger.has_in_force(self, waits: Map<Task, Wait>) -> Bool {
+  every task, wait in waits { @is_blocked(task) and identical(@wait_of(task), wait) }
+}
+
+// Whether `seen` is a true and complete answer to a question about these tasks. It has the wait of
+// each that's blocked, only waits that are in force, and just the undelivered grants of their
+// tasks.
+pub spec fn Ledger.is_described_by(self, seen: Snapshot, asked: [Task]) -> Bool {
+  (every task in asked { seen.waits.has(task) == @is_blocked(task) })
+    and @has_in_force(seen.waits)
+    and every grant: Grant {
+      seen.grants.has(grant) == (seen.waits.has(grant.giver) and @is_undelivered(grant))
+    }
+}
 
 pub fn Ledger.is_waiting(self, task: Task) -> Bool { @entries.has(task) }
 
@@ -37,6 +86,7 @@ pub fn Ledger.begin(edit self, take wait: Wait, now: MonotonicTime) {
 pub fn Ledger.end(edit self, wait: WaitId) -> Bool {
   claim result == (old self).is_current(wait)
   claim if result { not @is_waiting(wait.task) } else { identical(self, old self) }
+  claim @differs_only_in(old self, wait.task)
 
   if not @is_current(wait) { return false }
   @entries.swap_remove(wait.task)
@@ -55,6 +105,8 @@ pub fn Ledger.give(edit self, grant: Grant) {
 
 // Counts a grant to one of this node's waits.
 pub fn Ledger.count(edit self, grant: Grant) {
+  claim @has_counted(old self, [grant]) and @differs_only_in(old self, grant.wait.task)
+
   // A grant that arrives late does nothing for its task's next wait.
   claim if not (old self).is_current(grant.wait) { identical(self, old self) }
 
@@ -62,15 +114,35 @@ pub fn Ledger.count(edit self, grant: Grant) {
 }
 
 pub fn Ledger.undelivered_grants(self) -> List<Grant> {
+  claim every grant: Grant { result.has(grant) == @is_undelivered(grant) }
+
   var grants = List<Grant>()
-  for giver, granted in @undelivered {
-    for wait in granted { grants.push(Grant { giver, wait }) }
+  for giver, _ in @undelivered {
+    invariant every grant: Grant {
+      grants.has(grant) == (@is_undelivered(grant) and not _rest.has(grant.giver))
+    }
+
+    grants.append(@undelivered_from(giver))
   }
 
   grants
 }
 
+fn Ledger.undelivered_from(self, giver: Task) -> List<Grant> {
+  claim every grant: Grant {
+    result.has(grant) == (grant.giver == giver and @is_undelivered(grant))
+  }
+
+  granted = @undelivered.get(giver) else return []
+  granted.keys().map(wait => Grant { giver, wait })
+}
+
 pub fn Ledger.forget(edit self, grant: Grant) {
+  claim identical(@entries, old @entries)
+  claim every other: Grant {
+    @is_undelivered(other) == (other != grant and (old self).is_undelivered(other))
+  }
+
   edit granted = @undelivered.get(grant.giver) else return
   granted.swap_remove(grant.wait)
   if granted.is_empty() { @undelivered.swap_remove(grant.giver) }
@@ -78,11 +150,20 @@ pub fn Ledger.forget(edit self, grant: Grant) {
 
 // When the oldest wait that still needs grants began.
 pub fn Ledger.oldest_start(self) -> MonotonicTime? {
+  claim every _, entry in @entries {
+    if entry.wait.needed > 0 { result is some(oldest) and oldest <= entry.since }
+  }
+
   @entries.filter_map((_, entry) => if entry.wait.needed > 0 { entry.since } else { none }).min()
 }
 
 // The waits that began no later than the cutoff, and still need grants.
 pub fn Ledger.waits_since(self, cutoff: MonotonicTime) -> List<WaitId> {
+  claim every wait: WaitId {
+    result.has(wait)
+      == (@is_current(wait) and @is_blocked(wait.task) and @entries[wait.task].since <= cutoff)
+  }
+
   @entries.filter_map((_, entry) => {
     if entry.since <= cutoff and entry.wait.needed > 0 { entry.wait.id } else { none }
   })
@@ -91,14 +172,22 @@ pub fn Ledger.waits_since(self, cutoff: MonotonicTime) -> List<WaitId> {
 // Returns the unsatisfied waits of these tasks, and of some others here that they lead to, with the
 // undelivered grants of each. Volunteering the others saves a probe a round trip for each link.
 pub fn Ledger.describe(self, tasks: [Task]) -> Snapshot {
+  claim @is_described_by(result, tasks)
+
   var seen = Snapshot {}
-  for task in tasks {
+  for at, task in tasks {
+    invariant @has_in_force(seen.waits)
+    invariant every done in tasks[..at] { seen.waits.has(done) == @is_blocked(done) }
+
     if @unsatisfied_wait(task) is some(wait) { seen.waits[task] = wait }
   }
 
   var leads = seen.waits.values().flat_map(wait => wait.awaited.keys())
   var allowance = max_volunteered_links
   while leads.pop() is some(task) {
+    invariant @has_in_force(seen.waits)
+    invariant every asked in tasks { seen.waits.has(asked) == @is_blocked(asked) }
+
     wait = @unsatisfied_wait(task) else continue
     if seen.waits.has(task) or wait.awaited.size > allowance { continue }
     allowance -= wait.awaited.size
@@ -107,8 +196,12 @@ pub fn Ledger.describe(self, tasks: [Task]) -> Snapshot {
   }
 
   for giver, _ in seen.waits {
-    granted = @undelivered.get(giver) else continue
-    for wait in granted { seen.grants.add(Grant { giver, wait }) }
+    invariant every grant: Grant {
+      seen.grants.has(grant)
+        == (seen.waits.has(grant.giver) and not _rest.has(grant.giver) and @is_undelivered(grant))
+    }
+
+    seen.grants.extend(@undelivered_from(giver))
   }
 
   seen

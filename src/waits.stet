@@ -29,6 +29,10 @@ pub data Grant { giver: Task, wait: WaitId }
 // How many of the awaited tasks have to grant a wait.
 pub type Need = all | any | at_least(Int)
 
+pub spec fn Need.count_among(self, task_count: Int) -> Int {
+  if self is :at_least(count) { count } else if self is :any { 1 } else { task_count }
+}
+
 // Returns none for a need that's negative, or more than so many tasks could meet.
 pub fn Need.out_of(self, task_count: Size) -> Size? {
   needed = match self {
@@ -47,6 +51,17 @@ pub data Wait {
   needed: Size,
   // A task that gives a grant while it waits isn't standing still, so that changes its wait too.
   grants_given: Size = 0,
+}
+
+// Whether this is what's left of `before`, once each awaited task among these givers has counted
+// once.
+pub spec fn Wait.has_counted(self, before: Wait, grants: [Grant]) -> Bool {
+  @id == before.id
+    and @needed == max(before.needed - (before.awaited.size - @awaited.size), 0)
+    and every giver: Task {
+      @awaited.has(giver)
+        == (before.awaited.has(giver) and not grants.has(Grant { giver, wait: @id }))
+    }
 }
 
 // Counts a grant, unless the giver isn't awaited or has been counted already.

@@ -87,13 +87,25 @@ pub proof fn stuck_tasks_never_proceed(seen: Snapshot, stuck: Set<Task>, order: 
   }
 }
 
-// For each task, the tasks that await it and that it hasn't granted.
-fn Snapshot.dependents(self) -> Map<Task, Set<Task>> {
-  claim every giver: Task {
+pub spec fn Snapshot.depends_on(self, waiter: Task, giver: Task) -> Bool {
+  @waits.get(waiter) is some(wait) and wait.awaited.has(giver) and not @has_granted(giver, wait)
+}
+
+spec fn is_listed(dependents: Map<Task, Set<Task>>, giver: Task, waiter: Task) -> Bool {
+  dependents.get(giver) is some(waiters) and waiters.has(waiter)
+}
+
+pub spec fn Snapshot.has_dependents(self, dependents: Map<Task, Set<Task>>) -> Bool {
+  every giver: Task {
     every waiter: Task {
-      is_listed(result, giver, waiter) == @depends_on(waiter, giver)
+      is_listed(dependents, giver, waiter) == @depends_on(waiter, giver)
     }
   }
+}
+
+// For each task, the tasks that await it and that it hasn't granted.
+pub fn Snapshot.dependents(self) -> Map<Task, Set<Task>> {
+  claim @has_dependents(result)
 
   var dependents = Map<Task, Set<Task>>()
   for waiter, wait in @waits {

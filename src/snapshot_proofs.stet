@@ -2,14 +2,6 @@
 
 part of snapshot
 
-spec fn Snapshot.depends_on(self, waiter: Task, giver: Task) -> Bool {
-  @waits.get(waiter) is some(wait) and wait.awaited.has(giver) and not @has_granted(giver, wait)
-}
-
-spec fn is_listed(dependents: Map<Task, Set<Task>>, giver: Task, waiter: Task) -> Bool {
-  dependents.get(giver) is some(waiters) and waiters.has(waiter)
-}
-
 spec fn Snapshot.are_shortfalls(self, shortfalls: Map<Task, Int>, suspects: Set<Task>) -> Bool {
   every task: Task {
     if @waits.get(task) is some(wait) {

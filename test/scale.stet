@@ -5,8 +5,9 @@ import deadlock { Detector, Finding, Output, Task }
 
 const node_count = 8
 
-// A spiral is a ring whose tasks also await the task before them on their own node.
-type Shape = ring | spiral | queue | pairs | barrier
+// A spiral is a ring whose tasks also await the task before them on their own node. A jam is a
+// queue whose head awaits itself.
+type Shape = ring | spiral | queue | jam | pairs | barrier
 
 // Node 0 has only task 0, so its probe has to follow a ring one link at a time.
 fn task(number: Int) -> Task {
@@ -18,6 +19,7 @@ fn Shape.awaited_by(self, number: Int, size: Size) -> List<Task> {
     :ring => [task((number + 1) % size)]
     :spiral => [task((number + 1) % size), task(max(number - (node_count - 1), 0))]
     :queue => [task(number + 1)]
+    :jam => [task(min(number + 1, size - 1))]
     :pairs => [task(number ^ 1)]
     :barrier => if number == 0 {
       List.filled_by(size - 1, other => task(other + 1))
@@ -29,9 +31,9 @@ fn Shape.awaited_by(self, number: Int, size: Size) -> List<Task> {
 
 // How many deadlocks the nodes report between them. A pair is found by both of its nodes.
 table expected_reports(shape: Shape, size: Size) -> Int {
-  :ring or :spiral or :barrier | _ => node_count
-  :queue                       | _ => 0
-  :pairs                       | _ => size - size % 2
+  :ring or :spiral or :jam or :barrier | _ => node_count
+  :queue                               | _ => 0
+  :pairs                               | _ => size - size % 2
 }
 
 fn probe_everywhere(shape: Shape, size: Size) -> List<Finding> {

@@ -9,6 +9,9 @@
 - **Does the "stuck set" include tasks that are only queued behind a deadlock?** Taken as no, and
   they're reported beside it. Otherwise the set, and so the victim, would depend on where a probe
   began. Each separate deadlock is a finding of its own, which only a change to its own waits voids.
+- **Does a changed wait also void a smaller deadlock that doesn't need it?** Taken as no, or a task
+  that keeps timing out and retrying could hide that deadlock forever. The finding with the changed
+  wait is voided, and unchanged waits that are stuck on each other without it are a new finding.
 
 ## Rules that must always hold
 1. A task is reported stuck only if too few of those it awaits can ever proceed. A grant that's
@@ -26,7 +29,7 @@
   reported.
 - A wait has changed if it ended, was replaced or got a grant, or if its task gave one.
 - A cycle that also awaits another deadlock is reported as stuck behind it, and only gets a victim
-  of its own once that one is broken.
+  of its own once that one is broken or voided.
 - A deadlock that grows is a new stuck set, and may get a second victim.
 - A task may await itself, which can be a deadlock of one.
 - A wait that needs no grants is accepted, and never probed. One that needs more than the tasks it

@@ -54,7 +54,7 @@ Both `tick` and `receive` return `messages` to carry and `findings` to act on.
 | `:deadlock(found)` | The tasks in `found.stuck` are confirmed to be stuck on each other. `found.victim` is the wait to abort. |
 | `:stuck_behind(tasks)` | These are confirmed to be stuck too, and await those deadlocks. |
 | `:all_clear(waits)` | These long waits could still be satisfied. |
-| `:voided(tasks)` | These looked stuck, but a wait changed or couldn't be rechecked. |
+| `:voided(tasks)` | These looked stuck, but a wait changed or couldn't be rechecked. Any that are stuck on each other even without that wait get a `:deadlock` too. |
 | `:unanswered(nodes)` | These nodes were silent, so there's no all clear. |
 
 The victim is the task with the highest number, and then the highest node, so number tasks by their

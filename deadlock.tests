@@ -120,6 +120,29 @@ test "a grant that the first check misses at both ends voids the finding" {
   expect cluster.carry(questions) == [:voided(Set.of([ann, bob]))]
 }
 
+test "a task that keeps retrying can't hide a deadlock that doesn't need it" {
+  var cluster = Cluster()
+  cluster.block(ann, :all, [bob, cat])
+  victim = cluster.block(bob, :all, [ann])
+  var attempt = cluster.block(cat, :all, [ann])
+  cluster.now += 1s
+
+  // Cat times out and waits again between any two messages, so no two checks see the same wait.
+  var output = cluster.nodes[1].tick(cluster.now)
+  while output.messages.pop() is some(envelope) {
+    cluster.nodes[2].end_wait(attempt)
+    attempt = cluster.block(cat, :all, [ann])
+    more = cluster.deliver(envelope)
+    output.messages.extend(more.messages)
+    output.findings.extend(more.findings)
+  }
+
+  expect output.findings is [:voided(voided), :deadlock(found)]
+    and voided.keys() == [ann, bob, cat]
+    and found.stuck.keys() == [ann, bob]
+    and found.victim == victim
+}
+
 test "a grant is sent until it's counted, or its node is forgotten" {
   var cluster = Cluster()
   wait = cluster.block(ann, :all, [bob])

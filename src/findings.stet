@@ -15,7 +15,8 @@ pub type Finding =
   | deadlock(Deadlock)
   // These are confirmed to be stuck too, and await the deadlocks that were found with them.
   | stuck_behind(Set<Task>)
-  // These looked stuck, but a wait changed between the checks, or couldn't be checked again.
+  // These looked stuck, but a wait changed between the checks, or couldn't be checked again. If
+  // some of them are stuck on each other even without that wait, they're a deadlock of their own.
   | voided(Set<Task>)
   // These nodes didn't answer in time, so there may be deadlocks that the probe didn't find.
   | unanswered(Set<NodeId>)
@@ -66,17 +67,21 @@ pub fn Suspicion.conclude(
 
   // Each knot is judged alone, so that waits which come and go elsewhere can't hide it forever.
   var findings = List<Finding>(), knotted = Set<Task>()
-  for knot in knots_among(@seen, @suspects) {
+  nothing_changed = @is_unchanged(@suspects, rechecked)
+  var knots = knots_among(@seen, @suspects)
+  for knot in knots {
     knotted.add_all(knot)
-    is_confirmed = @is_unchanged(knot, rechecked)
-    findings.push(if is_confirmed { :deadlock(deadlock_of(@seen, knot)) } else { :voided(knot) })
+    if not nothing_changed and not @is_unchanged(knot, rechecked) { findings.push(:voided(knot)) }
   }
+
+  // Nor can a wait that comes and goes in a knot hide others that are stuck without it.
+  if not nothing_changed { knots = knots_among(@seen, @still_stuck(rechecked)) }
+  for knot in take knots { findings.push(:deadlock(deadlock_of(@seen, knot))) }
 
   // The rest may only be stuck because of the knots, so a change to any suspect voids this.
   behind = @suspects.difference(knotted)
   if not behind.is_empty() {
-    is_confirmed = @is_unchanged(@suspects, rechecked)
-    findings.push(if is_confirmed { :stuck_behind(behind) } else { :voided(behind) })
+    findings.push(if nothing_changed { :stuck_behind(behind) } else { :voided(behind) })
   }
 
   clear = probed.filter(wait => not @suspects.has(wait.task))
@@ -87,6 +92,15 @@ pub fn Suspicion.conclude(
   }
 
   findings
+}
+
+// The suspects that would be stuck even if each task whose wait changed could proceed.
+fn Suspicion.still_stuck(self, rechecked: Map<Task, Wait>) -> Set<Task> {
+  claim @seen.is_stuck_set(result) and @stood_still(result, rechecked)
+
+  waits = @seen.waits.filter((task, wait) => rechecked.get(task) == wait)
+  unchanged = Snapshot { waits, grants: @seen.grants }
+  unchanged.stuck_tasks()
 }
 
 fn Suspicion.is_unchanged(self, tasks: Set<Task>, rechecked: Map<Task, Wait>) -> Bool {

@@ -35,6 +35,8 @@ type World {
   tasks: List<Task>,
   waits: Waits = Map(),
   ended: List<WaitId> = [],
+  // In a calm, this task times out and waits again between any two messages.
+  restless: Task? = none,
   network: List<Envelope> = [],
   // The victim that was suggested for each stuck set.
   victims: Map<List<Task>, Task> = Map(),
@@ -162,11 +164,10 @@ fn World.begin_wait(edit self, task: Task) {
 
   // Tasks that await themselves would crowd out the other deadlocks, unless they were rare.
   if awaited.has(task) and @rng.below(10) > 0 { return }
-  @block(task, awaited)
+  @block(task, 1 + @rng.below(awaited.size), awaited)
 }
 
-fn World.block(edit self, task: Task, take awaited: Set<Task>) {
-  needed = 1 + @rng.below(awaited.size)
+fn World.block(edit self, task: Task, needed: Int, take awaited: Set<Task>) {
   need: Need = if needed == awaited.size {
     :all
   } else if needed == 1 {
@@ -190,7 +191,7 @@ fn World.block_in_a_ring(edit self) {
       for _ in 0..@rng.below(60) { awaited.add(@any_task()) }
     }
 
-    @block(task, awaited)
+    @block(task, 1 + @rng.below(awaited.size), awaited)
   }
 }
 
@@ -199,6 +200,15 @@ fn World.end_wait(edit self, task: Task) {
   @nodes[task.node].detector.end_wait(wait.id)
   @ended.push(wait.id)
   @remember()
+}
+
+fn World.retry(edit self, task: Task) {
+  wait = @waits.get(task) else return
+  if wait.is_satisfied() { return }
+  awaited = wait.awaited.difference(wait.granted)
+  needed = wait.needed - wait.granted.size
+  @end_wait(task)
+  @block(task, needed, awaited)
 }
 
 // The node comes back with new tasks, while messages to and from its old self are still about.
@@ -308,12 +318,15 @@ fn World.run_in_turmoil(edit self, steps: Size) {
   }
 }
 
-// No task does anything but be aborted, and every message arrives.
+// No task but a restless one does anything but be aborted, and every message arrives.
 fn World.run_in_calm(edit self, periods: Size) {
   for _ in 0..periods {
     @now += longest_period
     for node in @nodes.keys() { @tick(node) }
-    while @network.pop() is some(envelope) { @deliver(envelope) }
+    while @network.pop() is some(envelope) {
+      if @restless is some(task) { @retry(task) }
+      @deliver(envelope)
+    }
   }
 }
 
@@ -354,6 +367,14 @@ test "no finding is false, and every deadlock is broken in the end" (
   task_count: TaskCount,
 ) {
   _ = run_world(seed, task_count, 5000)
+}
+
+test "every deadlock is broken while one task keeps retrying" (seed: Int, task_count: TaskCount) {
+  var world = World(seed, task_count)
+  for task in copy world.tasks { world.begin_wait(task) }
+  world.restless = world.any_task()
+  world.run_in_calm(1 + task_count)
+  expect stuck_among(world.waits.filter((task, _) => task != world.restless)).is_empty()
 }
 
 test "a cluster settles after a restart has lost a grant" { _ = run_world(124554051614, 3, 5000) }

@@ -4,7 +4,12 @@
 // been one. The second starts only after the first has ended. Waits that are the same in both were
 // therefore all in force together, at the moment between them.
 
-import ./knots { Deadlock, deadlock_of, knots_among }
+part findings_proofs
+
+import ./knots {
+  Deadlock, are_knots_among, await_each_other, deadlock_of, includes_one_of, is_closed, is_knot,
+  knots_among,
+}
 import ./snapshot { Snapshot }
 import ./waits { NodeId, Task, Wait, WaitId }
 
@@ -32,27 +37,107 @@ pub fn Suspicion.new(take seen: Snapshot) -> Suspicion {
   Suspicion { seen, suspects }
 }
 
-// Whether both checks saw each of these tasks in the same wait, with the same grants.
+// Whether both checks saw a task in the same wait, with the same grants.
+pub spec fn Suspicion.is_same_in(self, rechecked: Map<Task, Wait>, task: Task) -> Bool {
+  opaque
+  rechecked.has(task) and rechecked.get(task) == @seen.waits.get(task)
+}
+
 pub spec fn Suspicion.stood_still(self, tasks: Set<Task>, rechecked: Map<Task, Wait>) -> Bool {
-  every task in tasks {
-    rechecked.has(task) and rechecked.get(task) == @seen.waits.get(task)
-  }
+  every task in tasks { @is_same_in(rechecked, task) }
+}
+
+pub spec fn Suspicion.stayed_stuck(self, tasks: Set<Task>, rechecked: Map<Task, Wait>) -> Bool {
+  @seen.is_stuck_set(tasks) and @stood_still(tasks, rechecked)
 }
 
 // What has to be true for each kind of finding to be reported.
 pub spec fn Suspicion.justifies(
   self,
   finding: Finding,
+  probed: [WaitId],
   rechecked: Map<Task, Wait>,
   silent: Set<NodeId>,
 ) -> Bool {
   match finding {
-    :all_clear(clear) => silent.is_empty() and every wait in clear { not @suspects.has(wait.task) }
-    :deadlock(found) => @seen.is_stuck_set(found.stuck) and @stood_still(found.stuck, rechecked)
+    :all_clear(clear) => silent.is_empty()
+      and every wait in clear { probed.has(wait) and not @suspects.has(wait.task) }
+    :deadlock(found) => @confirms(found, rechecked)
     :stuck_behind(tasks) => @stood_still(@suspects, rechecked)
       and every task in tasks { @suspects.has(task) }
     :voided(_) => not @stood_still(@suspects, rechecked)
-    :unanswered(nodes) => nodes == silent
+    :unanswered(nodes) => nodes == silent and not silent.is_empty()
+  }
+}
+
+// Whether its tasks were stuck on each other in both checks, and its victim is one of those waits.
+pub spec fn Suspicion.confirms(self, found: Deadlock, rechecked: Map<Task, Wait>) -> Bool {
+  @stayed_stuck(found.stuck, rechecked)
+    and await_each_other(@seen, found.stuck)
+    and @seen.waits.get(found.victim.task) is some(wait)
+    and wait.id.stamp == found.victim.stamp
+}
+
+// Whether some deadlock among the findings has only tasks of this group.
+pub spec fn has_deadlock_in(findings: [Finding], group: Set<Task>) -> Bool {
+  any finding in findings {
+    finding is :deadlock(found) and every task in found.stuck { group.has(task) }
+  }
+}
+
+// Whether any tasks that stayed stuck get a deadlock reported. It's one of their own, unless they
+// also await some other suspect whose wait stood still.
+pub spec fn Suspicion.misses_no_deadlock(
+  self,
+  findings: [Finding],
+  rechecked: Map<Task, Wait>,
+) -> Bool {
+  opaque
+  every group: Set<Task> {
+    if not group.is_empty() and @stayed_stuck(group, rechecked) {
+      has_deadlock_in(findings, @suspects)
+        and if @stands_alone(group, rechecked) { has_deadlock_in(findings, group) }
+    }
+  }
+}
+
+spec fn Suspicion.stands_alone(self, group: Set<Task>, rechecked: Map<Task, Wait>) -> Bool {
+  every task in group {
+    every giver in @suspects {
+      if @seen.depends_on(task, giver) { group.has(giver) or not @is_same_in(rechecked, giver) }
+    }
+  }
+}
+
+// Whether the findings say nothing but what the checks justify, and leave nothing out.
+pub spec fn Suspicion.is_concluded_by(
+  self,
+  findings: [Finding],
+  probed: [WaitId],
+  rechecked: Map<Task, Wait>,
+  silent: Set<NodeId>,
+) -> Bool {
+  opaque
+  (every finding in findings { @justifies(finding, probed, rechecked, silent) })
+    and @misses_no_deadlock(findings, rechecked)
+    and (every task in @suspects {
+      any finding in findings { finding.names(task) }
+    })
+    and if silent.is_empty() {
+      every wait in probed {
+        @suspects.has(wait.task)
+          or any finding in findings { finding is :all_clear(clear) and clear.has(wait) }
+      }
+    } else {
+      any finding in findings { finding is :unanswered(_) }
+    }
+}
+
+spec fn Finding.names(self, suspect: Task) -> Bool {
+  match self {
+    :deadlock(found) => found.stuck.has(suspect)
+    :stuck_behind(tasks) | :voided(tasks) => tasks.has(suspect)
+    :all_clear(_) | :unanswered(_) => false
   }
 }
 
@@ -63,27 +148,10 @@ pub fn Suspicion.conclude(
   rechecked: Map<Task, Wait>,
   silent: Set<NodeId>,
 ) -> List<Finding> {
-  claim every finding in result { @justifies(finding, rechecked, silent) }
+  claim @is_concluded_by(result, probed, rechecked, silent)
 
-  // Each knot is judged alone, so that waits which come and go elsewhere can't hide it forever.
-  var findings = List<Finding>(), knotted = Set<Task>()
-  nothing_changed = @is_unchanged(@suspects, rechecked)
-  var knots = knots_among(@seen, @suspects)
-  for knot in knots {
-    knotted.add_all(knot)
-    if not nothing_changed and not @is_unchanged(knot, rechecked) { findings.push(:voided(knot)) }
-  }
-
-  // Nor can a wait that comes and goes in a knot hide others that are stuck without it.
-  if not nothing_changed { knots = knots_among(@seen, @still_stuck(rechecked)) }
-  for knot in take knots { findings.push(:deadlock(deadlock_of(@seen, knot))) }
-
-  // The rest may only be stuck because of the knots, so a change to any suspect voids this.
-  behind = @suspects.difference(knotted)
-  if not behind.is_empty() {
-    findings.push(if nothing_changed { :stuck_behind(behind) } else { :voided(behind) })
-  }
-
+  var findings = @judge_suspects(rechecked)
+  spec verdicts = findings
   clear = probed.filter(wait => not @suspects.has(wait.task))
   if not silent.is_empty() {
     findings.push(:unanswered(silent))
@@ -91,15 +159,121 @@ pub fn Suspicion.conclude(
     findings.push(:all_clear(clear))
   }
 
+  prove every group: Set<Task> {
+    if has_deadlock_in(verdicts, group) { has_deadlock_in(findings, group) }
+  }
+
+  prove @misses_no_deadlock(findings, rechecked)
+  prove every finding in findings { @justifies(finding, probed, rechecked, silent) }
+  findings
+}
+
+fn Suspicion.judge_suspects(self, rechecked: Map<Task, Wait>) -> List<Finding> {
+  claim every finding in result {
+    finding is not :all_clear(_) and @justifies(finding, [], rechecked, Set())
+  }
+
+  claim @misses_no_deadlock(result, rechecked)
+  claim every task in @suspects {
+    any finding in result { finding.names(task) }
+  }
+
+  knots = knots_among(@seen, @suspects)
+  behind = outside_all(@suspects, knots)
+  if @is_unchanged(@suspects, rechecked) {
+    var findings = @deadlocks_of(knots, proof_only(@suspects), proof_only(rechecked))
+    spec deadlocks = findings
+    if not behind.is_empty() { findings.push(:stuck_behind(behind)) }
+    prove every group: Set<Task> {
+      if has_deadlock_in(deadlocks, group) { has_deadlock_in(findings, group) }
+    }
+
+    return findings
+  }
+
+  // A changed wait voids its knot. But one that comes and goes mustn't hide a deadlock forever, so
+  // the unchanged waits are searched again by themselves.
+  var findings: List<Finding> =
+    knots.filter(knot => not @is_unchanged(knot, rechecked)).map(knot => Finding.voided(knot))
+  steady = @still_stuck(rechecked)
+  steady_knots = knots_among(@seen, steady)
+  spec found_again = steady_knots
+  deadlocks = @deadlocks_of(steady_knots, proof_only(steady), proof_only(rechecked))
+  spec confirmed = deadlocks
+  prove every knot in knots {
+    if @stood_still(knot, rechecked) {
+      every task in knot {
+        any finding in confirmed { finding.names(task) }
+      }
+    }
+  } by {
+    an_unchanged_knot_is_found_again(self, knot, confirmed, found_again, steady, rechecked)
+  }
+
+  findings.append(deadlocks)
+
+  // The rest may only be stuck because of the knots, so a change to any suspect voids them.
+  if not behind.is_empty() { findings.push(:voided(behind)) }
+  prove every group: Set<Task> {
+    if has_deadlock_in(confirmed, group) { has_deadlock_in(findings, group) }
+  }
+
+  findings
+}
+
+fn outside_all(tasks: Set<Task>, knots: [Set<Task>]) -> Set<Task> {
+  claim every task: Task {
+    result.has(task) == (tasks.has(task) and every knot in knots { not knot.has(task) })
+  }
+
+  var knotted = Set<Task>()
+  for at, knot in knots {
+    invariant every task: Task {
+      knotted.has(task) == any done in knots[..at] { done.has(task) }
+    }
+
+    knotted.add_all(knot)
+  }
+
+  tasks.difference(knotted)
+}
+
+// Makes a finding of each knot among `steady`, which has all the tasks that stayed stuck.
+fn Suspicion.deadlocks_of(
+  self,
+  take knots: List<Set<Task>>,
+  steady: ProofOnly<Set<Task>>,
+  rechecked: ProofOnly<Map<Task, Wait>>,
+) -> List<Finding> {
+  proved require @is_all_that_stayed_stuck(steady, rechecked), are_knots_among(@seen, steady, knots)
+  claim every finding in result { finding is :deadlock(found) and @confirms(found, rechecked) }
+  claim are_deadlocks_of(result, old knots)
+  claim @misses_no_deadlock(result, rechecked)
+
+  var findings = List<Finding>()
+  for at, knot in take knots {
+    invariant are_deadlocks_of(findings, (old knots)[..at])
+    invariant every finding in findings {
+      finding is :deadlock(found) and @confirms(found, rechecked)
+    }
+
+    findings.push(:deadlock(deadlock_of(@seen, knot)))
+  }
+
+  proof all_knots_are_enough(self, findings, old knots, steady, rechecked)
   findings
 }
 
 // The suspects that would be stuck even if each task whose wait changed could proceed.
 fn Suspicion.still_stuck(self, rechecked: Map<Task, Wait>) -> Set<Task> {
-  claim @seen.is_stuck_set(result) and @stood_still(result, rechecked)
+  claim @is_all_that_stayed_stuck(result, rechecked)
 
   waits = @seen.waits.filter((task, wait) => rechecked.get(task) == wait)
   unchanged = Snapshot { waits, grants: @seen.grants }
+  prove every group: Set<Task> {
+    if @stayed_stuck(group, rechecked) { unchanged.is_stuck_set(group) }
+  }
+
   unchanged.stuck_tasks()
 }
 

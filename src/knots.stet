@@ -30,8 +30,8 @@ pub fn deadlock_of(seen: Snapshot, take knot: Set<Task>) -> Deadlock {
 // Whether the group is a part of `stuck` that awaits nothing from the rest of it.
 pub spec fn is_closed(seen: Snapshot, group: Set<Task>, stuck: Set<Task>) -> Bool {
   every task in group {
-    stuck.has(task) and seen.waits.get(task) is some(wait) and every giver in wait.awaited {
-      group.has(giver) or not stuck.has(giver) or seen.has_granted(giver, wait)
+    stuck.has(task) and seen.waits.has(task) and every giver in stuck {
+      if seen.depends_on(task, giver) { group.has(giver) }
     }
   }
 }
@@ -56,20 +56,23 @@ pub spec fn includes_one_of(group: Set<Task>, knots: [Set<Task>]) -> Bool {
   }
 }
 
+// Whether each of these is a knot, and none is left out, so that every stuck task is in one of them
+// or waits for one.
+pub spec fn are_knots_among(seen: Snapshot, stuck: Set<Task>, knots: [Set<Task>]) -> Bool {
+  knots.is_empty() == stuck.is_empty()
+    and (every knot in knots { seen.is_stuck_set(knot) and is_knot(seen, knot, stuck) })
+    and every group: Set<Task> {
+      if is_closed(seen, group, stuck) and not group.is_empty() { includes_one_of(group, knots) }
+    }
+}
+
 // Returns the knots among the stuck tasks. Each has its tasks in order.
 //
 // A task is in a knot if all that it waits for wait for it. Either way, no other knot can have a
 // task that waits for it, so those are set aside, and each task is searched just once.
 pub fn knots_among(seen: Snapshot, stuck: Set<Task>) -> List<Set<Task>> {
   proved require seen.is_stuck_set(stuck)
-  claim every knot in result { seen.is_stuck_set(knot) and is_knot(seen, knot, stuck) }
-
-  // None is left out, so every stuck task is in one of these knots or waits for one.
-  claim every group: Set<Task> {
-    if is_closed(seen, group, stuck) and not group.is_empty() { includes_one_of(group, result) }
-  }
-
-  claim result.is_empty() == stuck.is_empty()
+  claim are_knots_among(seen, stuck, result)
 
   if stuck.is_empty() { return [] }
   dependents = seen.dependents()

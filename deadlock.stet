@@ -58,6 +58,7 @@ pub type Detector {
   claim every grant: Grant {
     if @ledger.is_undelivered(grant) { grant.giver.node == @node }
   }
+  claim if @running is some(running) { running.is_under_way() and running.node() == @node }
   claim every method {
     @last_stamp.incarnation == old @last_stamp.incarnation
       and @last_stamp.serial >= old @last_stamp.serial

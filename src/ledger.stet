@@ -62,6 +62,7 @@ pub spec fn Ledger.has_in_force(self, waits: Map<Task, Wait>) -> Bool {
 // each that's blocked, only waits that are in force, and just the undelivered grants of their
 // tasks.
 pub spec fn Ledger.is_described_by(self, seen: Snapshot, asked: [Task]) -> Bool {
+  opaque
   (every task in asked { seen.waits.has(task) == @is_blocked(task) })
     and @has_in_force(seen.waits)
     and every grant: Grant {

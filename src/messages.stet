@@ -41,6 +41,10 @@ pub fn Message.envelope(self) -> Envelope {
 }
 
 pub fn read_message(payload: [u8], receiver: NodeId) -> Message fails MessageError {
+  claim if succeeds and result.body is :answer(answer) {
+    every task, _ in answer.seen.waits { task.node == result.sender }
+  }
+
   message = bytes.try_decode<Message>(payload) else fail :malformed
   if message.receiver != receiver { fail :meant_for(message.receiver) }
   if not message.is_first_hand() { fail :malformed }

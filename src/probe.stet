@@ -3,9 +3,12 @@
 // It works in rounds, each of which has one question for each node that it needs to hear from. It
 // gathers waits until a round leads to no new task, and then spends one more round on the recheck.
 
+part probe_proofs
+
 import ./findings { Finding, Suspicion }
 import ./ledger { Ledger }
 import ./messages { Answer, Message, Question, RoundId }
+import ./readings { Reading, Record, adds_only_readings_of, are_grants_of, are_waits_of, was_asked }
 import ./snapshot { Snapshot }
 import ./waits { NodeId, Stamp, Task, Wait, WaitId }
 
@@ -27,8 +30,24 @@ type Phase = gathering(Gathering) | rechecking(Recheck)
 
 // `frontier` has the tasks that nobody has been asked about yet, and `met` all that were ever in
 // it.
-type Gathering { seen: Snapshot = Snapshot {}, frontier: List<Task>, met: Set<Task> }
-type Recheck { suspicion: Suspicion, waits: Map<Task, Wait> = Map() }
+type Gathering {
+  seen: Snapshot = Snapshot {},
+  frontier: List<Task>,
+  met: Set<Task>,
+  readings: ProofOnly<List<Reading>> = proof_only([]),
+}
+  claim are_waits_of(@readings, @seen.waits) and are_grants_of(@readings, @seen.grants)
+  claim every _, wait in @seen.waits {
+    every giver in wait.awaited { @met.has(giver) }
+  }
+
+type Recheck {
+  suspicion: Suspicion,
+  waits: Map<Task, Wait> = Map(),
+  first: ProofOnly<List<Reading>>,
+  second: ProofOnly<List<Reading>> = proof_only([]),
+}
+  claim are_waits_of(@second, @waits)
 
 type Rounds {
   node: NodeId,
@@ -40,8 +59,44 @@ type Rounds {
   // Nodes that missed a round aren't asked again, so that each delays the probe only once.
   silent: Set<NodeId> = Set(),
 }
+  claim every asked, _ in @unanswered { asked != @node and not @silent.has(asked) }
+
+pub spec fn Probe.node(self) -> NodeId { @rounds.node }
+
+pub spec fn Probe.record(self) -> Record {
+  match @phase {
+    :gathering(gathering) => Record {
+      probed: @probed,
+      first: gathering.readings,
+      second: [],
+      silent: @rounds.silent,
+    }
+    :rechecking(recheck) => Record {
+      probed: @probed,
+      first: recheck.first,
+      second: recheck.second,
+      silent: @rounds.silent,
+    }
+  }
+}
+
+// Its record once it has heard an answer, which only counts if it's to a question that's still
+// open.
+pub spec fn Probe.record_after(self, sender: NodeId, answer: Answer) -> Record {
+  record = @record()
+  asked = @rounds.unanswered.get(sender) else return record
+  if answer.round != @rounds.current { return record }
+  reading = Reading { node: sender, round: answer.round, asked, seen: answer.seen }
+  match @phase {
+    :gathering(_) => Record { ..record, first: record.first + [reading] }
+    :rechecking(_) => Record { ..record, second: record.second + [reading] }
+  }
+}
 
 pub fn Probe.new(node: NodeId, stamp: Stamp, timing: Timing, take probed: List<WaitId>) -> Probe {
+  claim result.is_under_way() and result.node() == node
+  claim result.record().probed == old probed and result.record().is_blank()
+
   tasks = probed.map(wait => wait.task)
   Probe {
     probed,
@@ -51,36 +106,64 @@ pub fn Probe.new(node: NodeId, stamp: Stamp, timing: Timing, take probed: List<W
 }
 
 pub fn Probe.hear(edit self, sender: NodeId, take answer: Answer) {
+  proved require @is_under_way(), every task, _ in answer.seen.waits { task.node == sender }
+  claim @is_under_way() and @node() == (old self).node()
+  claim identical(@record(), (old self).record_after(sender, old answer))
+
   // A late answer to the first check, or to an earlier probe, can't pass for the second check.
   claim if old answer.round != old @rounds.current { identical(self, old self) }
 
   if answer.round != @rounds.current or not @rounds.unanswered.has(sender) { return }
+  spec reading = Reading {
+    node: sender,
+    round: answer.round,
+    asked: @rounds.unanswered[sender],
+    seen: answer.seen,
+  }
+
   @rounds.unanswered.swap_remove(sender)
   match edit @phase {
-    :gathering(gathering) => gathering.add(answer.seen)
-    :rechecking(recheck) => recheck.add(answer.seen)
+    :gathering(gathering) => gathering.add(answer.seen, proof_only(reading))
+    :rechecking(recheck) => recheck.add(answer.seen, proof_only(reading))
   }
 }
 
 // Goes as far as the answers so far allow. Returns the findings if that's the end of the probe.
 pub fn Probe.advance(edit self, ledger: Ledger, now: MonotonicTime) -> List<Finding>? {
+  proved require @is_under_way()
+  claim @node() == (old self).node() and @record().follows((old self).record(), @node(), ledger)
+  claim if result is some(findings) { @record().supports(findings) } else { @is_under_way() }
+
+  // It only goes on while some node still has time to answer.
+  claim if result is none { @rounds.is_open() and now <= @rounds.give_up_at }
+
   @rounds.give_up_if_late(now)
+  prove @is_under_way()
   if @rounds.is_open() { return none }
 
   if edit @phase is :gathering(gathering) {
-    @rounds.ask_about(gathering.explore(ledger), now)
+    @rounds.ask_about(gathering.explore(ledger, proof_only(@rounds)), now)
+    prove gathering.is_on_track(@probed, @rounds)
     if @rounds.is_open() { return none }
 
-    suspicion = Suspicion(replace(edit gathering.seen, Snapshot {}))
+    prove Record {
+      probed: @probed,
+      first: gathering.readings,
+      second: [],
+      silent: @rounds.silent,
+    }.has_gathered(gathering.seen)
+
+    Gathering { seen, readings, .. } =
+      replace(edit gathering, Gathering { frontier: [], met: Set() })
+    suspicion = Suspicion(seen)
     @rounds.ask_about(suspicion.suspects.keys(), now)
-    @phase = :rechecking(Recheck { suspicion })
+    @phase = :rechecking(Recheck { suspicion, first: readings })
+    prove @is_under_way()
     if @rounds.is_open() { return none }
   }
 
-  // This node's own waits are rechecked last, so that the findings are up to date about them.
   :rechecking(recheck) = edit @phase else panic("the gathering has ended")
-  recheck.add(ledger.describe(recheck.suspicion.suspects.keys()))
-  recheck.suspicion.conclude(@probed, recheck.waits, @rounds.silent)
+  recheck.finish(ledger, @probed, @rounds)
 }
 
 // Returns the questions that it's time to send, or to send again.
@@ -96,41 +179,127 @@ pub fn Probe.take_due_questions(edit self, now: MonotonicTime) -> List<Message> 
   })
 }
 
-fn Gathering.add(edit self, take news: Snapshot) {
+fn Gathering.add(edit self, take news: Snapshot, reading: ProofOnly<Reading>) {
+  proved require identical(reading.seen, news)
+  claim identical(@readings, old @readings + [reading])
+  claim every task: Task {
+    if (old self).has_read(task) { @has_read(task) }
+  }
+
+  claim has_grown(@met, @frontier, old @met, old @frontier)
+
   Snapshot { waits, grants } = take news
   @seen.grants.add_all(grants)
-  for (task, wait) in take waits.into_list() {
-    if @seen.waits.has(task) { continue }
-    for awaited in wait.awaited {
-      if @met.add(awaited) { @frontier.push(awaited) }
+  entries = waits.into_list()
+  spec all = entries
+  for at, (task, wait) in take entries {
+    invariant has_grown(@met, @frontier, old @met, old @frontier)
+    invariant every _, known in @seen.waits {
+      every giver in known.awaited { @met.has(giver) }
     }
 
+    invariant has_merged(@seen.waits, old @seen.waits, reading.seen.waits)
+    invariant every done in all[..at] { @seen.waits.has(done.0) }
+
+    if @seen.waits.has(task) { continue }
+    meet(edit @met, edit @frontier, wait.awaited)
     @seen.waits[task] = wait
+  }
+
+  proof merging_adds_a_reading(@readings, reading, old @seen.waits, @seen.waits)
+  @readings = proof_only(@readings + [reading])
+}
+
+// Puts those of the tasks that are new in the frontier.
+fn meet(edit met: Set<Task>, edit frontier: List<Task>, tasks: Set<Task>) {
+  claim has_grown(met, frontier, old met, old frontier) and every task in tasks { met.has(task) }
+
+  for task in tasks {
+    invariant has_grown(met, frontier, old met, old frontier)
+    invariant every done in tasks { _rest.has(done) or met.has(done) }
+
+    if met.add(task) { frontier.push(task) }
   }
 }
 
 // Follows the frontier as far as this node's ledger goes, and returns the tasks that it stops at.
-fn Gathering.explore(edit self, ledger: Ledger) -> List<Task> {
+fn Gathering.explore(edit self, ledger: Ledger, rounds: ProofOnly<Rounds>) -> List<Task> {
+  claim @frontier.is_empty() and @has_explored(old self, result, ledger, rounds)
+
   var reached = List<Task>()
   while not @frontier.is_empty() {
+    invariant @has_explored(old self, reached, ledger, rounds)
+
+    spec before = self
     tasks = replace(edit @frontier, []).filter(task => not @seen.waits.has(task))
-    @add(ledger.describe(tasks))
+    news = ledger.describe(tasks)
+    spec reading = rounds.own_reading(tasks, news)
+    @add(news, proof_only(reading))
+    prove every task in tasks { task.node != rounds.node or was_asked(@readings, task) } by {
+      prove identical(@readings[@readings.size - 1], reading)
+    }
+
     reached.append(tasks.filter(task => not @seen.waits.has(task)))
+    prove every task in before.frontier { @seen.waits.has(task) or tasks.has(task) }
+    prove every task in tasks { @seen.waits.has(task) or reached.has(task) }
+    prove every task in before.frontier {
+      @has_read(task) or (task.node != rounds.node and reached.has(task))
+    }
   }
 
   reached
 }
 
-fn Recheck.add(edit self, take news: Snapshot) {
-  for (task, wait) in take news.waits.into_list() { @waits[task] = wait }
+fn Recheck.add(edit self, take news: Snapshot, reading: ProofOnly<Reading>) {
+  proved require identical(reading.seen, news)
+  claim identical(@second, old @second + [reading])
+    and has_merged(@waits, old @waits, reading.seen.waits)
+  claim identical(@first, old @first) and identical(@suspicion, old @suspicion)
+
+  entries = news.waits.into_list()
+  spec all = entries
+  for at, (task, wait) in take entries {
+    invariant has_merged(@waits, old @waits, reading.seen.waits)
+    invariant every done in all[..at] { @waits.has(done.0) }
+
+    @waits[task] = wait
+  }
+
+  proof merging_adds_a_reading(@second, reading, old @waits, @waits)
+  @second = proof_only(@second + [reading])
+}
+
+// This node's own waits are rechecked last, so that the findings are up to date about them.
+fn Recheck.finish(edit self, ledger: Ledger, probed: [WaitId], rounds: Rounds) -> List<Finding> {
+  proved require @is_on_track(probed, rounds), not rounds.is_open()
+  claim identical(@first, old @first)
+    and adds_only_readings_of(ledger, rounds.node, old @second, @second)
+  claim Record { probed, first: @first, second: @second, silent: rounds.silent }.supports(result)
+
+  suspects = @suspicion.suspects.keys()
+  news = ledger.describe(suspects)
+  spec reading = rounds.own_reading(suspects, news)
+  @add(news, proof_only(reading))
+  prove identical(@second[@second.size - 1], reading)
+  prove Record { probed, first: @first, second: @second, silent: rounds.silent }.has_checks(
+    @suspicion, @waits,
+  )
+  @suspicion.conclude(probed, @waits, rounds.silent)
 }
 
 // Starts the next round, which asks the other nodes about those of these tasks that are theirs.
 fn Rounds.ask_about(edit self, tasks: [Task], now: MonotonicTime) {
+  claim @node == old @node and identical(@silent, old @silent) and now <= @give_up_at
+  claim @current.probe == old @current.probe and @current.number > old @current.number
+  claim every task in tasks { task.node == @node or @accounts_for(task) }
+
   @current.number += 1
   @send_at = now
   @give_up_at = now + @timing.give_up_after
-  for task in tasks {
+  for at, task in tasks {
+    invariant every asked, _ in @unanswered { asked != @node and not @silent.has(asked) }
+    invariant every done in tasks[..at] { done.node == @node or @accounts_for(done) }
+
     if task.node != @node and not @silent.has(task.node) {
       @unanswered.get_or_insert(task.node, []).push(task)
     }
@@ -141,6 +310,16 @@ fn Rounds.is_open(self) -> Bool { not @unanswered.is_empty() }
 
 // A silent node's tasks count as able to proceed, which can hide a deadlock but can't invent one.
 fn Rounds.give_up_if_late(edit self, now: MonotonicTime) {
+  claim @node == old @node and @current == old @current and (now < @give_up_at or not @is_open())
+  claim every node: NodeId {
+    @silent.has(node)
+      == ((old @silent).has(node) or (now >= old @give_up_at and (old @unanswered).has(node)))
+  }
+
+  claim every task: Task {
+    if (old self).accounts_for(task) { @accounts_for(task) }
+  }
+
   if now < @give_up_at { return }
   @silent.extend(@unanswered.keys())
   @unanswered.clear()

@@ -1,0 +1,109 @@
+// All that a probe has read, and what its findings have to be for that. Only proofs use this.
+
+import ./findings { Finding, Suspicion }
+import ./ledger { Ledger }
+import ./messages { RoundId }
+import ./snapshot { Snapshot }
+import ./waits { Grant, NodeId, Task, Wait, WaitId }
+
+// What one node's ledger said in one round, when it was asked about some tasks.
+pub spec data Reading { node: NodeId, round: RoundId, asked: List<Task>, seen: Snapshot }
+
+// The readings of a probe's first check and of its second.
+pub spec data Record {
+  probed: List<WaitId>,
+  first: List<Reading>,
+  second: List<Reading>,
+  silent: Set<NodeId>,
+}
+
+pub spec fn Record.is_blank(self) -> Bool {
+  @first.is_empty() and @second.is_empty() and @silent.is_empty()
+}
+
+// Whether it's the same probe's record as `before`, and all that's new was read from this ledger.
+pub spec fn Record.follows(self, before: Record, node: NodeId, ledger: Ledger) -> Bool {
+  @probed == before.probed
+    and adds_only_readings_of(ledger, node, before.first, @first)
+    and adds_only_readings_of(ledger, node, before.second, @second)
+}
+
+pub spec fn adds_only_readings_of(
+  ledger: Ledger,
+  node: NodeId,
+  before: [Reading],
+  after: [Reading],
+) -> Bool {
+  before.size <= after.size and every at, reading in after {
+    if at < before.size {
+      identical(reading, before[at])
+    } else {
+      reading.node == node and ledger.is_described_by(reading.seen, reading.asked)
+    }
+  }
+}
+
+// Whether the task's own node was asked about it.
+pub spec fn was_asked(readings: [Reading], task: Task) -> Bool {
+  any reading in readings { reading.asked.has(task) and reading.node == task.node }
+}
+
+// Whether each of these waits was read, and no task that was read as waiting is left out.
+pub spec fn are_waits_of(readings: [Reading], waits: Map<Task, Wait>) -> Bool {
+  (every task, wait in waits {
+    any reading in readings { identical(reading.seen.waits.get(task), wait) }
+  })
+    and every reading in readings {
+      every task, _ in reading.seen.waits { waits.has(task) }
+    }
+}
+
+pub spec fn are_grants_of(readings: [Reading], grants: Set<Grant>) -> Bool {
+  every grant: Grant {
+    grants.has(grant) == any reading in readings { reading.seen.grants.has(grant) }
+  }
+}
+
+// Whether `seen` is just what the first check read, and that check followed every wait to its end
+// or to a silent node.
+pub spec fn Record.has_gathered(self, seen: Snapshot) -> Bool {
+  opaque
+  are_waits_of(@first, seen.waits)
+    and are_grants_of(@first, seen.grants)
+    and (every wait in @probed { @has_followed(wait.task, seen) })
+    and every _, wait in seen.waits {
+      every giver in wait.awaited { @has_followed(giver, seen) }
+    }
+}
+
+spec fn Record.has_followed(self, task: Task, seen: Snapshot) -> Bool {
+  seen.waits.has(task) or was_asked(@first, task) or @silent.has(task.node)
+}
+
+// Whether all of the second check was read in a later round of the same probe than all of the
+// first.
+pub spec fn Record.is_in_order(self) -> Bool {
+  every earlier in @first {
+    every later in @second {
+      earlier.round.probe == later.round.probe and earlier.round.number < later.round.number
+    }
+  }
+}
+
+pub spec fn Record.has_checks(self, suspicion: Suspicion, rechecked: Map<Task, Wait>) -> Bool {
+  @has_gathered(suspicion.seen)
+    and @is_in_order()
+    and are_waits_of(@second, rechecked)
+    and every task in suspicion.suspects { was_asked(@second, task) or @silent.has(task.node) }
+}
+
+// Whether both checks are complete, and these findings are their conclusion.
+pub spec fn Record.supports(self, findings: [Finding]) -> Bool {
+  opaque
+  any suspicion: Suspicion {
+    any rechecked: Map<Task, Wait> {
+      @has_checks(suspicion, rechecked)
+        and suspicion.is_concluded_by(findings, @probed, rechecked, @silent)
+    }
+  }
+}

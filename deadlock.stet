@@ -11,6 +11,7 @@ import ./src/knots
 import ./src/ledger { Ledger }
 import ./src/messages { Body, Message }
 import ./src/probe { Probe }
+import ./src/readings { Record, are_up_to_date }
 import ./src/waits { Grant, Wait }
 
 pub type NodeId = waits.NodeId
@@ -48,6 +49,8 @@ pub type Detector {
   ledger: Ledger,
   // All the long waits share one probe, since a probe each would gather a long queue over and over.
   running: Probe? = none,
+  // What the latest probe has read, even once it has ended.
+  record: ProofOnly<Record> = proof_only(Record.blank([])),
   probe_at: MonotonicTime = MonotonicTime.distant_past(),
   send_grants_at: MonotonicTime = MonotonicTime.distant_past(),
 }
@@ -58,7 +61,9 @@ pub type Detector {
   claim every grant: Grant {
     if @ledger.is_undelivered(grant) { grant.giver.node == @node }
   }
-  claim if @running is some(running) { running.is_under_way() and running.node() == @node }
+  claim if @running is some(running) {
+    running.is_under_way() and running.node() == @node and identical(running.record(), @record)
+  }
   claim every method {
     @last_stamp.incarnation == old @last_stamp.incarnation
       and @last_stamp.serial >= old @last_stamp.serial
@@ -165,9 +170,33 @@ pub fn Detector.forget_node(edit self, node: NodeId) {
   }
 }
 
+// Whether a probe has gone on from that record by reading this node's ledger, and has either ended
+// with these findings, or is still running and has none.
+spec fn Detector.reports(self, found: [Finding], before: Record) -> Bool {
+  @record.follows(before, @node, @ledger)
+    and if @running is none {
+      @record.supports(found) and are_up_to_date(found, @node, @ledger)
+    } else {
+      found.is_empty()
+    }
+}
+
 // Starts a probe if one is due, and deals with messages that haven't been answered. Call it a few
 // times in each `resend_after`.
 pub fn Detector.tick(edit self, now: MonotonicTime) -> Output {
+  spec long_waits = (old @ledger).waits_since(now - old @timing.probe_after)
+
+  claim identical(@ledger, old @ledger)
+
+  // It carries on the probe that's running, or starts one for all the long waits if that's due.
+  claim if old @running is not none {
+    @reports(result.findings, old @record)
+  } else if now >= old @probe_at and not long_waits.is_empty() {
+    @reports(result.findings, Record.blank(long_waits))
+  } else {
+    result.findings.is_empty()
+  }
+
   if @running is none and now >= @probe_at { @start_probe(now) }
   var output = @advance_probe(now)
   if now >= @send_grants_at {
@@ -182,7 +211,37 @@ pub fn Detector.tick(edit self, now: MonotonicTime) -> Output {
 
 // Takes in the payload of an Envelope from another node.
 pub fn Detector.receive(edit self, payload: [u8], now: MonotonicTime) -> Output fails MessageError {
+  claim succeeds == (messages.read_message(payload, @node) succeeds)
   claim if fails { identical(self, old self) }
+
+  // Only an answer to a running probe can lead to findings.
+  claim if succeeds and messages.read_message(payload, @node) returns message {
+    if message.body is :answer(answer) and old @running is some(running) {
+      @reports(result.findings, running.record_after(message.sender, answer))
+    } else {
+      result.findings.is_empty() and identical(@running, old @running)
+    }
+  }
+
+  // A question gets a true answer, and a grant is only forgotten once its wait's node has counted
+  // it.
+  claim if succeeds and messages.read_message(payload, @node) returns message {
+    match message.body {
+      :question(question) => identical(@ledger, old @ledger)
+        and result.messages == [
+          @envelope(message.sender, :answer(messages.Answer {
+            round: question.round,
+            seen: @ledger.describe(question.tasks),
+          })),
+        ]
+      :answer(_) => identical(@ledger, old @ledger)
+      :granted(grants) => @ledger.has_counted(old @ledger, grants)
+        and @ledger.has_forgotten(old @ledger, [])
+        and result.messages == [@envelope(message.sender, :counted(grants))]
+      :counted(grants) =>
+        @ledger.has_counted(old @ledger, []) and @ledger.has_forgotten(old @ledger, grants)
+    }
+  }
 
   Message { sender, body, .. } = messages.read_message(payload, @node)
   match take body {
@@ -191,11 +250,15 @@ pub fn Detector.receive(edit self, payload: [u8], now: MonotonicTime) -> Output 
       Output { messages: [@envelope(sender, :answer(answer))] }
     }
     :answer(answer) => {
-      if edit @running is some(running) { running.hear(sender, answer) }
+      if edit @running is some(running) {
+        running.hear(sender, answer)
+        @record = proof_only(running.record())
+      }
+
       @advance_probe(now)
     }
     :granted(grants) => {
-      for grant in grants { @ledger.count(grant) }
+      @ledger.count_all(grants)
       Output { messages: [@envelope(sender, :counted(grants))] }
     }
     :counted(grants) => {
@@ -206,18 +269,34 @@ pub fn Detector.receive(edit self, payload: [u8], now: MonotonicTime) -> Output 
 }
 
 fn Detector.start_probe(edit self, now: MonotonicTime) {
+  // If no wait is long yet, it looks again as soon as one will be.
+  claim every task: Task {
+    if @running is none and @ledger.is_blocked(task) and @ledger.start_of(task) is some(start) {
+      @probe_at <= start + @timing.probe_after
+    }
+  }
+
   long_waits = @ledger.waits_since(now - @timing.probe_after)
   if long_waits.is_empty() {
     @probe_at = (@ledger.oldest_start() else now) + @timing.probe_after
   } else {
     stamp = @next_stamp()
+    @record = proof_only(Record.blank(long_waits))
     @running = Probe(@node, stamp, @timing, long_waits)
   }
 }
 
 fn Detector.advance_probe(edit self, now: MonotonicTime) -> Output {
+  claim if old @running is none {
+    result.findings.is_empty() and @running is none
+  } else {
+    @reports(result.findings, old @record)
+  }
+
   edit running = @running else return Output {}
-  found = running.advance(@ledger, now) else return Output {
+  outcome = running.advance(@ledger, now)
+  @record = proof_only(running.record())
+  found = take outcome else return Output {
     messages: running.take_due_questions(now).map(question => question.envelope()),
   }
 

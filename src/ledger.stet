@@ -53,6 +53,13 @@ pub spec fn Ledger.has_counted(self, before: Ledger, grants: [Grant]) -> Bool {
   }
 }
 
+// Whether it has the undelivered grants that it had before, apart from these.
+pub spec fn Ledger.has_forgotten(self, before: Ledger, grants: [Grant]) -> Bool {
+  every grant: Grant {
+    @is_undelivered(grant) == (before.is_undelivered(grant) and not grants.has(grant))
+  }
+}
+
 // Whether each of these tasks is blocked in just that wait.
 pub spec fn Ledger.has_in_force(self, waits: Map<Task, Wait>) -> Bool {
   every task, wait in waits { @is_blocked(task) and identical(@wait_of(task), wait) }
@@ -112,6 +119,16 @@ pub fn Ledger.count(edit self, grant: Grant) {
   claim if not (old self).is_current(grant.wait) { identical(self, old self) }
 
   if @is_current(grant.wait) { @entries[grant.wait.task].wait.count_grant(grant.giver) }
+}
+
+pub fn Ledger.count_all(edit self, grants: [Grant]) {
+  claim @has_counted(old self, grants) and @has_forgotten(old self, [])
+
+  for at, grant in grants {
+    invariant @has_counted(old self, grants[..at])
+
+    @count(grant)
+  }
 }
 
 pub fn Ledger.undelivered_grants(self) -> List<Grant> {

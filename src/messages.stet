@@ -37,10 +37,20 @@ pub MessageError is Shown {
 }
 
 pub fn Message.envelope(self) -> Envelope {
+  claim result.to == @receiver and bytes.try_decode<Message>(result.payload) == self
+
   Envelope { to: @receiver, payload: bytes.encode(self) }
 }
 
 pub fn read_message(payload: [u8], receiver: NodeId) -> Message fails MessageError {
+  claim if bytes.try_decode<Message>(payload) is some(sent)
+      and sent.receiver == receiver
+      and sent.is_first_hand() {
+    succeeds and identical(result, sent)
+  } else {
+    fails
+  }
+
   claim if succeeds and result.body is :answer(answer) {
     every task, _ in answer.seen.waits { task.node == result.sender }
   }

@@ -8,7 +8,9 @@ part probe_proofs
 import ./findings { Finding, Suspicion }
 import ./ledger { Ledger }
 import ./messages { Answer, Message, Question, RoundId }
-import ./readings { Reading, Record, adds_only_readings_of, are_grants_of, are_waits_of, was_asked }
+import ./readings {
+  Reading, Record, adds_only_readings_of, are_grants_of, are_up_to_date, are_waits_of, was_asked,
+}
 import ./snapshot { Snapshot }
 import ./waits { NodeId, Stamp, Task, Wait, WaitId }
 
@@ -95,7 +97,7 @@ pub spec fn Probe.record_after(self, sender: NodeId, answer: Answer) -> Record {
 
 pub fn Probe.new(node: NodeId, stamp: Stamp, timing: Timing, take probed: List<WaitId>) -> Probe {
   claim result.is_under_way() and result.node() == node
-  claim result.record().probed == old probed and result.record().is_blank()
+  claim identical(result.record(), Record.blank(old probed))
 
   tasks = probed.map(wait => wait.task)
   Probe {
@@ -132,9 +134,17 @@ pub fn Probe.hear(edit self, sender: NodeId, take answer: Answer) {
 pub fn Probe.advance(edit self, ledger: Ledger, now: MonotonicTime) -> List<Finding>? {
   proved require @is_under_way()
   claim @node() == (old self).node() and @record().follows((old self).record(), @node(), ledger)
-  claim if result is some(findings) { @record().supports(findings) } else { @is_under_way() }
+  claim if result is some(findings) {
+    @record().supports(findings) and are_up_to_date(findings, @node(), ledger)
+  } else {
+    @is_under_way()
+  }
 
-  // It only goes on while some node still has time to answer.
+  // It gives up on just the nodes whose time has run out, and only goes on while one has time left.
+  claim every node: NodeId {
+    @rounds.silent.has(node) == ((old @rounds).silent.has(node) or (old @rounds).is_late(node, now))
+  }
+
   claim if result is none { @rounds.is_open() and now <= @rounds.give_up_at }
 
   @rounds.give_up_if_late(now)
@@ -275,6 +285,7 @@ fn Recheck.finish(edit self, ledger: Ledger, probed: [WaitId], rounds: Rounds) -
   claim identical(@first, old @first)
     and adds_only_readings_of(ledger, rounds.node, old @second, @second)
   claim Record { probed, first: @first, second: @second, silent: rounds.silent }.supports(result)
+  claim are_up_to_date(result, rounds.node, ledger)
 
   suspects = @suspicion.suspects.keys()
   news = ledger.describe(suspects)
@@ -284,6 +295,14 @@ fn Recheck.finish(edit self, ledger: Ledger, probed: [WaitId], rounds: Rounds) -
   prove Record { probed, first: @first, second: @second, silent: rounds.silent }.has_checks(
     @suspicion, @waits,
   )
+  prove every task in @suspicion.suspects {
+    if task.node == rounds.node and @suspicion.is_same_in(@waits, task) {
+      ledger.is_blocked(task) and ledger.wait_of(task)?.id == @suspicion.seen.waits[task].id
+    }
+  } by {
+    prove identical(@waits.get(task), ledger.wait_of(task))
+  }
+
   @suspicion.conclude(probed, @waits, rounds.silent)
 }
 
@@ -306,14 +325,17 @@ fn Rounds.ask_about(edit self, tasks: [Task], now: MonotonicTime) {
   }
 }
 
+spec fn Rounds.is_late(self, node: NodeId, now: MonotonicTime) -> Bool {
+  @unanswered.has(node) and now >= @give_up_at
+}
+
 fn Rounds.is_open(self) -> Bool { not @unanswered.is_empty() }
 
 // A silent node's tasks count as able to proceed, which can hide a deadlock but can't invent one.
 fn Rounds.give_up_if_late(edit self, now: MonotonicTime) {
   claim @node == old @node and @current == old @current and (now < @give_up_at or not @is_open())
   claim every node: NodeId {
-    @silent.has(node)
-      == ((old @silent).has(node) or (now >= old @give_up_at and (old @unanswered).has(node)))
+    @silent.has(node) == ((old @silent).has(node) or (old self).is_late(node, now))
   }
 
   claim every task: Task {

@@ -17,8 +17,8 @@ pub spec data Record {
   silent: Set<NodeId>,
 }
 
-pub spec fn Record.is_blank(self) -> Bool {
-  @first.is_empty() and @second.is_empty() and @silent.is_empty()
+pub spec fn Record.blank(probed: [WaitId]) -> Record {
+  Record { probed, first: [], second: [], silent: Set() }
 }
 
 // Whether it's the same probe's record as `before`, and all that's new was read from this ledger.
@@ -104,6 +104,17 @@ pub spec fn Record.supports(self, findings: [Finding]) -> Bool {
     any rechecked: Map<Task, Wait> {
       @has_checks(suspicion, rechecked)
         and suspicion.is_concluded_by(findings, @probed, rechecked, @silent)
+    }
+  }
+}
+
+// Whether each of this node's tasks in a deadlock is still blocked, and a victim in the wait named.
+pub spec fn are_up_to_date(findings: [Finding], node: NodeId, ledger: Ledger) -> Bool {
+  every finding in findings {
+    if finding is :deadlock(found) {
+      (every task in found.stuck { task.node != node or ledger.is_blocked(task) })
+        and (found.victim.task.node != node
+          or ledger.wait_of(found.victim.task)?.id == found.victim)
     }
   }
 }

@@ -133,7 +133,7 @@ pub spec fn Suspicion.is_concluded_by(
     }
 }
 
-spec fn Finding.names(self, suspect: Task) -> Bool {
+pub spec fn Finding.names(self, suspect: Task) -> Bool {
   match self {
     :deadlock(found) => found.stuck.has(suspect)
     :stuck_behind(tasks) | :voided(tasks) => tasks.has(suspect)

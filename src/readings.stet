@@ -1,6 +1,8 @@
 // All that a probe has read, and what its findings have to be for that. Only proofs use this.
 
-import ./findings { Finding, Suspicion }
+part readings_laws
+
+import ./findings { Finding, Suspicion, has_deadlock_in }
 import ./ledger { Ledger }
 import ./messages { RoundId }
 import ./snapshot { Snapshot }

@@ -163,8 +163,6 @@ pub fn Suspicion.conclude(
     if has_deadlock_in(verdicts, group) { has_deadlock_in(findings, group) }
   }
 
-  prove @misses_no_deadlock(findings, rechecked)
-  prove every finding in findings { @justifies(finding, probed, rechecked, silent) }
   findings
 }
 

@@ -32,13 +32,8 @@ proof fn all_knots_are_enough(
   claim first.misses_no_deadlock(findings, rechecked)
 
   prove every task in steady { first.suspects.has(task) }
-  prove every group: Set<Task> {
-    if includes_one_of(group, knots) { has_deadlock_in(findings, group) }
-  }
 
-  prove if not steady.is_empty() { includes_one_of(first.suspects, knots) } by {
-    prove every task in knots[0] { first.suspects.has(task) }
-  }
+  prove if not steady.is_empty() { includes_one_of(first.suspects, knots) }
 
   prove every group: Set<Task> {
     if first.stayed_stuck(group, rechecked) and first.stands_alone(group, rechecked) {

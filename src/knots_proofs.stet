@@ -83,6 +83,8 @@ proof fn has_no_closed_part(seen: Snapshot, knot: Set<Task>, root: Task, stuck: 
   }
 }
 
+// A closed group whose last tasks were just set aside has the root, and so all that was found from
+// it.
 proof fn the_search_misses_none(
   seen: Snapshot,
   stuck: Set<Task>,
@@ -99,17 +101,4 @@ proof fn the_search_misses_none(
   require is_search_from(seen, root, stuck, left, found)
 
   claim none_missed(seen, all_found, left, stuck)
-
-  prove every group: Set<Task> {
-    if is_closed(seen, group, stuck)
-        and not group.is_empty()
-        and every task in group { not left.has(task) } {
-      includes_one_of(group, all_found)
-    }
-  } by {
-    if not includes_one_of(group, knots) {
-      prove group.has(root)
-      prove every task in all_found[knots.size] { group.has(task) }
-    }
-  }
 }

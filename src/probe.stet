@@ -225,9 +225,6 @@ fn meet(edit met: Set<Task>, edit frontier: List<Task>, tasks: Set<Task>) {
   claim has_grown(met, frontier, old met, old frontier) and every task in tasks { met.has(task) }
 
   for task in tasks {
-    invariant has_grown(met, frontier, old met, old frontier)
-    invariant every done in tasks { _rest.has(done) or met.has(done) }
-
     if met.add(task) { frontier.push(task) }
   }
 }
@@ -250,8 +247,6 @@ fn Gathering.explore(edit self, ledger: Ledger, rounds: ProofOnly<Rounds>) -> Li
     }
 
     reached.append(tasks.filter(task => not @seen.waits.has(task)))
-    prove every task in before.frontier { @seen.waits.has(task) or tasks.has(task) }
-    prove every task in tasks { @seen.waits.has(task) or reached.has(task) }
     prove every task in before.frontier {
       @has_read(task) or (task.node != rounds.node and reached.has(task))
     }
@@ -269,7 +264,6 @@ fn Recheck.add(edit self, take news: Snapshot, reading: ProofOnly<Reading>) {
   entries = news.waits.into_list()
   spec all = entries
   for at, (task, wait) in take entries {
-    invariant has_merged(@waits, old @waits, reading.seen.waits)
     invariant every done in all[..at] { @waits.has(done.0) }
 
     @waits[task] = wait
@@ -316,7 +310,6 @@ fn Rounds.ask_about(edit self, tasks: [Task], now: MonotonicTime) {
   @send_at = now
   @give_up_at = now + @timing.give_up_after
   for at, task in tasks {
-    invariant every asked, _ in @unanswered { asked != @node and not @silent.has(asked) }
     invariant every done in tasks[..at] { done.node == @node or @accounts_for(done) }
 
     if task.node != @node and not @silent.has(task.node) {

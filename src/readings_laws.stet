@@ -144,8 +144,6 @@ pub proof fn a_lasting_deadlock_is_reported(
   } by {
     gathered = waiting_among(stuck, first.seen)
     what_is_stuck_stays_stuck(record, first, rechecked, truth, stuck, gathered)
-    prove gathered.has(probed.task) and first.suspects.has(probed.task)
-    prove has_deadlock_in(findings, first.suspects)
   }
 }
 

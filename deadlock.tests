@@ -78,6 +78,23 @@ test "a young wait doesn't put off an older one's probe, or join it" {
   expect cluster.run(0) == [:all_clear([older])]
 }
 
+test "a node keeps to its own timing, with a peer that never answers" {
+  timing = Timing { probe_after: 70ms, resend_after: 30ms, give_up_after: 100ms }
+  var detector = Detector(0, incarnation: 0, timing: timing)
+  start = Clock.monotonic()
+  var asked_at = List<Int>(), gave_up_at = List<Int>()
+  for ms in 0..260 {
+    now = start + Duration.from_ms(ms)
+    if ms == 5 { _ = detector.begin_wait(ann, :all, [bob], now) }
+    output = detector.tick(now)
+    if not output.messages.is_empty() { asked_at.push(ms) }
+    if output.findings == [:unanswered(Set.of([1]))] { gave_up_at.push(ms) }
+  }
+
+  expect asked_at == [75, 105, 135, 165, 245]
+  expect gave_up_at == [175]
+}
+
 test "a deadlock on one node takes no messages" {
   var cluster = Cluster()
   neighbor = Task { number: 7, node: 0 }
@@ -156,6 +173,22 @@ test "a grant is sent until it's counted, or its node is forgotten" {
 
   if each(true, false) { _ = cluster.run(1) } else { cluster.nodes[1].forget_node(0) }
   expect cluster.nodes[1].tick(cluster.now + 1h) == Output {}
+}
+
+test "all the grants to a node go in one message, as often as the timing says" {
+  var detector = Detector(0, incarnation: 0, timing: Timing { resend_after: 30ms })
+  grants = List.filled_by(3, serial => Grant {
+    giver: ann,
+    wait: WaitId { task: bob, stamp: Stamp { incarnation: 0, serial } },
+  })
+
+  for grant in grants { detector.grant(ann, grant.wait) }
+  start = Clock.monotonic()
+  for now in [start, start + 30ms] {
+    sent = detector.tick(now).messages.map(envelope => messages.read_message(envelope.payload, 1))
+    expect sent == [Message { sender: 0, receiver: 1, body: :granted(grants) }]
+    expect detector.tick(now + 29ms) == Output {}
+  }
 }
 
 test "forgetting a node keeps the grants to those numbered above and below it" {

@@ -72,3 +72,24 @@ test "a description volunteers only so much, but has all that was asked for" {
   expect ledger.describe([local(0)]).waits.size == 1 + max_volunteered_links
   expect ledger.describe(List.filled_by(100, local)).waits.size == 100
 }
+
+test "a wide wait uses up the limit by how many tasks it awaits" {
+  var ledger = Ledger()
+  for number in 0..10 {
+    var wide = local_wait(number, number + 1)
+    wide.awaited.extend(List.filled_by(15, at => local(100 + at)))
+    ledger.begin(wide, Clock.monotonic())
+  }
+
+  expect ledger.describe([local(0)]).waits.size == 1 + max_volunteered_links / 16
+}
+
+test "a volunteered wait comes with its task's undelivered grants" {
+  var ledger = ledger_of(List.filled_by(100, number => (number, number + 1)))
+  for number in 0..100 {
+    ledger.give(Grant { giver: local(number), wait: wait_id(7) })
+  }
+
+  seen = ledger.describe([local(0)])
+  expect seen.grants.map(grant => grant.giver) == seen.waits.keys()
+}

@@ -26,3 +26,12 @@ test "a node can't speak for another's tasks" {
   message = Message { sender: 3, receiver: 2, body: bodies()[each(1..4)] }
   expect read_message(message.envelope().payload, 2) fails :malformed
 }
+
+test "an answer is refused for any one thing that its sender can't know" {
+  seen = each(snapshot_of([wait(3, 1, [2])]), snapshot_of([], [grant(3, 2)]), Snapshot {
+    waits: Map.of_pairs([(task(1), wait(3, 1, [2]))]),
+  })
+
+  message = Message { sender: 1, receiver: 2, body: :answer(Answer { round, seen }) }
+  expect read_message(message.envelope().payload, 2) fails :malformed
+}

@@ -377,6 +377,13 @@ test "every deadlock is broken while one task keeps retrying" (seed: Int, task_c
   expect stuck_among(world.waits.filter((task, _) => task != world.restless)).is_empty()
 }
 
+test "the other nodes still get their grants after one has left" (seed: Int) {
+  var world = World(seed, 9)
+  for _ in 0..100 { world.run_task(world.any_task()) }
+  world.replace_node(world.any_task().node)
+  world.expect_to_settle()
+}
+
 test "a cluster settles after a restart has lost a grant" { _ = run_world(124554051614, 3, 5000) }
 
 test "a long run comes across every kind of finding" {

@@ -6,6 +6,8 @@
 
 pub module
 
+import bytes
+
 import ./src/findings
 import ./src/knots
 import ./src/ledger { Ledger }
@@ -68,10 +70,14 @@ pub type Detector {
     @last_stamp.incarnation == old @last_stamp.incarnation
       and @last_stamp.serial >= old @last_stamp.serial
   }
+  claim every pub method except [tick, receive] { identical(@running, old @running) }
 
 // The incarnation has to be different each time that a node starts, so that messages from before a
 // restart are recognized. A random number will do.
 pub fn Detector.new(node: NodeId, incarnation: Int, timing: Timing = Timing {}) -> Detector {
+  claim result.node == node and result.timing == timing
+  claim result.last_stamp.incarnation == incarnation
+
   Detector { node, timing, last_stamp: Stamp { incarnation, serial: 0 }, ledger: Ledger() }
 }
 
@@ -159,7 +165,8 @@ pub fn Detector.end_wait(edit self, wait: WaitId) -> ignorable Bool {
 
 // Stops sending grants to a node that has left the cluster, and whose tasks are gone.
 pub fn Detector.forget_node(edit self, node: NodeId) {
-  // No other node loses a grant.
+  // No wait is lost, and no other node loses a grant.
+  claim @ledger.has_counted(old @ledger, [])
   claim every grant: Grant {
     @ledger.is_undelivered(grant)
       == ((old @ledger).is_undelivered(grant) and grant.wait.task.node != node)
@@ -223,8 +230,7 @@ pub fn Detector.receive(edit self, payload: [u8], now: MonotonicTime) -> Output 
     }
   }
 
-  // A question gets a true answer, and a grant is only forgotten once its wait's node has counted
-  // it.
+  // A question gets a true answer, and a grant is only forgotten once it has been counted.
   claim if succeeds and messages.read_message(payload, @node) returns message {
     match message.body {
       :question(question) => identical(@ledger, old @ledger)
@@ -311,5 +317,9 @@ fn Detector.next_stamp(edit self) -> Stamp {
 }
 
 fn Detector.envelope(self, receiver: NodeId, take body: Body) -> Envelope {
+  claim result.to == receiver
+  claim bytes.try_decode<Message>(result.payload)
+    == Message { sender: @node, receiver, body: old body }
+
   Message { sender: @node, receiver, body }.envelope()
 }

@@ -172,6 +172,10 @@ pub fn Ledger.oldest_start(self) -> MonotonicTime? {
     if entry.wait.needed > 0 { result is some(oldest) and oldest <= entry.since }
   }
 
+  claim if result is some(oldest) {
+    any _, entry in @entries { entry.wait.needed > 0 and entry.since == oldest }
+  }
+
   @entries.filter_map((_, entry) => if entry.wait.needed > 0 { entry.since } else { none }).min()
 }
 

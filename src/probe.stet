@@ -67,23 +67,12 @@ pub spec fn Probe.node(self) -> NodeId { @rounds.node }
 
 pub spec fn Probe.record(self) -> Record {
   match @phase {
-    :gathering(gathering) => Record {
-      probed: @probed,
-      first: gathering.readings,
-      second: [],
-      silent: @rounds.silent,
-    }
-    :rechecking(recheck) => Record {
-      probed: @probed,
-      first: recheck.first,
-      second: recheck.second,
-      silent: @rounds.silent,
-    }
+    :gathering(gathering) => gathering.record(@probed, @rounds)
+    :rechecking(recheck) => recheck.record(@probed, @rounds)
   }
 }
 
-// Its record once it has heard an answer, which only counts if it's to a question that's still
-// open.
+// Its record once it has heard an answer, which only counts if its question is still open.
 pub spec fn Probe.record_after(self, sender: NodeId, answer: Answer) -> Record {
   record = @record()
   asked = @rounds.unanswered.get(sender) else return record
@@ -156,13 +145,7 @@ pub fn Probe.advance(edit self, ledger: Ledger, now: MonotonicTime) -> List<Find
     prove gathering.is_on_track(@probed, @rounds)
     if @rounds.is_open() { return none }
 
-    prove Record {
-      probed: @probed,
-      first: gathering.readings,
-      second: [],
-      silent: @rounds.silent,
-    }.has_gathered(gathering.seen)
-
+    prove gathering.record(@probed, @rounds).has_gathered(gathering.seen)
     Gathering { seen, readings, .. } =
       replace(edit gathering, Gathering { frontier: [], met: Set() })
     suspicion = Suspicion(seen)
@@ -178,6 +161,16 @@ pub fn Probe.advance(edit self, ledger: Ledger, now: MonotonicTime) -> List<Find
 
 // Returns the questions that it's time to send, or to send again.
 pub fn Probe.take_due_questions(edit self, now: MonotonicTime) -> List<Message> {
+  // Each asks just what its answer will be taken to cover.
+  claim every message in result {
+    message.sender == @node()
+      and message.body is :question(question)
+      and question.round == @rounds.current
+      and @rounds.unanswered.get(message.receiver) == question.tasks
+  }
+
+  claim result.size == if now < old @rounds.send_at { 0 } else { @rounds.unanswered.size }
+
   if now < @rounds.send_at { return [] }
   @rounds.send_at = now + @rounds.timing.resend_after
   @rounds.unanswered.map((receiver, tasks) => {
@@ -278,7 +271,7 @@ fn Recheck.finish(edit self, ledger: Ledger, probed: [WaitId], rounds: Rounds) -
   proved require @is_on_track(probed, rounds), not rounds.is_open()
   claim identical(@first, old @first)
     and adds_only_readings_of(ledger, rounds.node, old @second, @second)
-  claim Record { probed, first: @first, second: @second, silent: rounds.silent }.supports(result)
+  claim @record(probed, rounds).supports(result)
   claim are_up_to_date(result, rounds.node, ledger)
 
   suspects = @suspicion.suspects.keys()
@@ -286,9 +279,7 @@ fn Recheck.finish(edit self, ledger: Ledger, probed: [WaitId], rounds: Rounds) -
   spec reading = rounds.own_reading(suspects, news)
   @add(news, proof_only(reading))
   prove identical(@second[@second.size - 1], reading)
-  prove Record { probed, first: @first, second: @second, silent: rounds.silent }.has_checks(
-    @suspicion, @waits,
-  )
+  prove @record(probed, rounds).has_checks(@suspicion, @waits)
   prove every task in @suspicion.suspects {
     if task.node == rounds.node and @suspicion.is_same_in(@waits, task) {
       ledger.is_blocked(task) and ledger.wait_of(task)?.id == @suspicion.seen.waits[task].id

@@ -11,6 +11,14 @@ pub spec fn Probe.is_under_way(self) -> Bool {
   }
 }
 
+spec fn Gathering.record(self, probed: [WaitId], rounds: Rounds) -> Record {
+  Record { probed, first: @readings, second: [], silent: rounds.silent }
+}
+
+spec fn Recheck.record(self, probed: [WaitId], rounds: Rounds) -> Record {
+  Record { probed, first: @first, second: @second, silent: rounds.silent }
+}
+
 spec fn Gathering.is_on_track(self, probed: [WaitId], rounds: Rounds) -> Bool {
   are_no_later_than(@readings, rounds.current.probe, rounds.current.number)
     and (every wait in probed { @met.has(wait.task) })

@@ -204,7 +204,11 @@ pub fn Ledger.describe(self, tasks: [Task]) -> Snapshot {
     if @unsatisfied_wait(task) is some(wait) { seen.waits[task] = wait }
   }
 
-  var leads = seen.waits.values().flat_map(wait => wait.awaited.keys())
+  var leads = List<Task>()
+  for _, wait in seen.waits {
+    for giver in wait.awaited { leads.push(giver) }
+  }
+
   var allowance = max_volunteered_links
   while leads.pop() is some(task) {
     invariant @has_in_force(seen.waits)

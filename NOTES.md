@@ -12,6 +12,9 @@
 - **Does a changed wait also void a smaller deadlock that doesn't need it?** Taken as no, or a task
   that keeps timing out and retrying could hide that deadlock forever. The finding with the changed
   wait is voided, and unchanged waits that are stuck on each other without it are a new finding.
+- **Must aborting the victim be enough to break its deadlock?** Taken as no, since no single abort
+  may be. But a victim that rejoins the same deadlock before each probe, still as its highest task,
+  can be chosen every time, while others that are stuck without it stay stuck.
 
 ## Rules that must always hold
 1. A task is reported stuck only if too few of those it awaits can ever proceed. A grant that's
@@ -27,6 +30,7 @@
   node's findings, by `give_up_after` in each probe.
 - A silent node's tasks count as able to proceed, so a deadlock that doesn't depend on them is still
   reported.
+- A probe still asks a forgotten node about any of its tasks that a wait names, and finds it silent.
 - A wait has changed if it ended, was replaced or got a grant, or if its task gave one.
 - A cycle that also awaits another deadlock is reported as stuck behind it, and only gets a victim
   of its own once that one is broken or voided.

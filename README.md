@@ -78,20 +78,46 @@ have broken it since.
 
 ## What's proved, and what's tested
 
-These are proved, for whatever waits and grants a probe's two checks saw:
+These are proved of one node's detector, whatever calls and messages it gets:
 
-- Each task that's reported stuck has too few awaited tasks that have granted it or could proceed,
-  and there's no order in which the tasks could run that lets it proceed.
-- Tasks are reported stuck only if their waits, and those that they're stuck on, were the same in
-  both checks.
-- No all clear is given for a task that's stuck in what was gathered, or if a node was silent.
-- Any two findings of the same stuck set name the same victim, which is in that set.
+- **Waits and grants.** A valid wait is accepted, and recorded as it was given. A grant counts once,
+  and only for the wait that it names. One for another node is kept until a message says that it was
+  counted, or that node is forgotten.
+- **Answers.** An answer has the wait of each blocked task that was asked about, only waits that are
+  in force, and every undelivered grant of the tasks that it describes. It reads back as it was sent.
+- **Probes.** `tick` and `receive` report findings just when a probe ends, and draw them from just
+  what it read, here and in answers to its open questions. Its first check has followed every wait
+  to its end or to a silent node, and its second was read in a later round. A node only counts as
+  silent once a deadline has passed, and that probe doesn't ask it again.
+- **Stuck tasks.** In what the probe read, a task that's reported stuck has too few awaited tasks
+  that have granted it or could proceed. Its wait, and those that it's stuck on, were the same in
+  both checks. This node's own tasks in a deadlock are still blocked when it's reported.
+- **Victims.** In what the probe read, a deadlock's tasks all wait for each other, so the victim is
+  never just queued behind it. Any two findings of the same stuck set name the same task of that set.
+- **Nothing is left out.** If any tasks were stuck and the same in both checks, a deadlock is
+  reported, and every task that looked stuck is in some finding. A probed wait gets an all clear just
+  when its task didn't look stuck and no node was silent.
 
-The rest is only tested: that the messages bring a true picture of the cluster, that each lasting
-deadlock is found and reported, and that a victim is never just queued behind a deadlock.
-tests/cluster.tests judges every finding against a model that sees the whole cluster, while messages
-are lost, repeated and reordered, and nodes restart. Lookups and counters are checked at run time.
+Two laws in src/readings_laws.stet carry that over to the cluster, each on a condition:
+
+- If the waits that were the same in both checks were in force at one moment, and the first check
+  read the grants then on their way between them, no task that could then proceed is reported stuck.
+- If a probed task is in a stuck set whose nodes all answer, and every reading shows that set as it
+  is, the probe reports a deadlock, and gives that task no all clear.
+
+The proofs stop there. These are only tested:
+
+- That a real cluster meets those two conditions, and that each deadlock is broken in the end.
+- When probes and deadlines fall due, and that `tick` and `receive` send out the questions and grants
+  that are due.
+- That a message is refused if it speaks for another node's grants.
+- Exactly which tasks are listed in `:stuck_behind` and `:voided`.
+- That calls end, and how long they take. Lookups and counters are checked at run time.
+
+tests/cluster.tests judges the findings against a model that sees the whole cluster, of up to 120
+tasks. Messages are lost, repeated and reordered, nodes restart and leave, grants come too late, and
+tasks keep retrying.
 
 A probe's time and memory grow in proportion to the waits that it reaches, and it takes up to one
 round trip for each link in a chain. Eight nodes in one process, each probing the same ring of
-100,000 tasks, took 1.3 s in all, and 21 s for a million (test/scale.stet).
+100,000 tasks, took 1.1 s in all, and 23 s for a million (test/scale.stet).

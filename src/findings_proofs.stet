@@ -39,12 +39,6 @@ proof fn all_knots_are_enough(
     if first.stayed_stuck(group, rechecked) and first.stands_alone(group, rechecked) {
       is_closed(first.seen, group, steady)
     }
-  } by {
-    prove every task in group {
-      every giver in steady {
-        if first.seen.depends_on(task, giver) { group.has(giver) }
-      }
-    }
   }
 }
 

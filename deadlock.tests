@@ -227,3 +227,34 @@ test "mistaken reports are refused" {
   expect cluster.nodes[0].grant(bob, wait) fails :not_local(bob)
   expect cluster.nodes[0].receive("hello", cluster.now) fails :malformed
 }
+
+// Probes a chain that zigzags between two nodes, and returns how many bytes they answer with. Each
+// link also awaits a coordinator, which has a grant for each of as many tasks on a node that's
+// down.
+fn bytes_to_follow_chain(links: Size) -> Int {
+  var cluster = Cluster()
+  chain = List.filled_by(links + 1, at => Task { number: 10 + at, node: 1 + at % 2 })
+  coordinator = bob
+  stamp = Stamp { incarnation: 0, serial: 1 }
+  for at in 0..links {
+    cluster.nodes[1].grant(coordinator, WaitId { task: Task { number: at, node: 9 }, stamp })
+    cluster.block(chain[at], :all, [chain[at + 1], coordinator])
+  }
+
+  cluster.block(coordinator, :all, [cat])
+  cluster.block(ann, :all, [chain[0]])
+  cluster.now += 1s
+  var output = cluster.nodes[0].tick(cluster.now), total = 0
+  while output.messages.pop() is some(question) {
+    answer = cluster.deliver(question).messages[0]
+    total += answer.payload.size
+    output = cluster.deliver(answer)
+  }
+
+  expect output.findings is [:all_clear(_)]
+  total
+}
+
+test "a backlog of grants isn't sent again for each link of a chain" {
+  expect bytes_to_follow_chain(400) < 3 * bytes_to_follow_chain(200)
+}

@@ -1,4 +1,5 @@
-import ./samples { wait_id }
+import ./messages { Answer, Message, RoundId }
+import ./samples { Number, wait_id }
 import ./waits { Stamp }
 
 fn local(number: Int) -> Task { Task { number, node: 0 } }
@@ -92,4 +93,40 @@ test "a volunteered wait comes with its task's undelivered grants" {
 
   seen = ledger.describe([local(0)])
   expect seen.grants.map(grant => grant.giver) == seen.waits.keys()
+}
+
+type Crowd = Int where 0 <= it <= 200
+
+// A wait for some tasks here and a crowd of others, by a task that has a backlog of grants.
+data BusyWait { waiter: Number, awaited: List<Number>, crowd: Crowd, backlog: Crowd }
+
+fn answer_size(seen: Snapshot) -> Size {
+  round = RoundId { probe: Stamp { incarnation: 0, serial: 0 }, number: 0 }
+  Message { sender: 0, receiver: 1, body: :answer(Answer { round, seen }) }.envelope().payload.size
+}
+
+test "what's volunteered adds little to an answer, whatever the ledger holds" (
+  busy_waits: List<BusyWait>,
+) {
+  var ledger = Ledger()
+  for busy in busy_waits {
+    giver = local(busy.waiter)
+    if ledger.is_waiting(giver) { continue }
+    for at in 1..=busy.backlog { ledger.give(Grant { giver, wait: wait_id(at) }) }
+    var wait = local_wait(busy.waiter, busy.waiter + 1)
+    wait.awaited.extend(busy.awaited.map(number => local(number)))
+    wait.awaited.extend(List.filled_by(busy.crowd, at => local(100 + at)))
+    ledger.begin(wait, Clock.monotonic())
+  }
+
+  for asked in ledger.entries.keys() {
+    seen = ledger.describe([asked])
+    required = Snapshot {
+      waits: seen.waits.filter((task, _) => task == asked),
+      grants: seen.grants.filter(grant => grant.giver == asked),
+    }
+
+    // Even a link that comes with a wait of its own takes less than 100 bytes.
+    expect answer_size(seen) - answer_size(required) <= 100 * max_volunteered_links
+  }
 }

@@ -248,7 +248,9 @@ fn bytes_to_follow_chain(links: Size) -> Int {
   while output.messages.pop() is some(question) {
     answer = cluster.deliver(question).messages[0]
     total += answer.payload.size
-    output = cluster.deliver(answer)
+    more = cluster.deliver(answer)
+    output.messages.extend(more.messages)
+    output.findings.extend(more.findings)
   }
 
   expect output.findings is [:all_clear(_)]

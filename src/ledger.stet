@@ -7,7 +7,8 @@ import ./snapshot { Snapshot }
 import ./waits { Grant, NodeId, Task, Wait, WaitId }
 
 // A node doesn't remember what it has told a probe, so without a limit it could volunteer the same
-// long chain in every round. The probe asks for whatever is left out.
+// long chain or backlog in every round. A link is an awaited task or an undelivered grant. The
+// probe asks for whatever is left out.
 const max_volunteered_links = 32
 
 pub type Ledger {
@@ -215,8 +216,9 @@ pub fn Ledger.describe(self, tasks: [Task]) -> Snapshot {
     invariant every asked in tasks { seen.waits.has(asked) == @is_blocked(asked) }
 
     wait = @unsatisfied_wait(task) else continue
-    if seen.waits.has(task) or wait.awaited.size > allowance { continue }
-    allowance -= wait.awaited.size
+    links = wait.awaited.size + (@undelivered.get(task)?.size else 0)
+    if seen.waits.has(task) or links > allowance { continue }
+    allowance -= links
     seen.waits[task] = wait
     leads.extend(wait.awaited.keys())
   }

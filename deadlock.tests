@@ -202,6 +202,28 @@ test "forgetting a node keeps the grants to those numbered above and below it" {
   expect detector.tick(Clock.monotonic()).messages.map(message => message.to).sorted() == [1, 3]
 }
 
+test "a grant isn't sent to a node that was forgotten before it was given" {
+  var cluster = Cluster()
+  wait = cluster.block(ann, :all, [bob])
+  cluster.nodes[1].forget_node(0)
+  cluster.nodes[1].grant(bob, wait)
+  expect cluster.nodes[1].tick(cluster.now + 1h) == Output {}
+}
+
+test "a probe doesn't wait for a node that's forgotten, before it starts or while it runs" {
+  var cluster = Cluster()
+  victim = cluster.block(ann, :all, [ann, cat])
+  cluster.now += 1s
+  if each(false, true) { expect cluster.nodes[0].tick(cluster.now).messages.size == 1 }
+
+  cluster.nodes[0].forget_node(2)
+  output = cluster.nodes[0].tick(cluster.now + 500ms)
+  expect output.messages.is_empty()
+  expect output.findings is [:deadlock(found), :unanswered(silent)]
+    and found.victim == victim
+    and silent == Set.of([2])
+}
+
 test "an answer from before a restart is ignored" {
   var cluster = Cluster()
   cluster.block(ann, :all, [bob])

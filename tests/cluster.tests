@@ -24,6 +24,8 @@ type Node {
   // The tasks that have kept each other stuck for all of that time. A probe may miss a deadlock
   // that forms while it runs, but not these.
   lasting: Set<Task> = Set(),
+  // The nodes that it has been told to forget since it started.
+  forgotten: Set<NodeId> = Set(),
 }
 
 type World {
@@ -226,7 +228,10 @@ fn World.restart(edit self, node: NodeId, new_id: NodeId) {
 fn World.replace_node(edit self, departed: NodeId) {
   @restart(departed, node_count + @departures)
   @departures += 1
-  for _, edit node in @nodes { node.detector.forget_node(departed) }
+  for _, edit node in @nodes {
+    node.detector.forget_node(departed)
+    node.forgotten.add(departed)
+  }
 }
 
 fn World.tick(edit self, node: NodeId) {
@@ -241,6 +246,7 @@ fn World.deliver(edit self, envelope: Envelope) {
 }
 
 fn World.act_on(edit self, node: NodeId, output: Output) {
+  expect output.messages.all(sent => not @nodes[node].forgotten.has(sent.to) or is_reply(sent))
   @network.extend(output.messages)
   @answers_cut_short += output.messages.count(envelope => @is_cut_short(envelope))
   if output.findings.is_empty() { return }
@@ -248,6 +254,10 @@ fn World.act_on(edit self, node: NodeId, output: Output) {
   stuck = @stuck()
   @nodes[node].lasting = Set.of(stuck.keys())
   @nodes[node].history = [stuck]
+}
+
+fn is_reply(envelope: Envelope) -> Bool {
+  read_message(envelope.payload, envelope.to).body is :answer(_) | :counted(_)
 }
 
 // Whether a new answer leaves out a wait that it leads to on its own node. This only shows that a

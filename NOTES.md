@@ -15,6 +15,11 @@
 - **Must aborting the victim be enough to break its deadlock?** Taken as no, since no single abort
   may be. But a victim that rejoins the same deadlock before each probe, still as its highest task,
   can be chosen every time, while others that are stuck without it stay stuck.
+- **Can a wait that leads to a forgotten node get an all clear?** Taken as no. That node counts as
+  silent, without being asked, so no wait in that probe gets one. The alternative is to count its
+  tasks as finished, and so able to proceed.
+- **Can a forgotten node come back under the same id?** Taken as no. Grants to it are dropped, so
+  its return could cause a false report. The alternative is a call that undoes `forget_node`.
 
 ## Rules that must always hold
 1. A task is reported stuck only if too few of those it awaits can ever proceed. A grant that's
@@ -30,7 +35,8 @@
   node's findings, by `give_up_after` in each probe.
 - A silent node's tasks count as able to proceed, so a deadlock that doesn't depend on them is still
   reported.
-- A probe still asks a forgotten node about any of its tasks that a wait names, and finds it silent.
+- A late message from a forgotten node still gets its reply. A node that restarts has to be told
+  again which nodes to forget.
 - A wait has changed if it ended, was replaced or got a grant, or if its task gave one.
 - A cycle that also awaits another deadlock is reported as stuck behind it, and only gets a victim
   of its own once that one is broken or voided.

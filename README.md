@@ -45,7 +45,7 @@ fn main() {
 | `end_wait(wait)` | A task here stops waiting, for any reason. It returns false for a wait that's another node's or has ended. |
 | `tick(now)` | Regularly, such as every 100 ms. |
 | `receive(payload, now)` | A message has come from another detector. |
-| `forget_node(node)` | A node has left for good, so grants needn't be sent to it any more. |
+| `forget_node(node)` | A node has left for good, so it's sent no more grants or questions. |
 
 Both `tick` and `receive` return `messages` to carry and `findings` to act on.
 
@@ -55,7 +55,7 @@ Both `tick` and `receive` return `messages` to carry and `findings` to act on.
 | `:stuck_behind(tasks)` | These are confirmed to be stuck too, and await those deadlocks. |
 | `:all_clear(waits)` | These long waits could still be satisfied. |
 | `:voided(tasks)` | These looked stuck, but a wait changed or couldn't be rechecked. Any that are stuck on each other even without that wait get a `:deadlock` too. |
-| `:unanswered(nodes)` | These nodes were silent, so there's no all clear. |
+| `:unanswered(nodes)` | These nodes were silent or are forgotten, so there's no all clear. |
 
 The victim is the task with the highest number, and then the highest node, so number tasks by their
 start to abort the youngest. Its own node finds the deadlock too, so no abort has to be sent. If one
@@ -70,6 +70,7 @@ question (`give_up_after`, 5 s).
 - A task has one wait at a time, and gives no grants until that's over.
 - Every grant is reported as it's given, including those of an aborted task that releases its locks.
 - A node that restarts has lost its record of grants, so its tasks take new numbers.
+- A forgotten node's id is never used again.
 - Messages come from trusted nodes and arrive intact, at any size. They may be lost, late, repeated
   or out of order.
 
@@ -88,7 +89,7 @@ These are proved of one node's detector, whatever calls and messages it gets:
 - **Probes.** `tick` and `receive` report findings just when a probe ends, and draw them from just
   what it read, here and in answers to its open questions. Its first check has followed every wait
   to its end or to a silent node, and its second was read in a later round. A node only counts as
-  silent once a deadline has passed, and that probe doesn't ask it again.
+  silent if it's forgotten or a deadline has passed, and that probe doesn't ask it again.
 - **Stuck tasks.** In what the probe read, a task that's reported stuck has too few awaited tasks
   that have granted it or could proceed. Its wait, and those that it's stuck on, were the same in
   both checks. This node's own tasks in a deadlock are still blocked when it's reported.

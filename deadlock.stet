@@ -49,6 +49,7 @@ pub type Detector {
   timing: Timing,
   last_stamp: Stamp,
   ledger: Ledger,
+  forgotten: Set<NodeId> = Set(),
   // All the long waits share one probe, since a probe each would gather a long queue over and over.
   running: Probe? = none,
   // What the latest probe has read, even once it has ended.
@@ -63,6 +64,10 @@ pub type Detector {
   claim every grant: Grant {
     if @ledger.is_undelivered(grant) { grant.giver.node == @node }
   }
+  // No grant is kept for a node that will never count it.
+  claim every grant: Grant {
+    if @ledger.is_undelivered(grant) { not @forgotten.has(grant.wait.task.node) }
+  }
   claim if @running is some(running) {
     running.is_under_way() and running.node() == @node and identical(running.record(), @record)
   }
@@ -71,12 +76,13 @@ pub type Detector {
       and @last_stamp.serial >= old @last_stamp.serial
   }
   claim every pub method except [tick, receive] { identical(@running, old @running) }
+  claim every method except [forget_node] { identical(@forgotten, old @forgotten) }
 
 // The incarnation has to be different each time that a node starts, so that messages from before a
 // restart are recognized. A random number will do.
 pub fn Detector.new(node: NodeId, incarnation: Int, timing: Timing = Timing {}) -> Detector {
   claim result.node == node and result.timing == timing
-  claim result.last_stamp.incarnation == incarnation
+  claim result.last_stamp.incarnation == incarnation and result.forgotten.is_empty()
 
   Detector { node, timing, last_stamp: Stamp { incarnation, serial: 0 }, ledger: Ledger() }
 }
@@ -130,18 +136,20 @@ pub fn Detector.begin_wait(
 pub fn Detector.grant(edit self, giver: Task, wait: WaitId) fails ReportError {
   spec given = Grant { giver, wait }
   spec is_local = wait.task.node == giver.node
+  spec is_kept = not is_local and not (old @forgotten).has(wait.task.node)
 
   claim succeeds == (giver.node == @node)
   claim if fails { identical(self, old self) }
 
-  // A grant is counted at once or else kept for delivery, and changes its giver's wait.
+  // A grant is counted at once, or else kept for delivery unless its waiter's node is forgotten. It
+  // changes its giver's wait.
   claim if succeeds {
     @ledger.has_counted(old @ledger, if is_local { [given] } else { [] })
   }
 
   claim every grant: Grant {
     @ledger.is_undelivered(grant)
-      == ((old @ledger).is_undelivered(grant) or (succeeds and grant == given and not is_local))
+      == ((old @ledger).is_undelivered(grant) or (succeeds and grant == given and is_kept))
   }
 
   claim if succeeds and @ledger.is_waiting(giver) {
@@ -150,6 +158,7 @@ pub fn Detector.grant(edit self, giver: Task, wait: WaitId) fails ReportError {
 
   if giver.node != @node { fail :not_local(giver) }
   @ledger.give(Grant { giver, wait })
+  if @forgotten.has(wait.task.node) { @ledger.forget(Grant { giver, wait }) }
 }
 
 // Reports that a task has stopped waiting, whether it was satisfied, gave up or was aborted.
@@ -163,8 +172,13 @@ pub fn Detector.end_wait(edit self, wait: WaitId) -> ignorable Bool {
   @ledger.end(wait)
 }
 
-// Stops sending grants to a node that has left the cluster, and whose tasks are gone.
+// Stops sending grants and questions to a node that has left the cluster, and whose tasks are gone.
+// That can't be undone, so a machine that comes back needs a new id.
 pub fn Detector.forget_node(edit self, node: NodeId) {
+  claim every other: NodeId {
+    @forgotten.has(other) == (other == node or (old @forgotten).has(other))
+  }
+
   // No wait is lost, and no other node loses a grant.
   claim @ledger.has_counted(old @ledger, [])
   claim every grant: Grant {
@@ -172,6 +186,7 @@ pub fn Detector.forget_node(edit self, node: NodeId) {
       == ((old @ledger).is_undelivered(grant) and grant.wait.task.node != node)
   }
 
+  @forgotten.add(node)
   for grant in @ledger.undelivered_grants() {
     if grant.wait.task.node == node { @ledger.forget(grant) }
   }
@@ -300,7 +315,7 @@ fn Detector.advance_probe(edit self, now: MonotonicTime) -> Output {
   }
 
   edit running = @running else return Output {}
-  outcome = running.advance(@ledger, now)
+  outcome = running.advance(@ledger, @forgotten, now)
   @record = proof_only(running.record())
   found = take outcome else return Output {
     messages: running.take_due_questions(now).map(question => question.envelope()),

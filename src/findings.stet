@@ -23,7 +23,7 @@ pub type Finding =
   // These looked stuck, but a wait changed between the checks, or couldn't be checked again. If
   // some of them are stuck on each other even without that wait, they're a deadlock of their own.
   | voided(Set<Task>)
-  // These nodes didn't answer in time, so there may be deadlocks that the probe didn't find.
+  // These nodes are forgotten or didn't answer in time, so the probe may have missed deadlocks.
   | unanswered(Set<NodeId>)
 
 // What the first check saw, and the tasks that look stuck in it.

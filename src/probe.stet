@@ -120,7 +120,12 @@ pub fn Probe.hear(edit self, sender: NodeId, take answer: Answer) {
 }
 
 // Goes as far as the answers so far allow. Returns the findings if that's the end of the probe.
-pub fn Probe.advance(edit self, ledger: Ledger, now: MonotonicTime) -> List<Finding>? {
+pub fn Probe.advance(
+  edit self,
+  ledger: Ledger,
+  forgotten: Set<NodeId>,
+  now: MonotonicTime,
+) -> List<Finding>? {
   proved require @is_under_way()
   claim @node() == (old self).node() and @record().follows((old self).record(), @node(), ledger)
   claim if result is some(findings) {
@@ -129,19 +134,29 @@ pub fn Probe.advance(edit self, ledger: Ledger, now: MonotonicTime) -> List<Find
     @is_under_way()
   }
 
-  // It gives up on just the nodes whose time has run out, and only goes on while one has time left.
+  // It gives up on the nodes whose time has run out, and otherwise only on forgotten ones. It only
+  // goes on while one has time left.
   claim every node: NodeId {
-    @rounds.silent.has(node) == ((old @rounds).silent.has(node) or (old @rounds).is_late(node, now))
+    if (old @rounds).silent.has(node) or (old @rounds).is_late(node, now) {
+      @rounds.silent.has(node)
+    } else {
+      forgotten.has(node) or not @rounds.silent.has(node)
+    }
   }
 
   claim if result is none { @rounds.is_open() and now <= @rounds.give_up_at }
 
+  // No question is due to a forgotten node.
+  claim if result is none { @rounds.spares(forgotten, now) }
+
   @rounds.give_up_if_late(now)
+  @rounds.give_up_on(forgotten, now)
   prove @is_under_way()
   if @rounds.is_open() { return none }
 
   if edit @phase is :gathering(gathering) {
     @rounds.ask_about(gathering.explore(ledger, proof_only(@rounds)), now)
+    @rounds.give_up_on(forgotten, now)
     prove gathering.is_on_track(@probed, @rounds)
     if @rounds.is_open() { return none }
 
@@ -150,6 +165,7 @@ pub fn Probe.advance(edit self, ledger: Ledger, now: MonotonicTime) -> List<Find
       replace(edit gathering, Gathering { frontier: [], met: Set() })
     suspicion = Suspicion(seen)
     @rounds.ask_about(suspicion.suspects.keys(), now)
+    @rounds.give_up_on(forgotten, now)
     @phase = :rechecking(Recheck { suspicion, first: readings })
     prove @is_under_way()
     if @rounds.is_open() { return none }
@@ -329,4 +345,23 @@ fn Rounds.give_up_if_late(edit self, now: MonotonicTime) {
   if now < @give_up_at { return }
   @silent.extend(@unanswered.keys())
   @unanswered.clear()
+}
+
+spec fn Rounds.spares(self, forgotten: Set<NodeId>, now: MonotonicTime) -> Bool {
+  now < @send_at or every node, _ in @unanswered { not forgotten.has(node) }
+}
+
+// A forgotten node counts as silent as soon as a question to it is due. Looking any more often
+// would cost a pass over the round's nodes for each answer.
+fn Rounds.give_up_on(edit self, forgotten: Set<NodeId>, now: MonotonicTime) {
+  claim @spares(forgotten, now)
+  claim every node: NodeId {
+    is_dropped = now >= @send_at and forgotten.has(node) and (old @unanswered).has(node)
+    @silent.has(node) == ((old @silent).has(node) or is_dropped)
+      and @unanswered.get(node) == if is_dropped { none } else { (old @unanswered).get(node) }
+  }
+
+  if now < @send_at { return }
+  @silent.extend(@unanswered.keys().filter(node => forgotten.has(node)))
+  @unanswered.retain((node, _) => not forgotten.has(node))
 }

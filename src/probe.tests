@@ -14,7 +14,7 @@ fn Bench.new(awaited: [Int]) -> Bench {
   }
 }
 
-fn Bench.advance(edit self) -> List<Finding>? { @probe.advance(@ledger, @now) }
+fn Bench.advance(edit self) -> List<Finding>? { @probe.advance(@ledger, Set(), @now) }
 
 fn Bench.questions(edit self) -> Map<NodeId, Question> {
   if @advance() is not none { panic("the probe ended early") }

@@ -160,6 +160,30 @@ test "a task that keeps retrying can't hide a deadlock that doesn't need it" {
     and found.victim == victim
 }
 
+test "a victim that keeps coming back can't shield a deadlock that doesn't need it" {
+  var cluster = Cluster()
+  cluster.block(ann, :all, [bob, cat])
+  cluster.block(bob, :all, [ann])
+  var attempt = cluster.block(cat, :all, [ann]), aborted = Set<Task>()
+
+  // Cat waits again whenever it's aborted, and may time out too soon for its own node to probe.
+  times_out = each(false, true)
+  for step in 1..=50 {
+    cluster.now += 100ms
+    if times_out and step % 9 == 0 { cluster.nodes[2].end_wait(attempt) }
+    if not cluster.nodes[2].ledger.is_waiting(cat) { attempt = cluster.block(cat, :all, [ann]) }
+    for node in 0..3 {
+      for finding in cluster.run(node) {
+        if finding is :deadlock(found) and cluster.nodes[node].end_wait(found.victim) {
+          aborted.add(found.victim.task)
+        }
+      }
+    }
+  }
+
+  expect aborted.has(bob) and not aborted.has(ann)
+}
+
 test "a grant is sent until it's counted, or its node is forgotten" {
   var cluster = Cluster()
   wait = cluster.block(ann, :all, [bob])

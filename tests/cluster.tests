@@ -213,6 +213,12 @@ fn World.retry(edit self, task: Task) {
   @block(task, needed, awaited)
 }
 
+// Has a task begin and end many waits, so that its node's stamps run ahead of the others'.
+fn World.churn(edit self, task: Task) {
+  edit detector = @nodes[task.node].detector
+  for _ in 0..200 { detector.end_wait(detector.begin_wait(task, :all, [], @now)) }
+}
+
 // The node comes back with new tasks, while messages to and from its old self are still about.
 fn World.restart(edit self, node: NodeId, new_id: NodeId) {
   @nodes.swap_remove(node)
@@ -385,6 +391,35 @@ test "every deadlock is broken while one task keeps retrying" (seed: Int, task_c
   world.restless = world.any_task()
   world.run_in_calm(1 + task_count)
   expect stuck_among(world.waits.filter((task, _) => task != world.restless)).is_empty()
+}
+
+// Some tasks wait again whenever they're aborted, and may also time out between probes.
+fn World.expect_to_outlast_retries(edit self) {
+  @churn(@any_task())
+  for task in copy @tasks {
+    awaited = Set.of(List.filled_by(3, _ => @any_task()).filter(giver => giver != task))
+    @block(task, max(awaited.size - Int(@rng.below(4) == 0), 0), awaited)
+  }
+
+  stubborn = Map.of(@waits.values().filter(_ => @rng.below(2) == 0), wait => (wait.id.task, wait))
+  timeouts_in_two = @rng.below(3)
+  for _ in 0..=@tasks.size {
+    @run_in_calm(1)
+    for task, wait in stubborn {
+      if @rng.below(2) < timeouts_in_two { @end_wait(task) }
+      if not @waits.has(task) { @block(task, wait.needed, wait.awaited) }
+    }
+  }
+
+  expect stuck_among(@waits.filter((task, _) => not stubborn.has(task))).is_empty()
+}
+
+test "every lasting deadlock is broken, whichever tasks keep coming back" (seed: Int) {
+  var rng = random.new(seed)
+  for _ in 0..50 {
+    var world = World(rng.below(1 << 50), 3 + rng.below(7))
+    world.expect_to_outlast_retries()
+  }
 }
 
 test "the other nodes still get their grants after one has left" (seed: Int) {

@@ -13,8 +13,8 @@
   that keeps timing out and retrying could hide that deadlock forever. The finding with the changed
   wait is voided, and unchanged waits that are stuck on each other without it are a new finding.
 - **Must aborting the victim be enough to break its deadlock?** Taken as no, since no single abort
-  may be. But a victim that rejoins the same deadlock before each probe, still as its highest task,
-  can be chosen every time, while others that are stuck without it stay stuck.
+  may be. So that a victim that keeps coming back can't shield the others, the oldest deadlock that
+  the victims would leave is a finding of its own. The alternative is several victims in one finding.
 - **Can a wait that leads to a forgotten node get an all clear?** Taken as no. That node counts as
   silent, without being asked, so no wait in that probe gets one. The alternative is to count its
   tasks as finished, and so able to proceed.
@@ -27,7 +27,8 @@
 2. A wait that changed between the two checks voids the finding.
 3. Nodes that find the same stuck set choose the same task to abort.
 4. The task to abort is part of the deadlock, and never one that's only queued behind it.
-5. A deadlock that lasts is found once messages get through, and never gets an all clear.
+5. A deadlock that lasts is found once messages get through, and never gets an all clear. It gets a
+   victim in the end, whatever tasks join and leave it.
 6. Messages that are lost, late, repeated or out of order never cause a false report.
 
 ## Other rules
@@ -38,8 +39,10 @@
 - A late message from a forgotten node still gets its reply. A node that restarts has to be told
   again which nodes to forget.
 - A wait has changed if it ended, was replaced or got a grant, or if its task gave one.
-- A cycle that also awaits another deadlock is reported as stuck behind it, and only gets a victim
-  of its own once that one is broken or voided.
+- A cycle that also awaits another deadlock is reported as stuck behind it. It gets a victim of its
+  own once it's the oldest that's left, or that one is broken or voided.
+- Which deadlock is oldest goes by the serials of its waits, and not by any clock. A node's serials
+  skip ahead to that of any probe that reaches it.
 - A deadlock that grows is a new stuck set, and may get a second victim.
 - A task may await itself, which can be a deadlock of one.
 - A wait that needs no grants is accepted, and never probed. One that needs more than the tasks it

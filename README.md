@@ -58,8 +58,9 @@ Both `tick` and `receive` return `messages` to carry and `findings` to act on.
 | `:unanswered(nodes)` | These nodes were silent or are forgotten, so there's no all clear. |
 
 The victim is the task with the highest number, and then the highest node, so number tasks by their
-start to abort the youngest. Its own node finds the deadlock too, so no abort has to be sent. If one
-abort isn't enough, the next probe suggests another.
+start to abort the youngest. Its own node finds the deadlock too if it lasts, so no abort has to be
+sent. If those aborts wouldn't be enough, the probe also reports the oldest deadlock that they'd
+leave, and later probes report the rest. So a task can be in more than one finding.
 
 `Timing` sets how old a wait is when it's probed and the rest between probes (`probe_after`, 1 s),
 how often a message is repeated (`resend_after`, 500 ms), and how long a node has to answer each

@@ -262,6 +262,20 @@ test "an answer from before a restart is ignored" {
   expect cluster.deliver(stale) == Output {}
 }
 
+test "a question can neither turn a node's stamps back nor use them up" {
+  var cluster = Cluster()
+  earlier = cluster.block(ann, :all, [bob])
+  cluster.nodes[0].end_wait(earlier)
+  serial = each(Int.min_value(), 0, Int.max_value())
+  round = messages.RoundId { probe: Stamp { incarnation: 0, serial }, number: 1 }
+  _ = cluster.deliver(cluster.nodes[1].envelope(0, :question(messages.Question {
+    round,
+    tasks: [],
+  })))
+
+  expect cluster.block(ann, :all, [bob]).stamp.serial > earlier.stamp.serial
+}
+
 test "mistaken reports are refused" {
   var cluster = Cluster()
   expect cluster.nodes[0].begin_wait(bob, :all, [ann], cluster.now) fails :not_local(bob)

@@ -152,6 +152,7 @@ pub fn Suspicion.conclude(
 
   var findings = @judge_suspects(rechecked)
   spec verdicts = findings
+  findings.append(@oldest_deadlocks_without(victims_of(findings), rechecked))
   clear = probed.filter(wait => not @suspects.has(wait.task))
   if not silent.is_empty() {
     findings.push(:unanswered(silent))
@@ -266,13 +267,48 @@ fn Suspicion.deadlocks_of(
 fn Suspicion.still_stuck(self, rechecked: Map<Task, Wait>) -> Set<Task> {
   claim @is_all_that_stayed_stuck(result, rechecked)
 
-  waits = @seen.waits.filter((task, wait) => rechecked.get(task) == wait)
-  unchanged = Snapshot { waits, grants: @seen.grants }
-  prove every group: Set<Task> {
-    if @stayed_stuck(group, rechecked) { unchanged.is_stuck_set(group) }
+  @seen.stuck_among(@suspects.filter(task => rechecked.get(task) == @seen.waits[task]))
+}
+
+fn victims_of(findings: [Finding]) -> Set<Task> {
+  Set.of(findings.filter_map(finding => if finding is :deadlock(found) {
+    found.victim.task
+  } else {
+    none
+  }))
+}
+
+// Victims that keep coming back would be chosen every time, so the oldest deadlock that their
+// aborts would leave gets a victim too. Any deadlock that lasts becomes the oldest in the end.
+fn Suspicion.oldest_deadlocks_without(
+  self,
+  victims: Set<Task>,
+  rechecked: Map<Task, Wait>,
+) -> List<Finding> {
+  claim every finding in result {
+    finding is :deadlock(found)
+      and @confirms(found, rechecked)
+      and not victims.has(found.victim.task)
   }
 
-  unchanged.stuck_tasks()
+  left = @seen.stuck_among(
+    @suspects.filter(task => not victims.has(task) and rechecked.get(task) == @seen.waits[task])
+  )
+  if left.is_empty() { return [] }
+  oldest = @seen.first_stuck(left)
+  prove @stood_still(oldest, rechecked) and every task in oldest { not victims.has(task) }
+  var findings = List<Finding>()
+  for knot in knots_among(@seen, oldest) {
+    invariant every finding in findings {
+      finding is :deadlock(found)
+        and @confirms(found, rechecked)
+        and not victims.has(found.victim.task)
+    }
+
+    findings.push(:deadlock(deadlock_of(@seen, knot)))
+  }
+
+  findings
 }
 
 fn Suspicion.is_unchanged(self, tasks: Set<Task>, rechecked: Map<Task, Wait>) -> Bool {

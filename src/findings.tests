@@ -1,4 +1,4 @@
-import ./samples { snapshot_of, task, tasks, wait, wait_id }
+import ./samples { Number, Sketch, sketched, snapshot_of, task, tasks, wait, wait_id }
 
 // Tasks 1 and 2 are a knot, 3 is behind them, 4 is a knot by itself, and 5 awaits a running task.
 fn suspicion() -> Suspicion {
@@ -45,4 +45,36 @@ test "a change behind a knot doesn't void the knot" {
 test "there's no all clear if a node was silent" {
   first = Suspicion(snapshot_of([wait(5, 1, [9])]))
   expect first.conclude([wait_id(5)], Map(), Set.of([9])) == [:unanswered(Set.of([9]))]
+}
+
+test "the oldest deadlock that a victim's abort would leave is reported too" {
+  // Task 1 is deadlocked with each of the others.
+  var seen = snapshot_of([wait(1, 3, [2, 3, 4]), wait(2, 1, [1]), wait(3, 1, [1]), wait(4, 1, [1])])
+  (older, younger) = each((2, 3), (3, 2))
+  seen.waits[task(younger)].id.stamp.serial += 1
+  expect Suspicion(seen).conclude([], seen.waits, Set()) is [:deadlock(whole), :deadlock(oldest)]
+    and whole.stuck == tasks([1, 2, 3, 4])
+    and oldest.stuck == tasks([1, older])
+}
+
+// Aborts the highest task of each knot, and again until nothing is stuck.
+fn aborted_in_turn(take seen: Snapshot) -> Set<Task> {
+  var aborted = Set<Task>()
+  while knots_among(seen, seen.stuck_tasks()).first() is some(knot) {
+    victim = deadlock_of(seen, knot).victim.task
+    aborted.add(victim)
+    seen.waits.swap_remove(victim)
+  }
+
+  aborted
+}
+
+test "no victim would be spared by aborting the knots' victims first" (
+  sketches: List<Sketch>,
+  grants: List<(Number, Number)>,
+  serials: [Number; 6],
+) {
+  var seen = sketched(sketches, grants)
+  for waiter, edit its_wait in seen.waits { its_wait.id.stamp.serial = serials[waiter.number] }
+  expect aborted_in_turn(seen).has_all(victims_of(Suspicion(seen).conclude([], seen.waits, Set())))
 }

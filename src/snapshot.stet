@@ -66,6 +66,56 @@ pub fn Snapshot.stuck_tasks(self) -> Set<Task> {
   suspects
 }
 
+// Returns those of these tasks that would be stuck even if all other tasks could proceed.
+pub fn Snapshot.stuck_among(self, tasks: Set<Task>) -> Set<Task> {
+  claim @is_stuck_set(result) and every task in result { tasks.has(task) }
+  claim every group: Set<Task> {
+    if @is_stuck_set(group) and every task in group { tasks.has(task) } {
+      every task in group { result.has(task) }
+    }
+  }
+
+  theirs = Snapshot { waits: @waits.filter((task, _) => tasks.has(task)), grants: @grants }
+  prove every group: Set<Task> {
+    if @is_stuck_set(group) and every task in group { tasks.has(task) } {
+      theirs.is_stuck_set(group)
+    }
+  }
+
+  theirs.stuck_tasks()
+}
+
+// Returns the part of a stuck set that was stuck first, going by the serials of its waits. The set
+// mustn't be empty.
+pub fn Snapshot.first_stuck(self, stuck: Set<Task>) -> Set<Task> {
+  claim @is_stuck_set(result) and every task in result { stuck.has(task) }
+
+  serial = @serial_of_first_deadlock(copy stuck)
+  @stuck_among(stuck.filter(task => @waits[task].id.stamp.serial <= serial))
+}
+
+// Discounts the stuck tasks' waits, latest first, until none is left.
+fn Snapshot.serial_of_first_deadlock(self, take stuck: Set<Task>) -> Int {
+  dependents = @dependents()
+  var shortfalls = @shortfalls(stuck)
+  for (serial, task) in reverse stuck.map(task => (@waits[task].id.stamp.serial, task)).sorted() {
+    invariant every waiter, _ in @waits { shortfalls.has(waiter) }
+
+    var satisfiable: List<Task> = [task]
+    while satisfiable.pop() is some(giver) {
+      invariant every waiter, _ in @waits { shortfalls.has(waiter) }
+
+      if stuck.swap_remove(giver) and dependents.get(giver) is some(waiters) {
+        satisfiable.append(lower_shortfalls(edit shortfalls, waiters))
+      }
+    }
+
+    if stuck.is_empty() { return serial }
+  }
+
+  panic("some task was stuck")
+}
+
 // Whether these tasks could proceed in this order, each on grants that it has been given already or
 // gets from those before it.
 pub spec fn Snapshot.can_proceed_in_turn(self, order: [Task]) -> Bool {

@@ -48,3 +48,20 @@ test "the stuck tasks are those left when all others have run" (
   seen = sketched(sketches, grants)
   expect seen.stuck_tasks() == left_waiting(seen)
 }
+
+test "the first stuck tasks are those found by adding the waits in order of their serials" (
+  sketches: List<Sketch>,
+  grants: List<(Number, Number)>,
+  serials: [Number; 6],
+) {
+  var seen = sketched(sketches, grants)
+  for waiter, edit its_wait in seen.waits { its_wait.id.stamp.serial = serials[waiter.number] }
+  for serial in serials.sorted() {
+    waits = seen.waits.filter((_, its_wait) => its_wait.id.stamp.serial <= serial)
+    stuck = left_waiting(Snapshot { waits, grants: seen.grants })
+    if not stuck.is_empty() {
+      expect seen.first_stuck(seen.stuck_tasks()) == stuck
+      return
+    }
+  }
+}

@@ -17,6 +17,8 @@ pub Task is Shown {
 }
 
 // Tells one of a node's waits or questions from all its others, even those from before a restart.
+// A node's serials catch up with those of the probes that reach it, so they also tell an old wait
+// from one that keeps being replaced on another node.
 pub data Stamp { incarnation: Int, serial: Int }
 
 // Names one wait of one task, so that a late grant or finding can't be taken for the task's next.

@@ -6,8 +6,9 @@ import deadlock { Detector, Finding, Output, Task }
 const node_count = 8
 
 // A spiral is a ring whose tasks also await the task before them on their own node. A jam is a
-// queue whose head awaits itself.
-type Shape = ring | spiral | queue | jam | pairs | barrier
+// queue whose head awaits itself. An eight is a ring with a second loop, of its first task and the
+// victim.
+type Shape = ring | spiral | queue | jam | pairs | barrier | eight
 
 // Node 0 has only task 0, so its probe has to follow a ring one link at a time.
 fn task(number: Int) -> Task {
@@ -26,14 +27,21 @@ fn Shape.awaited_by(self, number: Int, size: Size) -> List<Task> {
     } else {
       [task(0)]
     }
+    :eight => if number == 0 {
+      [task(1), task(size - 1)]
+    } else {
+      [task(if number < size - 2 { number + 1 } else { 0 })]
+    }
   }
 }
 
-// How many deadlocks the nodes report between them. A pair is found by both of its nodes.
+// How many deadlocks the nodes report between them. A pair is found by both of its nodes. A node
+// reports a second deadlock if one abort isn't enough.
 table expected_reports(shape: Shape, size: Size) -> Int {
-  :ring or :spiral or :jam or :barrier | _ => node_count
-  :queue                               | _ => 0
-  :pairs                               | _ => size - size % 2
+  :ring or :jam                 | _ => node_count
+  :spiral or :barrier or :eight | _ => 2 * node_count
+  :queue                        | _ => 0
+  :pairs                        | _ => size - size % 2
 }
 
 fn probe_everywhere(shape: Shape, size: Size) -> List<Finding> {

@@ -90,7 +90,8 @@ These are proved of one node's detector, whatever calls and messages it gets:
 - **Probes.** `tick` and `receive` report findings just when a probe ends, and draw them from just
   what it read, here and in answers to its open questions. Its first check has followed every wait
   to its end or to a silent node, and its second was read in a later round. A node only counts as
-  silent if it's forgotten or a deadline has passed, and that probe doesn't ask it again.
+  silent if it's forgotten or a deadline has passed, and that probe doesn't ask it again. Each
+  probe's questions carry a new stamp.
 - **Stuck tasks.** In what the probe read, a task that's reported stuck has too few awaited tasks
   that have granted it or could proceed. Its wait, and those that it's stuck on, were the same in
   both checks. This node's own tasks in a deadlock are still blocked when it's reported.

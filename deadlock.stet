@@ -222,6 +222,11 @@ pub fn Detector.tick(edit self, now: MonotonicTime) -> Output {
     result.findings.is_empty()
   }
 
+  // A new probe gets the next stamp, so that no answer to an earlier one can pass for its own.
+  claim if old @running is none and @running is some(started) {
+    started.stamp() == @last_stamp and @last_stamp.serial > old @last_stamp.serial
+  }
+
   if @running is none and now >= @probe_at { @start_probe(now) }
   var output = @advance_probe(now)
   if now >= @send_grants_at {
@@ -318,6 +323,10 @@ fn Detector.advance_probe(edit self, now: MonotonicTime) -> Output {
     result.findings.is_empty() and @running is none
   } else {
     @reports(result.findings, old @record)
+  }
+
+  claim if @running is some(after) and old @running is some(before) {
+    after.stamp() == before.stamp()
   }
 
   edit running = @running else return Output {}

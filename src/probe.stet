@@ -65,6 +65,8 @@ type Rounds {
 
 pub spec fn Probe.node(self) -> NodeId { @rounds.node }
 
+pub spec fn Probe.stamp(self) -> Stamp { @rounds.current.probe }
+
 pub spec fn Probe.record(self) -> Record {
   match @phase {
     :gathering(gathering) => gathering.record(@probed, @rounds)
@@ -85,7 +87,7 @@ pub spec fn Probe.record_after(self, sender: NodeId, answer: Answer) -> Record {
 }
 
 pub fn Probe.new(node: NodeId, stamp: Stamp, timing: Timing, take probed: List<WaitId>) -> Probe {
-  claim result.is_under_way() and result.node() == node
+  claim result.is_under_way() and result.node() == node and result.stamp() == stamp
   claim identical(result.record(), Record.blank(old probed))
 
   tasks = probed.map(wait => wait.task)
@@ -128,6 +130,7 @@ pub fn Probe.advance(
 ) -> List<Finding>? {
   proved require @is_under_way()
   claim @node() == (old self).node() and @record().follows((old self).record(), @node(), ledger)
+  claim @stamp() == (old self).stamp()
   claim if result is some(findings) {
     @record().supports(findings) and are_up_to_date(findings, @node(), ledger)
   } else {

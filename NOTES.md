@@ -1,6 +1,13 @@
 # Notes
 
 ## Open questions
+- **Should a probe have a time limit?** Taken as no, since any limit would hide a long enough ring.
+  But a chain that gains a new waiting task in every round trip keeps a probe going, and its node
+  reports nothing meanwhile, despite rule 5. The alternatives are a limit in `Timing`, or a change
+  to the messages so that a probe can skip waits that began after it first reached their node.
+- **Should an abort be sent to a victim whose wait never gets long?** Taken as no. If it times out
+  and retries within `probe_after`, only other nodes find its deadlock, so it's never aborted, and a
+  task that it blocks goes on waiting. The alternative is a message that has its node probe at once.
 - **Are a task's "grants" those that it gives, or those that it gets?** Taken as those that it gives.
   Only the giver's node knows of a grant that's still on its way, and without that knowledge a slow
   grant looks like a deadlock in both checks.

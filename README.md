@@ -72,6 +72,7 @@ question (`give_up_after`, 5 s).
 - Every grant is reported as it's given, including those of an aborted task that releases its locks.
 - A node that restarts has lost its record of grants, so its tasks take new numbers.
 - A forgotten node's id is never used again.
+- A chain of waits doesn't keep growing as fast as a probe follows it, or that probe never ends.
 - Messages come from trusted nodes and arrive intact, at any size. They may be lost, late, repeated
   or out of order.
 
@@ -113,7 +114,10 @@ The proofs stop there. These are only tested:
 - That a real cluster meets those two conditions, and that each deadlock is broken in the end.
 - When probes and deadlines fall due, and that `tick` and `receive` send out the questions and grants
   that are due.
-- That a message is refused if it speaks for another node's grants.
+- That a node accepts every message that another sends it, and refuses one that speaks for a third
+  node's grants.
+- That the oldest deadlock that the victims would leave is reported, and that its victim would have
+  been aborted anyway.
 - Exactly which tasks are listed in `:stuck_behind` and `:voided`.
 - That calls end, and how long they take. Lookups and counters are checked at run time.
 
@@ -121,6 +125,6 @@ tests/cluster.tests judges the findings against a model that sees the whole clus
 tasks. Messages are lost, repeated and reordered, nodes restart and leave, grants come too late, and
 tasks keep retrying.
 
-A probe's time and memory grow in proportion to the waits that it reaches, and it takes up to one
-round trip for each link in a chain. Eight nodes in one process, each probing the same ring of
-100,000 tasks, took 1.1 s in all, and 23 s for a million (test/scale.stet).
+A probe's time and memory grow about in proportion to the waits and undelivered grants that it
+reaches, and it takes up to one round trip for each link in a chain. Eight nodes in one process, each
+probing the same ring of 100,000 tasks, took 2 s in all, and 43 s for a million (test/scale.stet).

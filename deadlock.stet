@@ -135,7 +135,8 @@ pub fn Detector.begin_wait(
 
 // Reports that one of this node's tasks has given a wait, on any node, what it wanted from that
 // task. Report every grant as it's given, or the giver's next wait may look like a deadlock. It
-// does no harm to repeat one, or to grant a wait that has ended.
+// is safe to repeat one, or to grant a wait that has ended. But any grant from a task that's
+// waiting counts as a change to its wait, and can void a finding.
 pub fn Detector.grant(edit self, giver: Task, wait: WaitId) fails ReportError {
   spec given = Grant { giver, wait }
   spec is_local = wait.task.node == giver.node

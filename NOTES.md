@@ -8,23 +8,6 @@
 - **Should an abort be sent to a victim whose wait never gets long?** Taken as no. If it times out
   and retries within `probe_after`, only other nodes find its deadlock, so it's never aborted, and a
   task that it blocks goes on waiting. The alternative is a message that has its node probe at once.
-- **Are a task's "grants" those that it gives, or those that it gets?** Taken as those that it gives.
-  Only the giver's node knows of a grant that's still on its way, and without that knowledge a slow
-  grant looks like a deadlock in both checks.
-- **Is a task stuck if it awaits one that has finished without granting?** Taken as no. Nodes report
-  only waits and grants, so any task that isn't waiting counts as able to proceed.
-- **Does the "stuck set" include tasks that are only queued behind a deadlock?** Taken as no, and
-  they're reported beside it. Otherwise the set, and so the victim, would depend on where a probe
-  began. Each separate deadlock is a finding of its own, which only a change to its own waits voids.
-- **Does a changed wait also void a smaller deadlock that doesn't need it?** Taken as no, or a task
-  that keeps timing out and retrying could hide that deadlock forever. The finding with the changed
-  wait is voided, and unchanged waits that are stuck on each other without it are a new finding.
-- **Must aborting the victim be enough to break its deadlock?** Taken as no, since no single abort
-  may be. So that a victim that keeps coming back can't shield the others, the oldest deadlock that
-  the victims would leave is a finding of its own. The alternative is several victims in one finding.
-- **Can a wait that leads to a forgotten node get an all clear?** Taken as no. That node counts as
-  silent, without being asked, so no wait in that probe gets one. The alternative is to count its
-  tasks as finished, and so able to proceed.
 - **Can a forgotten node come back under the same id?** Taken as no. Grants to it are dropped, so
   its return could cause a false report. The alternative is a call that undoes `forget_node`.
 
@@ -39,6 +22,17 @@
 6. Messages that are lost, late, repeated or out of order never cause a false report.
 
 ## Other rules
+- A task's "grants" are those that it gives, since only the giver's node knows of one that's still
+  on its way.
+- Any task that isn't waiting counts as able to proceed, even if it has finished without granting.
+- A "stuck set" leaves out tasks that are only queued behind the deadlock. Each separate deadlock is
+  a finding of its own, which only a change to its own waits voids.
+- A changed wait doesn't void a smaller deadlock that doesn't need it. Unchanged waits that are stuck
+  on each other without it are a new finding.
+- Aborting the victim needn't be enough to break its deadlock. The oldest deadlock that the victims
+  would leave is a finding of its own, whatever other waits changed.
+- A forgotten node counts as silent, without being asked, so a probe that leads to one gives no all
+  clear.
 - A node runs one probe at a time, for all its long waits. A silent node therefore delays all of that
   node's findings, by `give_up_after` in each probe.
 - A silent node's tasks count as able to proceed, so a deadlock that doesn't depend on them is still

@@ -1,0 +1,88 @@
+// A cluster on a steady network, for tests of what's reported when. Nodes tick every 100 ms, and
+// messages take 5 ms.
+
+import deadlock { Deadlock, Detector, Envelope, Finding, NodeId, Output, Task, WaitId }
+
+import /src/messages { read_message }
+
+const latency = 5ms
+
+pub data Report { node: NodeId, finding: Finding }
+
+pub data TimedCluster {
+  nodes: List<Detector>,
+  start: MonotonicTime,
+  elapsed: Duration = 0s,
+  // The messages that will arrive at each millisecond.
+  arrivals: Map<Int, List<Envelope>> = Map(),
+  // The sender and the receiver of each message that wasn't a reply.
+  approaches: Set<(NodeId, NodeId)> = Set(),
+  reports: List<Report> = [],
+  aborted: List<WaitId> = [],
+}
+
+pub fn task(number: Int, node: NodeId) -> Task { Task { number, node } }
+
+pub fn is_reply(envelope: Envelope) -> Bool {
+  read_message(envelope.payload, envelope.to).body is :answer(_) | :counted(_)
+}
+
+pub fn TimedCluster.new() -> TimedCluster {
+  TimedCluster { nodes: List.filled_by(3, node => Detector(node, 0)), start: Clock.monotonic() }
+}
+
+pub fn TimedCluster.block(edit self, waiter: Task, awaited: [Task]) -> ignorable WaitId {
+  @nodes[waiter.node].begin_wait(waiter, :all, awaited, @start + @elapsed)
+}
+
+// Does all that's due before that time.
+pub fn TimedCluster.run_until(edit self, end: Duration) {
+  while @elapsed < end { @step() }
+}
+
+pub fn TimedCluster.step(edit self) {
+  now = @start + @elapsed
+  for envelope in @arrivals.swap_remove(@elapsed.ms()) else [] {
+    output = @nodes[envelope.to].receive(envelope.payload, now)
+    @act_on(envelope.to, output)
+  }
+
+  if @elapsed.ms() % 100 == 0 {
+    for node in 0..@nodes.size {
+      output = @nodes[node].tick(now)
+      @act_on(node, output)
+    }
+  }
+
+  @elapsed += latency
+}
+
+fn TimedCluster.act_on(edit self, node: NodeId, output: Output) {
+  for finding in output.findings {
+    @reports.push(Report { node, finding })
+    if finding is :deadlock(found) and @nodes[node].end_wait(found.victim) {
+      @aborted.push(found.victim)
+    }
+  }
+
+  for envelope in output.messages {
+    if not is_reply(envelope) { @approaches.add((node, envelope.to)) }
+    @arrivals.get_or_insert((@elapsed + latency).ms(), []).push(envelope)
+  }
+}
+
+pub fn TimedCluster.findings_on(self, node: NodeId) -> List<Finding> {
+  @reports.filter(report => report.node == node).map(report => report.finding)
+}
+
+pub fn TimedCluster.deadlocks_on(self, node: NodeId) -> List<Deadlock> {
+  @findings_on(node).filter_map(finding => if finding is :deadlock(found) { found } else { none })
+}
+
+pub fn TimedCluster.reported_stuck(self) -> Set<Task> {
+  Set.of(@reports.flat_map(report => match report.finding {
+    :deadlock(found) => found.stuck.keys()
+    :stuck_behind(tasks) => tasks.keys()
+    :all_clear(_) | :voided(_) | :unanswered(_) => []
+  }))
+}

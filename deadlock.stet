@@ -140,20 +140,18 @@ pub fn Detector.begin_wait(
 pub fn Detector.grant(edit self, giver: Task, wait: WaitId) fails ReportError {
   spec given = Grant { giver, wait }
   spec is_local = wait.task.node == giver.node
-  spec is_kept = not is_local and not (old @forgotten).has(wait.task.node)
 
   claim succeeds == (giver.node == @node)
   claim if fails { identical(self, old self) }
 
-  // A grant is counted at once, or else kept for delivery unless its waiter's node is forgotten. It
-  // changes its giver's wait.
+  // A grant is counted at once, or else kept for delivery. It changes its giver's wait.
   claim if succeeds {
     @ledger.has_counted(old @ledger, if is_local { [given] } else { [] })
   }
 
   claim every grant: Grant {
     @ledger.is_undelivered(grant)
-      == ((old @ledger).is_undelivered(grant) or (succeeds and grant == given and is_kept))
+      == ((old @ledger).is_undelivered(grant) or (succeeds and grant == given and not is_local))
   }
 
   claim if succeeds and @ledger.is_waiting(giver) {

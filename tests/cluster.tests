@@ -6,6 +6,7 @@ import deadlock {
 }
 import random { Rng }
 
+import ./timed { is_reply }
 import /src/messages { read_message }
 
 const node_count = 3
@@ -234,10 +235,21 @@ fn World.restart(edit self, node: NodeId, new_id: NodeId) {
 fn World.replace_node(edit self, departed: NodeId) {
   @restart(departed, node_count + @departures)
   @departures += 1
+  for _, edit node in @nodes { node.forget(departed) }
+}
+
+// Most nodes hear that it has left, and then it's back under the same id.
+fn World.leave_and_return(edit self, absentee: NodeId) {
   for _, edit node in @nodes {
-    node.detector.forget_node(departed)
-    node.forgotten.add(departed)
+    if @rng.below(4) > 0 { node.forget(absentee) }
   }
+
+  @restart(absentee, absentee)
+}
+
+fn Node.forget(edit self, other: NodeId) {
+  @detector.forget_node(other)
+  @forgotten.add(other)
 }
 
 fn World.tick(edit self, node: NodeId) {
@@ -260,10 +272,6 @@ fn World.act_on(edit self, node: NodeId, output: Output) {
   stuck = @stuck()
   @nodes[node].lasting = Set.of(stuck.keys())
   @nodes[node].history = [stuck]
-}
-
-fn is_reply(envelope: Envelope) -> Bool {
-  read_message(envelope.payload, envelope.to).body is :answer(_) | :counted(_)
 }
 
 // Whether a new answer leaves out a wait that it leads to on its own node. This only shows that a
@@ -427,6 +435,17 @@ test "the other nodes still get their grants after one has left" (seed: Int) {
   for _ in 0..100 { world.run_task(world.any_task()) }
   world.replace_node(world.any_task().node)
   world.expect_to_settle()
+}
+
+test "no finding is false while nodes leave, are forgotten and come back" (
+  seed: Int,
+  task_count: TaskCount,
+) {
+  var world = World(seed, task_count)
+  for _ in 0..10 {
+    world.leave_and_return(world.any_task().node)
+    world.run_in_turmoil(500)
+  }
 }
 
 test "a cluster settles after a restart has lost a grant" { _ = run_world(124554051614, 3, 5000) }

@@ -8,8 +8,6 @@
 - **Should an abort be sent to a victim whose wait never gets long?** Taken as no. If it times out
   and retries within `probe_after`, only other nodes find its deadlock, so it's never aborted, and a
   task that it blocks goes on waiting. The alternative is a message that has its node probe at once.
-- **Can a forgotten node come back under the same id?** Taken as no. Grants to it are dropped, so
-  its return could cause a false report. The alternative is a call that undoes `forget_node`.
 
 ## Rules that must always hold
 1. A task is reported stuck only if too few of those it awaits can ever proceed. A grant that's
@@ -20,6 +18,8 @@
 5. A deadlock that lasts is found once messages get through, and never gets an all clear. It gets a
    victim in the end, whatever tasks join and leave it.
 6. Messages that are lost, late, repeated or out of order never cause a false report.
+7. A node that leaves, is forgotten and comes back never causes a false report, whichever nodes have
+   restored it so far.
 
 ## Other rules
 - A task's "grants" are those that it gives, since only the giver's node knows of one that's still
@@ -39,6 +39,8 @@
   reported.
 - A late message from a forgotten node still gets its reply. A node that restarts has to be told
   again which nodes to forget.
+- A grant to a forgotten node is kept, unsent, until that node is restored, since it may be back
+  already. Forgetting it again does nothing. Restoring and then forgetting it drops those grants.
 - A wait has changed if it ended, was replaced or got a grant, or if its task gave one.
 - A cycle that also awaits another deadlock is reported as stuck behind it. It gets a victim of its
   own once it's the oldest that's left, or that one is broken or voided.

@@ -45,7 +45,8 @@ fn main() {
 | `end_wait(wait)` | A task here stops waiting, for any reason. It returns false for a wait that's another node's or has ended. |
 | `tick(now)` | Regularly, such as every 100 ms. |
 | `receive(payload, now)` | A message has come from another detector. |
-| `forget_node(node)` | A node has left for good, so it's sent no more grants or questions. |
+| `forget_node(node)` | A node has left. It then gets only replies, and delays no probe. |
+| `restore_node(node)` | A forgotten node is back under its id. It's asked again, and gets the grants given meanwhile. It's safe to call this late, or for a node that isn't forgotten. |
 
 Both `tick` and `receive` return `messages` to carry and `findings` to act on.
 
@@ -71,7 +72,8 @@ question (`give_up_after`, 5 s).
 - A task has one wait at a time, and gives no grants until that's over.
 - Every grant is reported as it's given, including those of an aborted task that releases its locks.
 - A node that restarts has lost its record of grants, so its tasks take new numbers.
-- A forgotten node's id is never used again.
+- A node is only forgotten while it's down. Forgetting one that's running, even one that has just
+  restarted, drops the grants on their way to it, and can cause a false report.
 - A chain of waits doesn't keep growing as fast as a probe follows it, or that probe never ends.
 - Messages come from trusted nodes and arrive intact, at any size. They may be lost, late, repeated
   or out of order.
@@ -85,7 +87,7 @@ These are proved of one node's detector, whatever calls and messages it gets:
 
 - **Waits and grants.** A valid wait is accepted, and recorded as it was given. A grant counts once,
   and only for the wait that it names. One for another node is kept until a message says that it was
-  counted, or that node is forgotten.
+  counted, or a later call forgets that node. `tick` sends a forgotten node nothing.
 - **Answers.** An answer has the wait of each blocked task that was asked about, only waits that are
   in force, and every undelivered grant of the tasks that it describes. It reads back as it was sent.
 - **Probes.** `tick` and `receive` report findings just when a probe ends, and draw them from just
@@ -122,8 +124,8 @@ The proofs stop there. These are only tested:
 - That calls end, and how long they take. Lookups and counters are checked at run time.
 
 tests/cluster.tests judges the findings against a model that sees the whole cluster, of up to 120
-tasks. Messages are lost, repeated and reordered, nodes restart and leave, grants come too late, and
-tasks keep retrying.
+tasks. Messages are lost, repeated and reordered, nodes restart, leave and come back, grants come too
+late, and tasks keep retrying.
 
 A probe's time and memory grow about in proportion to the waits and undelivered grants that it
 reaches, and it takes up to one round trip for each link in a chain. Eight nodes in one process, each

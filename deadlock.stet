@@ -67,10 +67,6 @@ pub type Detector {
   claim every grant: Grant {
     if @ledger.is_undelivered(grant) { grant.giver.node == @node }
   }
-  // No grant is kept for a node that will never count it.
-  claim every grant: Grant {
-    if @ledger.is_undelivered(grant) { not @forgotten.has(grant.wait.task.node) }
-  }
   claim if @running is some(running) {
     running.is_under_way() and running.node() == @node and identical(running.record(), @record)
   }
@@ -79,7 +75,7 @@ pub type Detector {
       and @last_stamp.serial >= old @last_stamp.serial
   }
   claim every pub method except [tick, receive] { identical(@running, old @running) }
-  claim every method except [forget_node] { identical(@forgotten, old @forgotten) }
+  claim every method except [forget_node, restore_node] { identical(@forgotten, old @forgotten) }
 
 // The incarnation has to be different each time that a node starts, so that messages from before a
 // restart are recognized. A random number will do.
@@ -160,7 +156,6 @@ pub fn Detector.grant(edit self, giver: Task, wait: WaitId) fails ReportError {
 
   if giver.node != @node { fail :not_local(giver) }
   @ledger.give(Grant { giver, wait })
-  if @forgotten.has(wait.task.node) { @ledger.forget(Grant { giver, wait }) }
 }
 
 // Reports that a task has stopped waiting, whether it was satisfied, gave up or was aborted.
@@ -174,8 +169,9 @@ pub fn Detector.end_wait(edit self, wait: WaitId) -> ignorable Bool {
   @ledger.end(wait)
 }
 
-// Stops sending grants and questions to a node that has left the cluster, and whose tasks are gone.
-// That can't be undone, so a machine that comes back needs a new id.
+// Sends nothing more but replies to a node that has left the cluster, and whose tasks are gone. The
+// grants to those tasks are dropped, so forgetting a node that's running can cause a false report.
+// It does nothing for a node that's already forgotten.
 pub fn Detector.forget_node(edit self, node: NodeId) {
   claim every other: NodeId {
     @forgotten.has(other) == (other == node or (old @forgotten).has(other))
@@ -184,14 +180,27 @@ pub fn Detector.forget_node(edit self, node: NodeId) {
   // No wait is lost, and no other node loses a grant.
   claim @ledger.has_counted(old @ledger, [])
   claim every grant: Grant {
-    @ledger.is_undelivered(grant)
-      == ((old @ledger).is_undelivered(grant) and grant.wait.task.node != node)
+    is_dropped = grant.wait.task.node == node and not (old @forgotten).has(node)
+    @ledger.is_undelivered(grant) == ((old @ledger).is_undelivered(grant) and not is_dropped)
   }
 
-  @forgotten.add(node)
+  // Grants given since it was forgotten have to stay, since it may have come back unannounced.
+  if not @forgotten.add(node) { return }
   for grant in @ledger.undelivered_grants() {
     if grant.wait.task.node == node { @ledger.forget(grant) }
   }
+}
+
+// Undoes `forget_node` for a node that has come back. It's asked again, and is sent the grants that
+// were given meanwhile. It does nothing for a node that isn't forgotten.
+pub fn Detector.restore_node(edit self, node: NodeId) {
+  claim every other: NodeId {
+    @forgotten.has(other) == (other != node and (old @forgotten).has(other))
+  }
+
+  claim identical(self, Detector { ..old self, forgotten: @forgotten })
+
+  @forgotten.swap_remove(node)
 }
 
 // Whether a probe has gone on from that record by reading this node's ledger, and has either ended
@@ -211,6 +220,7 @@ pub fn Detector.tick(edit self, now: MonotonicTime) -> Output {
   spec long_waits = (old @ledger).waits_since(now - old @timing.probe_after)
 
   claim identical(@ledger, old @ledger)
+  claim every envelope in result.messages { not @forgotten.has(envelope.to) }
 
   // It carries on the probe that's running, or starts one for all the long waits if that's due.
   claim if old @running is not none {
@@ -231,7 +241,7 @@ pub fn Detector.tick(edit self, now: MonotonicTime) -> Output {
   if now >= @send_grants_at {
     @send_grants_at = now + @timing.resend_after
     for node, grants in @ledger.undelivered_grants().group_by(grant => grant.wait.task.node) {
-      output.messages.push(@envelope(node, :granted(grants)))
+      if not @forgotten.has(node) { output.messages.push(@envelope(node, :granted(grants))) }
     }
   }
 
@@ -327,6 +337,8 @@ fn Detector.advance_probe(edit self, now: MonotonicTime) -> Output {
   claim if @running is some(after) and old @running is some(before) {
     after.stamp() == before.stamp()
   }
+
+  claim every envelope in result.messages { not @forgotten.has(envelope.to) }
 
   edit running = @running else return Output {}
   outcome = running.advance(@ledger, @forgotten, now)

@@ -252,6 +252,11 @@ fn Node.forget(edit self, other: NodeId) {
   @forgotten.add(other)
 }
 
+fn Node.restore(edit self, other: NodeId) {
+  @detector.restore_node(other)
+  @forgotten.swap_remove(other)
+}
+
 fn World.tick(edit self, node: NodeId) {
   output = @nodes[node].detector.tick(@now)
   @act_on(node, output)
@@ -444,8 +449,18 @@ test "no finding is false while nodes leave, are forgotten and come back" (
   var world = World(seed, task_count)
   for _ in 0..10 {
     world.leave_and_return(world.any_task().node)
-    world.run_in_turmoil(500)
+    for _ in 0..5 {
+      world.run_in_turmoil(100)
+      (informed, running) = (world.any_task().node, world.any_task().node)
+      world.nodes[informed].restore(running)
+    }
   }
+
+  for running in world.nodes.keys() {
+    for _, edit node in world.nodes { node.restore(running) }
+  }
+
+  world.expect_to_settle()
 }
 
 test "a cluster settles after a restart has lost a grant" { _ = run_world(124554051614, 3, 5000) }

@@ -1,10 +1,6 @@
 # Notes
 
 ## Open questions
-- **Should a probe have a time limit?** Taken as no, since any limit would hide a long enough ring.
-  But a chain that gains a new waiting task in every round trip keeps a probe going, and its node
-  reports nothing meanwhile, despite rule 5. The alternatives are a limit in `Timing`, or a change
-  to the messages so that a probe can skip waits that began after it first reached their node.
 - **Should an abort be sent to a victim whose wait never gets long?** Taken as no. If it times out
   and retries within `probe_after`, only other nodes find its deadlock, so it's never aborted, and a
   task that it blocks goes on waiting. The alternative is a message that has its node probe at once.
@@ -20,6 +16,7 @@
 6. Messages that are lost, late, repeated or out of order never cause a false report.
 7. A node that leaves, is forgotten and comes back never causes a false report, whichever nodes have
    restored it so far.
+8. Waits that begin during a probe can't keep it from ending. It has no limit on time or length.
 
 ## Other rules
 - A task's "grants" are those that it gives, since only the giver's node knows of one that's still
@@ -35,6 +32,8 @@
   clear.
 - A node runs one probe at a time, for all its long waits. A silent node therefore delays all of that
   node's findings, by `give_up_after` in each probe.
+- A probe reads a wait that began after it first reached that node, but doesn't follow it. So it can
+  give an all clear despite a deadlock that formed while it ran, which the next probe finds.
 - A silent node's tasks count as able to proceed, so a deadlock that doesn't depend on them is still
   reported.
 - A late message from a forgotten node still gets its reply. A node that restarts has to be told

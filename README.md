@@ -74,12 +74,12 @@ question (`give_up_after`, 5 s).
 - A node that restarts has lost its record of grants, so its tasks take new numbers.
 - A node is only forgotten while it's down. Forgetting one that's running, even one that has just
   restarted, drops the grants on their way to it, and can cause a false report.
-- A chain of waits doesn't keep growing as fast as a probe follows it, or that probe never ends.
 - Messages come from trusted nodes and arrive intact, at any size. They may be lost, late, repeated
   or out of order.
 
 A deadlock was real at a moment between the two checks. An abort or a timeout on another node may
-have broken it since.
+have broken it since. A probe has no limit on time or length, but leaves waits that begin while it
+runs for a later one to follow. So an all clear doesn't cover a deadlock that formed meanwhile.
 
 ## What's proved, and what's tested
 
@@ -92,9 +92,10 @@ These are proved of one node's detector, whatever calls and messages it gets:
   in force, and every undelivered grant of the tasks that it describes. It reads back as it was sent.
 - **Probes.** `tick` and `receive` report findings just when a probe ends, and draw them from just
   what it read, here and in answers to its open questions. Its first check has followed every wait
-  to its end or to a silent node, and its second was read in a later round. A node only counts as
-  silent if it's forgotten or a deadline has passed, and that probe doesn't ask it again. Each
-  probe's questions carry a new stamp.
+  to its end, to a silent node or to a wait that began during the probe, and its second was read in
+  a later round. A wait that's newer than its node's first answer leads it to no more tasks. A node
+  only counts as silent if it's forgotten or a deadline has passed, and that probe doesn't ask it
+  again. Each probe's questions carry a new stamp.
 - **Stuck tasks.** In what the probe read, a task that's reported stuck has too few awaited tasks
   that have granted it or could proceed. Its wait, and those that it's stuck on, were the same in
   both checks. This node's own tasks in a deadlock are still blocked when it's reported.
@@ -108,8 +109,9 @@ Two laws in src/readings_laws.stet carry that over to the cluster, each on a con
 
 - If the waits that were the same in both checks were in force at one moment, and the first check
   read the grants then on their way between them, no task that could then proceed is reported stuck.
-- If a probed task is in a stuck set whose nodes all answer, and every reading shows that set as it
-  is, the probe reports a deadlock, and gives that task no all clear.
+- If a probed task is in a stuck set whose waits began before the probe and whose nodes all answer,
+  and every reading shows that set as it is, the probe reports a deadlock, and gives that task no all
+  clear.
 
 The proofs stop there. These are only tested:
 
@@ -121,7 +123,7 @@ The proofs stop there. These are only tested:
 - That the oldest deadlock that the victims would leave is reported, and that its victim would have
   been aborted anyway.
 - Exactly which tasks are listed in `:stuck_behind` and `:voided`.
-- That calls end, and how long they take. Lookups and counters are checked at run time.
+- That calls and probes end, and how long they take. Lookups and counters are checked at run time.
 
 tests/cluster.tests judges the findings against a model that sees the whole cluster, of up to 120
 tasks. Messages are lost, repeated and reordered, nodes restart, leave and come back, grants come too

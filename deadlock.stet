@@ -271,6 +271,7 @@ pub fn Detector.receive(edit self, payload: [u8], now: MonotonicTime) -> Output 
           @envelope(message.sender, :answer(messages.Answer {
             round: question.round,
             seen: @ledger.describe(question.tasks),
+            latest: @last_stamp,
           })),
         ]
       :answer(_) => identical(@ledger, old @ledger)
@@ -287,7 +288,12 @@ pub fn Detector.receive(edit self, payload: [u8], now: MonotonicTime) -> Output 
     :question(question) => {
       @last_stamp.serial =
         max(@last_stamp.serial, min(question.round.probe.serial, max_adopted_serial))
-      answer = messages.Answer { round: question.round, seen: @ledger.describe(question.tasks) }
+      answer = messages.Answer {
+        round: question.round,
+        seen: @ledger.describe(question.tasks),
+        latest: @last_stamp,
+      }
+
       Output { messages: [@envelope(sender, :answer(answer))] }
     }
     :answer(answer) => {

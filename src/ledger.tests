@@ -1,5 +1,5 @@
 import ./messages { Answer, Message, RoundId }
-import ./samples { Number, wait_id }
+import ./samples { Number, latest, wait_id }
 import ./waits { Stamp }
 
 fn local(number: Int) -> Task { Task { number, node: 0 } }
@@ -102,7 +102,11 @@ data BusyWait { waiter: Number, awaited: List<Number>, crowd: Crowd, backlog: Cr
 
 fn answer_size(seen: Snapshot) -> Size {
   round = RoundId { probe: Stamp { incarnation: 0, serial: 0 }, number: 0 }
-  Message { sender: 0, receiver: 1, body: :answer(Answer { round, seen }) }.envelope().payload.size
+  Message {
+    sender: 0,
+    receiver: 1,
+    body: :answer(Answer { round, latest, seen }),
+  }.envelope().payload.size
 }
 
 test "what's volunteered adds little to an answer, whatever the ledger holds" (

@@ -22,8 +22,10 @@ pub type Body =
 
 // Both checks ask the same question, which is what some tasks are waiting for.
 pub data Question { round: RoundId, tasks: List<Task> }
-pub data Answer { round: RoundId, seen: Snapshot }
 pub data RoundId { probe: Stamp, number: Int }
+
+// With the sender's latest stamp, a probe can tell which of that node's waits begin from now on.
+pub data Answer { round: RoundId, seen: Snapshot, latest: Stamp }
 
 pub type MessageError = malformed | meant_for(NodeId)
 

@@ -1,4 +1,4 @@
-import ./samples { grant, snapshot_of, task, wait }
+import ./samples { grant, latest, snapshot_of, task, wait }
 
 const round = RoundId { probe: Stamp { incarnation: -1, serial: 5 }, number: 2 }
 
@@ -6,7 +6,7 @@ const round = RoundId { probe: Stamp { incarnation: -1, serial: 5 }, number: 2 }
 fn bodies() -> List<Body> {
   [
     :question(Question { round, tasks: [task(2)] }),
-    :answer(Answer { round, seen: snapshot_of([wait(1, 1, [2, 3])], [grant(1, 2)]) }),
+    :answer(Answer { round, latest, seen: snapshot_of([wait(1, 1, [2, 3])], [grant(1, 2)]) }),
     :granted([grant(1, 2)]),
     :counted([grant(2, 1)]),
   ]
@@ -32,6 +32,6 @@ test "an answer is refused for any one thing that its sender can't know" {
     waits: Map.of_pairs([(task(1), wait(3, 1, [2]))]),
   })
 
-  message = Message { sender: 1, receiver: 2, body: :answer(Answer { round, seen }) }
+  message = Message { sender: 1, receiver: 2, body: :answer(Answer { round, latest, seen }) }
   expect read_message(message.envelope().payload, 2) fails :malformed
 }

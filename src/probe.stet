@@ -2,6 +2,8 @@
 //
 // It works in rounds, each of which has one question for each node that it needs to hear from. It
 // gathers waits until a round leads to no new task, and then spends one more round on the recheck.
+// It reads a wait that began after it reached that node, but doesn't follow it, so new waits can't
+// keep it going.
 
 part probe_proofs
 
@@ -9,7 +11,8 @@ import ./findings { Finding, Suspicion }
 import ./ledger { Ledger }
 import ./messages { Answer, Message, Question, RoundId }
 import ./readings {
-  Reading, Record, adds_only_readings_of, are_grants_of, are_up_to_date, are_waits_of, was_asked,
+  Reading, Record, adds_only_readings_of, are_grants_of, are_up_to_date, are_waits_of, began_during,
+  was_asked,
 }
 import ./snapshot { Snapshot }
 import ./waits { NodeId, Stamp, Task, Wait, WaitId }
@@ -36,12 +39,12 @@ type Gathering {
   seen: Snapshot = Snapshot {},
   frontier: List<Task>,
   met: Set<Task>,
+  // Each node's latest stamp when the probe first reached it.
+  horizons: Map<NodeId, Stamp> = Map(),
   readings: ProofOnly<List<Reading>> = proof_only([]),
 }
   claim are_waits_of(@readings, @seen.waits) and are_grants_of(@readings, @seen.grants)
-  claim every _, wait in @seen.waits {
-    every giver in wait.awaited { @met.has(giver) }
-  }
+  claim are_followed(@seen.waits, @met, @readings) and are_horizons_of(@readings, @horizons)
 
 type Recheck {
   suspicion: Suspicion,
@@ -79,7 +82,14 @@ pub spec fn Probe.record_after(self, sender: NodeId, answer: Answer) -> Record {
   record = @record()
   asked = @rounds.unanswered.get(sender) else return record
   if answer.round != @rounds.current { return record }
-  reading = Reading { node: sender, round: answer.round, asked, seen: answer.seen }
+  reading = Reading {
+    node: sender,
+    round: answer.round,
+    asked,
+    seen: answer.seen,
+    latest: answer.latest,
+  }
+
   match @phase {
     :gathering(_) => Record { ..record, first: record.first + [reading] }
     :rechecking(_) => Record { ..record, second: record.second + [reading] }
@@ -112,11 +122,12 @@ pub fn Probe.hear(edit self, sender: NodeId, take answer: Answer) {
     round: answer.round,
     asked: @rounds.unanswered[sender],
     seen: answer.seen,
+    latest: answer.latest,
   }
 
   @rounds.unanswered.swap_remove(sender)
   match edit @phase {
-    :gathering(gathering) => gathering.add(answer.seen, proof_only(reading))
+    :gathering(gathering) => gathering.add(answer.seen, sender, answer.latest, proof_only(reading))
     :rechecking(recheck) => recheck.add(answer.seen, proof_only(reading))
   }
 }
@@ -158,7 +169,7 @@ pub fn Probe.advance(
   if @rounds.is_open() { return none }
 
   if edit @phase is :gathering(gathering) {
-    @rounds.ask_about(gathering.explore(ledger, proof_only(@rounds)), now)
+    @rounds.ask_about(gathering.explore(ledger, @rounds), now)
     @rounds.give_up_on(forgotten, now)
     prove gathering.is_on_track(@probed, @rounds)
     if @rounds.is_open() { return none }
@@ -201,8 +212,14 @@ pub fn Probe.take_due_questions(edit self, now: MonotonicTime) -> List<Message> 
   })
 }
 
-fn Gathering.add(edit self, take news: Snapshot, reading: ProofOnly<Reading>) {
-  proved require identical(reading.seen, news)
+fn Gathering.add(
+  edit self,
+  take news: Snapshot,
+  node: NodeId,
+  latest: Stamp,
+  reading: ProofOnly<Reading>,
+) {
+  proved require identical(reading.seen, news), reading.node == node, reading.latest == latest
   claim identical(@readings, old @readings + [reading])
   claim every task: Task {
     if (old self).has_read(task) { @has_read(task) }
@@ -210,21 +227,36 @@ fn Gathering.add(edit self, take news: Snapshot, reading: ProofOnly<Reading>) {
 
   claim has_grown(@met, @frontier, old @met, old @frontier)
 
+  // A horizon never moves, and only a wait from before it leads to more tasks.
+  claim @horizons.get(node) == ((old @horizons).get(node) else latest)
+  claim every other, horizon in old @horizons { @horizons.get(other) == horizon }
+  claim every giver in @met {
+    (old @met).has(giver) or leads_on_to(giver, reading.seen, @horizons)
+  }
+
+  if not @horizons.has(node) { @horizons[node] = latest }
+  spec readings = @readings + [reading]
+  prove identical(readings[readings.size - 1], reading)
+  prove are_horizons_of(readings, @horizons)
   Snapshot { waits, grants } = take news
   @seen.grants.add_all(grants)
   entries = waits.into_list()
   spec all = entries
   for at, (task, wait) in take entries {
     invariant has_grown(@met, @frontier, old @met, old @frontier)
-    invariant every _, known in @seen.waits {
-      every giver in known.awaited { @met.has(giver) }
+    invariant are_followed(@seen.waits, @met, readings)
+    invariant every giver in @met {
+      (old @met).has(giver) or leads_on_to(giver, reading.seen, @horizons)
     }
 
     invariant has_merged(@seen.waits, old @seen.waits, reading.seen.waits)
     invariant every done in all[..at] { @seen.waits.has(done.0) }
 
     if @seen.waits.has(task) { continue }
-    meet(edit @met, edit @frontier, wait.awaited)
+    if not is_beyond(@horizons, task.node, wait.id.stamp) {
+      meet(edit @met, edit @frontier, wait.awaited)
+    }
+
     @seen.waits[task] = wait
   }
 
@@ -232,9 +264,14 @@ fn Gathering.add(edit self, take news: Snapshot, reading: ProofOnly<Reading>) {
   @readings = proof_only(@readings + [reading])
 }
 
+fn is_beyond(horizons: Map<NodeId, Stamp>, node: NodeId, wait: Stamp) -> Bool {
+  horizons.get(node) is some(horizon) and wait.is_newer_than(horizon)
+}
+
 // Puts those of the tasks that are new in the frontier.
 fn meet(edit met: Set<Task>, edit frontier: List<Task>, tasks: Set<Task>) {
   claim has_grown(met, frontier, old met, old frontier) and every task in tasks { met.has(task) }
+  claim every task in met { (old met).has(task) or tasks.has(task) }
 
   for task in tasks {
     if met.add(task) { frontier.push(task) }
@@ -242,7 +279,7 @@ fn meet(edit met: Set<Task>, edit frontier: List<Task>, tasks: Set<Task>) {
 }
 
 // Follows the frontier as far as this node's ledger goes, and returns the tasks that it stops at.
-fn Gathering.explore(edit self, ledger: Ledger, rounds: ProofOnly<Rounds>) -> List<Task> {
+fn Gathering.explore(edit self, ledger: Ledger, rounds: Rounds) -> List<Task> {
   claim @frontier.is_empty() and @has_explored(old self, result, ledger, rounds)
 
   var reached = List<Task>()
@@ -253,7 +290,7 @@ fn Gathering.explore(edit self, ledger: Ledger, rounds: ProofOnly<Rounds>) -> Li
     tasks = replace(edit @frontier, []).filter(task => not @seen.waits.has(task))
     news = ledger.describe(tasks)
     spec reading = rounds.own_reading(tasks, news)
-    @add(news, proof_only(reading))
+    @add(news, rounds.node, rounds.current.probe, proof_only(reading))
     prove every task in tasks { task.node != rounds.node or was_asked(@readings, task) } by {
       prove identical(@readings[@readings.size - 1], reading)
     }

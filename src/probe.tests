@@ -1,4 +1,4 @@
-import ./samples { snapshot_of, task, tasks, wait, wait_id }
+import ./samples { latest, snapshot_of, task, tasks, wait, wait_id }
 
 // Node 1's probe of task 1, with the test in the place of the other nodes.
 type Bench { probe: Probe, ledger: Ledger, now: MonotonicTime }
@@ -28,6 +28,7 @@ fn Bench.questions(edit self) -> Map<NodeId, Question> {
 fn Bench.answer(edit self, question: Question, waiter: Int, awaited: Int) {
   @probe.hear(waiter, Answer {
     round: question.round,
+    latest,
     seen: snapshot_of([wait(waiter, 1, [awaited])]),
   })
 }
@@ -48,7 +49,7 @@ test "a probe follows waits from node to node, and then rechecks them" {
 test "an all clear needs no recheck" {
   var bench = Bench([2])
   round = bench.questions()[2].round
-  bench.probe.hear(2, Answer { round, seen: Snapshot {} })
+  bench.probe.hear(2, Answer { round, latest, seen: Snapshot {} })
   expect bench.advance() is some([:all_clear(clear)]) and clear == [wait_id(1)]
 }
 
@@ -97,7 +98,7 @@ test "a silent node isn't asked again when another wait leads to it" {
   var bench = Bench([2, 3])
   round = bench.questions()[2].round
   leads_back = Wait { ..wait(2, 1, []), awaited: Set.of([Task { number: 9, node: 3 }]) }
-  bench.probe.hear(2, Answer { round, seen: snapshot_of([leads_back]) })
+  bench.probe.hear(2, Answer { round, latest, seen: snapshot_of([leads_back]) })
   bench.now += 4999ms
   expect bench.advance() is none
   bench.now += 1ms
@@ -110,4 +111,34 @@ test "a node that falls silent before the recheck voids the finding" {
   expect bench.questions().has(2)
   bench.now += 5s
   expect bench.advance() is some([:voided(_), :unanswered(_)])
+}
+
+// Leads the probe from node 2 to node 3, and back to a wait on node 2 that has this stamp.
+fn bench_that_returns_to(stamp: Stamp, awaited: Int) -> Bench {
+  var bench = Bench([2])
+  waiter = Task { number: 9, node: 2 }
+  bench.answer(bench.questions()[2], 2, 3)
+  leads_back = snapshot_of([Wait { ..wait(3, 1, []), awaited: Set.of([waiter]) }])
+  second = bench.questions()[3].round
+  bench.probe.hear(3, Answer { round: second, latest, seen: leads_back })
+
+  seen = snapshot_of([Wait { ..wait(9, 1, [awaited]), id: WaitId { task: waiter, stamp } }])
+  third = bench.questions()[2].round
+  bench.probe.hear(2, Answer { round: third, latest: stamp, seen })
+  bench
+}
+
+test "a wait is only followed if it began before its node's first answer" {
+  var older = bench_that_returns_to(latest, awaited: 4)
+  expect older.questions().has(4)
+
+  after_a_restart = Stamp { incarnation: each(-1, 1), serial: 0 }
+  var newer =
+    bench_that_returns_to(each(Stamp { ..latest, serial: 1 }, after_a_restart), awaited: 4)
+  expect newer.advance() is some([:all_clear(_)])
+}
+
+test "a wait that began during the probe can still close a deadlock" {
+  var bench = bench_that_returns_to(Stamp { ..latest, serial: 1 }, awaited: 1)
+  expect bench.questions()[2].tasks == [task(2), Task { number: 9, node: 2 }]
 }

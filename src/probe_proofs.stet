@@ -27,6 +27,26 @@ spec fn Gathering.is_on_track(self, probed: [WaitId], rounds: Rounds) -> Bool {
     }
 }
 
+// Whether all the tasks that these waits await were met, unless the wait began during the probe.
+spec fn are_followed(waits: Map<Task, Wait>, met: Set<Task>, readings: [Reading]) -> Bool {
+  every task, wait in waits {
+    began_during(readings, task.node, wait.id.stamp)
+      or every giver in wait.awaited { met.has(giver) }
+  }
+}
+
+spec fn leads_on_to(giver: Task, seen: Snapshot, horizons: Map<NodeId, Stamp>) -> Bool {
+  any task, wait in seen.waits {
+    wait.awaited.has(giver) and not is_beyond(horizons, task.node, wait.id.stamp)
+  }
+}
+
+spec fn are_horizons_of(readings: [Reading], horizons: Map<NodeId, Stamp>) -> Bool {
+  every node, horizon in horizons {
+    any reading in readings { reading.node == node and reading.latest == horizon }
+  }
+}
+
 spec fn Gathering.has_read(self, task: Task) -> Bool {
   @seen.waits.has(task) or was_asked(@readings, task)
 }
@@ -53,7 +73,7 @@ spec fn Rounds.accounts_for(self, task: Task) -> Bool {
 }
 
 spec fn Rounds.own_reading(self, asked: [Task], seen: Snapshot) -> Reading {
-  Reading { node: @node, round: @current, asked, seen }
+  Reading { node: @node, round: @current, asked, seen, latest: @current.probe }
 }
 
 // Whether it has only read this node's ledger since `before`, and each task that has left the

@@ -6,10 +6,17 @@ import ./findings { Finding, Suspicion, has_deadlock_in }
 import ./ledger { Ledger }
 import ./messages { RoundId }
 import ./snapshot { Snapshot }
-import ./waits { Grant, NodeId, Task, Wait, WaitId }
+import ./waits { Grant, NodeId, Stamp, Task, Wait, WaitId }
 
-// What one node's ledger said in one round, when it was asked about some tasks.
-pub spec data Reading { node: NodeId, round: RoundId, asked: List<Task>, seen: Snapshot }
+// What one node's ledger said in one round, when it was asked about some tasks. `latest` is the
+// latest stamp that the node had given out, at some time during the probe.
+pub spec data Reading {
+  node: NodeId,
+  round: RoundId,
+  asked: List<Task>,
+  seen: Snapshot,
+  latest: Stamp,
+}
 
 // The readings of a probe's first check and of its second.
 pub spec data Record {
@@ -66,16 +73,21 @@ pub spec fn are_grants_of(readings: [Reading], grants: Set<Grant>) -> Bool {
   }
 }
 
-// Whether `seen` is just what the first check read, and that check followed every wait to its end
-// or to a silent node.
+// Whether `seen` is just what the first check read, and that check followed every wait to its end,
+// to a silent node or to a wait that began during the probe.
 pub spec fn Record.has_gathered(self, seen: Snapshot) -> Bool {
   opaque
   are_waits_of(@first, seen.waits)
     and are_grants_of(@first, seen.grants)
     and (every wait in @probed { @has_followed(wait.task, seen) })
-    and every _, wait in seen.waits {
-      every giver in wait.awaited { @has_followed(giver, seen) }
+    and every task, wait in seen.waits {
+      began_during(@first, task.node, wait.id.stamp)
+        or every giver in wait.awaited { @has_followed(giver, seen) }
     }
+}
+
+pub spec fn began_during(readings: [Reading], node: NodeId, wait: Stamp) -> Bool {
+  any reading in readings { reading.node == node and wait.is_newer_than(reading.latest) }
 }
 
 spec fn Record.has_followed(self, task: Task, seen: Snapshot) -> Bool {

@@ -108,9 +108,13 @@ proof fn stuck_in_both(seen: Snapshot, stuck: Set<Task>, other: Snapshot, group:
   }
 }
 
-// Whether these tasks' nodes all answered, and every reading of them shows them as `truth` does.
+// Whether these tasks' nodes all answered, their waits began before the probe, and every reading of
+// them shows them as `truth` does.
 spec fn Record.always_shows(self, truth: Snapshot, tasks: Set<Task>) -> Bool {
   (every task in tasks { not @silent.has(task.node) })
+    and (every task, wait in truth.waits {
+      not tasks.has(task) or not began_during(@first, task.node, wait.id.stamp)
+    })
     and (every reading in @first { reading.shows(truth, tasks) })
     and every reading in @second { reading.shows(truth, tasks) }
 }

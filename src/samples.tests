@@ -7,9 +7,10 @@ pub fn task(number: Int) -> Task { Task { number, node: number } }
 
 pub fn tasks(numbers: [Int]) -> Set<Task> { Set.of(numbers.map(task)) }
 
-pub fn wait_id(number: Int) -> WaitId {
-  WaitId { task: task(number), stamp: Stamp { incarnation: 0, serial: 0 } }
-}
+// The stamp of every sample wait.
+pub const latest = Stamp { incarnation: 0, serial: 0 }
+
+pub fn wait_id(number: Int) -> WaitId { WaitId { task: task(number), stamp: latest } }
 
 pub fn wait(number: Int, needed: Size, awaited: [Int]) -> Wait {
   Wait { id: wait_id(number), awaited: tasks(awaited), needed }

@@ -21,6 +21,11 @@ pub Task is Shown {
 // from one that keeps being replaced on another node.
 pub data Stamp { incarnation: Int, serial: Int }
 
+// Whether a node gave out this stamp since `latest` was its latest, or has restarted in between.
+pub fn Stamp.is_newer_than(self, latest: Stamp) -> Bool {
+  @incarnation != latest.incarnation or @serial > latest.serial
+}
+
 // Names one wait of one task, so that a late grant or finding can't be taken for the task's next.
 pub data WaitId { task: Task, stamp: Stamp }
 

@@ -40,6 +40,8 @@ type World {
   ended: List<WaitId> = [],
   // In a calm, this task times out and waits again between any two messages.
   restless: Task? = none,
+  // In a calm, these do so just before the nodes tick, so their waits are never long.
+  hasty: List<Task> = [],
   network: List<Envelope> = [],
   // The victim that was suggested for each stuck set.
   victims: Map<List<Task>, Task> = Map(),
@@ -347,10 +349,11 @@ fn World.run_in_turmoil(edit self, steps: Size) {
   }
 }
 
-// No task but a restless one does anything but be aborted, and every message arrives.
+// Tasks do nothing but retry or be aborted, and every message arrives.
 fn World.run_in_calm(edit self, periods: Size) {
   for _ in 0..periods {
     @now += longest_period
+    for task in copy @hasty { @retry(task) }
     for node in @nodes.keys() { @tick(node) }
     while @network.pop() is some(envelope) {
       if @restless is some(task) { @retry(task) }
@@ -404,6 +407,21 @@ test "every deadlock is broken while one task keeps retrying" (seed: Int, task_c
   world.restless = world.any_task()
   world.run_in_calm(1 + task_count)
   expect stuck_among(world.waits.filter((task, _) => task != world.restless)).is_empty()
+}
+
+test "no task stays stuck in a long wait, however briefly the others wait" (
+  seed: Int,
+  task_count: TaskCount,
+) {
+  var world = World(seed, task_count)
+  for task in copy world.tasks {
+    world.begin_wait(task)
+    if world.rng.below(2) == 0 { world.hasty.push(task) }
+  }
+
+  // It may take one period to find each victim, and another for its node to confirm that.
+  world.run_in_calm(2 * task_count)
+  expect world.stuck().all((task, _) => world.hasty.has(task))
 }
 
 // Some tasks wait again whenever they're aborted, and may also time out between probes.

@@ -1,4 +1,5 @@
 import deadlock { Task, WaitId }
+import random
 
 import ./timed { TimedCluster, task }
 
@@ -29,4 +30,33 @@ test "a victim whose wait never gets long is aborted, once" {
 
   cluster.retry_until(10s, edit attempt)
   expect cluster.aborted == [attempt]
+}
+
+// Each task awaits a few others, and most of them keep retrying. Nobody is aborted.
+fn expect_victims_to_be_reported_at_home(seed: Int) {
+  var rng = random.new(seed), cluster = TimedCluster { ..TimedCluster(), aborts_victims: false }
+  tasks = List.filled_by(2 + rng.below(7), number => task(number, rng.below(3)))
+  awaited = tasks.map(_ => List.filled_by(1 + rng.below(2), _ => tasks[rng.below(tasks.size)]))
+  timeouts = tasks.map(_ => if rng.below(3) == 0 { 1h } else { 100ms * (1 + rng.below(9)) })
+  var attempts = tasks.map(waiter => cluster.block(waiter, awaited[waiter.number]))
+  var named_early = Set<Task>(), named_at_home = Set<Task>()
+  while cluster.elapsed < 6s {
+    cluster.run_until(cluster.elapsed + 100ms)
+    for at, edit attempt in attempts {
+      if cluster.elapsed.ms() % timeouts[at].ms() == 0 { cluster.retry(edit attempt, awaited[at]) }
+    }
+
+    for report in replace(edit cluster.reports, []) {
+      :deadlock(found) = report.finding else continue
+      if cluster.elapsed < 4s { named_early.add(found.victim.task) }
+      if report.node == found.victim.task.node { named_at_home.add(found.victim.task) }
+    }
+  }
+
+  expect named_at_home.has_all(named_early)
+}
+
+test "a victim that any node names is also named by its own, whichever tasks retry" (seed: Int) {
+  var rng = random.new(seed)
+  for _ in 0..20 { expect_victims_to_be_reported_at_home(rng.below(1 << 50)) }
 }

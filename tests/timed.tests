@@ -13,6 +13,7 @@ pub data TimedCluster {
   nodes: List<Detector>,
   start: MonotonicTime,
   elapsed: Duration = 0s,
+  aborts_victims: Bool = true,
   // The messages that will arrive at each millisecond.
   arrivals: Map<Int, List<Envelope>> = Map(),
   // The sender and the receiver of each message that wasn't a reply.
@@ -60,7 +61,7 @@ pub fn TimedCluster.step(edit self) {
 fn TimedCluster.act_on(edit self, node: NodeId, output: Output) {
   for finding in output.findings {
     @reports.push(Report { node, finding })
-    if finding is :deadlock(found) and @nodes[node].end_wait(found.victim) {
+    if finding is :deadlock(found) and @aborts_victims and @nodes[node].end_wait(found.victim) {
       @aborted.push(found.victim)
     }
   }

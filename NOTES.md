@@ -1,9 +1,7 @@
 # Notes
 
 ## Open questions
-- **Should an abort be sent to a victim whose wait never gets long?** Taken as no. If it times out
-  and retries within `probe_after`, only other nodes find its deadlock, so it's never aborted, and a
-  task that it blocks goes on waiting. The alternative is a message that has its node probe at once.
+None.
 
 ## Rules that must always hold
 1. A task is reported stuck only if too few of those it awaits can ever proceed. A grant that's
@@ -17,6 +15,7 @@
 7. A node that leaves, is forgotten and comes back never causes a false report, whichever nodes have
    restored it so far.
 8. Waits that begin during a probe can't keep it from ending. It has no limit on time or length.
+9. A victim is only reported on a deadlock that the reporting node has itself checked twice.
 
 ## Other rules
 - A task's "grants" are those that it gives, since only the giver's node knows of one that's still
@@ -32,6 +31,9 @@
   clear.
 - A node runs one probe at a time, for all its long waits. A silent node therefore delays all of that
   node's findings, by `give_up_after` in each probe.
+- Word of a deadlock (a tip) is checked by its victim's node's next probe. If none is due, a tick
+  starts one for tips alone, which reports just the deadlocks that it confirms with those victims.
+- A tip is dropped if its victim isn't waiting by then. The sender's next probe sends another.
 - A probe reads a wait that began after it first reached that node, but doesn't follow it. So it can
   give an all clear despite a deadlock that formed while it ran, which the next probe finds.
 - A silent node's tasks count as able to proceed, so a deadlock that doesn't depend on them is still

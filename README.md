@@ -59,9 +59,14 @@ Both `tick` and `receive` return `messages` to carry and `findings` to act on.
 | `:unanswered(nodes)` | These nodes were silent or are forgotten, so there's no all clear. |
 
 The victim is the task with the highest number, and then the highest node, so number tasks by their
-start to abort the youngest. Its own node finds the deadlock too if it lasts, so no abort has to be
-sent. If those aborts wouldn't be enough, the probe also reports the oldest deadlock that they'd
-leave, and later probes report the rest. So a task can be in more than one finding.
+start to abort the youngest. If those aborts wouldn't be enough, the probe also reports the oldest
+deadlock that they'd leave, and later probes report the rest. So a task can be in more than one
+finding.
+
+No abort has to be sent. A node that confirms a deadlock sends a tip to the victim's node, which
+confirms it afresh and reports it too, even if the victim's wait never gets long. Tips add at most
+one probe on a node in each `probe_after`, and give no all clear. If no wait anywhere is long, nothing
+starts a probe, and waits too brief for two checks are never confirmed.
 
 `Timing` sets how old a wait is when it's probed and the rest between probes (`probe_after`, 1 s),
 how often a message is repeated (`resend_after`, 500 ms), and how long a node has to answer each
@@ -101,9 +106,11 @@ These are proved of one node's detector, whatever calls and messages it gets:
   both checks. This node's own tasks in a deadlock are still blocked when it's reported.
 - **Victims.** In what the probe read, a deadlock's tasks all wait for each other, so the victim is
   never just queued behind it. Any two findings of the same stuck set name the same task of that set.
-- **Nothing is left out.** If any tasks were stuck and the same in both checks, a deadlock is
-  reported, and every task that looked stuck is in some finding. A probed wait gets an all clear just
-  when its task didn't look stuck and no node was silent.
+- **Tips.** A tip gives no finding by itself. A probe for tips alone starts at most once in each
+  `probe_after`, follows no waits, and reports only deadlocks, confirmed as above.
+- **Nothing is left out** by a probe of long waits. If any tasks were stuck and the same in both
+  checks, a deadlock is reported, and every task that looked stuck is in some finding. A probed wait
+  gets an all clear just when its task didn't look stuck and no node was silent.
 
 Two laws in src/readings_laws.stet carry that over to the cluster, each on a condition:
 
@@ -118,6 +125,7 @@ The proofs stop there. These are only tested:
 - That a real cluster meets those two conditions, and that each deadlock is broken in the end.
 - When probes and deadlines fall due, and that `tick` and `receive` send out the questions and grants
   that are due.
+- That tips are sent, and that the victim's node then reports the deadlock.
 - That a node accepts every message that another sends it, and refuses one that speaks for a third
   node's grants.
 - That the oldest deadlock that the victims would leave is reported, and that its victim would have

@@ -8,7 +8,7 @@ pub module
 
 import bytes
 
-import ./src/findings
+import ./src/findings { Tips, tips_from }
 import ./src/knots
 import ./src/ledger { Ledger }
 import ./src/messages { Body, Message }
@@ -58,6 +58,9 @@ pub type Detector {
   // What the latest probe has read, even once it has ended.
   record: ProofOnly<Record> = proof_only(Record.blank([])),
   probe_at: MonotonicTime = MonotonicTime.distant_past(),
+  // Other nodes' word of deadlocks whose victims are here. The next probe takes it all.
+  tips: Tips = Map(),
+  check_tips_at: MonotonicTime = MonotonicTime.distant_past(),
   send_grants_at: MonotonicTime = MonotonicTime.distant_past(),
 }
   // A node only keeps its own tasks' waits and grants, and its stamps never go back.
@@ -75,6 +78,7 @@ pub type Detector {
       and @last_stamp.serial >= old @last_stamp.serial
   }
   claim every pub method except [tick, receive] { identical(@running, old @running) }
+  claim every pub method except [tick] { @check_tips_at == old @check_tips_at }
   claim every method except [forget_node, restore_node] { identical(@forgotten, old @forgotten) }
 
 // The incarnation has to be different each time that a node starts, so that messages from before a
@@ -218,25 +222,36 @@ spec fn Detector.reports(self, found: [Finding], before: Record) -> Bool {
 // times in each `resend_after`.
 pub fn Detector.tick(edit self, now: MonotonicTime) -> Output {
   spec long_waits = (old @ledger).waits_since(now - old @timing.probe_after)
+  spec is_probe_due = now >= old @probe_at and not long_waits.is_empty()
+  spec checks_tips = old @running is none
+    and not is_probe_due
+    and now >= old @check_tips_at
+    and any victim, _ in old @tips { (old @ledger).is_waiting(victim) }
 
   claim identical(@ledger, old @ledger)
   claim every envelope in result.messages { not @forgotten.has(envelope.to) }
 
   // It carries on the probe that's running, or starts one for all the long waits if that's due.
+  // Otherwise only a tip can start one, and no more than once in each `probe_after`.
   claim if old @running is not none {
     @reports(result.findings, old @record)
-  } else if now >= old @probe_at and not long_waits.is_empty() {
+  } else if is_probe_due {
     @reports(result.findings, Record.blank(long_waits))
+  } else if checks_tips {
+    @reports(result.findings, Record.blank([]))
   } else {
-    result.findings.is_empty()
+    result.findings.is_empty() and @running is none
   }
+
+  claim @check_tips_at == if checks_tips { now + @timing.probe_after } else { old @check_tips_at }
 
   // A new probe gets the next stamp, so that no answer to an earlier one can pass for its own.
   claim if old @running is none and @running is some(started) {
     started.stamp() == @last_stamp and @last_stamp.serial > old @last_stamp.serial
   }
 
-  if @running is none and now >= @probe_at { @start_probe(now) }
+  if @running is none and now >= @probe_at { @probe_long_waits(now) }
+  if @running is none and now >= @check_tips_at { @check_tips(now) }
   var output = @advance_probe(now)
   if now >= @send_grants_at {
     @send_grants_at = now + @timing.resend_after
@@ -274,7 +289,7 @@ pub fn Detector.receive(edit self, payload: [u8], now: MonotonicTime) -> Output 
             latest: @last_stamp,
           })),
         ]
-      :answer(_) => identical(@ledger, old @ledger)
+      :answer(_) | :tips(_) => identical(@ledger, old @ledger)
       :granted(grants) => @ledger.has_counted(old @ledger, grants)
         and @ledger.has_forgotten(old @ledger, [])
         and result.messages == [@envelope(message.sender, :counted(grants))]
@@ -312,10 +327,14 @@ pub fn Detector.receive(edit self, payload: [u8], now: MonotonicTime) -> Output 
       for grant in grants { @ledger.forget(grant) }
       Output {}
     }
+    :tips(tips) => {
+      for victim, stuck in tips { @tips.get_or_insert(victim, Set()).add_all(stuck) }
+      Output {}
+    }
   }
 }
 
-fn Detector.start_probe(edit self, now: MonotonicTime) {
+fn Detector.probe_long_waits(edit self, now: MonotonicTime) {
   // If no wait is long yet, it looks again as soon as one will be.
   claim every task: Task {
     if @running is none and @ledger.is_blocked(task) and @ledger.start_of(task) is some(start) {
@@ -327,10 +346,27 @@ fn Detector.start_probe(edit self, now: MonotonicTime) {
   if long_waits.is_empty() {
     @probe_at = (@ledger.oldest_start() else now) + @timing.probe_after
   } else {
-    stamp = @next_stamp()
-    @record = proof_only(Record.blank(long_waits))
-    @running = Probe(@node, stamp, @timing, long_waits)
+    tips = @take_tips()
+    @start_probe(long_waits, tips)
   }
+}
+
+fn Detector.check_tips(edit self, now: MonotonicTime) {
+  tips = @take_tips()
+  if tips.is_empty() { return }
+  @check_tips_at = now + @timing.probe_after
+  @start_probe([], tips)
+}
+
+// Most victims' own nodes find them first, and then their tips aren't worth a probe.
+fn Detector.take_tips(edit self) -> Tips {
+  replace(edit @tips, Map()).filter((victim, _) => @ledger.is_waiting(victim))
+}
+
+fn Detector.start_probe(edit self, take long_waits: List<WaitId>, take tips: Tips) {
+  stamp = @next_stamp()
+  @record = proof_only(Record.blank(long_waits))
+  @running = Probe(@node, stamp, @timing, long_waits, tips)
 }
 
 fn Detector.advance_probe(edit self, now: MonotonicTime) -> Output {
@@ -353,9 +389,22 @@ fn Detector.advance_probe(edit self, now: MonotonicTime) -> Output {
     messages: running.take_due_questions(now).map(question => question.envelope()),
   }
 
+  // A stream of tips mustn't keep putting off the long waits' probe.
+  if running.is_for_long_waits() { @probe_at = now + @timing.probe_after }
   @running = none
-  @probe_at = now + @timing.probe_after
-  Output { findings: found }
+  Output { messages: @tip_off(found), findings: found }
+}
+
+// Only a victim's own node can abort it, and that node never probes a wait that stays brief.
+fn Detector.tip_off(self, found: [Finding]) -> List<Envelope> {
+  claim every envelope in result { not @forgotten.has(envelope.to) }
+
+  var envelopes = List<Envelope>()
+  for (node, tips) in take tips_from(found).into_list() {
+    if node != @node and not @forgotten.has(node) { envelopes.push(@envelope(node, :tips(tips))) }
+  }
+
+  envelopes
 }
 
 fn Detector.next_stamp(edit self) -> Stamp {

@@ -26,6 +26,10 @@ pub type Finding =
   // These nodes are forgotten or didn't answer in time, so the probe may have missed deadlocks.
   | unanswered(Set<NodeId>)
 
+// Word of deadlocks that one node has confirmed, for their victims' node to confirm afresh. It has
+// the stuck set of each victim.
+pub type Tips = Map<Task, Set<Task>>
+
 // What the first check saw, and the tasks that look stuck in it.
 pub type Suspicion { pub readonly seen: Snapshot, pub readonly suspects: Set<Task> }
   claim @seen.is_stuck_set(@suspects) and @seen.has_all_stuck(@suspects)
@@ -147,12 +151,15 @@ pub fn Suspicion.conclude(
   probed: [WaitId],
   rechecked: Map<Task, Wait>,
   silent: Set<NodeId>,
+  tips: Tips = Map(),
 ) -> List<Finding> {
   claim @is_concluded_by(result, probed, rechecked, silent)
 
   var findings = @judge_suspects(rechecked)
   spec verdicts = findings
   findings.append(@oldest_deadlocks_without(victims_of(findings), rechecked))
+  named = victims_of(findings)
+  findings.append(@confirm_tips(tips.filter((victim, _) => not named.has(victim)), rechecked))
   clear = probed.filter(wait => not @suspects.has(wait.task))
   if not silent.is_empty() {
     findings.push(:unanswered(silent))
@@ -309,6 +316,55 @@ fn Suspicion.oldest_deadlocks_without(
   }
 
   findings
+}
+
+// Each tip is judged by itself, since older deadlocks that its sender can't see mustn't hide it.
+pub fn Suspicion.confirm_tips(self, tips: Tips, rechecked: Map<Task, Wait>) -> List<Finding> {
+  claim every finding in result {
+    finding is :deadlock(found) and @confirms(found, rechecked) and tips.has(found.victim.task)
+  }
+
+  var findings = List<Finding>()
+  for victim, tasks in tips {
+    invariant every finding in findings {
+      finding is :deadlock(found) and @confirms(found, rechecked) and tips.has(found.victim.task)
+    }
+
+    found = @deadlock_around(victim, tasks, rechecked) else continue
+    if found.victim.task == victim { findings.push(:deadlock(found)) }
+  }
+
+  findings
+}
+
+// Returns the deadlock that a task is in, if it's in one with none but these tasks.
+fn Suspicion.deadlock_around(
+  self,
+  member: Task,
+  tasks: Set<Task>,
+  rechecked: Map<Task, Wait>,
+) -> Deadlock? {
+  claim if result is some(found) { @confirms(found, rechecked) }
+
+  unchanged = tasks.filter(task => @suspects.has(task) and rechecked.get(task) == @seen.waits[task])
+  prove @stood_still(unchanged, rechecked)
+  theirs = @seen.excerpt(unchanged)
+  knots = knots_among(theirs, theirs.stuck_tasks())
+  knot = try knots.first_where(each => each.has(member))
+  proof an_excerpts_knot_is_a_deadlock(theirs, @seen, knot)
+  deadlock_of(@seen, knot)
+}
+
+// The tips that these findings give, for each node that has a victim.
+pub fn tips_from(findings: [Finding]) -> Map<NodeId, Tips> {
+  var tips = Map<NodeId, Tips>()
+  for finding in findings {
+    :deadlock(found) = finding else continue
+    victim = found.victim.task
+    tips.get_or_insert(victim.node, Map()).put(victim, found.stuck)
+  }
+
+  tips
 }
 
 fn Suspicion.is_unchanged(self, tasks: Set<Task>, rechecked: Map<Task, Wait>) -> Bool {

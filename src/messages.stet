@@ -2,6 +2,7 @@
 
 import bytes { Bytes }
 
+import ./findings { Tips }
 import ./snapshot { Snapshot }
 import ./waits { Grant, NodeId, Stamp, Task }
 
@@ -19,6 +20,9 @@ pub type Body =
   | granted(List<Grant>)
   // The sender has dealt with these grants, so their givers' node can forget them.
   | counted(List<Grant>)
+  // The sender has confirmed deadlocks whose victims are the receiver's tasks. If this is lost, the
+  // sender's next probe sends it again.
+  | tips(Tips)
 
 // Both checks ask the same question, which is what some tasks are waiting for.
 pub data Question { round: RoundId, tasks: List<Task> }
@@ -63,10 +67,11 @@ pub fn read_message(payload: [u8], receiver: NodeId) -> Message fails MessageErr
   message
 }
 
-// A node may only speak for its own tasks, since what it knows of others may be out of date.
+// A node may only speak for its own tasks, since what it knows of others may be out of date. A tip
+// only says where to look.
 fn Message.is_first_hand(self) -> Bool {
   match @body {
-    :question(_) => true
+    :question(_) | :tips(_) => true
     :answer(answer) => answer.seen.waits.all(
       (task, wait) => task.node == @sender and wait.id.task == task
     ) and answer.seen.grants.all(grant => grant.giver.node == @sender)

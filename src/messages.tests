@@ -1,4 +1,4 @@
-import ./samples { grant, latest, snapshot_of, task, wait }
+import ./samples { grant, latest, snapshot_of, task, tasks, wait }
 
 const round = RoundId { probe: Stamp { incarnation: -1, serial: 5 }, number: 2 }
 
@@ -9,6 +9,7 @@ fn bodies() -> List<Body> {
     :answer(Answer { round, latest, seen: snapshot_of([wait(1, 1, [2, 3])], [grant(1, 2)]) }),
     :granted([grant(1, 2)]),
     :counted([grant(2, 1)]),
+    :tips(Map.of_pairs([(task(2), tasks([1, 2]))])),
   ]
 }
 

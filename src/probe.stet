@@ -1,4 +1,4 @@
-// One search for deadlocks, run by the node whose long waits started it.
+// One search for deadlocks, run by the node whose long waits or tips started it.
 //
 // It works in rounds, each of which has one question for each node that it needs to hear from. It
 // gathers waits until a round leads to no new task, and then spends one more round on the recheck.
@@ -7,7 +7,7 @@
 
 part probe_proofs
 
-import ./findings { Finding, Suspicion }
+import ./findings { Finding, Suspicion, Tips }
 import ./ledger { Ledger }
 import ./messages { Answer, Message, Question, RoundId }
 import ./readings {
@@ -29,7 +29,9 @@ pub data Timing {
   give_up_after: Period = 5s,
 }
 
-pub type Probe { probed: List<WaitId>, phase: Phase, rounds: Rounds }
+// Without long waits to probe, it only checks its tips. It then follows no waits, so that it's over
+// in two rounds, before a brief wait is.
+pub type Probe { probed: List<WaitId>, tips: Tips, phase: Phase, rounds: Rounds }
 
 type Phase = gathering(Gathering) | rechecking(Recheck)
 
@@ -39,12 +41,14 @@ type Gathering {
   seen: Snapshot = Snapshot {},
   frontier: List<Task>,
   met: Set<Task>,
+  follows_waits: Bool,
   // Each node's latest stamp when the probe first reached it.
   horizons: Map<NodeId, Stamp> = Map(),
   readings: ProofOnly<List<Reading>> = proof_only([]),
 }
   claim are_waits_of(@readings, @seen.waits) and are_grants_of(@readings, @seen.grants)
-  claim are_followed(@seen.waits, @met, @readings) and are_horizons_of(@readings, @horizons)
+  claim if @follows_waits { are_followed(@seen.waits, @met, @readings) }
+  claim are_horizons_of(@readings, @horizons)
 
 type Recheck {
   suspicion: Suspicion,
@@ -96,17 +100,28 @@ pub spec fn Probe.record_after(self, sender: NodeId, answer: Answer) -> Record {
   }
 }
 
-pub fn Probe.new(node: NodeId, stamp: Stamp, timing: Timing, take probed: List<WaitId>) -> Probe {
+pub fn Probe.new(
+  node: NodeId,
+  stamp: Stamp,
+  timing: Timing,
+  take probed: List<WaitId>,
+  take tips: Tips,
+) -> Probe {
   claim result.is_under_way() and result.node() == node and result.stamp() == stamp
   claim identical(result.record(), Record.blank(old probed))
 
-  tasks = probed.map(wait => wait.task)
+  var met = Set.of(probed.map(wait => wait.task))
+  for _, stuck in tips { met.add_all(stuck) }
+  gathering = Gathering { frontier: met.keys(), met, follows_waits: not probed.is_empty() }
   Probe {
     probed,
-    phase: :gathering(Gathering { met: Set.of(tasks), frontier: tasks }),
+    tips,
+    phase: :gathering(gathering),
     rounds: Rounds { node, timing, current: RoundId { probe: stamp, number: 0 } },
   }
 }
+
+pub fn Probe.is_for_long_waits(self) -> Bool { not @probed.is_empty() }
 
 pub fn Probe.hear(edit self, sender: NodeId, take answer: Answer) {
   proved require @is_under_way(), every task, _ in answer.seen.waits { task.node == sender }
@@ -176,7 +191,7 @@ pub fn Probe.advance(
 
     prove gathering.record(@probed, @rounds).has_gathered(gathering.seen)
     Gathering { seen, readings, .. } =
-      replace(edit gathering, Gathering { frontier: [], met: Set() })
+      replace(edit gathering, Gathering { frontier: [], met: Set(), follows_waits: false })
     suspicion = Suspicion(seen)
     @rounds.ask_about(suspicion.suspects.keys(), now)
     @rounds.give_up_on(forgotten, now)
@@ -186,7 +201,7 @@ pub fn Probe.advance(
   }
 
   :rechecking(recheck) = edit @phase else panic("the gathering has ended")
-  recheck.finish(ledger, @probed, @rounds)
+  recheck.finish(ledger, @probed, @tips, @rounds)
 }
 
 // Returns the questions that it's time to send, or to send again.
@@ -231,7 +246,7 @@ fn Gathering.add(
   claim @horizons.get(node) == ((old @horizons).get(node) else latest)
   claim every other, horizon in old @horizons { @horizons.get(other) == horizon }
   claim every giver in @met {
-    (old @met).has(giver) or leads_on_to(giver, reading.seen, @horizons)
+    (old @met).has(giver) or (@follows_waits and leads_on_to(giver, reading.seen, @horizons))
   }
 
   if not @horizons.has(node) { @horizons[node] = latest }
@@ -244,16 +259,16 @@ fn Gathering.add(
   spec all = entries
   for at, (task, wait) in take entries {
     invariant has_grown(@met, @frontier, old @met, old @frontier)
-    invariant are_followed(@seen.waits, @met, readings)
+    invariant if @follows_waits { are_followed(@seen.waits, @met, readings) }
     invariant every giver in @met {
-      (old @met).has(giver) or leads_on_to(giver, reading.seen, @horizons)
+      (old @met).has(giver) or (@follows_waits and leads_on_to(giver, reading.seen, @horizons))
     }
 
     invariant has_merged(@seen.waits, old @seen.waits, reading.seen.waits)
     invariant every done in all[..at] { @seen.waits.has(done.0) }
 
     if @seen.waits.has(task) { continue }
-    if not is_beyond(@horizons, task.node, wait.id.stamp) {
+    if @follows_waits and not is_beyond(@horizons, task.node, wait.id.stamp) {
       meet(edit @met, edit @frontier, wait.awaited)
     }
 
@@ -323,7 +338,13 @@ fn Recheck.add(edit self, take news: Snapshot, reading: ProofOnly<Reading>) {
 }
 
 // This node's own waits are rechecked last, so that the findings are up to date about them.
-fn Recheck.finish(edit self, ledger: Ledger, probed: [WaitId], rounds: Rounds) -> List<Finding> {
+fn Recheck.finish(
+  edit self,
+  ledger: Ledger,
+  probed: [WaitId],
+  tips: Tips,
+  rounds: Rounds,
+) -> List<Finding> {
   proved require @is_on_track(probed, rounds), not rounds.is_open()
   claim identical(@first, old @first)
     and adds_only_readings_of(ledger, rounds.node, old @second, @second)
@@ -344,7 +365,14 @@ fn Recheck.finish(edit self, ledger: Ledger, probed: [WaitId], rounds: Rounds) -
     prove identical(@waits.get(task), ledger.wait_of(task))
   }
 
-  @suspicion.conclude(probed, @waits, rounds.silent)
+  found = if probed.is_empty() {
+    @suspicion.confirm_tips(tips, @waits)
+  } else {
+    @suspicion.conclude(probed, @waits, rounds.silent, tips)
+  }
+
+  prove @record(probed, rounds).is_concluded_by(found, @suspicion, @waits)
+  found
 }
 
 // Starts the next round, which asks the other nodes about those of these tasks that are theirs.

@@ -21,6 +21,7 @@ spec fn Recheck.record(self, probed: [WaitId], rounds: Rounds) -> Record {
 
 spec fn Gathering.is_on_track(self, probed: [WaitId], rounds: Rounds) -> Bool {
   are_no_later_than(@readings, rounds.current.probe, rounds.current.number)
+    and @follows_waits == not probed.is_empty()
     and (every wait in probed { @met.has(wait.task) })
     and every task in @met {
       @has_read(task) or @frontier.has(task) or rounds.accounts_for(task)

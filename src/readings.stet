@@ -74,14 +74,15 @@ pub spec fn are_grants_of(readings: [Reading], grants: Set<Grant>) -> Bool {
 }
 
 // Whether `seen` is just what the first check read, and that check followed every wait to its end,
-// to a silent node or to a wait that began during the probe.
+// to a silent node or to a wait that began during the probe. A probe for tips alone follows none.
 pub spec fn Record.has_gathered(self, seen: Snapshot) -> Bool {
   opaque
   are_waits_of(@first, seen.waits)
     and are_grants_of(@first, seen.grants)
     and (every wait in @probed { @has_followed(wait.task, seen) })
     and every task, wait in seen.waits {
-      began_during(@first, task.node, wait.id.stamp)
+      @probed.is_empty()
+        or began_during(@first, task.node, wait.id.stamp)
         or every giver in wait.awaited { @has_followed(giver, seen) }
     }
 }
@@ -111,14 +112,29 @@ pub spec fn Record.has_checks(self, suspicion: Suspicion, rechecked: Map<Task, W
     and every task in suspicion.suspects { was_asked(@second, task) or @silent.has(task.node) }
 }
 
-// Whether both checks are complete, and these findings are their conclusion.
+// Whether both checks are complete, and these findings are their conclusion. A probe for tips alone
+// only reports deadlocks, and needn't report all that it saw.
 pub spec fn Record.supports(self, findings: [Finding]) -> Bool {
   opaque
   any suspicion: Suspicion {
     any rechecked: Map<Task, Wait> {
-      @has_checks(suspicion, rechecked)
-        and suspicion.is_concluded_by(findings, @probed, rechecked, @silent)
+      @has_checks(suspicion, rechecked) and @is_concluded_by(findings, suspicion, rechecked)
     }
+  }
+}
+
+pub spec fn Record.is_concluded_by(
+  self,
+  findings: [Finding],
+  suspicion: Suspicion,
+  rechecked: Map<Task, Wait>,
+) -> Bool {
+  if @probed.is_empty() {
+    every finding in findings {
+      finding is :deadlock(found) and suspicion.confirms(found, rechecked)
+    }
+  } else {
+    suspicion.is_concluded_by(findings, @probed, rechecked, @silent)
   }
 }
 

@@ -42,7 +42,7 @@ pub proof fn no_task_that_could_proceed_is_reported_stuck(
   prove every first: Suspicion {
     every rechecked: Map<Task, Wait> {
       if record.has_checks(first, rechecked)
-          and first.is_concluded_by(findings, record.probed, rechecked, record.silent) {
+          and record.is_concluded_by(findings, first, rechecked) {
         none_is_reported_stuck(findings, order)
       }
     }
@@ -81,31 +81,7 @@ proof fn what_stayed_stuck_is_stuck(
   prove every task in group { record.read_twice(task, first.seen.waits[task]) }
   prove every task in group { identical(truth.waits.get(task), first.seen.waits.get(task)) }
 
-  stuck_in_both(first.seen, group, truth, group)
-}
-
-proof fn stuck_in_both(seen: Snapshot, stuck: Set<Task>, other: Snapshot, group: Set<Task>) {
-  require seen.is_stuck_set(stuck)
-  require every task in group {
-    stuck.has(task)
-      and identical(other.waits.get(task), seen.waits.get(task))
-      and every giver in stuck {
-        if seen.depends_on(task, giver) { group.has(giver) and other.depends_on(task, giver) }
-      }
-  }
-
-  claim other.is_stuck_set(group)
-
-  prove every task in group { other.is_held_up_by(task, group) } by {
-    wait = seen.waits[task]
-    prove every giver in wait.awaited.keys() {
-      if stuck.has(giver) and not seen.has_granted(giver, wait) {
-        group.has(giver) and not other.has_granted(giver, wait)
-      }
-    }
-
-    prove other.possible_grants(wait, group) <= seen.possible_grants(wait, stuck)
-  }
+  snapshot.stuck_in_both(first.seen, group, truth, group)
 }
 
 // Whether these tasks' nodes all answered, their waits began before the probe, and every reading of
@@ -166,6 +142,7 @@ proof fn what_is_stuck_stays_stuck(
   gathered: Set<Task>,
 ) {
   require record.has_checks(first, rechecked),
+    not record.probed.is_empty(),
     truth.is_stuck_set(stuck),
     record.always_shows(truth, stuck)
   require every task: Task {
@@ -183,7 +160,7 @@ proof fn what_is_stuck_stays_stuck(
 
   prove every task in gathered { identical(first.seen.waits.get(task), truth.waits.get(task)) }
 
-  stuck_in_both(truth, stuck, first.seen, gathered)
+  snapshot.stuck_in_both(truth, stuck, first.seen, gathered)
   prove every task in gathered { first.suspects.has(task) }
   prove every task in gathered { identical(rechecked.get(task), truth.waits.get(task)) }
 }

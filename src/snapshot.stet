@@ -85,6 +85,46 @@ pub fn Snapshot.stuck_among(self, tasks: Set<Task>) -> Set<Task> {
   theirs.stuck_tasks()
 }
 
+// Returns just these tasks' waits and the grants to them, without a pass over all the others.
+pub fn Snapshot.excerpt(self, tasks: Set<Task>) -> Snapshot {
+  proved require every task in tasks { @waits.has(task) }
+  claim result.is_excerpt_of(self)
+    and every task: Task { result.waits.has(task) == tasks.has(task) }
+
+  var theirs = Snapshot {}
+  for waiter in tasks {
+    invariant theirs.is_excerpt_of(self)
+    invariant every task: Task {
+      theirs.waits.has(task) == (tasks.has(task) and not _rest.has(task))
+    }
+
+    wait = @waits[waiter]
+    theirs.grants.extend(@grants_to(wait))
+    theirs.waits[waiter] = wait
+  }
+
+  theirs
+}
+
+pub spec fn Snapshot.is_excerpt_of(self, whole: Snapshot) -> Bool {
+  (every grant in @grants { whole.grants.has(grant) }) and every task, wait in @waits {
+    identical(whole.waits.get(task), wait) and every giver in wait.awaited {
+      @has_granted(giver, wait) == whole.has_granted(giver, wait)
+    }
+  }
+}
+
+fn Snapshot.grants_to(self, wait: Wait) -> List<Grant> {
+  claim every grant: Grant {
+    result.has(grant)
+      == (@grants.has(grant) and grant.wait == wait.id and wait.awaited.has(grant.giver))
+  }
+
+  wait.awaited.keys()
+    .map(giver => Grant { giver, wait: wait.id })
+    .filter(grant => @grants.has(grant))
+}
+
 // Returns the part of a stuck set that was stuck first, going by the serials of its waits. The set
 // mustn't be empty.
 pub fn Snapshot.first_stuck(self, stuck: Set<Task>) -> Set<Task> {

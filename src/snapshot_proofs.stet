@@ -58,3 +58,27 @@ proof fn discounting_keeps_the_stuck(
   require every task: Task { after.has(task) == (before.has(task) and task != giver) }
   claim seen.has_all_stuck(after)
 }
+
+pub proof fn stuck_in_both(seen: Snapshot, stuck: Set<Task>, other: Snapshot, group: Set<Task>) {
+  require seen.is_stuck_set(stuck)
+  require every task in group {
+    stuck.has(task)
+      and identical(other.waits.get(task), seen.waits.get(task))
+      and every giver in stuck {
+        if seen.depends_on(task, giver) { group.has(giver) and other.depends_on(task, giver) }
+      }
+  }
+
+  claim other.is_stuck_set(group)
+
+  prove every task in group { other.is_held_up_by(task, group) } by {
+    wait = seen.waits[task]
+    prove every giver in wait.awaited.keys() {
+      if stuck.has(giver) and not seen.has_granted(giver, wait) {
+        group.has(giver) and not other.has_granted(giver, wait)
+      }
+    }
+
+    prove other.possible_grants(wait, group) <= seen.possible_grants(wait, stuck)
+  }
+}

@@ -32,6 +32,36 @@ test "a victim whose wait never gets long is aborted, once" {
   expect cluster.aborted == [attempt]
 }
 
+test "late word of a deadlock that's over aborts nobody" {
+  var cluster = TimedCluster { ..TimedCluster(), laggard: 0 }
+  wait = cluster.block(patient, [hasty])
+  var attempt = cluster.block(hasty, [patient])
+  cluster.retry_until(1025ms, edit attempt)
+  expect cluster.deadlocks_on(0).size == 1
+
+  cluster.nodes[0].end_wait(wait)
+  cluster.retry_until(10s, edit attempt)
+  expect cluster.approaches.has((1, 0))
+  expect cluster.findings_on(1).is_empty() and cluster.aborted.is_empty()
+}
+
+test "a caller that only logs findings gets about one or two a second" {
+  var cluster = TimedCluster { ..TimedCluster(), aborts_victims: false }
+  pairs = [(task(1, 0), task(2, 1)), (task(3, 1), task(4, 0))]
+  for (older, victim) in pairs {
+    cluster.block(older, [victim])
+    cluster.block(victim, [older])
+  }
+
+  cluster.run_until(60s)
+  (older, victim) = pairs[each(0, 1)]
+  reports = cluster.deadlocks_on(each(0, 1)).filter(found => found.stuck.has(older))
+  expect 40 <= reports.size <= 120
+  expect reports.all(
+    found => found.stuck == Set.of([older, victim]) and found.victim.task == victim
+  )
+}
+
 // Each task awaits a few others, and most of them keep retrying. Nobody is aborted.
 fn expect_victims_to_be_reported_at_home(seed: Int) {
   var rng = random.new(seed), cluster = TimedCluster { ..TimedCluster(), aborts_victims: false }

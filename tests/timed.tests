@@ -14,6 +14,8 @@ pub data TimedCluster {
   start: MonotonicTime,
   elapsed: Duration = 0s,
   aborts_victims: Bool = true,
+  // Once this node has confirmed a deadlock, what it sends arrives 300 ms late, and twice.
+  laggard: NodeId? = none,
   // The messages that will arrive at each millisecond.
   arrivals: Map<Int, List<Envelope>> = Map(),
   // The sender and the receiver of each message that wasn't a reply.
@@ -66,9 +68,13 @@ fn TimedCluster.act_on(edit self, node: NodeId, output: Output) {
     }
   }
 
+  is_lagging = @laggard == node and not @deadlocks_on(node).is_empty()
+  delays: List<Duration> = if is_lagging { [300ms, 300ms] } else { [0s] }
   for envelope in output.messages {
     if not is_reply(envelope) { @approaches.add((node, envelope.to)) }
-    @arrivals.get_or_insert((@elapsed + latency).ms(), []).push(envelope)
+    for delay in delays {
+      @arrivals.get_or_insert((@elapsed + latency + delay).ms(), []).push(envelope)
+    }
   }
 }
 

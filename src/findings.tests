@@ -1,4 +1,4 @@
-import ./samples { Number, Sketch, sketched, snapshot_of, task, tasks, wait, wait_id }
+import ./samples { Number, Sketch, grant, sketched, snapshot_of, task, tasks, wait, wait_id }
 
 // Tasks 1 and 2 are a knot, 3 is behind them, 4 is a knot by itself, and 5 awaits a running task.
 fn suspicion() -> Suspicion {
@@ -55,6 +55,33 @@ test "the oldest deadlock that a victim's abort would leave is reported too" {
   expect Suspicion(seen).conclude([], seen.waits, Set()) is [:deadlock(whole), :deadlock(oldest)]
     and whole.stuck == tasks([1, 2, 3, 4])
     and oldest.stuck == tasks([1, older])
+}
+
+test "an older deadlock doesn't hide a tip, and no victim is named twice" {
+  // Task 3 is the victim of 1, 2 and 3, and task 6 of 4, 5 and 6. Each abort would leave a pair.
+  var seen = snapshot_of([1, 4].flat_map(hub => [
+    wait(hub, 2, [hub + 1, hub + 2]),
+    wait(hub + 1, 1, [hub]),
+    wait(hub + 2, 1, [hub]),
+  ]))
+
+  seen.waits[task(2)].id.stamp.serial += 1
+  tips = Map.of_pairs([(task(3), tasks([1, 2, 3])), (task(2), tasks([1, 2]))])
+  expect stuck_sets(Suspicion(seen).conclude([], seen.waits, Set(), tips))
+    == [tasks([1, 2, 3]), tasks([4, 5, 6]), tasks([4, 5]), tasks([1, 2])]
+}
+
+test "a tip is only confirmed if its tasks are still stuck on each other" {
+  tips = Map.of_pairs([(task(2), tasks([1, 2]))])
+  waits = [wait(1, 2, [2, 3]), wait(2, 1, [1]), wait(3, 1, [3])]
+  seen = snapshot_of(waits)
+  expect stuck_sets(Suspicion(seen).confirm_tips(tips, seen.waits)) == [tasks([1, 2])]
+  expect Suspicion(seen).confirm_tips(tips, snapshot_of(waits[1..]).waits).is_empty()
+  expect Suspicion(snapshot_of(waits, [grant(2, 1)])).confirm_tips(tips, seen.waits).is_empty()
+}
+
+fn stuck_sets(findings: [Finding]) -> List<Set<Task>> {
+  findings.filter_map(finding => if finding is :deadlock(found) { found.stuck } else { none })
 }
 
 // Aborts the highest task of each knot, and again until nothing is stuck.

@@ -44,24 +44,36 @@ table expected_reports(shape: Shape, size: Size) -> Int {
   :pairs                        | _ => size - size % 2
 }
 
-fn probe_everywhere(shape: Shape, size: Size) -> List<Finding> {
-  start = Clock.monotonic()
+// How many of those deadlocks are then confirmed again, on a tip.
+table expected_victims(shape: Shape, size: Size) -> Int {
+  :ring or :jam                 | _ => 1
+  :spiral or :barrier or :eight | _ => 2
+  :queue                        | _ => 0
+  :pairs                        | _ => size / 2
+}
+
+fn blocked_nodes(shape: Shape, size: Size, start: MonotonicTime) -> List<Detector> {
   var nodes = List.filled_by(node_count, node => Detector(node, incarnation: 0))
   for number in 0..size {
     waiter = task(number)
     _ = nodes[waiter.node].begin_wait(waiter, :all, shape.awaited_by(number, size), start)
   }
 
+  nodes
+}
+
+// Ticks each node once, carries all the messages, and returns how many deadlocks were reported.
+fn probe_everywhere(edit nodes: List<Detector>, now: MonotonicTime) -> Int {
   var outputs = Deque<Output>(), findings = List<Finding>()
-  for edit node in nodes { outputs.push_back(node.tick(start + 1s)) }
+  for edit node in nodes { outputs.push_back(node.tick(now)) }
   while outputs.pop_front() is some(output) {
     findings.extend(output.findings)
     for message in output.messages {
-      outputs.push_back(nodes[message.to].receive(message.payload, start + 1s))
+      outputs.push_back(nodes[message.to].receive(message.payload, now))
     }
   }
 
-  findings
+  findings.count(finding => finding is :deadlock(_))
 }
 
 fn main() {
@@ -72,8 +84,14 @@ fn main() {
 
   for shape in Shape.all {
     start = Clock.monotonic()
-    reports = probe_everywhere(shape, size).count(finding => finding is :deadlock(_))
+    var nodes = blocked_nodes(shape, size, start)
+    reports = probe_everywhere(edit nodes, start + 1s)
     Console.print("{shape.name} of {size} tasks: {reports} reports in {Clock.monotonic() - start}")
     if reports != expected_reports(shape, size) { panic("that's the wrong number of reports") }
+
+    tipped_at = Clock.monotonic()
+    victims = probe_everywhere(edit nodes, start + 1.1s)
+    Console.print("  and {victims} on tips in {Clock.monotonic() - tipped_at}")
+    if victims != expected_victims(shape, size) { panic("that's the wrong number of victims") }
   }
 }

@@ -1,4 +1,4 @@
-import deadlock { Task, WaitId }
+import deadlock { Detector, Task, Timing, WaitId }
 import random
 
 import ./timed { TimedCluster, task }
@@ -11,7 +11,7 @@ fn TimedCluster.retry(edit self, edit attempt: WaitId, awaited: [Task]) {
   if @nodes[attempt.task.node].end_wait(attempt) { attempt = @block(attempt.task, awaited) }
 }
 
-// The hasty task retries every 900 ms, so its wait never gets long.
+// Retries a wait for the patient task every 900 ms, so that it never gets long.
 fn TimedCluster.retry_until(edit self, end: Duration, edit attempt: WaitId) {
   while @elapsed < end {
     @step()
@@ -60,6 +60,53 @@ test "a caller that only logs findings gets about one or two a second" {
   expect reports.all(
     found => found.stuck == Set.of([older, victim]) and found.victim.task == victim
   )
+}
+
+test "a flood of tips adds one probe a second, and doesn't put off a long wait's" {
+  var cluster = TimedCluster { ..TimedCluster(), aborts_victims: false }
+  cluster.nodes[0] = Detector(0, 0, Timing { probe_after: 1ms })
+  cluster.block(patient, [hasty])
+  healthy = cluster.block(task(3, 1), [task(4, 2)])
+  var attempt = cluster.block(hasty, [patient])
+  cluster.retry_until(10s, edit attempt)
+
+  // Every probe on node 1 finds the deadlock, and nine of them are for the long wait.
+  expect cluster.findings_on(1).count(finding => finding == :all_clear([healthy])) == 9
+  expect cluster.deadlocks_on(1).size == 9 + 10
+}
+
+test "tips don't keep each other going once no wait is long" {
+  var cluster = TimedCluster { ..TimedCluster(), aborts_victims: false }
+  tasks = [patient, hasty, task(3, 2)]
+  awaited: List<List<Task>> = [[hasty, task(3, 2)], [patient], [patient]]
+  var attempts = List.filled_by(3, at => cluster.block(tasks[at], awaited[at]))
+  for step in 3..=20 {
+    cluster.run_until(500ms * step)
+    for at, edit attempt in attempts { cluster.retry(edit attempt, awaited[at]) }
+    if step == 3 { cluster.approaches.clear() }
+  }
+
+  expect cluster.reported_stuck() == Set.of(tasks)
+  expect cluster.approaches.is_empty()
+}
+
+test "a hasty victim is aborted in a ring that takes longer to follow than it waits" {
+  var cluster = TimedCluster()
+  cluster.nodes.push(Detector(3, 0))
+  ring = [patient] + List.filled_by(200, at => task(at + 2, 1 + at % 2)) + [task(999, 3)]
+  for at in 1..ring.size { cluster.block(ring[at - 1], [ring[at]]) }
+  var attempt = cluster.block(task(999, 3), [patient])
+  cluster.retry_until(3500ms, edit attempt)
+  expect cluster.aborted == [attempt]
+}
+
+test "a hasty victim is aborted though a silent node slows its node's other probes" {
+  var cluster = TimedCluster()
+  cluster.block(task(3, 1), [task(4, 9)])
+  cluster.block(patient, [hasty])
+  var attempt = cluster.block(hasty, [patient])
+  cluster.retry_until(6200ms, edit attempt)
+  expect cluster.aborted == [attempt]
 }
 
 // Each task awaits a few others, and most of them keep retrying. Nobody is aborted.

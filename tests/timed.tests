@@ -1,5 +1,5 @@
 // A cluster on a steady network, for tests of what's reported when. Nodes tick every 100 ms, and
-// messages take 5 ms.
+// messages take 5 ms. A node that isn't in the list is silent.
 
 import deadlock { Deadlock, Detector, Envelope, Finding, NodeId, Output, Task, WaitId }
 
@@ -46,7 +46,8 @@ pub fn TimedCluster.run_until(edit self, end: Duration) {
 pub fn TimedCluster.step(edit self) {
   now = @start + @elapsed
   for envelope in @arrivals.swap_remove(@elapsed.ms()) else [] {
-    output = @nodes[envelope.to].receive(envelope.payload, now)
+    edit receiver = @nodes.get(envelope.to) else continue
+    output = receiver.receive(envelope.payload, now)
     @act_on(envelope.to, output)
   }
 

@@ -129,7 +129,7 @@ The proofs stop there. These are only tested:
 - That a node accepts every message that another sends it, and refuses one that speaks for a third
   node's grants.
 - That the oldest deadlock that the victims would leave is reported, and that its victim would have
-  been aborted anyway.
+  been aborted anyway. The search for it is proved to find some deadlock whenever one is left.
 - Exactly which tasks are listed in `:stuck_behind` and `:voided`.
 - That calls and probes end, and how long they take. Lookups and counters are checked at run time.
 

@@ -298,14 +298,34 @@ fn Suspicion.oldest_deadlocks_without(
       and not victims.has(found.victim.task)
   }
 
-  left = @seen.stuck_among(
+  // If any tasks stayed stuck without the victims, it finds a deadlock, whatever else changed.
+  claim every group: Set<Task> {
+    if not group.is_empty()
+        and @stayed_stuck(group, rechecked)
+        and every task in group { not victims.has(task) } {
+      not result.is_empty()
+    }
+  }
+
+  others =
     @suspects.filter(task => not victims.has(task) and rechecked.get(task) == @seen.waits[task])
-  )
+  prove every task in @suspects {
+    others.has(task) == (not victims.has(task) and @is_same_in(rechecked, task))
+  }
+
+  prove every group: Set<Task> {
+    if @seen.is_stuck_set(group) {
+      every task in group { @suspects.has(task) }
+    }
+  }
+
+  left = @seen.stuck_among(others)
   if left.is_empty() { return [] }
   oldest = @seen.first_stuck(left)
   prove @stood_still(oldest, rechecked) and every task in oldest { not victims.has(task) }
   var findings = List<Finding>()
-  for knot in knots_among(@seen, oldest) {
+  for at, knot in knots_among(@seen, oldest) {
+    invariant findings.size == at
     invariant every finding in findings {
       finding is :deadlock(found)
         and @confirms(found, rechecked)

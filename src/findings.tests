@@ -1,3 +1,5 @@
+import random
+
 import ./samples { Number, Sketch, grant, sketched, snapshot_of, task, tasks, wait, wait_id }
 
 // Tasks 1 and 2 are a knot, 3 is behind them, 4 is a knot by itself, and 5 awaits a running task.
@@ -104,4 +106,39 @@ test "no victim would be spared by aborting the knots' victims first" (
   var seen = sketched(sketches, grants)
   for waiter, edit its_wait in seen.waits { its_wait.id.stamp.serial = serials[waiter.number] }
   expect aborted_in_turn(seen).has_all(victims_of(Suspicion(seen).conclude([], seen.waits, Set())))
+}
+
+test "the oldest deadlock that the victims would leave is reported, whichever waits changed" (
+  seed: Int,
+) {
+  var rng = random.new(seed)
+  for _ in 0..100 {
+    var seen = Snapshot {}
+    for number in 0..7 {
+      awaited = Set.of(List.filled_by(1 + rng.below(3), _ => rng.below(7))).keys()
+      seen.waits[task(number)] = wait(number, 1 + rng.below(awaited.size), awaited)
+      seen.waits[task(number)].id.stamp.serial = rng.below(7)
+    }
+
+    rechecked = seen.waits.filter((_, _) => rng.below(6) > 0)
+    reported = stuck_sets(Suspicion(seen).conclude([], rechecked, Set()))
+    expected = knots_and_oldest_left(Snapshot { waits: rechecked })
+    expect reported.size == expected.size and expected.all(knot => reported.has(knot))
+  }
+}
+
+// Aborts each knot's victim, and then adds the other waits, oldest first, until some are stuck.
+fn knots_and_oldest_left(take seen: Snapshot) -> List<Set<Task>> {
+  knots = knots_among(seen, seen.stuck_tasks())
+  for knot in knots { seen.waits.swap_remove(deadlock_of(seen, knot).victim.task) }
+  for serial in seen.waits.map((_, its_wait) => its_wait.id.stamp.serial).sorted() {
+    early = Snapshot {
+      waits: seen.waits.filter((_, its_wait) => its_wait.id.stamp.serial <= serial),
+    }
+
+    stuck = early.stuck_tasks()
+    if not stuck.is_empty() { return knots + knots_among(early, stuck) }
+  }
+
+  knots
 }

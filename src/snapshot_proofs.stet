@@ -10,6 +10,13 @@ spec fn Snapshot.are_shortfalls(self, shortfalls: Map<Task, Int>, suspects: Set<
   }
 }
 
+// Whether the group is a stuck part of these tasks, and has no wait with a higher serial.
+spec fn Snapshot.was_stuck_by(self, serial: Int, group: Set<Task>, tasks: Set<Task>) -> Bool {
+  not group.is_empty() and @is_stuck_set(group) and every task in group {
+    tasks.has(task) and @waits.get(task) is some(wait) and wait.id.stamp.serial <= serial
+  }
+}
+
 proof fn only_waiting_tasks_are_stuck(seen: Snapshot, suspects: Set<Task>) {
   require every task: Task { suspects.has(task) == seen.waits.has(task) }
   claim seen.has_all_stuck(suspects)

@@ -109,6 +109,24 @@ test "a hasty victim is aborted though a silent node slows its node's other prob
   expect cluster.aborted == [attempt]
 }
 
+test "a retrying bystander can't hide the deadlock that a victim would leave" {
+  var cluster = TimedCluster()
+  (hub, older, younger, bystander) = (task(1, 0), task(2, 1), task(3, 1), task(4, 0))
+  cluster.block(hub, [older, younger])
+  cluster.block(older, [hub])
+  cluster.block(younger, [hub])
+  var attempt = cluster.block(bystander, [hub])
+  cluster.run_until(1015ms)
+  cluster.retry(edit attempt, [hub])
+  cluster.run_until(1025ms)
+  expect cluster.findings_on(0) is [:deadlock(whole), :voided(voided), :deadlock(left)]
+    and whole.stuck == Set.of([hub, older, younger])
+    and whole.victim.task == younger
+    and left.stuck == Set.of([hub, older])
+    and left.victim.task == older
+    and voided == Set.of([bystander])
+}
+
 // Each task awaits a few others, and most of them keep retrying. Nobody is aborted.
 fn expect_victims_to_be_reported_at_home(seed: Int) {
   var rng = random.new(seed), cluster = TimedCluster { ..TimedCluster(), aborts_victims: false }

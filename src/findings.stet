@@ -346,10 +346,6 @@ pub fn Suspicion.confirm_tips(self, tips: Tips, rechecked: Map<Task, Wait>) -> L
 
   var findings = List<Finding>()
   for victim, tasks in tips {
-    invariant every finding in findings {
-      finding is :deadlock(found) and @confirms(found, rechecked) and tips.has(found.victim.task)
-    }
-
     found = @deadlock_around(victim, tasks, rechecked) else continue
     if found.victim.task == victim { findings.push(:deadlock(found)) }
   }

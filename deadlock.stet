@@ -70,6 +70,10 @@ pub type Detector {
   claim every grant: Grant {
     if @ledger.is_undelivered(grant) { grant.giver.node == @node }
   }
+  // No wait that has begun can pass for one that begins after this node's next answer.
+  claim every task: Task {
+    if @ledger.wait_of(task) is some(wait) { not wait.id.stamp.is_newer_than(@last_stamp) }
+  }
   claim if @running is some(running) {
     running.is_under_way() and running.node() == @node and identical(running.record(), @record)
   }
@@ -122,6 +126,8 @@ pub fn Detector.begin_wait(
   claim if succeeds {
     result == WaitId { task, stamp: @last_stamp } and @last_stamp.serial > old @last_stamp.serial
   }
+
+  claim if succeeds { result.stamp.is_newer_than(old @last_stamp) }
 
   if task.node != @node { fail :not_local(task) }
   if @ledger.is_waiting(task) { fail :already_waiting(task) }

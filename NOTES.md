@@ -23,8 +23,8 @@ None.
 - Any task that isn't waiting counts as able to proceed, even if it has finished without granting.
 - A "stuck set" leaves out tasks that are only queued behind the deadlock. Each separate deadlock is
   a finding of its own, which only a change to its own waits voids.
-- A changed wait doesn't void a smaller deadlock that doesn't need it. Unchanged waits that are stuck
-  on each other without it are a new finding.
+- A changed wait doesn't void a smaller deadlock that doesn't need it. Unchanged waits that are
+  stuck on each other without it are a new finding.
 - Aborting the victim needn't be enough to break its deadlock. The oldest deadlock that the victims
   would leave is a finding of its own, whatever other waits changed.
 - A forgotten node counts as silent, without being asked, so a probe that leads to one gives no all
@@ -35,7 +35,7 @@ None.
   starts one for tips alone, which reports just the deadlocks that it confirms with those victims.
 - A tip is dropped if its victim isn't waiting by then. The sender's next probe sends another.
 - A probe reads a wait that began after it first reached that node, but doesn't follow it. So it can
-  give an all clear despite a deadlock that formed while it ran, which the next probe finds.
+  give an all clear despite a deadlock that formed while it ran, or formed again after a retry.
 - A silent node's tasks count as able to proceed, so a deadlock that doesn't depend on them is still
   reported.
 - A late message from a forgotten node still gets its reply. A node that restarts has to be told

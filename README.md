@@ -65,8 +65,8 @@ finding.
 
 No abort has to be sent. A node that confirms a deadlock sends a tip to the victim's node, which
 confirms it afresh and reports it too, even if the victim's wait never gets long. Tips add at most
-one probe on a node in each `probe_after`, and give no all clear. If no wait anywhere is long, nothing
-starts a probe, and waits too brief for two checks are never confirmed.
+one probe on a node in each `probe_after`, and give no all clear. If no wait anywhere is long,
+nothing starts a probe after the last tips. Waits too brief for two checks are never confirmed.
 
 `Timing` sets how old a wait is when it's probed and the rest between probes (`probe_after`, 1 s),
 how often a message is repeated (`resend_after`, 500 ms), and how long a node has to answer each
@@ -76,15 +76,17 @@ question (`give_up_after`, 5 s).
 
 - A task has one wait at a time, and gives no grants until that's over.
 - Every grant is reported as it's given, including those of an aborted task that releases its locks.
-- A node that restarts has lost its record of grants, so its tasks take new numbers.
+- A node that restarts has lost its record of grants, so its tasks take new numbers. It may keep its
+  id, even if it was forgotten.
 - A node is only forgotten while it's down. Forgetting one that's running, even one that has just
   restarted, drops the grants on their way to it, and can cause a false report.
 - Messages come from trusted nodes and arrive intact, at any size. They may be lost, late, repeated
   or out of order.
 
 A deadlock was real at a moment between the two checks. An abort or a timeout on another node may
-have broken it since. A probe has no limit on time or length, but leaves waits that begin while it
-runs for a later one to follow. So an all clear doesn't cover a deadlock that formed meanwhile.
+have broken it since. A probe has no limit on time or length. It ends because on each node it only
+follows the waits that had begun when it first got there. So an all clear doesn't cover a deadlock
+that formed while the probe ran.
 
 ## What's proved, and what's tested
 
@@ -95,7 +97,7 @@ These are proved of one node's detector, whatever calls and messages it gets:
   counted, or a later call forgets that node. `tick` sends a forgotten node nothing.
 - **Answers.** An answer has the wait of each blocked task that was asked about, only waits that are
   in force, and every undelivered grant of the tasks that it describes. It reads back as it was sent.
-- **Probes.** `tick` and `receive` report findings just when a probe ends, and draw them from just
+- **Probes.** `tick` and `receive` report findings only when a probe ends, and draw them from just
   what it read, here and in answers to its open questions. Its first check has followed every wait
   to its end, to a silent node or to a wait that began during the probe, and its second was read in
   a later round. A wait that's newer than its node's first answer leads it to no more tasks. A node
@@ -117,8 +119,8 @@ Two laws in src/readings_laws.stet carry that over to the cluster, each on a con
 - If the waits that were the same in both checks were in force at one moment, and the first check
   read the grants then on their way between them, no task that could then proceed is reported stuck.
 - If a probed task is in a stuck set whose waits began before the probe and whose nodes all answer,
-  and every reading shows that set as it is, the probe reports a deadlock, and gives that task no all
-  clear.
+  and every reading shows that set as it is, the probe reports a deadlock, and gives that task no
+  all clear.
 
 The proofs stop there. These are only tested:
 
@@ -134,8 +136,8 @@ The proofs stop there. These are only tested:
 - That calls and probes end, and how long they take. Lookups and counters are checked at run time.
 
 tests/cluster.tests judges the findings against a model that sees the whole cluster, of up to 120
-tasks. Messages are lost, repeated and reordered, nodes restart, leave and come back, grants come too
-late, and tasks keep retrying.
+tasks. Messages are lost, repeated and reordered, nodes restart, leave and come back, grants come
+too late, and tasks keep retrying.
 
 A probe's time and memory grow about in proportion to the waits and undelivered grants that it
 reaches, and it takes up to one round trip for each link in a chain. Eight nodes in one process, each

@@ -7,15 +7,21 @@ None.
 1. A task is reported stuck only if too few of those it awaits can ever proceed. A grant that's
    still on its way counts as given.
 2. A wait that changed between the two checks voids the finding.
-3. Nodes that find the same stuck set choose the same task to abort.
-4. The task to abort is part of the deadlock, and never one that's only queued behind it.
-5. A deadlock that lasts is found once messages get through, and never gets an all clear. It gets a
-   victim in the end, whatever tasks join and leave it.
+3. Nodes that find the same stuck set choose the same victims. A task that waits anew makes a new
+   stuck set.
+4. A victim is part of the deadlock, and never a task that's only queued behind it.
+5. A deadlock that lasts is found once messages get through, and never gets an all clear. Unless it
+   shares a task with an unbreakable one, it gets an abort in the end, whatever tasks join and leave
+   it, and even where nodes see different parts of it.
 6. Messages that are lost, late, repeated or out of order never cause a false report.
 7. A node that leaves, is forgotten and comes back never causes a false report, whichever nodes have
    restored it so far.
 8. Waits that begin during a probe can't keep it from ending. It has no limit on time or length.
 9. A victim is only reported on a deadlock that the reporting node has itself checked twice.
+10. A protected wait is never a victim.
+11. Aborting a deadlock's victims leaves none of its other tasks stuck on each other, and leaving
+    out any one victim would.
+12. Word of deadlocks dies down once no wait is long.
 
 ## Other rules
 - A task's "grants" are those that it gives, since only the giver's node knows of one that's still
@@ -25,15 +31,21 @@ None.
   a finding of its own, which only a change to its own waits voids.
 - A changed wait doesn't void a smaller deadlock that doesn't need it. Unchanged waits that are
   stuck on each other without it are a new finding.
-- Aborting the victim needn't be enough to break its deadlock. The oldest deadlock that the victims
-  would leave is a finding of its own, whatever other waits changed.
+- Only a confirmed deadlock is unbreakable. If one of its waits changed or wasn't read, the rest
+  count as ordinary protected waits, so a task that's in a cycle with one of them can be a victim.
 - A forgotten node counts as silent, without being asked, so a probe that leads to one gives no all
   clear.
 - A node runs one probe at a time, for all its long waits. A silent node therefore delays all of that
   node's findings, by `give_up_after` in each probe.
-- Word of a deadlock (a tip) is checked by its victim's node's next probe. If none is due, a tick
-  starts one for tips alone, which reports just the deadlocks that it confirms with those victims.
-- A tip is dropped if its victim isn't waiting by then. The sender's next probe sends another.
+- Word of a deadlock (a tip) is checked by the next probe of each node that has a victim. If none is
+  due, a tick starts one for tips alone, which reports just the deadlocks among each tip's tasks,
+  wherever their victims are, and nothing as unbreakable.
+- A tip is judged by itself, so a probe can report a part of a deadlock as well as the whole, with
+  other victims. It's skipped if the probe has already named all of its victims on that node.
+- A node that confirms only part of a tip, or chooses other victims, sends word of that in turn.
+  Word of the same tasks with other victims only covers those that haven't waited anew since.
+- A tip is dropped if none of its victims on that node is waiting by then. The sender's next probe
+  sends another.
 - A probe reads a wait that began after it first reached that node, but doesn't follow it. So it can
   give an all clear despite a deadlock that formed while it ran, or formed again after a retry.
 - A silent node's tasks count as able to proceed, so a deadlock that doesn't depend on them is still
@@ -43,11 +55,7 @@ None.
 - A grant to a forgotten node is kept, unsent, until that node is restored, since it may be back
   already. Forgetting it again does nothing. Restoring and then forgetting it drops those grants.
 - A wait has changed if it ended, was replaced or got a grant, or if its task gave one.
-- A cycle that also awaits another deadlock is reported as stuck behind it. It gets a victim of its
-  own once it's the oldest that's left, or that one is broken or voided.
-- Which deadlock is oldest goes by the serials of its waits, and not by any clock. A node's serials
-  skip ahead to that of any probe that reaches it.
-- A deadlock that grows is a new stuck set, and may get a second victim.
+- A deadlock that grows is a new stuck set, and may get other victims.
 - A task may await itself, which can be a deadlock of one.
 - A wait that needs no grants is accepted, and never probed. One that needs more than the tasks it
   awaits is refused.

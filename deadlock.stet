@@ -21,6 +21,7 @@ pub type Task = waits.Task
 pub type WaitId = waits.WaitId
 pub type Stamp = waits.Stamp
 pub type Need = waits.Need
+pub type Stake = waits.Stake
 pub type Timing = probe.Timing
 pub type Period = probe.Period
 pub type Envelope = messages.Envelope
@@ -96,13 +97,14 @@ pub fn Detector.new(node: NodeId, incarnation: Int, timing: Timing = Timing {}) 
 
 // Reports that one of this node's tasks is blocked until enough of the awaited tasks grant it. Send
 // them the result with your request, since they need it for `grant`. A task that's listed twice
-// counts once.
+// counts once. The stake is what it would cost to abort this wait, or that it mustn't be aborted.
 pub fn Detector.begin_wait(
   edit self,
   task: Task,
   need: Need,
   awaited: [Task],
   now: MonotonicTime,
+  stake: Stake = :cost(0),
 ) -> WaitId fails ReportError {
   spec giver_count = Set.of(awaited).size
   spec wanted = need.count_among(giver_count)
@@ -116,6 +118,7 @@ pub fn Detector.begin_wait(
     @ledger.wait_of(task) is some(wait)
       and wait.id == result
       and wait.needed == wanted
+      and wait.stake == stake
       and @ledger.start_of(task) == now
       and every giver: Task { wait.awaited.has(giver) == awaited.has(giver) }
   }
@@ -135,7 +138,7 @@ pub fn Detector.begin_wait(
   needed = need.out_of(givers.size) else fail :impossible_need
 
   id = WaitId { task, stamp: @next_stamp() }
-  @ledger.begin(Wait { id, awaited: givers, needed }, now)
+  @ledger.begin(Wait { id, awaited: givers, needed, stake }, now)
   id
 }
 

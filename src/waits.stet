@@ -51,6 +51,9 @@ pub fn Need.out_of(self, task_count: Size) -> Size? {
   if 0 <= needed <= task_count { needed } else { none }
 }
 
+// What aborting a wait would lose. Costs are only compared, so they can be in any unit.
+pub type Stake = cost(Int) | protected
+
 // What's left of a wait: it takes `needed` more grants, each from another of the `awaited` tasks.
 pub data Wait {
   id: WaitId,
@@ -58,12 +61,14 @@ pub data Wait {
   needed: Size,
   // A task that gives a grant while it waits isn't standing still, so that changes its wait too.
   grants_given: Size = 0,
+  stake: Stake = :cost(0),
 }
 
 // Whether this is what's left of `before`, once each awaited task among these givers has counted
 // once.
 pub spec fn Wait.has_counted(self, before: Wait, grants: [Grant]) -> Bool {
   @id == before.id
+    and @stake == before.stake
     and @needed == max(before.needed - (before.awaited.size - @awaited.size), 0)
     and every giver: Task {
       @awaited.has(giver)
@@ -73,7 +78,7 @@ pub spec fn Wait.has_counted(self, before: Wait, grants: [Grant]) -> Bool {
 
 // Counts a grant, unless the giver isn't awaited or has been counted already.
 pub fn Wait.count_grant(edit self, giver: Task) {
-  claim @id == old @id
+  claim @id == old @id and @stake == old @stake
   claim every task: Task {
     @awaited.has(task) == (task != giver and (old @awaited).has(task))
   }

@@ -364,10 +364,8 @@ fn Suspicion.deadlock_around(
 
   unchanged = tasks.filter(task => @suspects.has(task) and rechecked.get(task) == @seen.waits[task])
   prove @stood_still(unchanged, rechecked)
-  theirs = @seen.excerpt(unchanged)
-  knots = knots_among(theirs, theirs.stuck_tasks())
+  knots = knots_among(@seen, @seen.stuck_among(unchanged))
   knot = try knots.first_where(each => each.has(member))
-  proof an_excerpts_knot_is_a_deadlock(theirs, @seen, knot)
   deadlock_of(@seen, knot)
 }
 

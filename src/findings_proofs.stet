@@ -69,13 +69,3 @@ proof fn an_unchanged_knot_is_found_again(
     prove is_closed(first.seen, inner, knot)
   }
 }
-
-proof fn an_excerpts_knot_is_a_deadlock(excerpt: Snapshot, whole: Snapshot, knot: Set<Task>) {
-  require excerpt.is_excerpt_of(whole), excerpt.is_stuck_set(knot), await_each_other(excerpt, knot)
-  claim whole.is_stuck_set(knot) and await_each_other(whole, knot)
-
-  snapshot.stuck_in_both(excerpt, knot, whole, knot)
-  prove every group: Set<Task> {
-    if is_closed(whole, group, knot) { is_closed(excerpt, group, knot) }
-  }
-}

@@ -6,6 +6,7 @@
 
 part knots_proofs
 
+import ./links { Links }
 import ./snapshot { Snapshot }
 import ./waits { Task, WaitId }
 
@@ -75,7 +76,7 @@ pub fn knots_among(seen: Snapshot, stuck: Set<Task>) -> List<Set<Task>> {
   claim are_knots_among(seen, stuck, result)
 
   if stuck.is_empty() { return [] }
-  dependents = seen.dependents()
+  dependents = seen.dependents_among(stuck)
   var knots = List<Set<Task>>(), left = copy stuck
   for root in stuck {
     invariant every knot in knots { seen.is_stuck_set(knot) and is_knot(seen, knot, stuck) }
@@ -102,11 +103,11 @@ pub fn knots_among(seen: Snapshot, stuck: Set<Task>) -> List<Set<Task>> {
 fn set_aside_waiters(
   root: Task,
   edit left: Set<Task>,
-  dependents: Map<Task, Set<Task>>,
+  dependents: Links,
   seen: ProofOnly<Snapshot>,
   stuck: ProofOnly<Set<Task>>,
 ) {
-  proved require is_closed(seen, left, stuck), seen.has_dependents(dependents)
+  proved require is_closed(seen, left, stuck), seen.has_dependents(dependents, stuck)
   claim not left.has(root) and is_closed(seen, left, stuck)
   claim has_only_lost_waiters(seen, old left, left, root, stuck)
 
@@ -123,7 +124,7 @@ fn set_aside_waiters(
     }
 
     if not left.swap_remove(giver) { continue }
-    waiters = dependents.get(giver)?.keys() else []
+    waiters = dependents.targets_of(giver)?.keys() else []
     prove every waiter: Task { waiters.has(waiter) == seen.depends_on(waiter, giver) }
     pending.append(waiters)
   }
@@ -150,9 +151,7 @@ fn awaited_by(seen: Snapshot, root: Task, stuck: Set<Task>, left: Set<Task>) -> 
     }
 
     if left.has(waiter) { return none }
-    if found.add(waiter) {
-      pending.append(seen.yet_to_grant(seen.waits[waiter]).filter(giver => stuck.has(giver)))
-    }
+    if found.add(waiter) { pending.append(seen.blockers_among(waiter, stuck)) }
   }
 
   prove is_closed(seen, found, stuck)

@@ -2,6 +2,7 @@
 
 part snapshot_proofs
 
+import ./links { Links }
 import ./waits { Grant, Task, Wait }
 
 // `grants` has those that were given, but that the waits may not have counted yet.
@@ -36,93 +37,59 @@ pub fn Snapshot.has_granted(self, giver: Task, wait: Wait) -> Bool {
   @grants.has(Grant { giver, wait: wait.id })
 }
 
-// Returns the tasks that can never proceed. It starts by suspecting every task that waits, and
-// discounts those that could get enough grants, in time proportional to the snapshot's size.
+pub spec fn is_part_of(group: Set<Task>, tasks: Set<Task>) -> Bool {
+  every task in group { tasks.has(task) }
+}
+
+// Whether `suspects` has every task that's in any stuck set of these tasks alone.
+pub spec fn Snapshot.has_all_stuck_among(self, suspects: Set<Task>, tasks: Set<Task>) -> Bool {
+  opaque
+  every group: Set<Task> {
+    if @is_stuck_set(group) and is_part_of(group, tasks) { is_part_of(group, suspects) }
+  }
+}
+
+pub spec fn Snapshot.are_waiting(self, tasks: Set<Task>) -> Bool {
+  every task in tasks { @waits.has(task) }
+}
+
+// Returns the tasks that can never proceed.
 pub fn Snapshot.stuck_tasks(self) -> Set<Task> {
   claim @is_stuck_set(result)
   claim @has_all_stuck(result)
 
-  dependents = @dependents()
-  var suspects = Set.of(@waits.keys())
-  var shortfalls = @shortfalls(suspects)
-  var satisfiable = @waits.keys().filter(task => shortfalls[task] <= 0)
-  proof only_waiting_tasks_are_stuck(self, suspects)
+  @stuck_among(Set.of(@waits.keys()))
+}
+
+// Returns those of these tasks that would be stuck even if all other tasks could proceed. It starts
+// by suspecting them all, and discounts those that could get enough grants. Its time doesn't depend
+// on the rest of the snapshot.
+pub fn Snapshot.stuck_among(self, tasks: Set<Task>) -> Set<Task> {
+  proved require @are_waiting(tasks)
+  claim @is_stuck_set(result) and is_part_of(result, tasks)
+  claim @has_all_stuck_among(result, tasks)
+
+  dependents = @dependents_among(tasks)
+  var suspects = copy tasks
+  var shortfalls = @shortfalls(tasks)
+  var satisfiable = tasks.keys().filter(task => shortfalls[task] <= 0)
   while satisfiable.pop() is some(giver) {
-    invariant every task in suspects { @waits.has(task) }
-    invariant @are_shortfalls(shortfalls, suspects)
-    invariant every task in satisfiable { shortfalls.has(task) and shortfalls[task] <= 0 }
+    invariant is_part_of(suspects, tasks)
+    invariant @are_shortfalls(shortfalls, tasks, suspects)
+    invariant every task in satisfiable { tasks.has(task) and shortfalls[task] <= 0 }
     invariant every task in suspects { shortfalls[task] > 0 or satisfiable.has(task) }
-    invariant @has_all_stuck(suspects)
+    invariant @has_all_stuck_among(suspects, tasks)
 
     spec before = suspects
     if not suspects.swap_remove(giver) { continue }
     proof discounting_adds_a_grant(self, before, suspects, giver)
-    proof discounting_keeps_the_stuck(self, before, suspects, giver)
-    if dependents.get(giver) is some(waiters) {
+    proof discounting_keeps_the_stuck(self, tasks, before, suspects, giver)
+    if dependents.targets_of(giver) is some(waiters) {
       satisfiable.append(lower_shortfalls(edit shortfalls, waiters))
     }
   }
 
   suspects
-}
-
-// Returns those of these tasks that would be stuck even if all other tasks could proceed.
-pub fn Snapshot.stuck_among(self, tasks: Set<Task>) -> Set<Task> {
-  claim @is_stuck_set(result) and every task in result { tasks.has(task) }
-  claim every group: Set<Task> {
-    if @is_stuck_set(group) and every task in group { tasks.has(task) } {
-      every task in group { result.has(task) }
-    }
-  }
-
-  theirs = Snapshot { waits: @waits.filter((task, _) => tasks.has(task)), grants: @grants }
-  prove every group: Set<Task> {
-    if @is_stuck_set(group) and every task in group { tasks.has(task) } {
-      theirs.is_stuck_set(group)
-    }
-  }
-
-  theirs.stuck_tasks()
-}
-
-// Returns just these tasks' waits and the grants to them, without a pass over all the others.
-pub fn Snapshot.excerpt(self, tasks: Set<Task>) -> Snapshot {
-  proved require every task in tasks { @waits.has(task) }
-  claim result.is_excerpt_of(self)
-    and every task: Task { result.waits.has(task) == tasks.has(task) }
-
-  var theirs = Snapshot {}
-  for waiter in tasks {
-    invariant theirs.is_excerpt_of(self)
-    invariant every task: Task {
-      theirs.waits.has(task) == (tasks.has(task) and not _rest.has(task))
-    }
-
-    wait = @waits[waiter]
-    theirs.grants.extend(@grants_to(wait))
-    theirs.waits[waiter] = wait
-  }
-
-  theirs
-}
-
-pub spec fn Snapshot.is_excerpt_of(self, whole: Snapshot) -> Bool {
-  (every grant in @grants { whole.grants.has(grant) }) and every task, wait in @waits {
-    identical(whole.waits.get(task), wait) and every giver in wait.awaited {
-      @has_granted(giver, wait) == whole.has_granted(giver, wait)
-    }
-  }
-}
-
-fn Snapshot.grants_to(self, wait: Wait) -> List<Grant> {
-  claim every grant: Grant {
-    result.has(grant)
-      == (@grants.has(grant) and grant.wait == wait.id and wait.awaited.has(grant.giver))
-  }
-
-  wait.awaited.keys()
-    .map(giver => Grant { giver, wait: wait.id })
-    .filter(grant => @grants.has(grant))
 }
 
 // Returns the part of a stuck set that was stuck first, going by the serials of its waits.
@@ -140,11 +107,13 @@ fn Snapshot.serial_of_first_deadlock(self, take stuck: Set<Task>) -> Int {
   proved require @is_stuck_set(stuck), not stuck.is_empty()
   claim any group: Set<Task> { @was_stuck_by(result, group, old stuck) }
 
-  dependents = @dependents()
+  dependents = @dependents_among(stuck)
   var shortfalls = @shortfalls(stuck)
   by_age = stuck.map(task => (@waits[task].id.stamp.serial, task)).sorted()
   for at, (serial, task) in reverse by_age {
-    invariant @is_stuck_set(stuck) and not stuck.is_empty() and @are_shortfalls(shortfalls, stuck)
+    invariant @is_stuck_set(stuck)
+      and not stuck.is_empty()
+      and @are_shortfalls(shortfalls, old stuck, stuck)
     invariant every left in stuck {
       (old stuck).has(left) and by_age[..at].has((@waits[left].id.stamp.serial, left))
     }
@@ -153,7 +122,7 @@ fn Snapshot.serial_of_first_deadlock(self, take stuck: Set<Task>) -> Int {
     prove @was_stuck_by(serial, last, old stuck)
     var satisfiable: List<Task> = [task]
     while satisfiable.pop() is some(giver) {
-      invariant @are_shortfalls(shortfalls, stuck)
+      invariant @are_shortfalls(shortfalls, old stuck, stuck)
       invariant every left in stuck {
         last.has(left) and (satisfiable.has(left) or (left != task and shortfalls[left] > 0))
       }
@@ -161,7 +130,7 @@ fn Snapshot.serial_of_first_deadlock(self, take stuck: Set<Task>) -> Int {
       spec before = stuck
       if not stuck.swap_remove(giver) { continue }
       proof discounting_adds_a_grant(self, before, stuck, giver)
-      if dependents.get(giver) is some(waiters) {
+      if dependents.targets_of(giver) is some(waiters) {
         satisfiable.append(lower_shortfalls(edit shortfalls, waiters))
       }
     }
@@ -197,81 +166,73 @@ pub spec fn Snapshot.depends_on(self, waiter: Task, giver: Task) -> Bool {
   @waits.get(waiter) is some(wait) and wait.awaited.has(giver) and not @has_granted(giver, wait)
 }
 
-spec fn is_listed(dependents: Map<Task, Set<Task>>, giver: Task, waiter: Task) -> Bool {
-  dependents.get(giver) is some(waiters) and waiters.has(waiter)
-}
-
-pub spec fn Snapshot.has_dependents(self, dependents: Map<Task, Set<Task>>) -> Bool {
+// Whether these link each of the tasks to just those of them that depend on it.
+pub spec fn Snapshot.has_dependents(self, dependents: Links, tasks: Set<Task>) -> Bool {
   every giver: Task {
     every waiter: Task {
-      is_listed(dependents, giver, waiter) == @depends_on(waiter, giver)
+      dependents.has(giver, waiter)
+        == (tasks.has(giver) and tasks.has(waiter) and @depends_on(waiter, giver))
     }
   }
 }
 
-// For each task, the tasks that await it and that it hasn't granted.
-pub fn Snapshot.dependents(self) -> Map<Task, Set<Task>> {
-  claim @has_dependents(result)
+// Links each of these tasks to those of them that await it and that it hasn't granted.
+pub fn Snapshot.dependents_among(self, tasks: Set<Task>) -> Links {
+  proved require @are_waiting(tasks)
+  claim @has_dependents(result, tasks)
 
-  var dependents = Map<Task, Set<Task>>()
-  for waiter, wait in @waits {
+  var dependents = Links()
+  for waiter in tasks {
     invariant every giver: Task {
       every task: Task {
-        is_listed(dependents, giver, task) == (not _rest.has(task) and @depends_on(task, giver))
+        dependents.has(giver, task)
+          == (tasks.has(giver)
+            and tasks.has(task)
+            and not _rest.has(task)
+            and @depends_on(task, giver))
       }
     }
 
-    add_dependent(edit dependents, waiter, @yet_to_grant(wait))
+    dependents.add(@blockers_among(waiter, tasks), [waiter])
   }
 
   dependents
 }
 
-// The awaited tasks that haven't granted a wait.
-pub fn Snapshot.yet_to_grant(self, wait: Wait) -> List<Task> {
+// Those of these tasks that a task awaits, and that haven't granted it. It goes through the smaller
+// set, so that a wide wait doesn't slow down each small group that it's tried in.
+pub fn Snapshot.blockers_among(self, waiter: Task, tasks: Set<Task>) -> List<Task> {
+  proved require @waits.has(waiter)
   claim every giver: Task {
-    result.has(giver) == (wait.awaited.has(giver) and not @has_granted(giver, wait))
+    result.has(giver) == (tasks.has(giver) and @depends_on(waiter, giver))
   }
 
-  wait.awaited.keys().filter(giver => not @has_granted(giver, wait))
-}
+  claim result.size == @waits[waiter].awaited.size - @possible_grants(@waits[waiter], tasks)
 
-fn add_dependent(edit dependents: Map<Task, Set<Task>>, waiter: Task, givers: [Task]) {
-  claim every other: Task {
-    every task: Task {
-      is_listed(dependents, other, task)
-        == (is_listed(old dependents, other, task) or (task == waiter and givers.has(other)))
-    }
-  }
-
-  for at, giver in givers {
-    invariant every other: Task {
-      every task: Task {
-        is_listed(dependents, other, task)
-          == (is_listed(old dependents, other, task)
-            or (task == waiter and givers[..at].has(other)))
-      }
-    }
-
-    dependents.get_or_insert(giver, Set()).add(waiter)
+  wait = @waits[waiter]
+  if wait.awaited.size <= tasks.size {
+    wait.awaited.keys().filter(giver => tasks.has(giver) and not @has_granted(giver, wait))
+  } else {
+    tasks.keys().filter(giver => wait.awaited.has(giver) and not @has_granted(giver, wait))
   }
 }
 
-// How many grants each wait would still lack if every task but the suspects granted it.
+// How many grants each suspect's wait would still lack if every other task granted it.
 fn Snapshot.shortfalls(self, suspects: Set<Task>) -> Map<Task, Int> {
-  claim @are_shortfalls(result, suspects)
+  proved require @are_waiting(suspects)
+  claim @are_shortfalls(result, suspects, suspects)
 
   var shortfalls = Map<Task, Int>()
-  for task, wait in @waits {
-    invariant every done: Task {
+  for task in suspects {
+    invariant every done in suspects {
       if @waits.get(done) is some(its_wait) and not _rest.has(done) {
         shortfalls.has(done)
           and shortfalls[done] == its_wait.needed - @possible_grants(its_wait, suspects)
       }
     }
 
-    possible =
-      wait.awaited.keys().count(giver => not suspects.has(giver) or @has_granted(giver, wait))
+    wait = @waits[task]
+    possible = wait.awaited.size - @blockers_among(task, suspects).size
     shortfalls[task] = wait.needed - possible
   }
 

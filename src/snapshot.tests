@@ -49,6 +49,16 @@ test "the stuck tasks are those left when all others have run" (
   expect seen.stuck_tasks() == left_waiting(seen)
 }
 
+test "some tasks are stuck by themselves just as they would be if no others were waiting" (
+  sketches: List<Sketch>,
+  grants: List<(Number, Number)>,
+  left_out: List<Number>,
+) {
+  seen = sketched(sketches, grants)
+  waits = seen.waits.filter((task, _) => not left_out.has(task.number))
+  expect seen.stuck_among(Set.of(waits.keys())) == left_waiting(Snapshot { ..seen, waits })
+}
+
 test "the first stuck tasks are those found by adding the waits in order of their serials" (
   sketches: List<Sketch>,
   grants: List<(Number, Number)>,

@@ -1,9 +1,14 @@
-// Why `stuck_tasks` returns exactly the tasks that are stuck.
+// Why `stuck_among` returns exactly the tasks that are stuck.
 
 part of snapshot
 
-spec fn Snapshot.are_shortfalls(self, shortfalls: Map<Task, Int>, suspects: Set<Task>) -> Bool {
-  every task: Task {
+spec fn Snapshot.are_shortfalls(
+  self,
+  shortfalls: Map<Task, Int>,
+  tasks: Set<Task>,
+  suspects: Set<Task>,
+) -> Bool {
+  every task in tasks {
     if @waits.get(task) is some(wait) {
       shortfalls.has(task) and shortfalls[task] == wait.needed - @possible_grants(wait, suspects)
     }
@@ -15,11 +20,6 @@ spec fn Snapshot.was_stuck_by(self, serial: Int, group: Set<Task>, tasks: Set<Ta
   not group.is_empty() and @is_stuck_set(group) and every task in group {
     tasks.has(task) and @waits.get(task) is some(wait) and wait.id.stamp.serial <= serial
   }
-}
-
-proof fn only_waiting_tasks_are_stuck(seen: Snapshot, suspects: Set<Task>) {
-  require every task: Task { suspects.has(task) == seen.waits.has(task) }
-  claim seen.has_all_stuck(suspects)
 }
 
 proof fn discounting_adds_a_grant(
@@ -57,13 +57,14 @@ proof fn one_more_grant(
 // A task that all the suspects together can't hold up isn't held up by any smaller set of them.
 proof fn discounting_keeps_the_stuck(
   seen: Snapshot,
+  tasks: Set<Task>,
   before: Set<Task>,
   after: Set<Task>,
   giver: Task,
 ) {
-  require seen.has_all_stuck(before), not seen.is_held_up_by(giver, before)
+  require seen.has_all_stuck_among(before, tasks), not seen.is_held_up_by(giver, before)
   require every task: Task { after.has(task) == (before.has(task) and task != giver) }
-  claim seen.has_all_stuck(after)
+  claim seen.has_all_stuck_among(after, tasks)
 }
 
 pub proof fn stuck_in_both(seen: Snapshot, stuck: Set<Task>, other: Snapshot, group: Set<Task>) {

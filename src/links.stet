@@ -12,6 +12,14 @@ pub spec fn Links.has(self, source: Task, target: Task) -> Bool {
 
 pub fn Links.targets_of(self, source: Task) -> read Set<Task>? { @targets.get(source) }
 
+pub fn Links.listed_from(self, source: Task) -> List<Task> {
+  claim every target: Task { result.has(target) == @has(source, target) }
+
+  @targets.get(source)?.keys() else []
+}
+
+pub fn Links.count_from(self, source: Task) -> Size { @targets.get(source)?.size else 0 }
+
 // Links each of the sources to each of the targets.
 pub fn Links.add(edit self, sources: [Task], targets: [Task]) {
   claim every source: Task {
@@ -31,4 +39,18 @@ pub fn Links.add(edit self, sources: [Task], targets: [Task]) {
 
     @targets.get_or_insert(task, Set()).extend(targets)
   }
+}
+
+// Returns those of `within` that are starts, or that the starts lead to without leaving it. It
+// gives up, and returns none, sooner than follow more than `max_links`.
+pub fn Links.reach(self, starts: [Task], within: Set<Task>, max_links: Int) -> Set<Task>? {
+  var reached = Set<Task>(), pending = copy starts, allowance = max_links - starts.size
+  while allowance >= 0 {
+    task = pending.pop() else return reached
+    if not within.has(task) or not reached.add(task) { continue }
+    allowance -= @count_from(task)
+    if allowance >= 0 { pending.append(@listed_from(task)) }
+  }
+
+  none
 }

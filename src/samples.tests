@@ -1,7 +1,9 @@
 // Short ways to write tasks and waits in tests. Task n lives on node n.
 
+import random { Rng }
+
 import ./snapshot { Snapshot }
-import ./waits { Grant, Stamp, Task, Wait, WaitId }
+import ./waits { Grant, Stake, Stamp, Task, Wait, WaitId }
 
 pub fn task(number: Int) -> Task { Task { number, node: number } }
 
@@ -35,4 +37,41 @@ pub fn sketched(sketches: [Sketch], grants: [(Number, Number)]) -> Snapshot {
     ),
     grants.map(((giver, waiter)) => grant(giver, waiter)),
   )
+}
+
+// Tasks that each await a few, with any need, stakes that often tie, and a few grants on their way.
+pub fn tangle(edit rng: Rng, size: Size) -> Snapshot {
+  stakes = [0, 0, 1, 2, -1, Int.min_value(), Int.max_value()].map(cost => Stake.cost(cost))
+    + List.filled(rng.below(8), Stake.protected)
+  most_awaited = 2 + rng.below(4)
+  var seen = Snapshot {}, numbers = List.filled_by(size, number => number)
+  rng.shuffle(edit numbers)
+  for number in numbers {
+    awaited = Set.of(List.filled_by(1 + rng.below(most_awaited), _ => rng.below(size))).keys()
+    needed = if rng.below(2) == 0 { awaited.size } else { 1 + rng.below(awaited.size) }
+    stake = stakes[rng.below(stakes.size)]
+    seen.waits[task(number)] = Wait { ..wait(number, needed, awaited), stake }
+    if rng.below(10) == 0 { seen.grants.add(grant(awaited[0], number)) }
+  }
+
+  seen
+}
+
+// Lets any task proceed that has enough grants, until none can, and returns those that are left.
+pub fn left_waiting(seen: Snapshot) -> Set<Task> {
+  var waiting = seen.waits.values()
+  loop {
+    ready = waiting.find_where(
+      each => each.needed <= each.awaited.count(giver => {
+        waiting.all(other => other.id.task != giver)
+          or seen.grants.has(Grant { giver, wait: each.id })
+      })
+    ) else return Set.of(waiting.map(each => each.id.task))
+
+    _ = waiting.remove(ready)
+  }
+}
+
+pub fn left_waiting_among(seen: Snapshot, group: Set<Task>) -> Set<Task> {
+  left_waiting(Snapshot { ..seen, waits: seen.waits.filter((waiter, _) => group.has(waiter)) })
 }

@@ -1,4 +1,6 @@
-import ./samples { Number, Sketch, grant, sketched, snapshot_of, tasks, wait }
+import ./samples {
+  Number, Sketch, grant, left_waiting, left_waiting_among, sketched, snapshot_of, tasks, wait,
+}
 
 expect Snapshot {}.stuck_tasks().is_empty()
 
@@ -26,21 +28,6 @@ test "a task that has granted a wait and can proceed counts only once" {
   expect seen.stuck_tasks() == tasks([1, 2])
 }
 
-// Lets any task proceed that has enough grants, until none can, and returns those that are left.
-fn left_waiting(seen: Snapshot) -> Set<Task> {
-  var waiting = seen.waits.values()
-  loop {
-    ready = waiting.find_where(
-      each => each.needed <= each.awaited.count(giver => {
-        waiting.all(other => other.id.task != giver)
-          or seen.grants.has(Grant { giver, wait: each.id })
-      })
-    ) else return Set.of(waiting.map(each => each.id.task))
-
-    _ = waiting.remove(ready)
-  }
-}
-
 test "the stuck tasks are those left when all others have run" (
   sketches: List<Sketch>,
   grants: List<(Number, Number)>,
@@ -55,8 +42,8 @@ test "some tasks are stuck by themselves just as they would be if no others were
   left_out: List<Number>,
 ) {
   seen = sketched(sketches, grants)
-  waits = seen.waits.filter((task, _) => not left_out.has(task.number))
-  expect seen.stuck_among(Set.of(waits.keys())) == left_waiting(Snapshot { ..seen, waits })
+  group = Set.of(seen.waits.keys().filter(task => not left_out.has(task.number)))
+  expect seen.stuck_among(group) == left_waiting_among(seen, group)
 }
 
 test "the first stuck tasks are those found by adding the waits in order of their serials" (

@@ -6,10 +6,7 @@
 
 part findings_proofs
 
-import ./knots {
-  Deadlock, are_knots_among, await_each_other, deadlock_of, includes_one_of, is_closed, is_knot,
-  knots_among,
-}
+import ./knots { Deadlock, are_knots_among, await_each_other, deadlock_of, is_knot, knots_among }
 import ./snapshot { Snapshot }
 import ./waits { NodeId, Task, Wait, WaitId }
 

@@ -30,16 +30,6 @@ proof fn all_knots_are_enough(
   require first.is_all_that_stayed_stuck(steady, rechecked)
   require are_knots_among(first.seen, steady, knots), are_deadlocks_of(findings, knots)
   claim first.misses_no_deadlock(findings, rechecked)
-
-  prove every task in steady { first.suspects.has(task) }
-
-  prove if not steady.is_empty() { includes_one_of(first.suspects, knots) }
-
-  prove every group: Set<Task> {
-    if first.stayed_stuck(group, rechecked) and first.stands_alone(group, rechecked) {
-      is_closed(first.seen, group, steady)
-    }
-  }
 }
 
 // It has one of the new knots in it, and since it has no closed part, that's the whole of it.
@@ -51,21 +41,10 @@ proof fn an_unchanged_knot_is_found_again(
   steady: Set<Task>,
   rechecked: Map<Task, Wait>,
 ) {
-  require is_knot(first.seen, knot, first.suspects), first.stayed_stuck(knot, rechecked)
+  require is_knot(first.seen, knot), first.stayed_stuck(knot, rechecked)
   require first.is_all_that_stayed_stuck(steady, rechecked)
   require are_knots_among(first.seen, steady, knots), are_deadlocks_of(findings, knots)
   claim every task in knot {
     any finding in findings { finding.names(task) }
-  }
-
-  prove every task in steady { first.suspects.has(task) }
-  prove is_closed(first.seen, knot, steady)
-  prove includes_one_of(knot, knots)
-  prove every at, inner in knots {
-    if every task in inner { knot.has(task) } {
-      every task in knot { findings[at].names(task) }
-    }
-  } by {
-    prove is_closed(first.seen, inner, knot)
   }
 }

@@ -1,6 +1,10 @@
-import ./samples { Number, Sketch, grant, sketched, snapshot_of, tasks, wait, wait_id }
+import random
 
-fn knots_in(seen: Snapshot) -> List<Set<Task>> { knots_among(seen, seen.stuck_tasks()) }
+import ./samples {
+  Number, Sketch, grant, left_waiting_among, sketched, snapshot_of, tangle, tasks, wait, wait_id,
+}
+
+fn knots_in(seen: Snapshot) -> List<Set<Task>> { knots_among(seen, Set.of(seen.waits.keys())) }
 
 test "a task that awaits itself is a knot" {
   expect knots_in(snapshot_of([wait(1, 1, [1])])) == [tasks([1])]
@@ -14,6 +18,16 @@ test "a task that's queued behind two knots is in neither" {
 test "a cycle that would move once another does isn't a knot" {
   seen = snapshot_of([wait(1, 1, [1]), wait(8, 1, [9]), wait(9, 1, [8, 1])])
   expect knots_in(seen) == [tasks([1])]
+}
+
+test "a knot may await another" {
+  seen = snapshot_of([wait(9, 2, [8, 1]), wait(8, 1, [9]), wait(1, 1, [1])])
+  expect knots_in(seen) == [tasks([1]), tasks([8, 9])]
+}
+
+test "a task that would move once one knot does can't join two others together" {
+  seen = snapshot_of([wait(1, 1, [1]), wait(2, 1, [1, 3]), wait(3, 2, [3, 4]), wait(4, 2, [4, 2])])
+  expect knots_in(seen) == [tasks([1]), tasks([3]), tasks([4])]
 }
 
 test "a task isn't drawn into a knot by a wait that it has granted" {
@@ -39,19 +53,35 @@ fn reached_from(start: Task, seen: Snapshot, stuck: Set<Task>) -> Set<Task> {
   reached
 }
 
-test "a task is in a knot just when all that it waits for wait for it" (
+// Tries every group of the tasks, by the definition.
+fn largest_knots(seen: Snapshot) -> List<Set<Task>> {
+  waiters = seen.waits.keys().sorted()
+  groups = List.filled_by(1 << waiters.size, bits => {
+    Set.of(waiters.filter(task => waiters.find(task) is some(at) and (bits >> at) % 2 == 1))
+  })
+
+  knots = groups[1..].filter(group => {
+    left_waiting_among(seen, group) == group
+      and group.all(task => reached_from(task, seen, group) == group)
+  })
+
+  knots
+    .filter(knot => knots.all(other => other == knot or not other.has_all(knot)))
+    .sorted_by(knot => knot.key_at(0))
+}
+
+test "the largest groups that are stuck on each other are found" (
   sketches: List<Sketch>,
   grants: List<(Number, Number)>,
 ) {
   seen = sketched(sketches, grants)
-  stuck = seen.stuck_tasks()
-  for task in stuck {
-    reached = reached_from(task, seen, stuck)
-    its_knots = knots_in(seen).filter(knot => knot.has(task))
-    if reached.all(other => reached_from(other, seen, stuck).has(task)) {
-      expect its_knots == [reached]
-    } else {
-      expect its_knots.is_empty()
-    }
+  expect knots_in(seen) == largest_knots(seen)
+}
+
+test "they're found where every task is waiting, too" (seed: Int) {
+  var rng = random.new(seed)
+  for size in 1..=8 {
+    seen = tangle(edit rng, size)
+    expect knots_in(seen) == largest_knots(seen)
   }
 }

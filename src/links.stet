@@ -54,3 +54,22 @@ pub fn Links.reach(self, starts: [Task], within: Set<Task>, max_links: Int) -> S
 
   none
 }
+
+pub fn Links.reach_all(self, start: Task, within: Set<Task>) -> Set<Task> {
+  @reach([start], within, Int.max_value()) else panic("there aren't that many links")
+}
+
+pub fn Links.pairs(self) -> List<(Task, Task)> {
+  var pairs = List<(Task, Task)>()
+  for source, targets in @targets {
+    for target in targets { pairs.push((source, target)) }
+  }
+
+  pairs
+}
+
+pub fn Links.reversed(self) -> Links {
+  var reversed = Links()
+  for source, targets in @targets { reversed.add(targets.keys(), [source]) }
+  reversed
+}

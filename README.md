@@ -25,8 +25,9 @@ fn main() {
     output = node.receive(envelope.payload, later)
     network.extend(output.messages)
     for finding in output.findings {
-      if finding is :deadlock(found) and node.end_wait(found.victim) {
-        Console.print("abort {found.victim.task}")  // abort task 2 on node 1
+      :deadlock(found) = finding else continue
+      for victim in found.victims {
+        if node.end_wait(victim) { Console.print("abort {victim.task}") }  // abort task 2 on node 1
       }
     }
   }

@@ -8,12 +8,13 @@ pub module
 
 import bytes
 
-import ./src/findings { Tips, tips_from }
+import ./src/findings { deadlocks_in }
 import ./src/knots
 import ./src/ledger { Ledger }
 import ./src/messages { Body, Message }
 import ./src/probe { Probe }
 import ./src/readings { Record, are_up_to_date }
+import ./src/tips { Tip, tips_from }
 import ./src/waits { Grant, Wait }
 
 pub type NodeId = waits.NodeId
@@ -59,8 +60,8 @@ pub type Detector {
   // What the latest probe has read, even once it has ended.
   record: ProofOnly<Record> = proof_only(Record.blank([])),
   probe_at: MonotonicTime = MonotonicTime.distant_past(),
-  // Other nodes' word of deadlocks whose victims are here. The next probe takes it all.
-  tips: Tips = Map(),
+  // Other nodes' word of deadlocks that have victims here. The next probe takes it all.
+  tips: Set<Tip> = Set(),
   check_tips_at: MonotonicTime = MonotonicTime.distant_past(),
   send_grants_at: MonotonicTime = MonotonicTime.distant_past(),
 }
@@ -173,7 +174,7 @@ pub fn Detector.grant(edit self, giver: Task, wait: WaitId) fails ReportError {
 
 // Reports that a task has stopped waiting, whether it was satisfied, gave up or was aborted.
 // Returns false if the wait is another node's or has already ended, so a victim is aborted just
-// once by `if detector.end_wait(found.victim) { … }`, however many nodes find it.
+// once by `if detector.end_wait(victim) { … }`, however many nodes find it.
 pub fn Detector.end_wait(edit self, wait: WaitId) -> ignorable Bool {
   claim result == ((old @ledger).wait_of(wait.task)?.id == wait)
   claim if result { not @ledger.is_waiting(wait.task) } else { identical(self, old self) }
@@ -235,7 +236,9 @@ pub fn Detector.tick(edit self, now: MonotonicTime) -> Output {
   spec checks_tips = old @running is none
     and not is_probe_due
     and now >= old @check_tips_at
-    and any victim, _ in old @tips { (old @ledger).is_waiting(victim) }
+    and any tip in old @tips {
+      any victim in tip.victims { victim.node == tip.to and (old @ledger).is_waiting(victim) }
+    }
 
   claim identical(@ledger, old @ledger)
   claim every envelope in result.messages { not @forgotten.has(envelope.to) }
@@ -337,7 +340,7 @@ pub fn Detector.receive(edit self, payload: [u8], now: MonotonicTime) -> Output 
       Output {}
     }
     :tips(tips) => {
-      for victim, stuck in tips { @tips.get_or_insert(victim, Set()).add_all(stuck) }
+      @tips.extend(tips)
       Output {}
     }
   }
@@ -368,11 +371,13 @@ fn Detector.check_tips(edit self, now: MonotonicTime) {
 }
 
 // Most victims' own nodes find them first, and then their tips aren't worth a probe.
-fn Detector.take_tips(edit self) -> Tips {
-  replace(edit @tips, Map()).filter((victim, _) => @ledger.is_waiting(victim))
+fn Detector.take_tips(edit self) -> List<Tip> {
+  var tips = replace(edit @tips, Set()).into_list()
+  tips.retain(tip => tip.own_victims().any(victim => @ledger.is_waiting(victim)))
+  tips
 }
 
-fn Detector.start_probe(edit self, take long_waits: List<WaitId>, take tips: Tips) {
+fn Detector.start_probe(edit self, take long_waits: List<WaitId>, take tips: List<Tip>) {
   stamp = @next_stamp()
   @record = proof_only(Record.blank(long_waits))
   @running = Probe(@node, stamp, @timing, long_waits, tips)
@@ -400,16 +405,16 @@ fn Detector.advance_probe(edit self, now: MonotonicTime) -> Output {
 
   // A stream of tips mustn't keep putting off the long waits' probe.
   if running.is_for_long_waits() { @probe_at = now + @timing.probe_after }
+  tips = tips_from(deadlocks_in(found), running.tips, running.is_for_long_waits())
   @running = none
-  Output { messages: @tip_off(found), findings: found }
+  Output { messages: @tip_off(tips), findings: found }
 }
 
-// Only a victim's own node can abort it, and that node never probes a wait that stays brief.
-fn Detector.tip_off(self, found: [Finding]) -> List<Envelope> {
+fn Detector.tip_off(self, all_tips: [Tip]) -> List<Envelope> {
   claim every envelope in result { not @forgotten.has(envelope.to) }
 
   var envelopes = List<Envelope>()
-  for (node, tips) in take tips_from(found).into_list() {
+  for (node, tips) in take all_tips.group_by(tip => tip.to).into_list() {
     if node != @node and not @forgotten.has(node) { envelopes.push(@envelope(node, :tips(tips))) }
   }
 

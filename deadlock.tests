@@ -40,10 +40,10 @@ test "every node finds the same deadlock, and the victim is aborted once" {
   cluster.block(cat, :any, [ann, bob])
   cluster.now += 1s
 
-  expect cluster.run(0) is [:deadlock(found)] and found.victim == victim
-  expect cluster.run(1) is [:deadlock(found)] and found.victim == victim
+  expect cluster.run(0) is [:deadlock(found)] and found.victims == [victim]
+  expect cluster.run(1) is [:deadlock(found)] and found.victims == [victim]
   expect cluster.run(2) is [:deadlock(found), :stuck_behind(behind)]
-    and found.victim == victim
+    and found.victims == [victim]
     and found.stuck.keys() == [ann, bob]
     and behind.keys() == [cat]
 
@@ -102,7 +102,7 @@ test "a deadlock on one node takes no messages" {
   victim = cluster.block(neighbor, :all, [ann])
   output = cluster.nodes[0].tick(cluster.now + 1s)
   expect output.messages.is_empty()
-  expect output.findings is [:deadlock(found)] and found.victim == victim
+  expect output.findings is [:deadlock(found)] and found.victims == [victim]
 }
 
 test "a long chain of young waits is followed to its end, here or on another node" {
@@ -157,7 +157,7 @@ test "a task that keeps retrying can't hide a deadlock that doesn't need it" {
   expect output.findings is [:voided(voided), :deadlock(found)]
     and voided.keys() == [ann, bob, cat]
     and found.stuck.keys() == [ann, bob]
-    and found.victim == victim
+    and found.victims == [victim]
 }
 
 test "a victim that keeps coming back can't shield a deadlock that doesn't need it" {
@@ -174,8 +174,9 @@ test "a victim that keeps coming back can't shield a deadlock that doesn't need 
     if not cluster.nodes[2].ledger.is_waiting(cat) { attempt = cluster.block(cat, :all, [ann]) }
     for node in 0..3 {
       for finding in cluster.run(node) {
-        if finding is :deadlock(found) and cluster.nodes[node].end_wait(found.victim) {
-          aborted.add(found.victim.task)
+        :deadlock(found) = finding else continue
+        for victim in found.victims {
+          if cluster.nodes[node].end_wait(victim) { aborted.add(victim.task) }
         }
       }
     }
@@ -244,7 +245,7 @@ test "a probe doesn't wait for a node that's forgotten, before it starts or whil
   output = cluster.nodes[0].tick(cluster.now + 500ms)
   expect output.messages.is_empty()
   expect output.findings is [:deadlock(found), :unanswered(silent)]
-    and found.victim == victim
+    and found.victims == [victim]
     and silent == Set.of([2])
 }
 

@@ -3,7 +3,7 @@
 //
 // In a real cluster each node has its own Detector, and `run_for` is your event loop.
 
-import deadlock { Detector, Envelope, Finding, Output, Task }
+import deadlock { Detector, Envelope, Finding, Output, Task, WaitId }
 
 const leader = Task { number: 1, node: 0 }
 const quick_replica = Task { number: 2, node: 1 }
@@ -53,17 +53,20 @@ fn act_on(output: Output, edit detector: Detector, edit network: Deque<Envelope>
   for finding in output.findings {
     Console.print("  node {detector.node}: {describe(finding)}")
 
-    // Every node names the same victim, and `end_wait` is only true on the victim's own.
-    if finding is :deadlock(found) and detector.end_wait(found.victim) {
-      Console.print("  node {detector.node}: aborting task {found.victim.task.number}")
+    // Every node names the same victims, and `end_wait` is only true on a victim's own.
+    :deadlock(found) = finding else continue
+    for victim in found.victims {
+      if detector.end_wait(victim) {
+        Console.print("  node {detector.node}: aborting task {victim.task.number}")
+      }
     }
   }
 }
 
 fn describe(finding: Finding) -> Text {
   match finding {
-    :all_clear(waits) => "all clear for tasks {waits.map(wait => wait.task.number)}"
-    :deadlock(found) => "tasks {numbers(found.stuck)} are stuck, victim {found.victim.task.number}"
+    :all_clear(waits) => "all clear for tasks {waiters(waits)}"
+    :deadlock(found) => "tasks {numbers(found.stuck)} are stuck, victims {waiters(found.victims)}"
     :stuck_behind(tasks) => "tasks {numbers(tasks)} are stuck behind them"
     :voided(tasks) => "couldn't confirm that tasks {numbers(tasks)} are stuck"
     :unanswered(silent) => "no answer from nodes {silent.keys()}"
@@ -71,3 +74,5 @@ fn describe(finding: Finding) -> Text {
 }
 
 fn numbers(tasks: Set<Task>) -> List<Int> { tasks.map(task => task.number) }
+
+fn waiters(waits: [WaitId]) -> List<Int> { waits.map(wait => wait.task.number) }

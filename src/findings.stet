@@ -8,6 +8,7 @@ part findings_proofs
 
 import ./knots { Deadlock, are_knots_among, await_each_other, deadlock_of, is_knot, knots_among }
 import ./snapshot { Snapshot }
+import ./tips { Tip }
 import ./waits { NodeId, Task, Wait, WaitId }
 
 pub type Finding =
@@ -22,10 +23,6 @@ pub type Finding =
   | voided(Set<Task>)
   // These nodes are forgotten or didn't answer in time, so the probe may have missed deadlocks.
   | unanswered(Set<NodeId>)
-
-// Word of deadlocks that one node has confirmed, for their victims' node to confirm afresh. It has
-// the stuck set of each victim.
-pub type Tips = Map<Task, Set<Task>>
 
 // What the first check saw, and the tasks that look stuck in it.
 pub type Suspicion { pub readonly seen: Snapshot, pub readonly suspects: Set<Task> }
@@ -71,12 +68,13 @@ pub spec fn Suspicion.justifies(
   }
 }
 
-// Whether its tasks were stuck on each other in both checks, and its victim is one of those waits.
+// Whether its tasks were stuck on each other in both checks, and its victims are such waits.
 pub spec fn Suspicion.confirms(self, found: Deadlock, rechecked: Map<Task, Wait>) -> Bool {
   @stayed_stuck(found.stuck, rechecked)
     and await_each_other(@seen, found.stuck)
-    and @seen.waits.get(found.victim.task) is some(wait)
-    and wait.id.stamp == found.victim.stamp
+    and every victim in found.victims {
+      found.stuck.has(victim.task) and @seen.waits.get(victim.task)?.id.stamp == victim.stamp
+    }
 }
 
 // Whether some deadlock among the findings has only tasks of this group.
@@ -148,15 +146,13 @@ pub fn Suspicion.conclude(
   probed: [WaitId],
   rechecked: Map<Task, Wait>,
   silent: Set<NodeId>,
-  tips: Tips = Map(),
+  heard: [Tip] = [],
 ) -> List<Finding> {
   claim @is_concluded_by(result, probed, rechecked, silent)
 
   var findings = @judge_suspects(rechecked)
   spec verdicts = findings
-  findings.append(@oldest_deadlocks_without(victims_of(findings), rechecked))
-  named = victims_of(findings)
-  findings.append(@confirm_tips(tips.filter((victim, _) => not named.has(victim)), rechecked))
+  findings.append(@confirm_tips(heard, rechecked, findings))
   clear = probed.filter(wait => not @suspects.has(wait.task))
   if not silent.is_empty() {
     findings.push(:unanswered(silent))
@@ -274,108 +270,47 @@ fn Suspicion.still_stuck(self, rechecked: Map<Task, Wait>) -> Set<Task> {
   @seen.stuck_among(@suspects.filter(task => rechecked.get(task) == @seen.waits[task]))
 }
 
-fn victims_of(findings: [Finding]) -> Set<Task> {
-  Set.of(findings.filter_map(finding => if finding is :deadlock(found) {
-    found.victim.task
-  } else {
-    none
-  }))
-}
-
-// Victims that keep coming back would be chosen every time, so the oldest deadlock that their
-// aborts would leave gets a victim too. Any deadlock that lasts becomes the oldest in the end.
-fn Suspicion.oldest_deadlocks_without(
+// Returns the deadlocks among each tip's tasks, apart from any that are `reported` already. Each
+// tip is judged by itself, since its sender may not see the rest of a deadlock, and so may never
+// agree to the victims of the whole.
+pub fn Suspicion.confirm_tips(
   self,
-  victims: Set<Task>,
+  heard: [Tip],
   rechecked: Map<Task, Wait>,
+  reported: [Finding] = [],
 ) -> List<Finding> {
-  claim every finding in result {
-    finding is :deadlock(found)
-      and @confirms(found, rechecked)
-      and not victims.has(found.victim.task)
+  claim every finding in result { finding is :deadlock(found) and @confirms(found, rechecked) }
+
+  if heard.is_empty() { return [] }
+  steady = @still_stuck(rechecked)
+  var findings = List<Finding>(), named = Named {}
+  for finding in reported {
+    if finding is :deadlock(found) { _ = named.add(found) }
   }
 
-  // If any tasks stayed stuck without the victims, it finds a deadlock, whatever else changed.
-  claim every group: Set<Task> {
-    if not group.is_empty()
-        and @stayed_stuck(group, rechecked)
-        and every task in group { not victims.has(task) } {
-      not result.is_empty()
+  for tip in heard {
+    if tip.own_victims().all(victim => named.victims.has(victim)) { continue }
+    tasks = Set.of(tip.stuck.filter(task => steady.has(task)))
+    for knot in take knots_among(@seen, tasks) {
+      found = deadlock_of(@seen, knot)
+      if named.add(found) { findings.push(:deadlock(found)) }
     }
-  }
-
-  others =
-    @suspects.filter(task => not victims.has(task) and rechecked.get(task) == @seen.waits[task])
-  prove every task in @suspects {
-    others.has(task) == (not victims.has(task) and @is_same_in(rechecked, task))
-  }
-
-  prove every group: Set<Task> {
-    if @seen.is_stuck_set(group) {
-      every task in group { @suspects.has(task) }
-    }
-  }
-
-  left = @seen.stuck_among(others)
-  if left.is_empty() { return [] }
-  oldest = @seen.first_stuck(left)
-  prove @stood_still(oldest, rechecked) and every task in oldest { not victims.has(task) }
-  var findings = List<Finding>()
-  for at, knot in knots_among(@seen, oldest) {
-    invariant findings.size == at
-    invariant every finding in findings {
-      finding is :deadlock(found)
-        and @confirms(found, rechecked)
-        and not victims.has(found.victim.task)
-    }
-
-    findings.push(:deadlock(deadlock_of(@seen, knot)))
   }
 
   findings
 }
 
-// Each tip is judged by itself, since older deadlocks that its sender can't see mustn't hide it.
-pub fn Suspicion.confirm_tips(self, tips: Tips, rechecked: Map<Task, Wait>) -> List<Finding> {
-  claim every finding in result {
-    finding is :deadlock(found) and @confirms(found, rechecked) and tips.has(found.victim.task)
-  }
+// The stuck sets and the victims that a probe has named so far.
+type Named { stuck_sets: Set<List<Task>> = Set(), victims: Set<Task> = Set() }
 
-  var findings = List<Finding>()
-  for victim, tasks in tips {
-    found = @deadlock_around(victim, tasks, rechecked) else continue
-    if found.victim.task == victim { findings.push(:deadlock(found)) }
-  }
-
-  findings
+// Returns false for a stuck set that's there already.
+fn Named.add(edit self, found: Deadlock) -> Bool {
+  @victims.extend(found.victims.map(victim => victim.task))
+  @stuck_sets.put(found.stuck.keys())
 }
 
-// Returns the deadlock that a task is in, if it's in one with none but these tasks.
-fn Suspicion.deadlock_around(
-  self,
-  member: Task,
-  tasks: Set<Task>,
-  rechecked: Map<Task, Wait>,
-) -> Deadlock? {
-  claim if result is some(found) { @confirms(found, rechecked) }
-
-  unchanged = tasks.filter(task => @suspects.has(task) and rechecked.get(task) == @seen.waits[task])
-  prove @stood_still(unchanged, rechecked)
-  knots = knots_among(@seen, @seen.stuck_among(unchanged))
-  knot = try knots.first_where(each => each.has(member))
-  deadlock_of(@seen, knot)
-}
-
-// The tips that these findings give, for each node that has a victim.
-pub fn tips_from(findings: [Finding]) -> Map<NodeId, Tips> {
-  var tips = Map<NodeId, Tips>()
-  for finding in findings {
-    :deadlock(found) = finding else continue
-    victim = found.victim.task
-    tips.get_or_insert(victim.node, Map()).put(victim, found.stuck)
-  }
-
-  tips
+pub fn deadlocks_in(findings: [Finding]) -> List<Deadlock> {
+  findings.filter_map(finding => if finding is :deadlock(found) { found } else { none })
 }
 
 fn Suspicion.is_unchanged(self, tasks: Set<Task>, rechecked: Map<Task, Wait>) -> Bool {

@@ -1,5 +1,3 @@
-import random
-
 import ./samples { Number, Sketch, grant, sketched, snapshot_of, task, tasks, wait, wait_id }
 
 // Tasks 1 and 2 are a knot, 3 is behind them, 4 is a knot by itself, and 5 awaits a running task.
@@ -49,32 +47,28 @@ test "there's no all clear if a node was silent" {
   expect first.conclude([wait_id(5)], Map(), Set.of([9])) == [:unanswered(Set.of([9]))]
 }
 
-test "the oldest deadlock that a victim's abort would leave is reported too" {
+test "one finding has all the victims that a deadlock needs" {
   // Task 1 is deadlocked with each of the others.
-  var seen = snapshot_of([wait(1, 3, [2, 3, 4]), wait(2, 1, [1]), wait(3, 1, [1]), wait(4, 1, [1])])
-  (older, younger) = each((2, 3), (3, 2))
-  seen.waits[task(younger)].id.stamp.serial += 1
-  expect Suspicion(seen).conclude([], seen.waits, Set()) is [:deadlock(whole), :deadlock(oldest)]
-    and whole.stuck == tasks([1, 2, 3, 4])
-    and oldest.stuck == tasks([1, older])
+  seen = snapshot_of([wait(1, 3, [2, 3, 4]), wait(4, 1, [1]), wait(3, 1, [1]), wait(2, 1, [1])])
+  expect Suspicion(seen).conclude([], seen.waits, Set()) is [:deadlock(found)]
+    and found.stuck == tasks([1, 2, 3, 4])
+    and found.victims == [2, 3, 4].map(wait_id)
 }
 
-test "an older deadlock doesn't hide a tip, and no victim is named twice" {
-  // Task 3 is the victim of 1, 2 and 3, and task 6 of 4, 5 and 6. Each abort would leave a pair.
-  var seen = snapshot_of([1, 4].flat_map(hub => [
-    wait(hub, 2, [hub + 1, hub + 2]),
-    wait(hub + 1, 1, [hub]),
-    wait(hub + 2, 1, [hub]),
-  ]))
+fn tip(stuck: [Int], victim: Int) -> Tip {
+  Tip { to: victim, stuck: stuck.map(task), victims: [task(victim)] }
+}
 
-  seen.waits[task(2)].id.stamp.serial += 1
-  tips = Map.of_pairs([(task(3), tasks([1, 2, 3])), (task(2), tasks([1, 2]))])
+test "a larger deadlock doesn't hide a tip, unless it has the tip's victims" {
+  var seen = snapshot_of([wait(1, 1, [2]), wait(2, 2, [1, 3]), wait(3, 1, [2])])
+  for waiter, edit its_wait in seen.waits { its_wait.stake = :cost(waiter.number) }
+  tips = [tip([1, 2, 3], 2), tip([1, 2, 3], 3), tip([2, 3], 2), tip([1, 2], 1), tip([1, 2, 4], 4)]
   expect stuck_sets(Suspicion(seen).conclude([], seen.waits, Set(), tips))
-    == [tasks([1, 2, 3]), tasks([4, 5, 6]), tasks([4, 5]), tasks([1, 2])]
+    == [tasks([1, 2, 3]), tasks([1, 2])]
 }
 
 test "a tip is only confirmed if its tasks are still stuck on each other" {
-  tips = Map.of_pairs([(task(2), tasks([1, 2]))])
+  tips = [tip([1, 2], 2)]
   waits = [wait(1, 2, [2, 3]), wait(2, 1, [1]), wait(3, 1, [3])]
   seen = snapshot_of(waits)
   expect stuck_sets(Suspicion(seen).confirm_tips(tips, seen.waits)) == [tasks([1, 2])]
@@ -84,61 +78,4 @@ test "a tip is only confirmed if its tasks are still stuck on each other" {
 
 fn stuck_sets(findings: [Finding]) -> List<Set<Task>> {
   findings.filter_map(finding => if finding is :deadlock(found) { found.stuck } else { none })
-}
-
-// Aborts the highest task of each knot, and again until nothing is stuck.
-fn aborted_in_turn(take seen: Snapshot) -> Set<Task> {
-  var aborted = Set<Task>()
-  while knots_among(seen, seen.stuck_tasks()).first() is some(knot) {
-    victim = deadlock_of(seen, knot).victim.task
-    aborted.add(victim)
-    seen.waits.swap_remove(victim)
-  }
-
-  aborted
-}
-
-test "no victim would be spared by aborting the knots' victims first" (
-  sketches: List<Sketch>,
-  grants: List<(Number, Number)>,
-  serials: [Number; 6],
-) {
-  var seen = sketched(sketches, grants)
-  for waiter, edit its_wait in seen.waits { its_wait.id.stamp.serial = serials[waiter.number] }
-  expect aborted_in_turn(seen).has_all(victims_of(Suspicion(seen).conclude([], seen.waits, Set())))
-}
-
-test "the oldest deadlock that the victims would leave is reported, whichever waits changed" (
-  seed: Int,
-) {
-  var rng = random.new(seed)
-  for _ in 0..100 {
-    var seen = Snapshot {}
-    for number in 0..7 {
-      awaited = Set.of(List.filled_by(1 + rng.below(3), _ => rng.below(7))).keys()
-      seen.waits[task(number)] = wait(number, 1 + rng.below(awaited.size), awaited)
-      seen.waits[task(number)].id.stamp.serial = rng.below(7)
-    }
-
-    rechecked = seen.waits.filter((_, _) => rng.below(6) > 0)
-    reported = stuck_sets(Suspicion(seen).conclude([], rechecked, Set()))
-    expected = knots_and_oldest_left(Snapshot { waits: rechecked })
-    expect reported.size == expected.size and expected.all(knot => reported.has(knot))
-  }
-}
-
-// Aborts each knot's victim, and then adds the other waits, oldest first, until some are stuck.
-fn knots_and_oldest_left(take seen: Snapshot) -> List<Set<Task>> {
-  knots = knots_among(seen, seen.stuck_tasks())
-  for knot in knots { seen.waits.swap_remove(deadlock_of(seen, knot).victim.task) }
-  for serial in seen.waits.map((_, its_wait) => its_wait.id.stamp.serial).sorted() {
-    early = Snapshot {
-      waits: seen.waits.filter((_, its_wait) => its_wait.id.stamp.serial <= serial),
-    }
-
-    stuck = early.stuck_tasks()
-    if not stuck.is_empty() { return knots + knots_among(early, stuck) }
-  }
-
-  knots
 }

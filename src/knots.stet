@@ -1,4 +1,4 @@
-// Splits the stuck tasks into separate deadlocks, and chooses a task to abort in each.
+// Splits the stuck tasks into separate deadlocks, and chooses the waits to abort in each.
 //
 // A knot is a group of tasks that all wait for each other, directly or through others of the group,
 // and would be stuck even if every other task could proceed. A deadlock is a largest knot. It's the
@@ -9,24 +9,18 @@ part knots_proofs
 import graph
 
 import ./snapshot { Snapshot }
+import ./victims { victims_among }
 import ./waits { Task, WaitId }
 
-// The victim is the wait to abort, which is that of the highest task in the stuck set.
-pub type Deadlock { pub readonly stuck: Set<Task>, pub readonly victim: WaitId }
-  claim @stuck.has(@victim.task)
-  claim every task in @stuck { task <= @victim.task }
-
-pub proof fn same_stuck_set_has_same_victim(a: Deadlock, b: Deadlock) {
-  require a.stuck == b.stuck
-  claim a.victim.task == b.victim.task
-}
+// The victims are all the waits to abort, by task number and then node.
+pub type Deadlock { pub readonly stuck: Set<Task>, pub readonly victims: List<WaitId> }
 
 pub fn deadlock_of(seen: Snapshot, take knot: Set<Task>) -> Deadlock {
+  proved require seen.are_waiting(knot)
   claim identical(result.stuck, old knot)
-  claim result.victim.stamp == seen.waits[result.victim.task].id.stamp
 
-  task = knot.keys().max() else panic("a knot has at least one task")
-  Deadlock { stuck: knot, victim: WaitId { task, stamp: seen.waits[task].id.stamp } }
+  chosen = victims_among(seen, knot).map(task => WaitId { task, stamp: seen.waits[task].id.stamp })
+  Deadlock { stuck: knot, victims: chosen }
 }
 
 // Whether the group is a part of `stuck` that awaits nothing from the rest of it.

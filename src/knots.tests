@@ -37,7 +37,7 @@ test "a task isn't drawn into a knot by a wait that it has granted" {
 
 test "the victim is the highest task, in whatever order they were found" {
   seen = snapshot_of([wait(1, 1, [2]), wait(2, 1, [3]), wait(3, 1, [1])])
-  expect deadlock_of(seen, tasks(each([1, 2, 3], [3, 1, 2], [2, 3, 1]))).victim == wait_id(3)
+  expect deadlock_of(seen, tasks(each([1, 2, 3], [3, 1, 2], [2, 3, 1]))).victims == [wait_id(3)]
 }
 
 // The stuck tasks that a task waits for, directly or through others.

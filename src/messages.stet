@@ -2,8 +2,8 @@
 
 import bytes { Bytes }
 
-import ./findings { Tips }
 import ./snapshot { Snapshot }
+import ./tips { Tip }
 import ./waits { Grant, NodeId, Stamp, Task }
 
 // A message for the caller to carry to another node.
@@ -20,9 +20,9 @@ pub type Body =
   | granted(List<Grant>)
   // The sender has dealt with these grants, so their givers' node can forget them.
   | counted(List<Grant>)
-  // The sender has confirmed deadlocks whose victims are the receiver's tasks. If this is lost, the
+  // The sender has confirmed deadlocks that have victims on the receiver. If this is lost, the
   // sender's next probe sends it again.
-  | tips(Tips)
+  | tips(List<Tip>)
 
 // Both checks ask the same question, which is what some tasks are waiting for.
 pub data Question { round: RoundId, tasks: List<Task> }

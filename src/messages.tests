@@ -9,7 +9,7 @@ fn bodies() -> List<Body> {
     :answer(Answer { round, latest, seen: snapshot_of([wait(1, 1, [2, 3])], [grant(1, 2)]) }),
     :granted([grant(1, 2)]),
     :counted([grant(2, 1)]),
-    :tips(Map.of_pairs([(task(2), tasks([1, 2]))])),
+    :tips([Tip { to: 2, stuck: [task(1), task(2)], victims: [task(2)] }]),
   ]
 }
 

@@ -7,7 +7,7 @@
 
 part probe_proofs
 
-import ./findings { Finding, Suspicion, Tips }
+import ./findings { Finding, Suspicion }
 import ./ledger { Ledger }
 import ./messages { Answer, Message, Question, RoundId }
 import ./readings {
@@ -15,6 +15,7 @@ import ./readings {
   was_asked,
 }
 import ./snapshot { Snapshot }
+import ./tips { Tip }
 import ./waits { NodeId, Stamp, Task, Wait, WaitId }
 
 pub type Period = Duration where it > 0s
@@ -31,7 +32,7 @@ pub data Timing {
 
 // Without long waits to probe, it only checks its tips. It then follows no waits, so that it's over
 // in two rounds, before a brief wait is.
-pub type Probe { probed: List<WaitId>, tips: Tips, phase: Phase, rounds: Rounds }
+pub type Probe { probed: List<WaitId>, pub readonly tips: List<Tip>, phase: Phase, rounds: Rounds }
 
 type Phase = gathering(Gathering) | rechecking(Recheck)
 
@@ -105,13 +106,13 @@ pub fn Probe.new(
   stamp: Stamp,
   timing: Timing,
   take probed: List<WaitId>,
-  take tips: Tips,
+  take tips: List<Tip>,
 ) -> Probe {
   claim result.is_under_way() and result.node() == node and result.stamp() == stamp
   claim identical(result.record(), Record.blank(old probed))
 
   var met = Set.of(probed.map(wait => wait.task))
-  for _, stuck in tips { met.add_all(stuck) }
+  for tip in tips { met.extend(tip.stuck) }
   gathering = Gathering { frontier: met.keys(), met, follows_waits: not probed.is_empty() }
   Probe {
     probed,
@@ -342,7 +343,7 @@ fn Recheck.finish(
   edit self,
   ledger: Ledger,
   probed: [WaitId],
-  tips: Tips,
+  tips: [Tip],
   rounds: Rounds,
 ) -> List<Finding> {
   proved require @is_on_track(probed, rounds), not rounds.is_open()

@@ -8,7 +8,7 @@ fn Bench.new(awaited: [Int]) -> Bench {
   var ledger = Ledger()
   ledger.begin(wait(1, awaited.size, awaited), now)
   Bench {
-    probe: Probe(1, Stamp { incarnation: 0, serial: 1 }, Timing {}, [wait_id(1)], Map()),
+    probe: Probe(1, Stamp { incarnation: 0, serial: 1 }, Timing {}, [wait_id(1)], []),
     ledger,
     now,
   }

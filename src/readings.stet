@@ -143,8 +143,9 @@ pub spec fn are_up_to_date(findings: [Finding], node: NodeId, ledger: Ledger) ->
   every finding in findings {
     if finding is :deadlock(found) {
       (every task in found.stuck { task.node != node or ledger.is_blocked(task) })
-        and (found.victim.task.node != node
-          or ledger.wait_of(found.victim.task)?.id == found.victim)
+        and every victim in found.victims {
+          victim.task.node != node or ledger.wait_of(victim.task)?.id == victim
+        }
     }
   }
 }

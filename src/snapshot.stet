@@ -92,55 +92,6 @@ pub fn Snapshot.stuck_among(self, tasks: Set<Task>) -> Set<Task> {
   suspects
 }
 
-// Returns the part of a stuck set that was stuck first, going by the serials of its waits.
-pub fn Snapshot.first_stuck(self, stuck: Set<Task>) -> Set<Task> {
-  proved require @is_stuck_set(stuck), not stuck.is_empty()
-  claim @is_stuck_set(result) and every task in result { stuck.has(task) }
-  claim not result.is_empty()
-
-  serial = @serial_of_first_deadlock(copy stuck)
-  @stuck_among(stuck.filter(task => @waits[task].id.stamp.serial <= serial))
-}
-
-// Discounts the stuck tasks' waits, latest first, until none is left.
-fn Snapshot.serial_of_first_deadlock(self, take stuck: Set<Task>) -> Int {
-  proved require @is_stuck_set(stuck), not stuck.is_empty()
-  claim any group: Set<Task> { @was_stuck_by(result, group, old stuck) }
-
-  dependents = @dependents_among(stuck)
-  var shortfalls = @shortfalls(stuck)
-  by_age = stuck.map(task => (@waits[task].id.stamp.serial, task)).sorted()
-  for at, (serial, task) in reverse by_age {
-    invariant @is_stuck_set(stuck)
-      and not stuck.is_empty()
-      and @are_shortfalls(shortfalls, old stuck, stuck)
-    invariant every left in stuck {
-      (old stuck).has(left) and by_age[..at].has((@waits[left].id.stamp.serial, left))
-    }
-
-    spec last = stuck
-    prove @was_stuck_by(serial, last, old stuck)
-    var satisfiable: List<Task> = [task]
-    while satisfiable.pop() is some(giver) {
-      invariant @are_shortfalls(shortfalls, old stuck, stuck)
-      invariant every left in stuck {
-        last.has(left) and (satisfiable.has(left) or (left != task and shortfalls[left] > 0))
-      }
-
-      spec before = stuck
-      if not stuck.swap_remove(giver) { continue }
-      proof discounting_adds_a_grant(self, before, stuck, giver)
-      if dependents.targets_of(giver) is some(waiters) {
-        satisfiable.append(lower_shortfalls(edit shortfalls, waiters))
-      }
-    }
-
-    if stuck.is_empty() { return serial }
-  }
-
-  panic("some task was stuck")
-}
-
 // Whether these tasks could proceed in this order, each on grants that it has been given already or
 // gets from those before it.
 pub spec fn Snapshot.can_proceed_in_turn(self, order: [Task]) -> Bool {

@@ -45,20 +45,3 @@ test "some tasks are stuck by themselves just as they would be if no others were
   group = Set.of(seen.waits.keys().filter(task => not left_out.has(task.number)))
   expect seen.stuck_among(group) == left_waiting_among(seen, group)
 }
-
-test "the first stuck tasks are those found by adding the waits in order of their serials" (
-  sketches: List<Sketch>,
-  grants: List<(Number, Number)>,
-  serials: [Number; 6],
-) {
-  var seen = sketched(sketches, grants)
-  for waiter, edit its_wait in seen.waits { its_wait.id.stamp.serial = serials[waiter.number] }
-  for serial in serials.sorted() {
-    waits = seen.waits.filter((_, its_wait) => its_wait.id.stamp.serial <= serial)
-    stuck = left_waiting(Snapshot { waits, grants: seen.grants })
-    if not stuck.is_empty() {
-      expect seen.first_stuck(seen.stuck_tasks()) == stuck
-      return
-    }
-  }
-}

@@ -15,13 +15,6 @@ spec fn Snapshot.are_shortfalls(
   }
 }
 
-// Whether the group is a stuck part of these tasks, and has no wait with a higher serial.
-spec fn Snapshot.was_stuck_by(self, serial: Int, group: Set<Task>, tasks: Set<Task>) -> Bool {
-  not group.is_empty() and @is_stuck_set(group) and every task in group {
-    tasks.has(task) and @waits.get(task) is some(wait) and wait.id.stamp.serial <= serial
-  }
-}
-
 proof fn discounting_adds_a_grant(
   seen: Snapshot,
   before: Set<Task>,

@@ -5,11 +5,6 @@ import ./waits { Wait, WaitId }
 
 fn victims_in(seen: Snapshot) -> List<Task> { victims_among(seen, Set.of(seen.waits.keys())) }
 
-test "a ring loses its highest task, in whatever order they were found" {
-  seen = snapshot_of([wait(1, 1, [2]), wait(2, 1, [3]), wait(3, 1, [1])])
-  expect victims_among(seen, tasks(each([1, 2, 3], [3, 1, 2], [2, 3, 1]))) == [task(3)]
-}
-
 test "a ring loses its cheapest wait that isn't protected" {
   var seen = snapshot_of([wait(1, 1, [2]), wait(2, 1, [3]), wait(3, 1, [1])])
   seen.waits[task(3)].stake = :protected

@@ -6,8 +6,8 @@ import deadlock { Detector, Finding, Output, Task }
 const node_count = 8
 
 // A spiral is a ring whose tasks also await the task before them on their own node. A jam is a
-// queue whose head awaits itself. An eight is a ring with a second loop, of its first task and the
-// victim.
+// queue whose head awaits itself. An eight is a ring with a second loop, of its first task and its
+// last.
 type Shape = ring | spiral | queue | jam | pairs | barrier | eight
 
 // Node 0 has only task 0, so its probe has to follow a ring one link at a time.
@@ -35,21 +35,21 @@ fn Shape.awaited_by(self, number: Int, size: Size) -> List<Task> {
   }
 }
 
-// How many deadlocks the nodes report between them. A pair is found by both of its nodes. A node
-// reports a second deadlock if one abort isn't enough.
+// How many deadlocks the nodes report between them. A pair is found by both of its nodes.
 table expected_reports(shape: Shape, size: Size) -> Int {
-  :ring or :jam                 | _ => node_count
-  :spiral or :barrier or :eight | _ => 2 * node_count
-  :queue                        | _ => 0
-  :pairs                        | _ => size - size % 2
+  :ring or :jam or :spiral or :barrier or :eight | _ => node_count
+  :queue                                         | _ => 0
+  :pairs                                         | _ => size - size % 2
 }
 
-// How many of those deadlocks are then confirmed again, on a tip.
-table expected_victims(shape: Shape, size: Size) -> Int {
-  :ring or :jam                 | _ => 1
-  :spiral or :barrier or :eight | _ => 2
-  :queue                        | _ => 0
-  :pairs                        | _ => size / 2
+// How many of those deadlocks are then confirmed again on a tip, by each node that has a victim.
+table expected_confirmations(shape: Shape, size: Size) -> Int {
+  :ring or :jam | _ => 1
+  :eight        | _ => 2
+  :barrier      | _ => node_count - 1
+  :spiral       | _ => node_count
+  :queue        | _ => 0
+  :pairs        | _ => size / 2
 }
 
 fn blocked_nodes(shape: Shape, size: Size, start: MonotonicTime) -> List<Detector> {
@@ -90,8 +90,8 @@ fn main() {
     if reports != expected_reports(shape, size) { panic("that's the wrong number of reports") }
 
     tipped_at = Clock.monotonic()
-    victims = probe_everywhere(edit nodes, start + 1.1s)
-    Console.print("  and {victims} on tips in {Clock.monotonic() - tipped_at}")
-    if victims != expected_victims(shape, size) { panic("that's the wrong number of victims") }
+    tipped = probe_everywhere(edit nodes, start + 1.1s)
+    Console.print("  and {tipped} on tips in {Clock.monotonic() - tipped_at}")
+    if tipped != expected_confirmations(shape, size) { panic("that's the wrong number on tips") }
   }
 }

@@ -6,7 +6,7 @@ import deadlock {
 }
 import random { Rng }
 
-import ./timed { is_reply }
+import ./timed { is_reply, tasks_of }
 import /src/messages { read_message }
 
 const node_count = 3
@@ -43,8 +43,6 @@ type World {
   // In a calm, these do so just before the nodes tick, so their waits are never long.
   hasty: List<Task> = [],
   network: List<Envelope> = [],
-  // The victim that was suggested for each stuck set.
-  victims: Map<List<Task>, Task> = Map(),
   kinds_found: Set<Text> = Set(),
   cleared: Set<WaitId> = Set(),
   answers_cut_short: Size = 0,
@@ -106,13 +104,34 @@ fn awaited_through(waits: Waits, waiter: Task) -> Set<Task> {
   reached
 }
 
-// Whether the tasks keep each other stuck, each waits for all the rest, and the victim is the wait
-// of one of them.
+// Whether the tasks keep each other stuck, each waits for all the rest, and the victims are just
+// enough of their waits to free the others.
 fn is_deadlock_in(waits: Waits, found: Deadlock) -> Bool {
-  if waits.get(found.victim.task)?.id != found.victim { return false }
+  if found.victims.any(victim => waits.get(victim.task)?.id != victim) { return false }
   own = stuck_among(waits.filter((task, _) => found.stuck.has(task)))
-  own.has(found.victim.task)
-    and found.stuck.all(task => awaited_through(own, task).has_all(found.stuck))
+  victims = tasks_of(found.victims)
+  found.stuck.all(task => awaited_through(own, task).has_all(found.stuck))
+    and victims == victims_by_turns(own)
+    and is_freed_by(own, victims)
+    and victims.all(spared => not is_freed_by(own, victims.filter(victim => victim != spared)))
+}
+
+// These depend on nothing but the waits, so nodes that find the same ones have to agree.
+fn victims_by_turns(waits: Waits) -> List<Task> {
+  var spared = Waits(), victims = List<Task>()
+  for task in waits.keys().sorted() {
+    spared[task] = waits[task]
+    if not stuck_among(spared).is_empty() {
+      spared.swap_remove(task)
+      victims.push(task)
+    }
+  }
+
+  victims.sorted()
+}
+
+fn is_freed_by(waits: Waits, aborted: [Task]) -> Bool {
+  stuck_among(waits.filter((task, _) => not aborted.has(task))).is_empty()
 }
 
 fn World.stuck(self) -> Waits { stuck_among(@waits) }
@@ -301,11 +320,10 @@ fn World.judge(edit self, node: NodeId, finding: Finding) {
     }
     :deadlock(found) => {
       expect @nodes[node].history.any(stuck => is_deadlock_in(stuck, found))
-      expect @victims.get_or_insert(found.stuck.keys().sorted(), found.victim.task)
-        == found.victim.task
-      if @nodes[node].detector.end_wait(found.victim) {
-        expect @waits[found.victim.task].id == found.victim
-        @end_wait(found.victim.task)
+      for victim in found.victims {
+        if not @nodes[node].detector.end_wait(victim) { continue }
+        expect @waits[victim.task].id == victim
+        @end_wait(victim.task)
       }
 
       "deadlock"

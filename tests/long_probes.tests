@@ -1,7 +1,7 @@
 import deadlock { Detector, Need, Task, Timing }
 import random { Rng }
 
-import ./timed { TimedCluster, task }
+import ./timed { TimedCluster, task, tasks_of }
 
 // Following these in order takes a round trip each.
 fn link(number: Int) -> Task { task(number, 1 + number % 2) }
@@ -31,7 +31,7 @@ test "a ring is found however long it takes to follow" {
   cluster.run_until(25s)
   expect cluster.deadlocks_on(0) is [found]
     and found.stuck == Set.of(ring)
-    and found.victim.task == task(2000, 0)
+    and tasks_of(found.victims) == [task(2000, 0)]
 }
 
 // Chains of waits, whose last tasks keep starting to wait for new ones, on any node.

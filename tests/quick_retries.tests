@@ -1,7 +1,7 @@
 import deadlock { Detector, Task, Timing, WaitId }
 import random
 
-import ./timed { TimedCluster, task }
+import ./timed { TimedCluster, task, tasks_of }
 
 const patient = task(1, 0)
 const hasty = task(2, 1)
@@ -26,7 +26,7 @@ test "a victim whose wait never gets long is aborted, once" {
   cluster.retry_until(1500ms, edit attempt)
   expect cluster.deadlocks_on(1) is [found]
     and found.stuck == Set.of([patient, hasty])
-    and found.victim == attempt
+    and found.victims == [attempt]
 
   cluster.retry_until(10s, edit attempt)
   expect cluster.aborted == [attempt]
@@ -58,7 +58,7 @@ test "a caller that only logs findings gets about one or two a second" {
   reports = cluster.deadlocks_on(each(0, 1)).filter(found => found.stuck.has(older))
   expect 40 <= reports.size <= 120
   expect reports.all(
-    found => found.stuck == Set.of([older, victim]) and found.victim.task == victim
+    found => found.stuck == Set.of([older, victim]) and tasks_of(found.victims) == [victim]
   )
 }
 
@@ -109,7 +109,7 @@ test "a hasty victim is aborted though a silent node slows its node's other prob
   expect cluster.aborted == [attempt]
 }
 
-test "a retrying bystander can't hide the deadlock that a victim would leave" {
+test "a retrying bystander can't hide any of a deadlock's victims" {
   var cluster = TimedCluster()
   (hub, older, younger, bystander) = (task(1, 0), task(2, 1), task(3, 1), task(4, 0))
   cluster.block(hub, [older, younger])
@@ -119,11 +119,9 @@ test "a retrying bystander can't hide the deadlock that a victim would leave" {
   cluster.run_until(1015ms)
   cluster.retry(edit attempt, [hub])
   cluster.run_until(1025ms)
-  expect cluster.findings_on(0) is [:deadlock(whole), :voided(voided), :deadlock(left)]
+  expect cluster.findings_on(0) is [:deadlock(whole), :voided(voided)]
     and whole.stuck == Set.of([hub, older, younger])
-    and whole.victim.task == younger
-    and left.stuck == Set.of([hub, older])
-    and left.victim.task == older
+    and tasks_of(whole.victims) == [older, younger]
     and voided == Set.of([bystander])
 }
 
@@ -143,8 +141,10 @@ fn expect_victims_to_be_reported_at_home(seed: Int) {
 
     for report in replace(edit cluster.reports, []) {
       :deadlock(found) = report.finding else continue
-      if cluster.elapsed < 4s { named_early.add(found.victim.task) }
-      if report.node == found.victim.task.node { named_at_home.add(found.victim.task) }
+      for victim in tasks_of(found.victims) {
+        if cluster.elapsed < 4s { named_early.add(victim) }
+        if report.node == victim.node { named_at_home.add(victim) }
+      }
     }
   }
 

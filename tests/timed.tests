@@ -26,6 +26,8 @@ pub data TimedCluster {
 
 pub fn task(number: Int, node: NodeId) -> Task { Task { number, node } }
 
+pub fn tasks_of(waits: [WaitId]) -> List<Task> { waits.map(wait => wait.task) }
+
 pub fn is_reply(envelope: Envelope) -> Bool {
   read_message(envelope.payload, envelope.to).body is :answer(_) | :counted(_)
 }
@@ -64,8 +66,9 @@ pub fn TimedCluster.step(edit self) {
 fn TimedCluster.act_on(edit self, node: NodeId, output: Output) {
   for finding in output.findings {
     @reports.push(Report { node, finding })
-    if finding is :deadlock(found) and @aborts_victims and @nodes[node].end_wait(found.victim) {
-      @aborted.push(found.victim)
+    :deadlock(found) = finding else continue
+    for victim in found.victims {
+      if @aborts_victims and @nodes[node].end_wait(victim) { @aborted.push(victim) }
     }
   }
 

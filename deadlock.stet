@@ -30,9 +30,6 @@ pub type MessageError = messages.MessageError
 pub type Finding = findings.Finding
 pub type Deadlock = knots.Deadlock
 
-// No node counts this far, and a damaged question mustn't leave one without room to count on.
-const max_adopted_serial = 1 << 62
-
 // What the caller has to do next: carry these messages, and act on these findings.
 pub data Output { messages: List<Envelope> = [], findings: List<Finding> = [] }
 
@@ -293,7 +290,7 @@ pub fn Detector.receive(edit self, payload: [u8], now: MonotonicTime) -> Output 
   claim if succeeds and messages.read_message(payload, @node) returns message {
     match message.body {
       :question(question) => identical(@ledger, old @ledger)
-        and @last_stamp.serial >= min(question.round.probe.serial, max_adopted_serial)
+        and @last_stamp == old @last_stamp
         and result.messages == [
           @envelope(message.sender, :answer(messages.Answer {
             round: question.round,
@@ -313,8 +310,6 @@ pub fn Detector.receive(edit self, payload: [u8], now: MonotonicTime) -> Output 
   Message { sender, body, .. } = messages.read_message(payload, @node)
   match take body {
     :question(question) => {
-      @last_stamp.serial =
-        max(@last_stamp.serial, min(question.round.probe.serial, max_adopted_serial))
       answer = messages.Answer {
         round: question.round,
         seen: @ledger.describe(question.tasks),

@@ -17,8 +17,6 @@ pub Task is Shown {
 }
 
 // Tells one of a node's waits or questions from all its others, even those from before a restart.
-// A node's serials catch up with those of the probes that reach it, so they also tell an old wait
-// from one that keeps being replaced on another node.
 pub data Stamp { incarnation: Int, serial: Int }
 
 // Whether a node gave out this stamp since `latest` was its latest, or has restarted in between.

@@ -67,6 +67,7 @@ fn describe(finding: Finding) -> Text {
   match finding {
     :all_clear(waits) => "all clear for tasks {waiters(waits)}"
     :deadlock(found) => "tasks {numbers(found.stuck)} are stuck, victims {waiters(found.victims)}"
+    :unbreakable(tasks) => "tasks {numbers(tasks)} are stuck, and all protected"
     :stuck_behind(tasks) => "tasks {numbers(tasks)} are stuck behind them"
     :voided(tasks) => "couldn't confirm that tasks {numbers(tasks)} are stuck"
     :unanswered(silent) => "no answer from nodes {silent.keys()}"

@@ -6,7 +6,9 @@
 
 part findings_proofs
 
-import ./knots { Deadlock, are_knots_among, await_each_other, deadlock_of, is_knot, knots_among }
+import ./knots {
+  Deadlock, are_knots_among, await_each_other, deadlocks_among, is_knot, knots_among,
+}
 import ./snapshot { Snapshot }
 import ./tips { Tip }
 import ./waits { NodeId, Task, Wait, WaitId }
@@ -16,6 +18,8 @@ pub type Finding =
   | all_clear(List<WaitId>)
   // These tasks are confirmed to be stuck on each other.
   | deadlock(Deadlock)
+  // So are these, but all their waits are protected, so it takes an operator to free them.
+  | unbreakable(Set<Task>)
   // These are confirmed to be stuck too, and await the deadlocks that were found with them.
   | stuck_behind(Set<Task>)
   // These looked stuck, but a wait changed between the checks, or couldn't be checked again. If
@@ -61,11 +65,22 @@ pub spec fn Suspicion.justifies(
     :all_clear(clear) => silent.is_empty()
       and every wait in clear { probed.has(wait) and not @suspects.has(wait.task) }
     :deadlock(found) => @confirms(found, rechecked)
+    :unbreakable(tasks) => @is_protected_knot(tasks, rechecked)
     :stuck_behind(tasks) => @stood_still(@suspects, rechecked)
       and every task in tasks { @suspects.has(task) }
     :voided(_) => not @stood_still(@suspects, rechecked)
     :unanswered(nodes) => nodes == silent and not silent.is_empty()
   }
+}
+
+pub spec fn Suspicion.is_protected_knot(
+  self,
+  group: Set<Task>,
+  rechecked: Map<Task, Wait>,
+) -> Bool {
+  is_knot(@seen, group)
+    and @stood_still(group, rechecked)
+    and every task in group { @seen.is_protected(task) }
 }
 
 // Whether its tasks were stuck on each other in both checks, and its victims are such waits.
@@ -135,7 +150,7 @@ pub spec fn Suspicion.is_concluded_by(
 pub spec fn Finding.names(self, suspect: Task) -> Bool {
   match self {
     :deadlock(found) => found.stuck.has(suspect)
-    :stuck_behind(tasks) | :voided(tasks) => tasks.has(suspect)
+    :unbreakable(tasks) | :stuck_behind(tasks) | :voided(tasks) => tasks.has(suspect)
     :all_clear(_) | :unanswered(_) => false
   }
 }
@@ -177,47 +192,49 @@ fn Suspicion.judge_suspects(self, rechecked: Map<Task, Wait>) -> List<Finding> {
     any finding in result { finding.names(task) }
   }
 
-  knots = knots_among(@seen, @suspects)
-  behind = outside_all(@suspects, knots)
+  confirmed = @deadlocks_that_lasted(rechecked)
   if @is_unchanged(@suspects, rechecked) {
-    var findings = @deadlocks_of(knots, proof_only(@suspects), proof_only(rechecked))
-    spec deadlocks = findings
-    if not behind.is_empty() { findings.push(:stuck_behind(behind)) }
-    prove every group: Set<Task> {
-      if has_deadlock_in(deadlocks, group) { has_deadlock_in(findings, group) }
-    }
-
-    return findings
+    behind = @left_out_of(confirmed)
+    return if behind.is_empty() { confirmed } else { confirmed + [Finding.stuck_behind(behind)] }
   }
 
-  // A changed wait voids its knot. But one that comes and goes mustn't hide a deadlock forever, so
-  // the unchanged waits are searched again by themselves.
-  var findings: List<Finding> =
+  // A changed wait voids its knot. The rest may only be stuck because of the knots, so a change to
+  // any suspect voids them.
+  unbreakable = @unbreakable_among(@suspects)
+  knots = unbreakable + knots_among(@seen, outside_all(@suspects, unbreakable))
+  voided =
     knots.filter(knot => not @is_unchanged(knot, rechecked)).map(knot => Finding.voided(knot))
+  findings = voided + confirmed
+  behind = @left_out_of(findings)
+  if behind.is_empty() { findings } else { findings + [Finding.voided(behind)] }
+}
+
+// A wait that comes and goes mustn't hide a deadlock forever, so this searches the unchanged waits
+// by themselves. The tasks of unbreakable deadlocks count as able to proceed in finding the others.
+fn Suspicion.deadlocks_that_lasted(self, rechecked: Map<Task, Wait>) -> List<Finding> {
   steady = @still_stuck(rechecked)
-  steady_knots = knots_among(@seen, steady)
-  spec found_again = steady_knots
-  deadlocks = @deadlocks_of(steady_knots, proof_only(steady), proof_only(rechecked))
-  spec confirmed = deadlocks
-  prove every knot in knots {
-    if @stood_still(knot, rechecked) {
-      every task in knot {
-        any finding in confirmed { finding.names(task) }
-      }
-    }
-  } by {
-    an_unchanged_knot_is_found_again(self, knot, confirmed, found_again, steady, rechecked)
+  unbreakable = @unbreakable_among(steady)
+  deadlocks = deadlocks_among(@seen, outside_all(steady, unbreakable))
+  unbreakable.map(knot => Finding.unbreakable(knot))
+    + deadlocks.map(found => Finding.deadlock(found))
+}
+
+fn Suspicion.unbreakable_among(self, tasks: Set<Task>) -> List<Set<Task>> {
+  knots_among(@seen, tasks.filter(task => @seen.is_protected(task)))
+}
+
+// The suspects that none of these findings names.
+fn Suspicion.left_out_of(self, findings: [Finding]) -> Set<Task> {
+  claim every task: Task {
+    result.has(task)
+      == (@suspects.has(task) and every finding in findings { not finding.names(task) })
   }
 
-  findings.append(deadlocks)
-
-  // The rest may only be stuck because of the knots, so a change to any suspect voids them.
-  if not behind.is_empty() { findings.push(:voided(behind)) }
-  prove every group: Set<Task> {
-    if has_deadlock_in(confirmed, group) { has_deadlock_in(findings, group) }
-  }
-
-  findings
+  outside_all(@suspects, findings.map(finding => match finding {
+    :deadlock(found) => found.stuck
+    :unbreakable(tasks) | :stuck_behind(tasks) | :voided(tasks) => tasks
+    :all_clear(_) | :unanswered(_) => Set()
+  }))
 }
 
 fn outside_all(tasks: Set<Task>, knots: [Set<Task>]) -> Set<Task> {
@@ -235,32 +252,6 @@ fn outside_all(tasks: Set<Task>, knots: [Set<Task>]) -> Set<Task> {
   }
 
   tasks.difference(knotted)
-}
-
-// Makes a finding of each knot among `steady`, which has all the tasks that stayed stuck.
-fn Suspicion.deadlocks_of(
-  self,
-  take knots: List<Set<Task>>,
-  steady: ProofOnly<Set<Task>>,
-  rechecked: ProofOnly<Map<Task, Wait>>,
-) -> List<Finding> {
-  proved require @is_all_that_stayed_stuck(steady, rechecked), are_knots_among(@seen, steady, knots)
-  claim every finding in result { finding is :deadlock(found) and @confirms(found, rechecked) }
-  claim are_deadlocks_of(result, old knots)
-  claim @misses_no_deadlock(result, rechecked)
-
-  var findings = List<Finding>()
-  for at, knot in take knots {
-    invariant are_deadlocks_of(findings, (old knots)[..at])
-    invariant every finding in findings {
-      finding is :deadlock(found) and @confirms(found, rechecked)
-    }
-
-    findings.push(:deadlock(deadlock_of(@seen, knot)))
-  }
-
-  proof all_knots_are_enough(self, findings, old knots, steady, rechecked)
-  findings
 }
 
 // The suspects that would be stuck even if each task whose wait changed could proceed.
@@ -283,6 +274,7 @@ pub fn Suspicion.confirm_tips(
 
   if heard.is_empty() { return [] }
   steady = @still_stuck(rechecked)
+  breakable = outside_all(steady, @unbreakable_among(steady))
   var findings = List<Finding>(), named = Named {}
   for finding in reported {
     if finding is :deadlock(found) { _ = named.add(found) }
@@ -290,9 +282,8 @@ pub fn Suspicion.confirm_tips(
 
   for tip in heard {
     if tip.own_victims().all(victim => named.victims.has(victim)) { continue }
-    tasks = Set.of(tip.stuck.filter(task => steady.has(task)))
-    for knot in take knots_among(@seen, tasks) {
-      found = deadlock_of(@seen, knot)
+    tasks = Set.of(tip.stuck.filter(task => breakable.has(task)))
+    for found in take deadlocks_among(@seen, tasks) {
       if named.add(found) { findings.push(:deadlock(found)) }
     }
   }

@@ -1,3 +1,4 @@
+import ./knots { deadlock_of }
 import ./samples { Number, Sketch, grant, sketched, snapshot_of, task, tasks, wait, wait_id }
 
 // Tasks 1 and 2 are a knot, 3 is behind them, 4 is a knot by itself, and 5 awaits a running task.
@@ -78,4 +79,38 @@ test "a tip is only confirmed if its tasks are still stuck on each other" {
 
 fn stuck_sets(findings: [Finding]) -> List<Set<Task>> {
   findings.filter_map(finding => if finding is :deadlock(found) { found.stuck } else { none })
+}
+
+fn protected(take its_wait: Wait) -> Wait { Wait { ..its_wait, stake: :protected } }
+
+// Tasks 1 and 2 are unbreakable, and task 3 is in a cycle with task 1.
+fn with_an_unbreakable_pair() -> Snapshot {
+  snapshot_of([protected(wait(1, 2, [2, 3])), protected(wait(2, 1, [1])), wait(3, 1, [1])])
+}
+
+test "unbreakable deadlocks are separate, even if another task joins them" {
+  seen = snapshot_of([
+    protected(wait(1, 2, [1, 2])),
+    wait(2, 2, [1, 3]),
+    protected(wait(3, 2, [2, 3])),
+    protected(wait(4, 1, [3])),
+  ])
+
+  expect Suspicion(seen).conclude([wait_id(2), wait_id(4)], seen.waits, Set())
+    == [:unbreakable(tasks([1])), :unbreakable(tasks([3])), :stuck_behind(tasks([2, 4]))]
+}
+
+test "a tip gets no victim behind an unbreakable deadlock that the probe has confirmed" {
+  seen = with_an_unbreakable_pair()
+  expect Suspicion(seen).conclude([], seen.waits, Set(), [tip([1, 3], 3)])
+    == [:unbreakable(tasks([1, 2])), :stuck_behind(tasks([3]))]
+}
+
+test "a change voids an unbreakable deadlock, and what's left has victims of its own" {
+  seen = with_an_unbreakable_pair()
+  rechecked = seen.waits.filter((waiter, _) => waiter != task(2))
+  expect Suspicion(seen).conclude([], rechecked, Set()) is [:voided(voided), :deadlock(found)]
+    and voided == tasks([1, 2])
+    and found.stuck == tasks([1, 3])
+    and found.victims == [wait_id(3)]
 }

@@ -15,6 +15,13 @@ import ./waits { Task, WaitId }
 // The victims are all the waits to abort, by task number and then node.
 pub type Deadlock { pub readonly stuck: Set<Task>, pub readonly victims: List<WaitId> }
 
+// None of these tasks may be in an unbreakable deadlock.
+pub fn deadlocks_among(seen: Snapshot, tasks: Set<Task>) -> List<Deadlock> {
+  proved require seen.are_waiting(tasks)
+
+  knots_among(seen, tasks).map(knot => deadlock_of(seen, knot))
+}
+
 pub fn deadlock_of(seen: Snapshot, take knot: Set<Task>) -> Deadlock {
   proved require seen.are_waiting(knot)
   claim identical(result.stuck, old knot)

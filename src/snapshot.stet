@@ -37,6 +37,10 @@ pub fn Snapshot.has_granted(self, giver: Task, wait: Wait) -> Bool {
   @grants.has(Grant { giver, wait: wait.id })
 }
 
+pub fn Snapshot.is_protected(self, task: Task) -> Bool {
+  @waits.get(task) is some(wait) and wait.stake is :protected
+}
+
 pub spec fn is_part_of(group: Set<Task>, tasks: Set<Task>) -> Bool {
   every task in group { tasks.has(task) }
 }

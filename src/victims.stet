@@ -23,7 +23,7 @@ pub fn victims_among(seen: Snapshot, stuck: Set<Task>) -> List<Task> {
   var spared = Spared {}, victims = List<Task>()
   for task in stuck.keys().sorted_by(each => turn_of(each, seen.waits[each].stake)) {
     waiters = dependents.listed_from(task).filter(waiter => spared.tasks.has(waiter))
-    if seen.waits[task].stake is :cost(_) and spared.would_stick(seen, task, waiters) {
+    if not seen.is_protected(task) and spared.would_stick(seen, task, waiters) {
       victims.push(task)
     } else {
       spared.add(seen, task, waiters)

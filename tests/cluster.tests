@@ -2,7 +2,7 @@
 // cluster knows. The model is written from the spec, and uses only the package's public types.
 
 import deadlock {
-  Deadlock, Detector, Envelope, Finding, Need, NodeId, Output, Task, Timing, WaitId,
+  Deadlock, Detector, Envelope, Finding, Need, NodeId, Output, Stake, Task, Timing, WaitId,
 }
 import random { Rng }
 
@@ -11,9 +11,17 @@ import /src/messages { read_message }
 
 const node_count = 3
 const longest_period = 10s
+const costs: List<Stake> = [:cost(0), :cost(0), :cost(-1), :cost(1)]
+const half_protected: List<Stake> = [:cost(0), :cost(1), :protected, :protected]
 
 // A grant is in `granted` from the moment that it's given.
-type TrueWait { id: WaitId, needed: Int, awaited: Set<Task>, granted: Set<Task> = Set() }
+type TrueWait {
+  id: WaitId,
+  needed: Int,
+  awaited: Set<Task>,
+  stake: Stake,
+  granted: Set<Task> = Set(),
+}
 
 // Some tasks' waits at one moment.
 type Waits = Map<Task, TrueWait>
@@ -36,6 +44,10 @@ type World {
   // How many nodes have left for good, each to be replaced by one with a new id.
   departures: Size = 0,
   tasks: List<Task>,
+  // Each wait gets one of these afresh.
+  stakes: List<Stake>,
+  // Stakes have their own generator, so that a seed that was kept still gives the same run.
+  stake_rng: Rng,
   waits: Waits = Map(),
   ended: List<WaitId> = [],
   // In a calm, this task times out and waits again between any two messages.
@@ -43,15 +55,19 @@ type World {
   // In a calm, these do so just before the nodes tick, so their waits are never long.
   hasty: List<Task> = [],
   network: List<Envelope> = [],
+  // The tasks that have been reported as unbreakable since the operator last looked.
+  alarms: Set<Task> = Set(),
   kinds_found: Set<Text> = Set(),
   cleared: Set<WaitId> = Set(),
   answers_cut_short: Size = 0,
 }
 
 // Each node numbers its tasks from 0, so only their nodes tell some of them apart.
-fn World.new(seed: Int, task_count: Size) -> World {
+fn World.new(seed: Int, task_count: Size, stakes: [Stake] = costs) -> World {
   var world = World {
     rng: random.new(seed),
+    stake_rng: random.new(~seed),
+    stakes,
     now: Clock.monotonic(),
     nodes: Map(),
     tasks: List.filled_by(task_count, at => Task {
@@ -104,13 +120,22 @@ fn awaited_through(waits: Waits, waiter: Task) -> Set<Task> {
   reached
 }
 
-// Whether the tasks keep each other stuck, each waits for all the rest, and the victims are just
-// enough of their waits to free the others.
+// Whether the tasks keep each other stuck, and each waits for all the rest.
+fn is_knot_in(waits: Waits, tasks: Set<Task>) -> Bool {
+  own = stuck_among(waits.filter((task, _) => tasks.has(task)))
+  not own.is_empty() and tasks.all(task => awaited_through(own, task).has_all(tasks))
+}
+
+fn is_unbreakable_in(waits: Waits, tasks: Set<Task>) -> Bool {
+  is_knot_in(waits.filter((_, wait) => wait.stake is :protected), tasks)
+}
+
+// Whether it's a knot, whose victims are just enough of its waits to free the others.
 fn is_deadlock_in(waits: Waits, found: Deadlock) -> Bool {
   if found.victims.any(victim => waits.get(victim.task)?.id != victim) { return false }
-  own = stuck_among(waits.filter((task, _) => found.stuck.has(task)))
+  own = waits.filter((task, _) => found.stuck.has(task))
   victims = tasks_of(found.victims)
-  found.stuck.all(task => awaited_through(own, task).has_all(found.stuck))
+  is_knot_in(own, found.stuck)
     and victims == victims_by_turns(own)
     and is_freed_by(own, victims)
     and victims.all(spared => not is_freed_by(own, victims.filter(victim => victim != spared)))
@@ -118,8 +143,10 @@ fn is_deadlock_in(waits: Waits, found: Deadlock) -> Bool {
 
 // These depend on nothing but the waits, so nodes that find the same ones have to agree.
 fn victims_by_turns(waits: Waits) -> List<Task> {
-  var spared = Waits(), victims = List<Task>()
-  for task in waits.keys().sorted() {
+  var spared = waits.filter((_, wait) => wait.stake is :protected), victims = List<Task>()
+  turns =
+    waits.filter_map((task, wait) => if wait.stake is :cost(cost) { (-cost, task) } else { none })
+  for (_, task) in turns.sorted() {
     spared[task] = waits[task]
     if not stuck_among(spared).is_empty() {
       spared.swap_remove(task)
@@ -200,8 +227,9 @@ fn World.block(edit self, task: Task, needed: Int, take awaited: Set<Task>) {
     :at_least(needed)
   }
 
-  id = @nodes[task.node].detector.begin_wait(task, need, awaited.keys(), @now)
-  @waits[task] = TrueWait { id, needed, awaited }
+  stake = @stakes[@stake_rng.below(@stakes.size)]
+  id = @nodes[task.node].detector.begin_wait(task, need, awaited.keys(), @now, stake)
+  @waits[task] = TrueWait { id, needed, awaited, stake }
   @remember()
 }
 
@@ -328,6 +356,11 @@ fn World.judge(edit self, node: NodeId, finding: Finding) {
 
       "deadlock"
     }
+    :unbreakable(tasks) => {
+      expect @nodes[node].history.any(stuck => is_unbreakable_in(stuck, tasks))
+      @alarms.add_all(tasks)
+      "unbreakable"
+    }
     :stuck_behind(tasks) => {
       expect @nodes[node].history.any(stuck => tasks.all(task => stuck.has(task)))
       "stuck behind"
@@ -367,10 +400,12 @@ fn World.run_in_turmoil(edit self, steps: Size) {
   }
 }
 
-// Tasks do nothing but retry or be aborted, and every message arrives.
+// Tasks do nothing but retry or be aborted, and every message arrives. An operator ends the waits
+// that are reported as unbreakable.
 fn World.run_in_calm(edit self, periods: Size) {
   for _ in 0..periods {
     @now += longest_period
+    for task in replace(edit @alarms, Set()) { @end_wait(task) }
     for task in copy @hasty { @retry(task) }
     for node in @nodes.keys() { @tick(node) }
     while @network.pop() is some(envelope) {
@@ -403,8 +438,8 @@ fn World.expect_to_settle(edit self) {
   expect @cleared == Set.of(unsatisfied.map(wait => wait.id))
 }
 
-fn run_world(seed: Int, task_count: Size, steps: Size) -> World {
-  var world = World(seed, task_count)
+fn run_world(seed: Int, task_count: Size, steps: Size, stakes: [Stake] = costs) -> World {
+  var world = World(seed, task_count, stakes)
   world.run_in_turmoil(steps)
   world.expect_to_settle()
   world
@@ -417,6 +452,13 @@ test "no finding is false, and every deadlock is broken in the end" (
   task_count: TaskCount,
 ) {
   _ = run_world(seed, task_count, 5000)
+}
+
+test "that holds with protected waits too, if an operator acts on unbreakable deadlocks" (
+  seed: Int,
+  task_count: TaskCount,
+) {
+  _ = run_world(seed, task_count, 2000, half_protected)
 }
 
 test "every deadlock is broken while one task keeps retrying" (seed: Int, task_count: TaskCount) {
@@ -499,10 +541,12 @@ test "no finding is false while nodes leave, are forgotten and come back" (
   world.expect_to_settle()
 }
 
-test "a cluster settles after a restart has lost a grant" { _ = run_world(124554051614, 3, 5000) }
+test "a cluster settles after a restart has lost a grant" {
+  _ = run_world(124554051614, 3, 5000, [:cost(0)])
+}
 
 test "a long run comes across every kind of finding" {
-  expect run_world(1, each(3, 4, 6), 100_000).kinds_found.size == 5
+  expect run_world(1, each(3, 4, 6), 100_000, half_protected).kinds_found.size == 6
 }
 
 test "findings are true in a cluster that's too large for one answer to describe" (seed: Int) {

@@ -93,7 +93,7 @@ pub fn TimedCluster.deadlocks_on(self, node: NodeId) -> List<Deadlock> {
 pub fn TimedCluster.reported_stuck(self) -> Set<Task> {
   Set.of(@reports.flat_map(report => match report.finding {
     :deadlock(found) => found.stuck.keys()
-    :stuck_behind(tasks) => tasks.keys()
+    :unbreakable(tasks) | :stuck_behind(tasks) => tasks.keys()
     :all_clear(_) | :voided(_) | :unanswered(_) => []
   }))
 }

@@ -1,7 +1,9 @@
 // A cluster on a steady network, for tests of what's reported when. Nodes tick every 100 ms, and
 // messages take 5 ms. A node that isn't in the list is silent.
 
-import deadlock { Deadlock, Detector, Envelope, Finding, NodeId, Output, Task, WaitId }
+import deadlock {
+  Deadlock, Detector, Envelope, Finding, Need, NodeId, Output, Stake, Task, Timing, WaitId,
+}
 
 import /src/messages { read_message }
 
@@ -16,6 +18,8 @@ pub data TimedCluster {
   aborts_victims: Bool = true,
   // Once this node has confirmed a deadlock, what it sends arrives 300 ms late, and twice.
   laggard: NodeId? = none,
+  // Every message between one of these pairs of nodes is lost, in either direction.
+  cuts: List<(NodeId, NodeId)> = [],
   // The messages that will arrive at each millisecond.
   arrivals: Map<Int, List<Envelope>> = Map(),
   // The sender and the receiver of each message that wasn't a reply.
@@ -32,12 +36,25 @@ pub fn is_reply(envelope: Envelope) -> Bool {
   read_message(envelope.payload, envelope.to).body is :answer(_) | :counted(_)
 }
 
-pub fn TimedCluster.new() -> TimedCluster {
-  TimedCluster { nodes: List.filled_by(3, node => Detector(node, 0)), start: Clock.monotonic() }
+pub fn TimedCluster.new(node_count: Size = 3) -> TimedCluster {
+  TimedCluster {
+    nodes: List.filled_by(node_count, node => Detector(node, 0)),
+    start: Clock.monotonic(),
+  }
 }
 
-pub fn TimedCluster.block(edit self, waiter: Task, awaited: [Task]) -> ignorable WaitId {
-  @nodes[waiter.node].begin_wait(waiter, :all, awaited, @start + @elapsed)
+pub fn TimedCluster.set_probe_after(edit self, node: NodeId, probe_after: Duration) {
+  @nodes[node] = Detector(node, 0, Timing { probe_after })
+}
+
+pub fn TimedCluster.block(
+  edit self,
+  waiter: Task,
+  awaited: [Task],
+  stake: Stake = :cost(0),
+  need: Need = :all,
+) -> ignorable WaitId {
+  @nodes[waiter.node].begin_wait(waiter, need, awaited, @start + @elapsed, stake)
 }
 
 // Does all that's due before that time.
@@ -76,10 +93,15 @@ fn TimedCluster.act_on(edit self, node: NodeId, output: Output) {
   delays: List<Duration> = if is_lagging { [300ms, 300ms] } else { [0s] }
   for envelope in output.messages {
     if not is_reply(envelope) { @approaches.add((node, envelope.to)) }
+    if @is_cut(node, envelope.to) { continue }
     for delay in delays {
       @arrivals.get_or_insert((@elapsed + latency + delay).ms(), []).push(envelope)
     }
   }
+}
+
+pub fn TimedCluster.is_cut(self, one: NodeId, other: NodeId) -> Bool {
+  @cuts.has((one, other)) or @cuts.has((other, one))
 }
 
 pub fn TimedCluster.findings_on(self, node: NodeId) -> List<Finding> {

@@ -8,13 +8,13 @@ pub module
 
 import bytes
 
-import ./src/findings { deadlocks_in }
+import ./src/findings
 import ./src/knots
 import ./src/ledger { Ledger }
 import ./src/messages { Body, Message }
 import ./src/probe { Probe }
 import ./src/readings { Record, are_up_to_date }
-import ./src/tips { Tip, tips_from }
+import ./src/tips { Tip }
 import ./src/waits { Grant, Wait }
 
 pub type NodeId = waits.NodeId
@@ -400,7 +400,7 @@ fn Detector.advance_probe(edit self, now: MonotonicTime) -> Output {
 
   // A stream of tips mustn't keep putting off the long waits' probe.
   if running.is_for_long_waits() { @probe_at = now + @timing.probe_after }
-  tips = tips_from(deadlocks_in(found), running.tips, running.is_for_long_waits())
+  tips = running.tips_for(found)
   @running = none
   Output { messages: @tip_off(tips), findings: found }
 }

@@ -282,7 +282,7 @@ pub fn Suspicion.confirm_tips(
 
   for tip in heard {
     if tip.own_victims().all(victim => named.victims.has(victim)) { continue }
-    tasks = Set.of(tip.stuck.filter(task => breakable.has(task)))
+    tasks = Set.of(tip.tasks_in(@seen).filter(task => breakable.has(task)))
     for found in take deadlocks_among(@seen, tasks) {
       if named.add(found) { findings.push(:deadlock(found)) }
     }

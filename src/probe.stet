@@ -7,7 +7,7 @@
 
 part probe_proofs
 
-import ./findings { Finding, Suspicion }
+import ./findings { Finding, Suspicion, deadlocks_in }
 import ./ledger { Ledger }
 import ./messages { Answer, Message, Question, RoundId }
 import ./readings {
@@ -15,7 +15,7 @@ import ./readings {
   was_asked,
 }
 import ./snapshot { Snapshot }
-import ./tips { Tip }
+import ./tips { Tip, tips_from }
 import ./waits { NodeId, Stamp, Task, Wait, WaitId }
 
 pub type Period = Duration where it > 0s
@@ -32,7 +32,7 @@ pub data Timing {
 
 // Without long waits to probe, it only checks its tips. It then follows no waits, so that it's over
 // in two rounds, before a brief wait is.
-pub type Probe { probed: List<WaitId>, pub readonly tips: List<Tip>, phase: Phase, rounds: Rounds }
+pub type Probe { probed: List<WaitId>, tips: List<Tip>, phase: Phase, rounds: Rounds }
 
 type Phase = gathering(Gathering) | rechecking(Recheck)
 
@@ -203,6 +203,12 @@ pub fn Probe.advance(
 
   :rechecking(recheck) = edit @phase else panic("the gathering has ended")
   recheck.finish(ledger, @probed, @tips, @rounds)
+}
+
+// Returns the tips to send, once it has ended with these findings.
+pub fn Probe.tips_for(self, found: [Finding]) -> List<Tip> {
+  :rechecking(recheck) = @phase else panic("the gathering has ended")
+  tips_from(deadlocks_in(found), recheck.suspicion.seen, @tips, @is_for_long_waits())
 }
 
 // Returns the questions that it's time to send, or to send again.

@@ -4,24 +4,55 @@
 // confirm less than it was told of, and then has to tell the nodes of the victims that it chose.
 
 import ./knots { Deadlock }
-import ./waits { NodeId, Task }
+import ./snapshot { Snapshot }
+import ./waits { NodeId, Task, WaitId }
 
-// Both lists are in order, so that the same word from several nodes is one tip.
-pub data Tip { to: NodeId, stuck: List<Task>, victims: List<Task> }
+// The lists are in order, so that the same word from several nodes is one tip.
+pub data Tip {
+  to: NodeId,
+  stuck: List<Task>,
+  victims: List<Task>,
+  // A pinned tip is only about these waits. Any other is about whatever waits its tasks have when
+  // it's checked.
+  pinned: List<WaitId>? = none,
+}
 
 // The victims on the node that it's for.
 pub fn Tip.own_victims(self) -> List<Task> { @victims.filter(victim => victim.node == @to) }
 
-// Returns the tips to send for a probe's deadlocks, where `heard` are the tips that it checked. A
-// probe for tips alone only sends word of smaller deadlocks than those, so word dies down.
-pub fn tips_from(deadlocks: [Deadlock], heard: [Tip], is_for_long_waits: Bool) -> List<Tip> {
-  known = Set.of(heard.map(tip => tip.stuck))
+// The tasks that it's still about, now that they have these waits.
+pub fn Tip.tasks_in(self, seen: Snapshot) -> List<Task> {
+  pinned = @pinned else return @stuck
+  pinned.filter(wait => seen.waits.get(wait.task)?.id == wait).map(wait => wait.task)
+}
+
+// Returns the tips to send for a probe's deadlocks, where `heard` are the tips that it checked.
+//
+// If a tip's own tasks now give other victims, one has probably waited anew. It could do so
+// forever, and keep two nodes each choosing the other's task. So the reply is pinned, which leaves
+// that task out if it waits anew again. Each tip thus leads only to smaller ones, or once to a
+// pinned one, so word dies down.
+pub fn tips_from(
+  deadlocks: [Deadlock],
+  seen: Snapshot,
+  heard: [Tip],
+  is_for_long_waits: Bool,
+) -> List<Tip> {
+  heard_of = heard.group_by(tip => tip.stuck)
   var tips = List<Tip>()
   for found in deadlocks {
     stuck = found.stuck.keys()
     victims = found.victims.map(victim => victim.task)
-    if not is_for_long_waits and known.has(stuck) { continue }
-    for to in Set.of(victims.map(victim => victim.node)) { tips.push(Tip { to, stuck, victims }) }
+    nodes = Set.of(victims.map(victim => victim.node))
+    if is_for_long_waits or not heard_of.has(stuck) {
+      tips.append(nodes.map(to => Tip { to, stuck, victims }))
+    }
+
+    if heard_of.get(stuck) is some(same)
+        and same.any(tip => tip.pinned is none and tip.victims != victims) {
+      pinned = stuck.map(task => seen.waits[task].id)
+      tips.append(nodes.map(to => Tip { to, stuck, victims, pinned }))
+    }
   }
 
   tips

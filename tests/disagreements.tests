@@ -1,0 +1,144 @@
+// Nodes that choose different victims, because they can't all reach each other, or because a task
+// has another cost whenever another node looks.
+
+import deadlock { Detector, NodeId, Output, Task, WaitId }
+import random { Rng }
+
+import ./timed { task }
+
+const node_count = 4
+
+// A fickle task waits anew just before each node ticks, at its cost for that node, even if it has
+// been aborted. Any other waits once, at its first cost.
+data Role { task: Task, awaited: List<Task>, costs: List<Int>, is_fickle: Bool = false }
+
+// Nodes tick in turn, and each tick's messages are all carried before the next.
+type Stage {
+  roles: List<Role>,
+  cuts: List<(NodeId, NodeId)>,
+  nodes: List<Detector>,
+  now: MonotonicTime,
+  waits: Map<Task, WaitId> = Map(),
+  aborted: Set<Task> = Set(),
+  messages_sent: Size = 0,
+}
+
+fn Stage.new(roles: [Role], cuts: [(NodeId, NodeId)] = []) -> Stage {
+  nodes = List.filled_by(node_count, node => Detector(node, 0))
+  var stage = Stage { roles, cuts, nodes, now: Clock.monotonic() }
+  for role in roles { stage.wait_anew(role, role.costs[0]) }
+  stage
+}
+
+fn Stage.wait_anew(edit self, role: Role, cost: Int) {
+  edit node = @nodes[role.task.node]
+  if @waits.get(role.task) is some(earlier) { node.end_wait(earlier) }
+  @waits[role.task] = node.begin_wait(role.task, :all, role.awaited, @now, :cost(cost))
+}
+
+fn Stage.run(edit self, seconds: Size) {
+  for _ in 0..seconds {
+    @now += 1s
+    for node in 0..node_count {
+      for role in @roles.filter(each => each.is_fickle) { @wait_anew(role, role.costs[node]) }
+      @tick(node)
+    }
+  }
+}
+
+fn Stage.tick(edit self, ticked: NodeId) {
+  var outputs: List<(NodeId, Output)> = [(ticked, @nodes[ticked].tick(@now))]
+  while outputs.pop() is some((node, output)) {
+    for finding in output.findings {
+      :deadlock(found) = finding else continue
+      for victim in found.victims {
+        if @nodes[node].end_wait(victim) { @aborted.add(victim.task) }
+      }
+    }
+
+    for envelope in output.messages {
+      @messages_sent += 1
+      if @is_cut(node, envelope.to) { continue }
+      outputs.push((envelope.to, @nodes[envelope.to].receive(envelope.payload, @now)))
+    }
+  }
+}
+
+fn Stage.is_cut(self, one: NodeId, other: NodeId) -> Bool {
+  @cuts.has((one, other)) or @cuts.has((other, one))
+}
+
+test "a fickle bystander can't keep two nodes each choosing the other's task" {
+  (first, second, bystander) = (task(1, 0), task(2, 1), task(3, 2))
+  var stage = Stage([
+    Role { task: first, awaited: [second], costs: [1] },
+    Role { task: second, awaited: [first, bystander], costs: [5] },
+    Role { task: bystander, awaited: [second], costs: [9, 0, 9, 9], is_fickle: true },
+  ])
+
+  stage.run(each(3, 20))
+  expect stage.aborted == Set.of([first])
+}
+
+test "a victim that has come back at a higher cost is spared" {
+  (first, second) = (task(1, 0), task(2, 1))
+  var stage = Stage([
+    Role { task: first, awaited: [second], costs: [5] },
+    Role { task: second, awaited: [first], costs: [1] },
+  ])
+
+  stage.now += 1s
+  stage.tick(0)
+  stage.wait_anew(stage.roles[1], 9)
+  for node in [1, 0] { stage.tick(node) }
+  expect stage.aborted == Set.of([first])
+}
+
+fn random_roles(edit rng: Rng) -> List<Role> {
+  tasks = List.filled_by(3 + rng.below(5), number => task(number, rng.below(node_count)))
+  tasks.map(waiter => {
+    others = tasks.filter(other => other != waiter)
+    Role {
+      task: waiter,
+      awaited: List.filled_by(1 + rng.below(3), _ => others[rng.below(others.size)]),
+      // Each is costliest when its own node looks.
+      costs: List.filled_by(node_count, node => if node == waiter.node { 9 } else { rng.below(9) }),
+      is_fickle: rng.below(3) == 0,
+    }
+  })
+}
+
+fn has_a_cycle(take roles: List<Role>) -> Bool {
+  while roles.find_where(role => not roles.any(other => role.awaited.has(other.task))) is some(at) {
+    _ = roles.remove(at)
+  }
+
+  not roles.is_empty()
+}
+
+test "a lasting deadlock gets an abort if its own nodes can reach each other" (seed: Int) {
+  var rng = random.new(seed)
+  for _ in 0..10 {
+    roles = random_roles(edit rng)
+    (one, other) = (rng.below(node_count + 2), rng.below(node_count + 2))
+    var stage = Stage(roles, [(one, other)])
+    stage.run(40)
+    lasting = roles.filter(role => not role.is_fickle and not stage.aborted.has(role.task))
+    for left_out in [one, other] {
+      expect not has_a_cycle(lasting.filter(role => role.task.node != left_out))
+    }
+  }
+}
+
+test "word dies down once no wait is long, however the costs keep changing" (seed: Int) {
+  var rng = random.new(seed)
+  for _ in 0..10 {
+    var stage = Stage(random_roles(edit rng))
+    stage.run(1)
+    for edit role in stage.roles { role.is_fickle = true }
+    stage.run(2 * stage.roles.size)
+    stage.messages_sent = 0
+    stage.run(3)
+    expect stage.messages_sent == 0
+  }
+}

@@ -93,8 +93,8 @@ fn components_of(seen: Snapshot, tasks: Set<Task>) -> List<Set<Task>> {
     graph.strongly_connected_components(tasks.keys(), blockers.pairs()).map(each => each[0])
   while not left.is_empty() {
     root = roots.pop() else panic("each component has a root")
-    waiters = dependents.reach_all(root, left)
-    component = blockers.reach_all(root, waiters)
+    waiters = dependents.reach(root, left)
+    component = blockers.reach(root, waiters)
     for task in component { left.swap_remove(task) }
     components.push(component)
   }

@@ -41,22 +41,28 @@ pub fn Links.add(edit self, sources: [Task], targets: [Task]) {
   }
 }
 
-// Returns those of `within` that are starts, or that the starts lead to without leaving it. It
-// gives up, and returns none, sooner than follow more than `max_links`.
-pub fn Links.reach(self, starts: [Task], within: Set<Task>, max_links: Int) -> Set<Task>? {
-  var reached = Set<Task>(), pending = copy starts, allowance = max_links - starts.size
-  while allowance >= 0 {
-    task = pending.pop() else return reached
+pub data Search { reached: Set<Task>, is_complete: Bool }
+
+// Finds those of `within` that are starts, or that the starts lead to without leaving it, nearest
+// first. It stops short sooner than follow more than `max_links`.
+pub fn Links.search(self, starts: [Task], within: Set<Task>, max_links: Int) -> Search {
+  var reached = Set<Task>(), met = copy starts, at = 0
+  while at < met.size {
+    task = met[at]
+    at += 1
     if not within.has(task) or not reached.add(task) { continue }
-    allowance -= @count_from(task)
-    if allowance >= 0 { pending.append(@listed_from(task)) }
+    targets = @targets.get(task) else continue
+    if met.size + targets.size > max_links { return Search { reached, is_complete: false } }
+    for target in targets { met.push(target) }
   }
 
-  none
+  Search { reached, is_complete: true }
 }
 
-pub fn Links.reach_all(self, start: Task, within: Set<Task>) -> Set<Task> {
-  @reach([start], within, Int.max_value()) else panic("there aren't that many links")
+pub fn Links.reach(self, start: Task, within: Set<Task>) -> Set<Task> {
+  search = @search([start], within, Int.max_value())
+  if not search.is_complete { panic("there aren't that many links") }
+  search.reached
 }
 
 pub fn Links.pairs(self) -> List<(Task, Task)> {

@@ -3,7 +3,7 @@
 // Protected waits are spared, and the rest take turns, costliest first. Each is spared, unless some
 // among it and those already spared would be stuck even if all other tasks could proceed.
 
-import ./links { Links }
+import ./links { Links, Search }
 import ./snapshot { Snapshot, is_part_of }
 import ./waits { Stake, Task }
 
@@ -69,20 +69,30 @@ fn Spared.is_at_risk(self, seen: Snapshot, task: Task) -> Bool {
 }
 
 // Whether some among this task and the spared would be stuck on each other.
+//
+// The spared aren't stuck by themselves, so that takes cycles through this task. Those lie within
+// all that it waits for, and also within all that wait for it. Either side may be a long chain, so
+// this searches both ever further, until one settles it.
 fn Spared.would_stick(self, seen: Snapshot, task: Task, waiters: [Task]) -> Bool {
-  var nearby = @smaller_side(seen.blockers_among(task, @tasks), waiters)
-  nearby.add(task)
-  not seen.stuck_among(nearby).is_empty()
-}
+  wait = seen.waits[task]
+  givers = seen.blockers_among(task, @tasks)
+  if wait.awaited.size - givers.size >= wait.needed and not wait.awaited.has(task) { return false }
 
-// The spared aren't stuck by themselves, so a new task could only get them stuck in cycles through
-// it. Those lie within all that it waits for, and also within all that wait for it. Either side may
-// be a long chain, so this searches both ever further, until one ends.
-fn Spared.smaller_side(self, givers: [Task], waiters: [Task]) -> Set<Task> {
   var max_links = 4
   loop {
-    if @givers.reach(givers, @at_risk, max_links) is some(ahead) { return ahead }
-    if @waiters.reach(waiters, @at_risk, max_links) is some(behind) { return behind }
+    ahead = @givers.search(givers, @at_risk, max_links)
+    if verdict_of(seen, task, ahead, waiters) is some(is_stuck) { return is_stuck }
+    behind = @waiters.search(waiters, @at_risk, max_links)
+    if verdict_of(seen, task, behind, givers) is some(is_stuck) { return is_stuck }
     max_links *= 2
   }
+}
+
+// Whether the task would be stuck with those that a search from it reached, or none if it's too
+// soon to say. The search has closed a cycle once it reaches one of `ends`.
+fn verdict_of(seen: Snapshot, task: Task, take search: Search, ends: [Task]) -> Bool? {
+  if not search.is_complete and not ends.any(end => search.reached.has(end)) { return none }
+  search.reached.add(task)
+  if not seen.stuck_among(search.reached).is_empty() { return true }
+  if search.is_complete { false } else { none }
 }

@@ -225,6 +225,13 @@ spec fn Detector.reports(self, found: [Finding], before: Record) -> Bool {
     }
 }
 
+spec fn has_a_waiting_victim(tips: Set<Tip>, ledger: Ledger) -> Bool {
+  opaque
+  any tip in tips {
+    any victim in tip.victims { victim.node == tip.to and ledger.is_waiting(victim) }
+  }
+}
+
 // Starts a probe if one is due, and deals with messages that haven't been answered. Call it a few
 // times in each `resend_after`.
 pub fn Detector.tick(edit self, now: MonotonicTime) -> Output {
@@ -233,9 +240,7 @@ pub fn Detector.tick(edit self, now: MonotonicTime) -> Output {
   spec checks_tips = old @running is none
     and not is_probe_due
     and now >= old @check_tips_at
-    and any tip in old @tips {
-      any victim in tip.victims { victim.node == tip.to and (old @ledger).is_waiting(victim) }
-    }
+    and has_a_waiting_victim(old @tips, old @ledger)
 
   claim identical(@ledger, old @ledger)
   claim every envelope in result.messages { not @forgotten.has(envelope.to) }
@@ -367,12 +372,19 @@ fn Detector.check_tips(edit self, now: MonotonicTime) {
 
 // Most victims' own nodes find them first, and then their tips aren't worth a probe.
 fn Detector.take_tips(edit self) -> List<Tip> {
+  claim result.is_empty() != has_a_waiting_victim(old @tips, @ledger)
+
   var tips = replace(edit @tips, Set()).into_list()
-  tips.retain(tip => tip.own_victims().any(victim => @ledger.is_waiting(victim)))
+  tips.retain(
+    tip => tip.victims.any(victim => victim.node == tip.to and @ledger.is_waiting(victim))
+  )
   tips
 }
 
 fn Detector.start_probe(edit self, take long_waits: List<WaitId>, take tips: List<Tip>) {
+  claim @running is some(started) and started.stamp() == @last_stamp
+  claim @last_stamp.serial > old @last_stamp.serial
+
   stamp = @next_stamp()
   @record = proof_only(Record.blank(long_waits))
   @running = Probe(@node, stamp, @timing, long_waits, tips)

@@ -6,11 +6,10 @@
 
 part findings_proofs
 
-import ./knots {
-  Deadlock, are_knots_among, await_each_other, deadlocks_among, is_knot, knots_among,
-}
-import ./snapshot { Snapshot }
+import ./knots { Deadlock, deadlocks_among, has_right_victims, is_knot, knots_among }
+import ./snapshot { Snapshot, is_part_of }
 import ./tips { Tip }
+import ./victims { is_breakable }
 import ./waits { NodeId, Task, Wait, WaitId }
 
 pub type Finding =
@@ -73,54 +72,63 @@ pub spec fn Suspicion.justifies(
   }
 }
 
+// Whether these tasks were stuck on each other in both checks.
+pub spec fn Suspicion.stayed_a_knot(self, group: Set<Task>, rechecked: Map<Task, Wait>) -> Bool {
+  @stayed_stuck(group, rechecked) and is_knot(@seen, group)
+}
+
 pub spec fn Suspicion.is_protected_knot(
   self,
   group: Set<Task>,
   rechecked: Map<Task, Wait>,
 ) -> Bool {
-  is_knot(@seen, group)
-    and @stood_still(group, rechecked)
-    and every task in group { @seen.is_protected(task) }
+  @stayed_a_knot(group, rechecked) and every task in group { @seen.is_protected(task) }
 }
 
-// Whether its tasks were stuck on each other in both checks, and its victims are such waits.
+pub spec fn Suspicion.is_unbreakable(self, task: Task, rechecked: Map<Task, Wait>) -> Bool {
+  opaque
+  any group: Set<Task> { @is_protected_knot(group, rechecked) and group.has(task) }
+}
+
+pub spec fn Suspicion.is_breakable_knot(
+  self,
+  group: Set<Task>,
+  rechecked: Map<Task, Wait>,
+) -> Bool {
+  @stayed_a_knot(group, rechecked) and every task in group { not @is_unbreakable(task, rechecked) }
+}
+
 pub spec fn Suspicion.confirms(self, found: Deadlock, rechecked: Map<Task, Wait>) -> Bool {
-  @stayed_stuck(found.stuck, rechecked)
-    and await_each_other(@seen, found.stuck)
-    and every victim in found.victims {
-      found.stuck.has(victim.task) and @seen.waits.get(victim.task)?.id.stamp == victim.stamp
-    }
+  @is_breakable_knot(found.stuck, rechecked) and has_right_victims(@seen, found)
 }
 
-// Whether some deadlock among the findings has only tasks of this group.
+// Whether some deadlock among the findings, of either kind, has a task of this group.
 pub spec fn has_deadlock_in(findings: [Finding], group: Set<Task>) -> Bool {
   any finding in findings {
-    finding is :deadlock(found) and every task in found.stuck { group.has(task) }
+    finding is :deadlock(_) | :unbreakable(_) and any task in group { finding.names(task) }
   }
 }
 
-// Whether any tasks that stayed stuck get a deadlock reported. It's one of their own, unless they
-// also await some other suspect whose wait stood still.
+// Whether every knot of protected waits that lasted is within an unbreakable deadlock, and every
+// knot that shares no task with those is within a deadlock that has victims.
 pub spec fn Suspicion.misses_no_deadlock(
   self,
   findings: [Finding],
   rechecked: Map<Task, Wait>,
 ) -> Bool {
   opaque
-  every group: Set<Task> {
-    if not group.is_empty() and @stayed_stuck(group, rechecked) {
-      has_deadlock_in(findings, @suspects)
-        and if @stands_alone(group, rechecked) { has_deadlock_in(findings, group) }
+  (every group: Set<Task> {
+    if @is_protected_knot(group, rechecked) {
+      any finding in findings { finding is :unbreakable(tasks) and is_part_of(group, tasks) }
     }
-  }
-}
-
-spec fn Suspicion.stands_alone(self, group: Set<Task>, rechecked: Map<Task, Wait>) -> Bool {
-  every task in group {
-    every giver in @suspects {
-      if @seen.depends_on(task, giver) { group.has(giver) or not @is_same_in(rechecked, giver) }
+  })
+    and every group: Set<Task> {
+      if @is_breakable_knot(group, rechecked) {
+        any finding in findings {
+          finding is :deadlock(found) and is_part_of(group, found.stuck)
+        }
+      }
     }
-  }
 }
 
 // Whether the findings say nothing but what the checks justify, and leave nothing out.
@@ -175,10 +183,7 @@ pub fn Suspicion.conclude(
     findings.push(:all_clear(clear))
   }
 
-  prove every group: Set<Task> {
-    if has_deadlock_in(verdicts, group) { has_deadlock_in(findings, group) }
-  }
-
+  proof more_findings_miss_none(self, verdicts, findings, rechecked)
   findings
 }
 
@@ -192,35 +197,92 @@ fn Suspicion.judge_suspects(self, rechecked: Map<Task, Wait>) -> List<Finding> {
     any finding in result { finding.names(task) }
   }
 
+  var findings = @voided_knots(rechecked)
   confirmed = @deadlocks_that_lasted(rechecked)
-  if @is_unchanged(@suspects, rechecked) {
-    behind = @left_out_of(confirmed)
-    return if behind.is_empty() { confirmed } else { confirmed + [Finding.stuck_behind(behind)] }
+  spec deadlocks = confirmed
+  findings.append(confirmed)
+
+  // The rest may only be stuck because of the knots, so a change to any suspect voids them.
+  behind = @left_out_of(findings)
+  if not behind.is_empty() {
+    findings.push(
+      if @is_unchanged(@suspects, rechecked) { :stuck_behind(behind) } else { :voided(behind) }
+    )
   }
 
-  // A changed wait voids its knot. The rest may only be stuck because of the knots, so a change to
-  // any suspect voids them.
-  unbreakable = @unbreakable_among(@suspects)
-  knots = unbreakable + knots_among(@seen, outside_all(@suspects, unbreakable))
-  voided =
-    knots.filter(knot => not @is_unchanged(knot, rechecked)).map(knot => Finding.voided(knot))
-  findings = voided + confirmed
-  behind = @left_out_of(findings)
-  if behind.is_empty() { findings } else { findings + [Finding.voided(behind)] }
+  proof more_findings_miss_none(self, deadlocks, findings, rechecked)
+  findings
 }
 
-// A wait that comes and goes mustn't hide a deadlock forever, so this searches the unchanged waits
-// by themselves. The tasks of unbreakable deadlocks count as able to proceed in finding the others.
+// A changed wait voids the deadlock that the first check saw it in.
+fn Suspicion.voided_knots(self, rechecked: Map<Task, Wait>) -> List<Finding> {
+  claim every finding in result {
+    finding is :voided(_) and not @stood_still(@suspects, rechecked)
+  }
+
+  if @is_unchanged(@suspects, rechecked) { return [] }
+  unbreakable = @unbreakable_among(@suspects)
+  knots = unbreakable + knots_among(@seen, outside_all(@suspects, unbreakable))
+  knots.filter(knot => not @is_unchanged(knot, rechecked)).map(knot => Finding.voided(knot))
+}
+
 fn Suspicion.deadlocks_that_lasted(self, rechecked: Map<Task, Wait>) -> List<Finding> {
-  steady = @still_stuck(rechecked)
-  unbreakable = @unbreakable_among(steady)
-  deadlocks = deadlocks_among(@seen, outside_all(steady, unbreakable))
-  unbreakable.map(knot => Finding.unbreakable(knot))
+  claim every finding in result {
+    finding is :unbreakable(_) | :deadlock(_) and @justifies(finding, [], rechecked, Set())
+  }
+
+  claim @misses_no_deadlock(result, rechecked)
+
+  steady = @steady_part(rechecked)
+  deadlocks = @confirm_among(steady.breakable, proof_only(steady), proof_only(rechecked))
+  steady.unbreakable.map(knot => Finding.unbreakable(knot))
     + deadlocks.map(found => Finding.deadlock(found))
 }
 
+fn Suspicion.confirm_among(
+  self,
+  tasks: Set<Task>,
+  steady: ProofOnly<Steady>,
+  rechecked: ProofOnly<Map<Task, Wait>>,
+) -> List<Deadlock> {
+  proved require @is_split_into(steady, rechecked), is_part_of(tasks, steady.breakable)
+  claim every found in result { @confirms(found, rechecked) }
+  claim every group: Set<Task> {
+    if is_knot(@seen, group) and is_part_of(group, tasks) {
+      any found in result { is_part_of(group, found.stuck) }
+    }
+  }
+
+  proof steady_knots_are_breakable(self, tasks, steady, rechecked)
+  deadlocks_among(@seen, tasks)
+}
+
+// The tasks that stayed stuck: the unbreakable deadlocks, and all the rest.
+type Steady { unbreakable: List<Set<Task>>, breakable: Set<Task> }
+
+// A wait that comes and goes mustn't hide a deadlock forever, so the unchanged waits are searched
+// by themselves.
+fn Suspicion.steady_part(self, rechecked: Map<Task, Wait>) -> Steady {
+  claim @is_split_into(result, rechecked)
+
+  tasks = @still_stuck(rechecked)
+  unbreakable = @unbreakable_among(tasks)
+  steady = Steady { breakable: outside_all(tasks, unbreakable), unbreakable }
+  proof the_rest_are_breakable(self, tasks, steady, rechecked)
+  steady
+}
+
 fn Suspicion.unbreakable_among(self, tasks: Set<Task>) -> List<Set<Task>> {
-  knots_among(@seen, tasks.filter(task => @seen.is_protected(task)))
+  claim are_protected_knots_among(@seen, tasks, result)
+
+  protected = tasks.filter(task => @seen.is_protected(task))
+  prove every task: Task {
+    protected.has(task) == (tasks.has(task) and @seen.is_protected(task))
+  }
+
+  found = knots_among(@seen, protected)
+  proof knots_of_the_protected(@seen, tasks, protected, found)
+  found
 }
 
 // The suspects that none of these findings names.
@@ -258,7 +320,16 @@ fn outside_all(tasks: Set<Task>, knots: [Set<Task>]) -> Set<Task> {
 fn Suspicion.still_stuck(self, rechecked: Map<Task, Wait>) -> Set<Task> {
   claim @is_all_that_stayed_stuck(result, rechecked)
 
-  @seen.stuck_among(@suspects.filter(task => rechecked.get(task) == @seen.waits[task]))
+  unchanged = @suspects.filter(task => rechecked.get(task) == @seen.waits[task])
+  prove every task: Task {
+    unchanged.has(task) == (@suspects.has(task) and @is_same_in(rechecked, task))
+  }
+
+  prove every group: Set<Task> {
+    if @stayed_stuck(group, rechecked) { is_part_of(group, unchanged) }
+  }
+
+  @seen.stuck_among(unchanged)
 }
 
 // Returns the deadlocks among each tip's tasks, apart from any that are `reported` already. Each
@@ -273,17 +344,24 @@ pub fn Suspicion.confirm_tips(
   claim every finding in result { finding is :deadlock(found) and @confirms(found, rechecked) }
 
   if heard.is_empty() { return [] }
-  steady = @still_stuck(rechecked)
-  breakable = outside_all(steady, @unbreakable_among(steady))
+  steady = @steady_part(rechecked)
   var findings = List<Finding>(), named = Named {}
   for finding in reported {
     if finding is :deadlock(found) { _ = named.add(found) }
   }
 
   for tip in heard {
-    if tip.own_victims().all(victim => named.victims.has(victim)) { continue }
-    tasks = Set.of(tip.tasks_in(@seen).filter(task => breakable.has(task)))
-    for found in take deadlocks_among(@seen, tasks) {
+    invariant every finding in findings {
+      finding is :deadlock(each) and @confirms(each, rechecked)
+    }
+
+    if tip.victims.all(victim => victim.node != tip.to or named.victims.has(victim)) { continue }
+    tasks = Set.of(tip.tasks_in(@seen).filter(task => steady.breakable.has(task)))
+    for found in take @confirm_among(tasks, proof_only(steady), proof_only(rechecked)) {
+      invariant every finding in findings {
+        finding is :deadlock(each) and @confirms(each, rechecked)
+      }
+
       if named.add(found) { findings.push(:deadlock(found)) }
     }
   }

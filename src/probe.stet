@@ -378,6 +378,11 @@ fn Recheck.finish(
     @suspicion.conclude(probed, @waits, rounds.silent, tips)
   }
 
+  prove every finding in found {
+    if finding is :deadlock(each) { @suspicion.confirms(each, @waits) }
+  }
+
+  proof own_waits_are_up_to_date(@suspicion, @waits, found, rounds.node, ledger)
   prove @record(probed, rounds).is_concluded_by(found, @suspicion, @waits)
   found
 }

@@ -128,3 +128,31 @@ proof fn merging_adds_a_reading(
   require every task, _ in reading.seen.waits { waits.has(task) }
   claim are_waits_of(readings + [reading], waits)
 }
+
+proof fn own_waits_are_up_to_date(
+  first: Suspicion,
+  rechecked: Map<Task, Wait>,
+  found: [Finding],
+  node: NodeId,
+  ledger: Ledger,
+) {
+  require every finding in found {
+    if finding is :deadlock(each) { first.confirms(each, rechecked) }
+  }
+
+  require every task in first.suspects {
+    if task.node == node and first.is_same_in(rechecked, task) {
+      ledger.is_blocked(task) and ledger.wait_of(task)?.id == first.seen.waits[task].id
+    }
+  }
+
+  claim are_up_to_date(found, node, ledger)
+
+  prove every finding in found {
+    if finding is :deadlock(each) {
+      every task in each.stuck {
+        first.suspects.has(task) and first.is_same_in(rechecked, task)
+      }
+    }
+  }
+}

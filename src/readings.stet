@@ -2,7 +2,7 @@
 
 part readings_laws
 
-import ./findings { Finding, Suspicion, has_deadlock_in }
+import ./findings { Finding, Suspicion, what_stayed_stuck_is_reported }
 import ./ledger { Ledger }
 import ./messages { RoundId }
 import ./snapshot { Snapshot }

@@ -124,12 +124,13 @@ pub proof fn a_lasting_deadlock_is_reported(
   } by {
     gathered = waiting_among(stuck, first.seen)
     what_is_stuck_stays_stuck(record, first, rechecked, truth, stuck, gathered)
+    what_stayed_stuck_is_reported(first, findings, rechecked, gathered)
   }
 }
 
-// Whether there's a deadlock among the findings, and no all clear for this wait.
+// Whether there's a deadlock of either kind among the findings, and no all clear for this wait.
 spec fn raises_the_alarm(findings: [Finding], wait: WaitId) -> Bool {
-  (any finding in findings { finding is :deadlock(_) })
+  (any finding in findings { finding is :deadlock(_) | :unbreakable(_) })
     and not any finding in findings { finding is :all_clear(clear) and clear.has(wait) }
 }
 

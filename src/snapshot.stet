@@ -121,6 +121,38 @@ pub spec fn Snapshot.depends_on(self, waiter: Task, giver: Task) -> Bool {
   @waits.get(waiter) is some(wait) and wait.awaited.has(giver) and not @has_granted(giver, wait)
 }
 
+// Whether the group is a part of `stuck` that awaits nothing from the rest of it.
+pub spec fn is_closed(seen: Snapshot, group: Set<Task>, stuck: Set<Task>) -> Bool {
+  every task in group {
+    stuck.has(task) and seen.waits.has(task) and every giver in stuck {
+      if seen.depends_on(task, giver) { group.has(giver) }
+    }
+  }
+}
+
+pub spec fn inside(group: Set<Task>, tasks: Set<Task>) -> Set<Task> {
+  opaque
+
+  claim every task: Task { result.has(task) == (group.has(task) and tasks.has(task)) }
+  claim is_part_of(group, tasks) or result.size < group.size
+
+  var kept = group
+  kept.retain(task => tasks.has(task))
+  kept
+}
+
+pub spec fn outside(group: Set<Task>, tasks: Set<Task>) -> Set<Task> {
+  opaque
+
+  claim every task: Task {
+    result.has(task) == (group.has(task) and not tasks.has(task))
+  }
+
+  var kept = group
+  kept.retain(task => not tasks.has(task))
+  kept
+}
+
 // Whether these link each of the tasks to just those of them that depend on it.
 pub spec fn Snapshot.has_dependents(self, dependents: Links, tasks: Set<Task>) -> Bool {
   every giver: Task {
@@ -165,6 +197,7 @@ pub fn Snapshot.blockers_among(self, waiter: Task, tasks: Set<Task>) -> List<Tas
   claim result.size == @waits[waiter].awaited.size - @possible_grants(@waits[waiter], tasks)
 
   wait = @waits[waiter]
+  proof blockers_use_up_grants(self, wait, tasks)
   if wait.awaited.size <= tasks.size {
     wait.awaited.keys().filter(giver => tasks.has(giver) and not @has_granted(giver, wait))
   } else {

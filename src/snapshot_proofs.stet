@@ -83,3 +83,29 @@ pub proof fn stuck_in_both(seen: Snapshot, stuck: Set<Task>, other: Snapshot, gr
     prove other.possible_grants(wait, group) <= seen.possible_grants(wait, stuck)
   }
 }
+
+pub proof fn blockers_use_up_grants(seen: Snapshot, wait: Wait, tasks: Set<Task>) {
+  claim seen.possible_grants(wait, tasks)
+    == wait.awaited.size
+      - tasks.keys().count(giver => wait.awaited.has(giver) and not seen.has_granted(giver, wait))
+
+  counts_agree(seen, wait, tasks.keys(), tasks.size)
+}
+
+proof fn counts_agree(seen: Snapshot, wait: Wait, tasks: [Task], size: Int) {
+  require 0 <= size <= tasks.size, every at, task in tasks { not tasks[..at].has(task) }
+  claim wait.awaited.keys()
+      .count(giver => not tasks[..size].has(giver) or seen.has_granted(giver, wait))
+    == wait.awaited.size
+      - tasks[..size].count(giver => wait.awaited.has(giver) and not seen.has_granted(giver, wait))
+
+  if size > 0 { counts_agree(seen, wait, tasks, size - 1) }
+}
+
+// A stuck set's part is stuck by itself if it awaits nothing from the rest.
+pub proof fn is_stuck_by_itself(seen: Snapshot, group: Set<Task>, stuck: Set<Task>) {
+  require seen.is_stuck_set(stuck), is_closed(seen, group, stuck)
+  claim seen.is_stuck_set(group)
+
+  stuck_in_both(seen, stuck, seen, group)
+}

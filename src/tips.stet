@@ -17,9 +17,6 @@ pub data Tip {
   pinned: List<WaitId>? = none,
 }
 
-// The victims on the node that it's for.
-pub fn Tip.own_victims(self) -> List<Task> { @victims.filter(victim => victim.node == @to) }
-
 // The tasks that it's still about, now that they have these waits.
 pub fn Tip.tasks_in(self, seen: Snapshot) -> List<Task> {
   pinned = @pinned else return @stuck

@@ -174,7 +174,6 @@ pub fn Suspicion.conclude(
   claim @is_concluded_by(result, probed, rechecked, silent)
 
   var findings = @judge_suspects(rechecked)
-  spec verdicts = findings
   findings.append(@confirm_tips(heard, rechecked, findings))
   clear = probed.filter(wait => not @suspects.has(wait.task))
   if not silent.is_empty() {
@@ -183,7 +182,6 @@ pub fn Suspicion.conclude(
     findings.push(:all_clear(clear))
   }
 
-  proof more_findings_miss_none(self, verdicts, findings, rechecked)
   findings
 }
 
@@ -198,9 +196,7 @@ fn Suspicion.judge_suspects(self, rechecked: Map<Task, Wait>) -> List<Finding> {
   }
 
   var findings = @voided_knots(rechecked)
-  confirmed = @deadlocks_that_lasted(rechecked)
-  spec deadlocks = confirmed
-  findings.append(confirmed)
+  findings.append(@deadlocks_that_lasted(rechecked))
 
   // The rest may only be stuck because of the knots, so a change to any suspect voids them.
   behind = @left_out_of(findings)
@@ -210,7 +206,6 @@ fn Suspicion.judge_suspects(self, rechecked: Map<Task, Wait>) -> List<Finding> {
     )
   }
 
-  proof more_findings_miss_none(self, deadlocks, findings, rechecked)
   findings
 }
 
@@ -280,9 +275,7 @@ fn Suspicion.unbreakable_among(self, tasks: Set<Task>) -> List<Set<Task>> {
     protected.has(task) == (tasks.has(task) and @seen.is_protected(task))
   }
 
-  found = knots_among(@seen, protected)
-  proof knots_of_the_protected(@seen, tasks, protected, found)
-  found
+  knots_among(@seen, protected)
 }
 
 // The suspects that none of these findings names.
@@ -325,10 +318,6 @@ fn Suspicion.still_stuck(self, rechecked: Map<Task, Wait>) -> Set<Task> {
     unchanged.has(task) == (@suspects.has(task) and @is_same_in(rechecked, task))
   }
 
-  prove every group: Set<Task> {
-    if @stayed_stuck(group, rechecked) { is_part_of(group, unchanged) }
-  }
-
   @seen.stuck_among(unchanged)
 }
 
@@ -358,10 +347,6 @@ pub fn Suspicion.confirm_tips(
     if tip.victims.all(victim => victim.node != tip.to or named.victims.has(victim)) { continue }
     tasks = Set.of(tip.tasks_in(@seen).filter(task => steady.breakable.has(task)))
     for found in take @confirm_among(tasks, proof_only(steady), proof_only(rechecked)) {
-      invariant every finding in findings {
-        finding is :deadlock(each) and @confirms(each, rechecked)
-      }
-
       if named.add(found) { findings.push(:deadlock(found)) }
     }
   }

@@ -86,20 +86,6 @@ proof fn the_rest_are_breakable(
   }
 }
 
-proof fn more_findings_miss_none(
-  first: Suspicion,
-  fewer: [Finding],
-  more: [Finding],
-  rechecked: Map<Task, Wait>,
-) {
-  require first.misses_no_deadlock(fewer, rechecked)
-  require every finding in fewer {
-    any other in more { identical(finding, other) }
-  }
-
-  claim first.misses_no_deadlock(more, rechecked)
-}
-
 // Any tasks that stayed stuck have a knot, which is reported or shares a task with one that is.
 pub proof fn what_stayed_stuck_is_reported(
   first: Suspicion,
@@ -137,18 +123,4 @@ proof fn steady_knots_are_breakable(
       first.is_breakable_knot(knot, rechecked)
     }
   }
-}
-
-proof fn knots_of_the_protected(
-  seen: Snapshot,
-  tasks: Set<Task>,
-  protected: Set<Task>,
-  found: [Set<Task>],
-) {
-  require knots.are_knots_among(seen, protected, found)
-  require every task: Task {
-    protected.has(task) == (tasks.has(task) and seen.is_protected(task))
-  }
-
-  claim are_protected_knots_among(seen, tasks, found)
 }

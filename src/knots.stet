@@ -125,11 +125,6 @@ fn sort_out(
   }
 
   stuck = seen.stuck_among(component)
-  prove every group: Set<Task> {
-    if is_knot(seen, group) and is_part_of(group, component) {
-      is_part_of(group, stuck) and not stuck.is_empty()
-    }
-  }
 
   if stuck.has_all(component) {
     knot = in_order(stuck)

@@ -160,8 +160,6 @@ pub proof fn every_stuck_set_has_a_knot(seen: Snapshot, stuck: Set<Task>) {
     is_stuck_by_itself(seen, smaller, stuck)
     every_stuck_set_has_a_knot(seen, smaller)
   }
-
-  prove has_a_knot(seen, stuck) or is_knot(seen, stuck)
 }
 
 spec fn has_grown_within(parts: [Set<Task>], before: [Set<Task>], tasks: Set<Task>) -> Bool {

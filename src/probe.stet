@@ -362,15 +362,7 @@ fn Recheck.finish(
   news = ledger.describe(suspects)
   spec reading = rounds.own_reading(suspects, news)
   @add(news, proof_only(reading))
-  prove identical(@second[@second.size - 1], reading)
   prove @record(probed, rounds).has_checks(@suspicion, @waits)
-  prove every task in @suspicion.suspects {
-    if task.node == rounds.node and @suspicion.is_same_in(@waits, task) {
-      ledger.is_blocked(task) and ledger.wait_of(task)?.id == @suspicion.seen.waits[task].id
-    }
-  } by {
-    prove identical(@waits.get(task), ledger.wait_of(task))
-  }
 
   found = if probed.is_empty() {
     @suspicion.confirm_tips(tips, @waits)
@@ -378,12 +370,7 @@ fn Recheck.finish(
     @suspicion.conclude(probed, @waits, rounds.silent, tips)
   }
 
-  prove every finding in found {
-    if finding is :deadlock(each) { @suspicion.confirms(each, @waits) }
-  }
-
   proof own_waits_are_up_to_date(@suspicion, @waits, found, rounds.node, ledger)
-  prove @record(probed, rounds).is_concluded_by(found, @suspicion, @waits)
   found
 }
 

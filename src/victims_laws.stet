@@ -18,9 +18,9 @@ pub proof fn the_victims_are_enough(
   require not group.is_empty(), is_part_of(group, stuck), seen.is_stuck_set(group)
   claim any task in group { victims.has(task) }
 
+  // If all the others were spared, the last of them to take a turn would have stuck.
   last = last_in_turn(seen, group.keys())
   prove not seen.is_protected(last)
-  prove every other in group { other == last or goes_before(seen, other, last) }
   prove (any task in group { victims.has(task) }) or sticks_in_its_turn(seen, last, stuck, victims)
 }
 
@@ -51,8 +51,6 @@ pub proof fn each_victim_is_needed(
       stuck.has(task) and (task == left_out or not victims.has(task))
     }
   }
-
-  prove stuck.has(left_out) and sticks_in_its_turn(seen, left_out, stuck, victims)
 }
 
 // Whether two nodes read the same waits for these tasks. One may have seen a grant counted that the

@@ -78,9 +78,6 @@ proof fn only_waiters_lose_a_grant(
     if has_no_grant_to_spare(seen, other, after) and not seen.depends_on(other, task) {
       has_no_grant_to_spare(seen, other, before)
     }
-  } by {
-    prove seen.possible_grants(seen.waits[other], before)
-      == seen.possible_grants(seen.waits[other], after)
   }
 }
 
@@ -94,11 +91,6 @@ proof fn one_task_is_one_grant(
   require every each in group { each == task or spared.has(each) }
   claim seen.possible_grants(wait, group)
     >= seen.possible_grants(wait, spared) - Int(wait.awaited.has(task))
-
-  others = inside(group, spared)
-  prove seen.possible_grants(wait, others) >= seen.possible_grants(wait, spared)
-  prove seen.possible_grants(wait, others)
-    <= seen.possible_grants(wait, group) + Int(wait.awaited.has(task))
 }
 
 proof fn only_those_at_risk_can_stick(seen: Snapshot, spared: Spared, task: Task) {
@@ -110,7 +102,6 @@ proof fn only_those_at_risk_can_stick(seen: Snapshot, spared: Spared, task: Task
         and (seen.is_held_up_by(task, spared.tasks) or seen.waits[task].awaited.has(task))
     }
   } by {
-    prove not is_part_of(group, spared.tasks)
     one_task_is_one_grant(seen, seen.waits[task], group, task, spared.tasks)
     prove every other in group { has_no_grant_to_spare(seen, other, spared.tasks) } by {
       one_task_is_one_grant(seen, seen.waits[other], group, task, spared.tasks)
@@ -280,30 +271,11 @@ proof fn a_turn_keeps_the_rule(
   claim are_free(seen, spared_after)
   claim have_had_turns(seen, stuck, turns, at + 1, spared_after, victims_after)
 
-  task = turns[at]
   a_turn_tries_the_spared(seen, stuck, turns, at, spared, victims)
-  prove every group: Set<Task> {
-    if seen.is_stuck_set(group) and is_part_of(group, spared_after) {
-      group.is_empty() or is_stuck_with(seen, group, task, spared)
-    }
-  }
-
-  prove not turns[..at].has(task)
-  prove every other: Task {
-    turns[..at + 1].has(other) == (other == task or turns[..at].has(other))
-  }
-
-  prove every other: Task {
-    victims_after.has(other)
-      == (victims.has(other) or (other == task and is_chosen(seen, task, stuck, victims)))
-  }
 
   prove every done in turns[..at + 1] {
     sticks_in_its_turn(seen, done, stuck, victims)
       == sticks_in_its_turn(seen, done, stuck, victims_after)
-  } by {
-    prove not goes_before(seen, task, done)
-    only_earlier_victims_matter(seen, done, stuck, victims, victims_after)
   }
 }
 
@@ -325,11 +297,7 @@ proof fn a_turn_tries_the_spared(
   task = turns[at]
   if seen.is_protected(task) {
     prove every other in spared { stuck.has(other) and seen.is_protected(other) }
-    prove every group: Set<Task> {
-      if is_stuck_with(seen, group, task, spared) { is_part_of(group, stuck) }
-    }
   } else {
-    prove every index, other in turns { (index < at) == goes_before(seen, other, task) }
     prove every other: Task {
       turns[..at].has(other) == (stuck.has(other) and goes_before(seen, other, task))
     }
@@ -353,12 +321,6 @@ proof fn all_turns_give_the_victims(
   claim are_victims_of(seen, stuck, in_order)
 
   prove every task: Task { in_order.has(task) == victims.has(task) }
-  prove every task: Task {
-    sticks_in_its_turn(seen, task, stuck, victims)
-      == sticks_in_its_turn(seen, task, stuck, in_order)
-  } by {
-    only_earlier_victims_matter(seen, task, stuck, victims, in_order)
-  }
 }
 
 // Two nodes agree on a task because they agree on all whose turns came before it.
@@ -378,7 +340,6 @@ proof fn agree_on(
   prove every earlier in stuck {
     if goes_before(one, earlier, task) { victims.has(earlier) == others_victims.has(earlier) }
   } by {
-    fewer_turns_come_earlier(one, stuck, earlier, task)
     agree_on(one, other, stuck, victims, others_victims, earlier)
   }
 
@@ -390,17 +351,6 @@ spec fn turns_before(seen: Snapshot, stuck: Set<Task>, task: Task) -> Int {
   stuck.keys().count(other => goes_before(seen, other, task))
 }
 
-proof fn fewer_turns_come_earlier(seen: Snapshot, stuck: Set<Task>, earlier: Task, later: Task) {
-  require stuck.has(earlier), goes_before(seen, earlier, later)
-  claim turns_before(seen, stuck, earlier) < turns_before(seen, stuck, later)
-
-  prove every task: Task {
-    if goes_before(seen, task, earlier) { goes_before(seen, task, later) }
-  }
-
-  prove stuck.keys().has(earlier) and not goes_before(seen, earlier, earlier)
-}
-
 proof fn stick_alike(
   one: Snapshot,
   other: Snapshot,
@@ -410,10 +360,6 @@ proof fn stick_alike(
 ) {
   require show_the_same(one, other, stuck), stuck.has(task)
   claim is_chosen(one, task, stuck, victims) == is_chosen(other, task, stuck, victims)
-
-  prove every each in stuck {
-    goes_before(one, each, task) == goes_before(other, each, task)
-  }
 
   prove every group: Set<Task> {
     if is_part_of(group, stuck) { one.is_stuck_set(group) == other.is_stuck_set(group) }

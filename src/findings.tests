@@ -1,5 +1,7 @@
+import random
+
 import ./knots { deadlock_of }
-import ./samples { Number, Sketch, grant, sketched, snapshot_of, task, tasks, wait, wait_id }
+import ./samples { grant, left_waiting, snapshot_of, tangle, task, tasks, wait, wait_id }
 
 // Tasks 1 and 2 are a knot, 3 is behind them, 4 is a knot by itself, and 5 awaits a running task.
 fn suspicion() -> Suspicion {
@@ -113,4 +115,37 @@ test "a change voids an unbreakable deadlock, and what's left has victims of its
     and voided == tasks([1, 2])
     and found.stuck == tasks([1, 3])
     and found.victims == [wait_id(3)]
+}
+
+// The rules, step by step, for waits that are all confirmed.
+fn verdicts_on(seen: Snapshot) -> List<Finding> {
+  var findings = List<Finding>(), left = left_waiting(seen)
+  for knot in knots_among(seen, left.filter(waiter => seen.waits[waiter].stake is :protected)) {
+    findings.push(:unbreakable(knot))
+    left.remove_all(knot)
+  }
+
+  for knot in knots_among(seen, left) {
+    findings.push(:deadlock(deadlock_of(seen, knot)))
+    left.remove_all(knot)
+  }
+
+  if not left.is_empty() { findings.push(:stuck_behind(left)) }
+  findings
+}
+
+fn is_a_deadlock(finding: Finding) -> Bool { finding is :deadlock(_) | :unbreakable(_) }
+
+test "the unchanged waits have the deadlocks that they'd have if no others were waiting" (
+  seed: Int,
+) {
+  var rng = random.new(seed)
+  for size in 1..=20 {
+    seen = tangle(edit rng, size)
+    expect Suspicion(seen).conclude([], seen.waits, Set()) == verdicts_on(seen)
+
+    waits = seen.waits.filter((_, _) => rng.below(6) > 0)
+    expect Suspicion(seen).conclude([], waits, Set()).filter(is_a_deadlock)
+      == verdicts_on(Snapshot { ..seen, waits }).filter(is_a_deadlock)
+  }
 }

@@ -321,6 +321,17 @@ fn Suspicion.still_stuck(self, rechecked: Map<Task, Wait>) -> Set<Task> {
   @seen.stuck_among(unchanged)
 }
 
+pub spec fn Suspicion.confirms_a_tip(
+  self,
+  finding: Finding,
+  heard: [Tip],
+  rechecked: Map<Task, Wait>,
+) -> Bool {
+  finding is :deadlock(found) and @confirms(found, rechecked) and any tip in heard {
+    every task in found.stuck { tip.names(task) }
+  }
+}
+
 // Returns the deadlocks among each tip's tasks, apart from any that are `reported` already. Each
 // tip is judged by itself, since its sender may not see the rest of a deadlock, and so may never
 // agree to the victims of the whole.
@@ -330,7 +341,7 @@ pub fn Suspicion.confirm_tips(
   rechecked: Map<Task, Wait>,
   reported: [Finding] = [],
 ) -> List<Finding> {
-  claim every finding in result { finding is :deadlock(found) and @confirms(found, rechecked) }
+  claim every finding in result { @confirms_a_tip(finding, heard, rechecked) }
 
   if heard.is_empty() { return [] }
   steady = @steady_part(rechecked)
@@ -340,13 +351,15 @@ pub fn Suspicion.confirm_tips(
   }
 
   for tip in heard {
-    invariant every finding in findings {
-      finding is :deadlock(each) and @confirms(each, rechecked)
-    }
+    invariant every finding in findings { @confirms_a_tip(finding, heard, rechecked) }
 
     if tip.victims.all(victim => victim.node != tip.to or named.victims.has(victim)) { continue }
     tasks = Set.of(tip.tasks_in(@seen).filter(task => steady.breakable.has(task)))
+    prove every task in tasks { tip.names(task) }
     for found in take @confirm_among(tasks, proof_only(steady), proof_only(rechecked)) {
+      invariant every finding in findings { @confirms_a_tip(finding, heard, rechecked) }
+
+      prove @confirms_a_tip(:deadlock(found), heard, rechecked)
       if named.add(found) { findings.push(:deadlock(found)) }
     }
   }

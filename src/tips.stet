@@ -17,8 +17,15 @@ pub data Tip {
   pinned: List<WaitId>? = none,
 }
 
+pub spec fn Tip.names(self, task: Task) -> Bool {
+  opaque
+  @stuck.has(task) or (@pinned is some(pinned) and any wait in pinned { wait.task == task })
+}
+
 // The tasks that it's still about, now that they have these waits.
 pub fn Tip.tasks_in(self, seen: Snapshot) -> List<Task> {
+  claim every task in result { @names(task) }
+
   pinned = @pinned else return @stuck
   pinned.filter(wait => seen.waits.get(wait.task)?.id == wait).map(wait => wait.task)
 }

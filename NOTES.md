@@ -1,7 +1,9 @@
 # Notes
 
 ## Open questions
-None.
+- Should a task be spared if it's in a cycle with one task of an unbreakable deadlock, when some
+  node can confirm that cycle but not the unbreakable deadlock? Today it's aborted, since that node
+  can't tell the cycle from an ordinary deadlock. A protected wait never is.
 
 ## Rules that must always hold
 1. A task is reported stuck only if too few of those it awaits can ever proceed. A grant that's
@@ -12,7 +14,8 @@ None.
 4. A victim is part of the deadlock, and never a task that's only queued behind it.
 5. A deadlock that lasts is found once messages get through, and never gets an all clear. Unless it
    shares a task with an unbreakable one, it gets an abort in the end, whatever tasks join and leave
-   it, and even where nodes see different parts of it.
+   it, and even where nodes see different parts of it, so long as its own nodes can reach each
+   other.
 6. Messages that are lost, late, repeated or out of order never cause a false report.
 7. A node that leaves, is forgotten and comes back never causes a false report, whichever nodes have
    restored it so far.
@@ -29,14 +32,16 @@ None.
 - Any task that isn't waiting counts as able to proceed, even if it has finished without granting.
 - A "stuck set" leaves out tasks that are only queued behind the deadlock. Each separate deadlock is
   a finding of its own, which only a change to its own waits voids.
+- A probe lists its unbreakable deadlocks and then the others, each by their lowest tasks. Those
+  that only a tip led to come after them.
 - A changed wait doesn't void a smaller deadlock that doesn't need it. Unchanged waits that are
   stuck on each other without it are a new finding.
 - Only a confirmed deadlock is unbreakable. If one of its waits changed or wasn't read, the rest
   count as ordinary protected waits, so a task that's in a cycle with one of them can be a victim.
 - A forgotten node counts as silent, without being asked, so a probe that leads to one gives no all
   clear.
-- A node runs one probe at a time, for all its long waits. A silent node therefore delays all of that
-  node's findings, by `give_up_after` in each probe.
+- A node runs one probe at a time, for all its long waits. A silent node therefore delays all of
+  that node's findings, by `give_up_after` in each probe.
 - Word of a deadlock (a tip) is checked by the next probe of each node that has a victim. If none is
   due, a tick starts one for tips alone, which reports just the deadlocks among each tip's tasks,
   wherever their victims are, and nothing as unbreakable.

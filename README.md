@@ -15,7 +15,7 @@ fn main() {
   var nodes = List.filled_by(2, node => Detector(node, incarnation: Random.below(1 << 50)))
   ann = Task { number: 1, node: 0 }
   bob = Task { number: 2, node: 1 }
-  _ = nodes[0].begin_wait(ann, :all, [bob], now)
+  _ = nodes[0].begin_wait(ann, :all, [bob], now, :cost(60))
   _ = nodes[1].begin_wait(bob, :any, [ann], now)
 
   later = now + 1s
@@ -41,7 +41,7 @@ fn main() {
 | Call | When to make it |
 |-|-|
 | `Detector(node, incarnation, timing)` | As a node starts. The incarnation has to differ each time, and `timing` may be left out. |
-| `begin_wait(task, need, awaited, now)` | A task here blocks. The need is `:all`, `:any` or `:at_least(n)`. Send the `WaitId` that it returns with your request, as bytes or JSON. |
+| `begin_wait(task, need, awaited, now, stake)` | A task here blocks. The need is `:all`, `:any` or `:at_least(n)`. The stake is `:cost(n)` for what an abort would cost, or `:protected`, and `:cost(0)` if it's left out. Send the `WaitId` that it returns with your request, as bytes or JSON. |
 | `grant(giver, wait)` | A task here gives a wait, on any node, what it wanted. |
 | `end_wait(wait)` | A task here stops waiting, for any reason. It returns false for a wait that's another node's or has ended. |
 | `tick(now)` | Regularly, such as every 100 ms. |
@@ -53,21 +53,30 @@ Both `tick` and `receive` return `messages` to carry and `findings` to act on.
 
 | Finding | Meaning |
 |-|-|
-| `:deadlock(found)` | The tasks in `found.stuck` are confirmed to be stuck on each other. `found.victim` is the wait to abort. |
+| `:deadlock(found)` | The tasks in `found.stuck` are confirmed to be stuck on each other. `found.victims` are all the waits to abort, by task number and then node. |
+| `:unbreakable(tasks)` | These are confirmed to be stuck on each other, and are all protected. Tell an operator. Every probe of long waits that reaches them says so again. |
 | `:stuck_behind(tasks)` | These are confirmed to be stuck too, and await those deadlocks. |
 | `:all_clear(waits)` | These long waits could still be satisfied. |
 | `:voided(tasks)` | These looked stuck, but a wait changed or couldn't be rechecked. Any that are stuck on each other even without that wait get a `:deadlock` too. |
 | `:unanswered(nodes)` | These nodes were silent or are forgotten, so there's no all clear. |
 
-The victim is the task with the highest number, and then the highest node, so number tasks by their
-start to abort the youngest. If those aborts wouldn't be enough, the probe also reports the oldest
-deadlock that they'd leave, and later probes report the rest. So a task can be in more than one
-finding.
+A deadlock is a largest group of tasks that all wait for each other, and would be stuck even if
+every task outside it could proceed. A probe of long waits reports all that it reaches. Unbreakable
+ones are found first, and their tasks then count as able to proceed.
 
-No abort has to be sent. A node that confirms a deadlock sends a tip to the victim's node, which
-confirms it afresh and reports it too, even if the victim's wait never gets long. Tips add at most
-one probe on a node in each `probe_after`, and give no all clear. If no wait anywhere is long,
-nothing starts a probe after the last tips. Waits too brief for two checks are never confirmed.
+To choose the victims, protected waits are spared, and the rest take turns, costliest first. Ties go
+to the lower task number and then the lower node, so number tasks by their start to spare the
+oldest. Each is spared, unless some among it and those already spared would be stuck by themselves.
+So a ring loses its cheapest wait. Costs are compared and never added up, so **the victims' total
+isn't always the least possible**: a writer that costs 3 is spared at the price of 50 readers that
+cost 2 each.
+
+No abort has to be sent. A node that confirms a deadlock sends a tip to each victim's node, which
+confirms it afresh and reports it too, even if the victim's wait never gets long. If that node can
+only confirm a part, or finds other costs, it reports what it found and tips off those victims'
+nodes. So a task can be in more than one finding. Tips add at most one probe on a node in each
+`probe_after`, and give no all clear. They die down once no wait anywhere is long. Waits too brief
+for two checks are never confirmed.
 
 `Timing` sets how old a wait is when it's probed and the rest between probes (`probe_after`, 1 s),
 how often a message is repeated (`resend_after`, 500 ms), and how long a node has to answer each
@@ -97,7 +106,8 @@ These are proved of one node's detector, whatever calls and messages it gets:
   and only for the wait that it names. One for another node is kept until a message says that it was
   counted, or a later call forgets that node. `tick` sends a forgotten node nothing.
 - **Answers.** An answer has the wait of each blocked task that was asked about, only waits that are
-  in force, and every undelivered grant of the tasks that it describes. It reads back as it was sent.
+  in force, and every undelivered grant of the tasks that it describes. It reads back as it was
+  sent.
 - **Probes.** `tick` and `receive` report findings only when a probe ends, and draw them from just
   what it read, here and in answers to its open questions. Its first check has followed every wait
   to its end, to a silent node or to a wait that began during the probe, and its second was read in
@@ -107,39 +117,63 @@ These are proved of one node's detector, whatever calls and messages it gets:
 - **Stuck tasks.** In what the probe read, a task that's reported stuck has too few awaited tasks
   that have granted it or could proceed. Its wait, and those that it's stuck on, were the same in
   both checks. This node's own tasks in a deadlock are still blocked when it's reported.
-- **Victims.** In what the probe read, a deadlock's tasks all wait for each other, so the victim is
-  never just queued behind it. Any two findings of the same stuck set name the same task of that set.
+- **Victims.** In what the probe read, a deadlock's tasks all wait for each other, none is in a
+  confirmed unbreakable deadlock, and its victims are just those that taking turns gives. So no
+  protected wait is a victim, the victims leave none of its other tasks stuck on each other, and
+  leaving out any one would. Two nodes that read the same waits and grants for a stuck set choose
+  the same victims (src/victims_laws.stet). An unbreakable deadlock's tasks all wait for each other,
+  and are all protected.
 - **Tips.** A tip gives no finding by itself. A probe for tips alone starts at most once in each
   `probe_after`, follows no waits, and reports only deadlocks, confirmed as above.
-- **Nothing is left out** by a probe of long waits. If any tasks were stuck and the same in both
-  checks, a deadlock is reported, and every task that looked stuck is in some finding. A probed wait
-  gets an all clear just when its task didn't look stuck and no node was silent.
+- **Nothing is left out** by a probe of long waits. Every deadlock among the waits that were the
+  same in both checks is reported whole, unbreakable or not. Any tasks that stayed stuck by
+  themselves have one of theirs in a deadlock, and every task that looked stuck is in some finding.
+  A probed wait gets an all clear just when its task didn't look stuck and no node was silent.
 
 Two laws in src/readings_laws.stet carry that over to the cluster, each on a condition:
 
 - If the waits that were the same in both checks were in force at one moment, and the first check
   read the grants then on their way between them, no task that could then proceed is reported stuck.
 - If a probed task is in a stuck set whose waits began before the probe and whose nodes all answer,
-  and every reading shows that set as it is, the probe reports a deadlock, and gives that task no
-  all clear.
+  and every reading shows that set as it is, the probe reports a deadlock of either kind, and gives
+  that task no all clear.
 
 The proofs stop there. These are only tested:
 
-- That a real cluster meets those two conditions, and that each deadlock is broken in the end.
-- When probes and deadlines fall due, and that `tick` and `receive` send out the questions and grants
-  that are due.
-- That tips are sent, and that the victim's node then reports the deadlock.
+- That a real cluster meets those two conditions, and that each deadlock that shares no task with an
+  unbreakable one gets an abort in the end, if its own nodes can reach each other.
+- When probes and deadlines fall due, and that `tick` and `receive` send out the questions and
+  grants that are due.
+- That tips are sent, that each victim's node then reports the deadlock, and that tips die down.
 - That a node accepts every message that another sends it, and refuses one that speaks for a third
   node's grants.
-- That the oldest deadlock that the victims would leave is reported, and that its victim would have
-  been aborted anyway. The search for it is proved to find some deadlock whenever one is left.
+- That no deadlock is reported twice by one probe, and a part of one only on a tip.
 - Exactly which tasks are listed in `:stuck_behind` and `:voided`.
 - That calls and probes end, and how long they take. Lookups and counters are checked at run time.
 
 tests/cluster.tests judges the findings against a model that sees the whole cluster, of up to 120
 tasks. Messages are lost, repeated and reordered, nodes restart, leave and come back, grants come
-too late, and tasks keep retrying.
+too late, and tasks keep retrying. tests/disagreements.tests has nodes that choose differently.
 
-A probe's time and memory grow about in proportion to the waits and undelivered grants that it
-reaches, and it takes up to one round trip for each link in a chain. Eight nodes in one process, each
-probing the same ring of 100,000 tasks, took 2 s in all, and 43 s for a million (test/scale.stet).
+## Speed
+
+A probe takes up to one round trip for each link in a chain. Its memory grows in proportion to the
+waits and undelivered grants that it reaches, and for most shapes so does its time, roughly. With
+100,000 tasks, one probe takes about a second or less for a ring, a row, a queue, a barrier, a wait
+for any of a crowd or a line of deadlocks (test/one_node.stet and test/scale.stet). Eight nodes in
+one process, each probing the same ring, took 4 s in all, and 86 s for a million tasks.
+
+These shapes are slower. Their time can grow with the square of their size, or a little faster, and
+it's spent in the one call of `tick` or `receive` that ends the probe.
+
+| Shape | 1,000 tasks | 10,000 tasks |
+|-|-|-|
+| Many victims that would each be stuck with the same large group, such as a wait for half of a crowd, or a long chain that many tasks each close into a ring | 0.1 s | 9 to 15 s |
+| A tangle of long cycles, where each task awaits two or three at random | 0.02 s | 1 to 2 s |
+| Many deadlocks that only come apart one at a time, because waits for any join them in one cycle | 0.1 s | 18 s |
+
+Costs matter too. A ring of 100,000 tasks that each also await the seventh before them takes half a
+second without costs, and 4 s with random ones.
+
+A node keeps each different tip until its next probe, so with a very long `probe_after` it holds
+every version of a deadlock that keeps changing.

@@ -171,7 +171,8 @@ pub fn Detector.grant(edit self, giver: Task, wait: WaitId) fails ReportError {
 
 // Reports that a task has stopped waiting, whether it was satisfied, gave up or was aborted.
 // Returns false if the wait is another node's or has already ended, so a victim is aborted just
-// once by `if detector.end_wait(victim) { … }`, however many nodes find it.
+// once by `if detector.end_wait(victim) { … }`, however many nodes find it. Do that for each of a
+// deadlock's victims.
 pub fn Detector.end_wait(edit self, wait: WaitId) -> ignorable Bool {
   claim result == ((old @ledger).wait_of(wait.task)?.id == wait)
   claim if result { not @ledger.is_waiting(wait.task) } else { identical(self, old self) }

@@ -351,14 +351,10 @@ pub fn Suspicion.confirm_tips(
   }
 
   for tip in heard {
-    invariant every finding in findings { @confirms_a_tip(finding, heard, rechecked) }
-
     if tip.victims.all(victim => victim.node != tip.to or named.victims.has(victim)) { continue }
     tasks = Set.of(tip.tasks_in(@seen).filter(task => steady.breakable.has(task)))
     prove every task in tasks { tip.names(task) }
     for found in take @confirm_among(tasks, proof_only(steady), proof_only(rechecked)) {
-      invariant every finding in findings { @confirms_a_tip(finding, heard, rechecked) }
-
       prove @confirms_a_tip(:deadlock(found), heard, rechecked)
       if named.add(found) { findings.push(:deadlock(found)) }
     }

@@ -116,7 +116,7 @@ These are proved of one node's detector, whatever calls and messages it gets:
   again. Each probe's questions carry a new stamp.
 - **Stuck tasks.** In what the probe read, a task that's reported stuck has too few awaited tasks
   that have granted it or could proceed. Its wait, and those that it's stuck on, were the same in
-  both checks. This node's own tasks in a deadlock are still blocked when it's reported.
+  both checks. This node's own tasks in a `:deadlock` are still blocked when it's reported.
 - **Victims.** In what the probe read, a deadlock's tasks all wait for each other, none is in a
   confirmed unbreakable deadlock, and its victims are just those that taking turns gives. So no
   protected wait is a victim, the victims leave none of its other tasks stuck on each other, and

@@ -1,30 +1,34 @@
 # Notes
 
 ## Open questions
-- Should a task be spared if it's in a cycle with one task of an unbreakable deadlock, when some
-  node can confirm that cycle but not the unbreakable deadlock? Today it's aborted, since that node
-  can't tell the cycle from an ordinary deadlock. A protected wait never is.
+- Should a deadlock get an abort even if its costs never stop overtaking each other? Each node could
+  then choose another's task forever, so the newest costs and rule 5 clash. Rule 5 wins: once the
+  victims have changed twice, one node's reading of the stakes stands (a ruling), though it may be
+  out of date by the abort.
 
 ## Rules that must always hold
 1. A task is reported stuck only if too few of those it awaits can ever proceed. A grant that's
    still on its way counts as given.
 2. A wait that changed between the two checks voids the finding.
 3. Nodes that find the same stuck set choose the same victims. A task that waits anew makes a new
-   stuck set.
+   stuck set, and so does a new stake (a cost or the protected mark).
 4. A victim is part of the deadlock, and never a task that's only queued behind it.
 5. A deadlock that lasts is found once messages get through, and never gets an all clear. Unless it
    shares a task with an unbreakable one, it gets an abort in the end, whatever tasks join and leave
-   it, and even where nodes see different parts of it, so long as its own nodes can reach each
-   other.
+   it, however their costs change, and even where nodes see different parts of it, so long as its
+   own nodes can reach each other. A wait that keeps becoming protected may count as protected.
 6. Messages that are lost, late, repeated or out of order never cause a false report.
 7. A node that leaves, is forgotten and comes back never causes a false report, whichever nodes have
    restored it so far.
 8. Waits that begin during a probe can't keep it from ending. It has no limit on time or length.
 9. A victim is only reported on a deadlock that the reporting node has itself checked twice.
-10. A protected wait is never a victim.
+10. A protected wait is never a victim. Its own node goes by the mark that it has now, and any other
+    by the mark that it read last.
 11. Aborting a deadlock's victims leaves none of its other tasks stuck on each other, and leaving
     out any one victim would.
 12. Word of deadlocks dies down once no wait is long.
+13. Changing a wait's stake loses none of its grants, and doesn't make it younger.
+14. It touches no other wait, including the same task's next one.
 
 ## Other rules
 - A task's "grants" are those that it gives, since only the giver's node knows of one that's still
@@ -59,7 +63,16 @@
   again which nodes to forget.
 - A grant to a forgotten node is kept, unsent, until that node is restored, since it may be back
   already. Forgetting it again does nothing. Restoring and then forgetting it drops those grants.
-- A wait has changed if it ended, was replaced or got a grant, or if its task gave one.
+- A wait has changed if it ended, was replaced or got a grant, or if its task gave one. A new stake
+  can't free a task, so it isn't such a change, and a probe goes by the stakes of its second check.
+- A deadlock is voided all the same, with what's behind it, if its two checks' stakes give different
+  victims and no tip names any of its tasks. Word of it then goes to all its nodes, the finder too.
+- If pinned word gives other victims, and one of its waits has ever had a new stake, the node sends
+  all the deadlock's nodes a ruling. A victim's node follows it for one probe, and for just those
+  waits, but spares any that's protected by then. It ignores one that would leave no way to break
+  the deadlock.
+- Of such word on the same waits, a node keeps one: a ruling before any other, then the one that
+  protects the most waits, then the one with the highest victims.
 - A deadlock that grows is a new stuck set, and may get other victims.
 - A task may await itself, which can be a deadlock of one.
 - A wait that needs no grants is accepted, and never probed. One that needs more than the tasks it

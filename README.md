@@ -42,6 +42,7 @@ fn main() {
 |-|-|
 | `Detector(node, incarnation, timing)` | As a node starts. The incarnation has to differ each time, and `timing` may be left out. |
 | `begin_wait(task, need, awaited, now, stake)` | A task here blocks. The need is `:all`, `:any` or `:at_least(n)`. The stake is `:cost(n)` for what an abort would cost, or `:protected`, and `:cost(0)` if it's left out. Send the `WaitId` that it returns with your request, as bytes or JSON. |
+| `set_stake(wait, stake)` | A wait here gets a new `:cost(n)`, or becomes `:protected`, as often as you like. It keeps its id, its age and its grants, and no probe starts. It returns false for a wait that's another node's or has ended. |
 | `grant(giver, wait)` | A task here gives a wait, on any node, what it wanted. |
 | `end_wait(wait)` | A task here stops waiting, for any reason. It returns false for a wait that's another node's or has ended. |
 | `tick(now)` | Regularly, such as every 100 ms. |
@@ -62,7 +63,9 @@ Both `tick` and `receive` return `messages` to carry and `findings` to act on.
 
 A deadlock is a largest group of tasks that all wait for each other, and would be stuck even if
 every task outside it could proceed. A probe of long waits reports all that it reaches. Unbreakable
-ones are found first, and their tasks then count as able to proceed.
+ones are found first, and their tasks then count as able to proceed. But **a node that can confirm a
+task's cycle, and not the unbreakable deadlock beside it, may abort that task**, unless it's
+protected.
 
 To choose the victims, protected waits are spared, and the rest take turns, costliest first. Ties go
 to the lower task number and then the lower node, so number tasks by their start to spare the

@@ -117,6 +117,7 @@ pub fn Detector.begin_wait(
       and wait.id == result
       and wait.needed == wanted
       and wait.stake == stake
+      and not wait.was_restaked
       and @ledger.start_of(task) == now
       and every giver: Task { wait.awaited.has(giver) == awaited.has(giver) }
   }
@@ -138,6 +139,27 @@ pub fn Detector.begin_wait(
   id = WaitId { task, stamp: @next_stamp() }
   @ledger.begin(Wait { id, awaited: givers, needed, stake }, now)
   id
+}
+
+// Gives one of this node's waits a new cost, or protects it. Returns false if the wait is another
+// node's or has ended.
+pub fn Detector.set_stake(edit self, wait: WaitId, stake: Stake) -> ignorable Bool {
+  spec before = (old @ledger).wait_of(wait.task)
+
+  claim result == (before?.id == wait)
+  claim if result { @ledger.wait_of(wait.task)?.stake == stake }
+  claim if not result or before?.stake == stake { identical(self, old self) }
+
+  // The wait loses no grant and gets no younger, and nothing else is touched.
+  claim if before is some(was) {
+    @ledger.wait_of(wait.task) is some(after) and after.is_same_but_for_stake(was)
+  }
+
+  claim @ledger.start_of(wait.task) == (old @ledger).start_of(wait.task)
+  claim @ledger.differs_only_in(old @ledger, wait.task)
+  claim identical(self, Detector { ..old self, ledger: @ledger })
+
+  @ledger.set_stake(wait, stake)
 }
 
 // Reports that one of this node's tasks has given a wait, on any node, what it wanted from that

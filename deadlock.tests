@@ -326,7 +326,7 @@ fn Cluster.stake_of(self, task: Task) -> Stake {
   @nodes[task.node].ledger.describe([task]).waits[task].stake
 }
 
-test "a stake lasts as long as its wait" {
+test "a stake outlasts a grant, but not its wait" {
   var cluster = Cluster()
   stake = each(Stake.cost(Int.min_value()), Stake.protected)
   wait = cluster.nodes[0].begin_wait(ann, :all, [bob, cat], cluster.now, stake)

@@ -4,7 +4,7 @@
 // the two knows of it, and a probe can't mistake a slow grant for one that was never given.
 
 import ./snapshot { Snapshot }
-import ./waits { Grant, NodeId, Task, Wait, WaitId }
+import ./waits { Grant, NodeId, Stake, Task, Wait, WaitId }
 
 // A node doesn't remember what it has told a probe, so without a limit it could volunteer the same
 // long chain or backlog in every round. A link is an awaited task or an undelivered grant. The
@@ -99,6 +99,18 @@ pub fn Ledger.end(edit self, wait: WaitId) -> Bool {
 
   if not @is_current(wait) { return false }
   @entries.swap_remove(wait.task)
+  true
+}
+
+// Returns false, and changes nothing, if the wait isn't its task's current one.
+pub fn Ledger.set_stake(edit self, id: WaitId, stake: Stake) -> Bool {
+  if not @is_current(id) { return false }
+  edit wait = @entries[id.task].wait
+  if wait.stake != stake {
+    wait.stake = stake
+    wait.was_restaked = true
+  }
+
   true
 }
 

@@ -60,6 +60,14 @@ pub data Wait {
   // A task that gives a grant while it waits isn't standing still, so that changes its wait too.
   grants_given: Size = 0,
   stake: Stake = :cost(0),
+  was_restaked: Bool = false,
+}
+
+pub fn Wait.is_same_but_for_stake(self, other: Wait) -> Bool {
+  @id == other.id
+    and @awaited == other.awaited
+    and @needed == other.needed
+    and @grants_given == other.grants_given
 }
 
 // Whether this is what's left of `before`, once each awaited task among these givers has counted
@@ -67,6 +75,7 @@ pub data Wait {
 pub spec fn Wait.has_counted(self, before: Wait, grants: [Grant]) -> Bool {
   @id == before.id
     and @stake == before.stake
+    and @was_restaked == before.was_restaked
     and @needed == max(before.needed - (before.awaited.size - @awaited.size), 0)
     and every giver: Task {
       @awaited.has(giver)

@@ -1,23 +1,6 @@
-import deadlock { Finding, Need, NodeId, Stake, Task }
+import deadlock { Need, Stake, Task }
 
-import ./timed { TimedCluster, task, tasks_of }
-
-fn numbers(tasks: [Task]) -> List<Int> { tasks.map(each => each.number) }
-
-fn TimedCluster.aborted_numbers(self) -> List<Int> { numbers(tasks_of(@aborted)).sorted() }
-
-fn TimedCluster.log_of(self, node: NodeId) -> List<Text> { @findings_on(node).map(summary) }
-
-fn summary(finding: Finding) -> Text {
-  match finding {
-    :deadlock(found) => "{numbers(found.stuck.keys())} loses {numbers(tasks_of(found.victims))}"
-    :unbreakable(tasks) => "{numbers(tasks.keys())} unbreakable"
-    :stuck_behind(tasks) => "{numbers(tasks.keys())} behind"
-    :voided(tasks) => "{numbers(tasks.keys())} voided"
-    :all_clear(waits) => "{numbers(tasks_of(waits))} clear"
-    :unanswered(nodes) => "{nodes.keys()} silent"
-  }
-}
+import ./timed { TimedCluster, numbers, task }
 
 test "both nodes name the cheaper of a pair, or else the higher" {
   (first, second, victim) = each(

@@ -57,6 +57,10 @@ pub fn TimedCluster.block(
   @nodes[waiter.node].begin_wait(waiter, need, awaited, @start + @elapsed, stake)
 }
 
+pub fn TimedCluster.set_stake(edit self, wait: WaitId, stake: Stake) -> ignorable Bool {
+  @nodes[wait.task.node].set_stake(wait, stake)
+}
+
 // Does all that's due before that time.
 pub fn TimedCluster.run_until(edit self, end: Duration) {
   while @elapsed < end { @step() }
@@ -118,4 +122,21 @@ pub fn TimedCluster.reported_stuck(self) -> Set<Task> {
     :unbreakable(tasks) | :stuck_behind(tasks) => tasks.keys()
     :all_clear(_) | :voided(_) | :unanswered(_) => []
   }))
+}
+
+pub fn numbers(tasks: [Task]) -> List<Int> { tasks.map(each => each.number) }
+
+pub fn TimedCluster.aborted_numbers(self) -> List<Int> { numbers(tasks_of(@aborted)).sorted() }
+
+pub fn TimedCluster.log_of(self, node: NodeId) -> List<Text> { @findings_on(node).map(summary) }
+
+fn summary(finding: Finding) -> Text {
+  match finding {
+    :deadlock(found) => "{numbers(found.stuck.keys())} loses {numbers(tasks_of(found.victims))}"
+    :unbreakable(tasks) => "{numbers(tasks.keys())} unbreakable"
+    :stuck_behind(tasks) => "{numbers(tasks.keys())} behind"
+    :voided(tasks) => "{numbers(tasks.keys())} voided"
+    :all_clear(waits) => "{numbers(tasks_of(waits))} clear"
+    :unanswered(nodes) => "{nodes.keys()} silent"
+  }
 }

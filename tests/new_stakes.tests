@@ -1,0 +1,108 @@
+// Waits whose cost or mark changes while they run.
+
+import deadlock { Stake, WaitId }
+
+import ./timed { TimedCluster, task }
+
+// Task 1 on node 0 and task 2 on node 1 await each other.
+fn TimedCluster.block_pair(edit self, first: Stake, second: Stake) -> (WaitId, WaitId) {
+  (@block(task(1, 0), [task(2, 1)], first), @block(task(2, 1), [task(1, 0)], second))
+}
+
+test "both nodes go by a cost that has risen" {
+  var cluster = TimedCluster()
+  (first, second) = cluster.block_pair(:cost(3), :cost(8))
+  cluster.run_until(500ms)
+  expect cluster.set_stake(first, :cost(20))
+  cluster.run_until(each(1500ms, 10s))
+  expect cluster.findings_on(each(0, 1)) is [:deadlock(found), ..] and found.victims == [second]
+  expect cluster.aborted == [second]
+}
+
+test "a wait with a new cost is probed as soon as it would have been" {
+  var cluster = TimedCluster()
+  first = cluster.block(task(1, 0), [task(2, 0)])
+  second = cluster.block(task(2, 0), [task(1, 0)])
+  cluster.run_until(950ms)
+  cluster.set_stake(first, :cost(-1))
+  cluster.set_stake(second, :cost(4))
+  cluster.run_until(1s)
+  expect cluster.reports.is_empty()
+  cluster.step()
+  expect cluster.log_of(0) == ["[1, 2] loses [1]"] and cluster.aborted == [first]
+}
+
+test "a wait that has become protected is spared" {
+  var cluster = TimedCluster()
+  (first, second) = cluster.block_pair(:cost(9), :cost(1))
+  cluster.run_until(500ms)
+  cluster.set_stake(second, :protected)
+  cluster.run_until(each(1500ms, 10s))
+  expect cluster.aborted == [first]
+}
+
+test "an operator breaks an unbreakable deadlock by giving a wait a cost" {
+  var cluster = TimedCluster()
+  (first, _) = cluster.block_pair(:protected, :protected)
+  cluster.run_until(3500ms)
+  for node in 0..2 { expect cluster.log_of(node).has("[1, 2] unbreakable") }
+  expect cluster.aborted.is_empty()
+
+  cluster.set_stake(first, :cost(7))
+  cluster.run_until(each(5500ms, 10s))
+  expect cluster.aborted == [first]
+}
+
+test "a new cost loses no grant, whether it's still to come, on its way or counted" {
+  var cluster = TimedCluster()
+  wait = cluster.block(task(1, 0), [task(2, 1), task(3, 2)])
+  changed_at = each(50ms, 200ms, 700ms)
+  while cluster.elapsed < 10s {
+    if cluster.elapsed == changed_at { expect cluster.set_stake(wait, :cost(5)) }
+    if cluster.elapsed == 100ms {
+      cluster.nodes[1].grant(task(2, 1), wait)
+      cluster.block(task(2, 1), [task(1, 0)])
+    }
+
+    cluster.step()
+  }
+
+  for node in 0..2 {
+    expect Set.of(cluster.log_of(node)).keys() == ["[{node + 1}] clear"]
+  }
+
+  expect cluster.log_of(2).is_empty()
+}
+
+test "a wait that has ended, or is another node's, can't be given a stake" {
+  var cluster = TimedCluster()
+  (earlier, _) = cluster.block_pair(:cost(9), :cost(5))
+  cluster.run_until(100ms)
+  expect cluster.set_stake(earlier, :protected)
+  cluster.run_until(200ms)
+  cluster.nodes[0].end_wait(earlier)
+  later = cluster.block(task(1, 0), [task(2, 1)])
+  cluster.run_until(300ms)
+  expect not cluster.nodes[0].set_stake(earlier, :protected)
+  expect not cluster.nodes[1].set_stake(later, :protected)
+  cluster.run_until(each(1500ms, 10s))
+  expect cluster.aborted == [later]
+}
+
+test "only the last of a writer's stakes counts" {
+  var cluster = TimedCluster(4)
+  readers = List.filled_by(50, at => task(at + 2, (at + 2) % 4))
+  writer = cluster.block(task(1, 0), readers, :cost(3))
+  for reader in readers { cluster.block(reader, [writer.task], :cost(2)) }
+  for stake in [Stake.protected, Stake.cost(1), Stake.cost(1)] {
+    cluster.run_until(cluster.elapsed + 200ms)
+    expect cluster.set_stake(writer, stake)
+  }
+
+  cluster.run_until(10s)
+  for node in 0..4 {
+    expect cluster.deadlocks_on(node).all(found => found.victims == [writer])
+  }
+
+  expect cluster.aborted == [writer]
+}

@@ -38,6 +38,24 @@ pub fn Suspicion.new(take seen: Snapshot) -> Suspicion {
   Suspicion { seen, suspects }
 }
 
+// Returns it with the stakes that the second check saw, or none if it has those already. A new
+// stake frees no task, and if it voided a finding, a cost that kept growing would hide a deadlock
+// forever.
+pub fn Suspicion.with_latest_stakes(self, rechecked: Map<Task, Wait>) -> Suspicion? {
+  restaked = rechecked.filter((task, later) => @has_older_stake(task, later))
+  if restaked.is_empty() { return none }
+  var seen = copy @seen
+  for task, later in restaked { seen.waits[task] = later }
+  Suspicion(seen)
+}
+
+fn Suspicion.has_older_stake(self, task: Task, later: Wait) -> Bool {
+  later.was_restaked
+    and @seen.waits.get(task) is some(earlier)
+    and later != earlier
+    and later.is_same_but_for_stake(earlier)
+}
+
 // Whether both checks saw a task in the same wait, with the same grants.
 pub spec fn Suspicion.is_same_in(self, rechecked: Map<Task, Wait>, task: Task) -> Bool {
   opaque

@@ -364,13 +364,15 @@ fn Recheck.finish(
   @add(news, proof_only(reading))
   prove @record(probed, rounds).has_checks(@suspicion, @waits)
 
+  restaked = @suspicion.with_latest_stakes(@waits)
+  latest = restaked else @suspicion
   found = if probed.is_empty() {
-    @suspicion.confirm_tips(tips, @waits)
+    latest.confirm_tips(tips, @waits)
   } else {
-    @suspicion.conclude(probed, @waits, rounds.silent, tips)
+    latest.conclude(probed, @waits, rounds.silent, tips)
   }
 
-  proof own_waits_are_up_to_date(@suspicion, @waits, found, rounds.node, ledger)
+  proof own_waits_are_up_to_date(latest, @waits, found, rounds.node, ledger)
   found
 }
 

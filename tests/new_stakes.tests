@@ -106,3 +106,35 @@ test "only the last of a writer's stakes counts" {
 
   expect cluster.aborted == [writer]
 }
+
+test "costs that never stop growing neither hide a deadlock nor split it" {
+  var cluster = TimedCluster()
+  row = [
+    cluster.block(task(1, 0), [task(2, 1)]),
+    cluster.block(task(2, 1), [task(1, 0), task(3, 2)]),
+    cluster.block(task(3, 2), [task(2, 1)]),
+    cluster.block(task(4, 1), [task(3, 2)]),
+  ]
+
+  first_growing = each(0, 2)
+  for at, wait in row { cluster.set_stake(wait, :cost(100 * at)) }
+  while cluster.elapsed < 1500ms {
+    for at in first_growing..4 {
+      cluster.set_stake(row[at], :cost(100 * at + cluster.elapsed.ms()))
+    }
+
+    cluster.step()
+  }
+
+  expect cluster.log_of(1) == ["[1, 2, 3] loses [2]", "[4] behind"]
+  expect cluster.aborted == [row[1]]
+}
+
+test "a wait is spared however late in a probe it becomes protected" {
+  var cluster = TimedCluster()
+  (first, second) = cluster.block_pair(:cost(1), :cost(9))
+  cluster.run_until(1s + 5ms * each(0..=4))
+  cluster.set_stake(first, :protected)
+  cluster.run_until(each(1500ms, 10s))
+  expect cluster.aborted == [second]
+}

@@ -8,6 +8,7 @@ pub module
 
 import bytes
 
+import ./src/disputes
 import ./src/findings
 import ./src/knots
 import ./src/ledger { Ledger }
@@ -57,7 +58,7 @@ pub type Detector {
   // What the latest probe has read, even once it has ended.
   record: ProofOnly<Record> = proof_only(Record.blank([])),
   probe_at: MonotonicTime = MonotonicTime.distant_past(),
-  // Other nodes' word of deadlocks that have victims here. The next probe takes it all.
+  // Word of deadlocks that have victims here, or are in dispute. The next probe takes it all.
   tips: Set<Tip> = Set(),
   check_tips_at: MonotonicTime = MonotonicTime.distant_past(),
   send_grants_at: MonotonicTime = MonotonicTime.distant_past(),
@@ -363,7 +364,7 @@ pub fn Detector.receive(edit self, payload: [u8], now: MonotonicTime) -> Output 
       Output {}
     }
     :tips(tips) => {
-      @tips.extend(tips)
+      disputes.hold(edit @tips, tips)
       Output {}
     }
   }
@@ -436,6 +437,7 @@ fn Detector.advance_probe(edit self, now: MonotonicTime) -> Output {
   // A stream of tips mustn't keep putting off the long waits' probe.
   if running.is_for_long_waits() { @probe_at = now + @timing.probe_after }
   tips = running.tips_for(found)
+  disputes.hold(edit @tips, tips.filter(tip => tip.to == @node and tip.dispute is not none))
   @running = none
   Output { messages: @tip_off(tips), findings: found }
 }

@@ -394,6 +394,11 @@ pub fn deadlocks_in(findings: [Finding]) -> List<Deadlock> {
   findings.filter_map(finding => if finding is :deadlock(found) { found } else { none })
 }
 
+// The deadlocks that would have victims, if all these waits were confirmed.
+pub fn breakable_deadlocks(seen: Snapshot) -> List<Deadlock> {
+  deadlocks_in(Suspicion(seen).deadlocks_that_lasted(seen.waits))
+}
+
 fn Suspicion.is_unchanged(self, tasks: Set<Task>, rechecked: Map<Task, Wait>) -> Bool {
   claim result == @stood_still(tasks, rechecked)
 

@@ -20,8 +20,8 @@ pub type Body =
   | granted(List<Grant>)
   // The sender has dealt with these grants, so their givers' node can forget them.
   | counted(List<Grant>)
-  // The sender has confirmed deadlocks that have victims on the receiver. If this is lost, the
-  // sender's next probe sends it again.
+  // The sender has confirmed deadlocks that have victims on the receiver, or whose victims are in
+  // dispute. If this is lost, the sender's next probe sends it again.
   | tips(List<Tip>)
 
 // Both checks ask the same question, which is what some tasks are waiting for.

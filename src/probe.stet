@@ -7,6 +7,7 @@
 
 part probe_proofs
 
+import ./disputes
 import ./findings { Finding, Suspicion, deadlocks_in }
 import ./ledger { Ledger }
 import ./messages { Answer, Message, Question, RoundId }
@@ -54,6 +55,8 @@ type Gathering {
 type Recheck {
   suspicion: Suspicion,
   waits: Map<Task, Wait> = Map(),
+  // Once it has finished, the word to send of deadlocks whose victims are in dispute.
+  disputed: List<Tip> = [],
   first: ProofOnly<List<Reading>>,
   second: ProofOnly<List<Reading>> = proof_only([]),
 }
@@ -209,6 +212,7 @@ pub fn Probe.advance(
 pub fn Probe.tips_for(self, found: [Finding]) -> List<Tip> {
   :rechecking(recheck) = @phase else panic("the gathering has ended")
   tips_from(deadlocks_in(found), recheck.suspicion.seen, @tips, @is_for_long_waits())
+    + recheck.disputed
 }
 
 // Returns the questions that it's time to send, or to send again.
@@ -366,13 +370,14 @@ fn Recheck.finish(
 
   restaked = @suspicion.with_latest_stakes(@waits)
   latest = restaked else @suspicion
-  found = if probed.is_empty() {
+  var found = if probed.is_empty() {
     latest.confirm_tips(tips, @waits)
   } else {
     latest.conclude(probed, @waits, rounds.silent, tips)
   }
 
   proof own_waits_are_up_to_date(latest, @waits, found, rounds.node, ledger)
+  @disputed.append(disputes.settle_all(edit found, latest.seen, tips))
   found
 }
 

@@ -5,7 +5,7 @@
 
 import ./knots { Deadlock }
 import ./snapshot { Snapshot }
-import ./waits { NodeId, Task, WaitId }
+import ./waits { NodeId, Stake, Task, WaitId }
 
 // The lists are in order, so that the same word from several nodes is one tip.
 pub data Tip {
@@ -15,7 +15,12 @@ pub data Tip {
   // A pinned tip is only about these waits. Any other is about whatever waits its tasks have when
   // it's checked.
   pinned: List<WaitId>? = none,
+  dispute: Dispute? = none,
 }
+
+// Marks pinned word of a deadlock whose victims have been changing with its stakes. A ruling has
+// the stakes to choose them by.
+pub type Dispute = ruling(List<(Task, Stake)>)
 
 pub spec fn Tip.names(self, task: Task) -> Bool {
   opaque

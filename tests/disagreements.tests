@@ -1,7 +1,7 @@
 // Nodes that choose different victims, because they can't all reach each other, or because a task
 // has another cost whenever another node looks.
 
-import deadlock { Detector, NodeId, Output, Task, WaitId }
+import deadlock { Detector, NodeId, Output, Stake, Task, WaitId }
 import random { Rng }
 
 import ./timed { task }
@@ -9,8 +9,20 @@ import ./timed { task }
 const node_count = 4
 
 // A fickle task waits anew just before each node ticks, at its cost for that node, even if it has
-// been aborted. Any other waits once, at its first cost.
-data Role { task: Task, awaited: List<Task>, costs: List<Int>, is_fickle: Bool = false }
+// been aborted. Any other waits once, at its first cost. A restaking task gives that one wait its
+// stake for each node.
+data Role {
+  task: Task,
+  awaited: List<Task>,
+  costs: List<Int>,
+  is_fickle: Bool = false,
+  is_restaking: Bool = false,
+  protected_for: List<NodeId> = [],
+}
+
+fn Role.stake_for(self, node: NodeId) -> Stake {
+  if @protected_for.has(node) { :protected } else { :cost(@costs[node]) }
+}
 
 // Nodes tick in turn, and each tick's messages are all carried before the next.
 type Stage {
@@ -41,6 +53,10 @@ fn Stage.run(edit self, seconds: Size) {
     @now += 1s
     for node in 0..node_count {
       for role in @roles.filter(each => each.is_fickle) { @wait_anew(role, role.costs[node]) }
+      for role in @roles.filter(each => each.is_restaking) {
+        @nodes[role.task.node].set_stake(@waits[role.task], role.stake_for(node))
+      }
+
       @tick(node)
     }
   }
@@ -52,6 +68,7 @@ fn Stage.tick(edit self, ticked: NodeId) {
     for finding in output.findings {
       :deadlock(found) = finding else continue
       for victim in found.victims {
+        expect not @roles.any(role => role.task == victim.task and role.protected_for.has(node))
         if @nodes[node].end_wait(victim) { @aborted.add(victim.task) }
       }
     }
@@ -140,5 +157,63 @@ test "word dies down once no wait is long, however the costs keep changing" (see
     stage.messages_sent = 0
     stage.run(3)
     expect stage.messages_sent == 0
+  }
+}
+
+fn restaking(waiter: Task, awaited: [Task], costs: [Int], protected_for: [NodeId] = []) -> Role {
+  Role { task: waiter, awaited, costs, is_restaking: true, protected_for }
+}
+
+test "one of a pair is aborted, though each is the costlier whenever its own node looks" {
+  (first, second) = (task(1, 0), task(2, 1))
+  var stage = Stage([restaking(first, [second], [9, 1, 1, 1]), restaking(second, [first], [5; 4])])
+  stage.run(each(3, 20))
+  expect stage.aborted.size == 1
+}
+
+test "a task that's protected whenever its own node looks can't keep its deadlock going" {
+  (first, second) = (task(1, 0), task(2, 1))
+  var stage = Stage([
+    restaking(first, [second], [1; 4], protected_for: [0]),
+    Role { task: second, awaited: [first], costs: [5] },
+  ])
+
+  stage.run(each(4, 20))
+  expect stage.aborted == Set.of([second])
+}
+
+test "a pair that takes turns at being protected can't shield the pair beside it" {
+  row = List.filled_by(4, node => task(node + 1, node))
+  var stage = Stage([
+    Role { task: row[0], awaited: [row[1]], costs: [1] },
+    Role { task: row[1], awaited: [row[0], row[2]], costs: [5] },
+    restaking(row[2], [row[1], row[3]], [0; 4], protected_for: [0, 2]),
+    restaking(row[3], [row[2]], [0; 4], protected_for: [1, 3]),
+  ])
+
+  stage.run(each(6, 20))
+  expect stage.aborted == Set.of([row[0]])
+}
+
+test "a lasting deadlock gets an abort however its stakes change" (seed: Int) {
+  var rng = random.new(seed)
+  for _ in 0..10 {
+    var roles = random_roles(edit rng)
+    for edit role in roles {
+      role.is_restaking = true
+      if rng.below(4) == 0 { role.protected_for = [role.task.node, rng.below(node_count)] }
+    }
+
+    (one, other) = (rng.below(node_count + 2), rng.below(node_count + 2))
+    var stage = Stage(roles, [(one, other)])
+    stage.run(40)
+    lasting = roles.filter(
+      role => not role.is_fickle
+        and role.protected_for.is_empty()
+        and not stage.aborted.has(role.task)
+    )
+    for left_out in [one, other] {
+      expect not has_a_cycle(lasting.filter(role => role.task.node != left_out))
+    }
   }
 }

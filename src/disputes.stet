@@ -11,6 +11,38 @@ import ./snapshot { Snapshot }
 import ./tips { Dispute, Tip }
 import ./waits { Grant, Stake, Task, WaitId }
 
+// Voids each deadlock to which the first check's stakes give other victims, since another node may
+// be aborting those, and returns the word to send of them. A tip's tasks are never put off this
+// way.
+pub fn void_doubtful(
+  edit findings: List<Finding>,
+  first: Snapshot,
+  latest: Snapshot,
+  heard: [Tip],
+) -> List<Tip> {
+  tipped = Set.of(heard.flat_map(tip => tip.stuck))
+  var word = List<Tip>()
+  for edit finding in findings {
+    :deadlock(found) = finding else continue
+    if is_doubtful(found, first, latest) and not found.stuck.any(task => tipped.has(task)) {
+      word.append(word_of(found, latest, :open))
+      finding = :voided(found.stuck)
+    }
+  }
+
+  if word.is_empty() { return [] }
+  for edit finding in findings {
+    if finding is :stuck_behind(tasks) { finding = :voided(tasks) }
+  }
+
+  word
+}
+
+fn is_doubtful(found: Deadlock, first: Snapshot, latest: Snapshot) -> Bool {
+  found.stuck.any(task => first.waits[task].stake != latest.waits[task].stake)
+    and breakable_deadlocks(part_of(first, found.stuck, Map())) != [found]
+}
+
 // Applies the rulings that a probe has heard to its findings, and returns the rulings to send.
 pub fn settle_all(edit findings: List<Finding>, seen: Snapshot, heard: [Tip]) -> List<Tip> {
   word_on = heard.filter(tip => tip.pinned is not none).group_by(tip => tip.pinned)

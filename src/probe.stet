@@ -377,6 +377,10 @@ fn Recheck.finish(
   }
 
   proof own_waits_are_up_to_date(latest, @waits, found, rounds.node, ledger)
+  if restaked is not none and not probed.is_empty() {
+    @disputed = disputes.void_doubtful(edit found, @suspicion.seen, latest.seen, tips)
+  }
+
   @disputed.append(disputes.settle_all(edit found, latest.seen, tips))
   found
 }

@@ -20,7 +20,7 @@ pub data Tip {
 
 // Marks pinned word of a deadlock whose victims have been changing with its stakes. A ruling has
 // the stakes to choose them by.
-pub type Dispute = ruling(List<(Task, Stake)>)
+pub type Dispute = open | ruling(List<(Task, Stake)>)
 
 pub spec fn Tip.names(self, task: Task) -> Bool {
   opaque

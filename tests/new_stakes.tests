@@ -138,3 +138,82 @@ test "a wait is spared however late in a probe it becomes protected" {
   cluster.run_until(each(1500ms, 10s))
   expect cluster.aborted == [second]
 }
+
+test "a pair loses one task, whenever in a probe a stake changes" {
+  var cluster = TimedCluster()
+  stakes = [Stake.cost(3), Stake.cost(8), Stake.protected]
+  (first, second) = cluster.block_pair(stakes[each(0..3)], stakes[each(0..3)])
+  cluster.run_until(1s + 5ms * each(0..=5))
+  cluster.set_stake(second, :cost(each(1, 20)))
+  if each(false, true) { cluster.set_stake(first, :cost(2)) }
+
+  // Once a probe has called it unbreakable, the new cost has to wait for the next.
+  cluster.run_until(if cluster.log_of(0) == ["[1, 2] unbreakable"] { 2500ms } else { 1500ms })
+  expect cluster.aborted.size == 1
+  cluster.run_until(4s)
+  expect cluster.aborted.size == 1
+}
+
+test "a deadlock whose two checks give different victims is voided, and checked again at once" {
+  var cluster = TimedCluster()
+  cluster.set_probe_after(1, 1h)
+  (first, _) = cluster.block_pair(:cost(9), :cost(5))
+  cluster.block(task(3, 0), [first.task])
+  cluster.run_until(1010ms)
+  cluster.set_stake(first, :cost(1))
+  cluster.run_until(1200ms)
+  expect cluster.log_of(0) == ["[1, 2] voided", "[3] voided", "[1, 2] loses [1]"]
+}
+
+test "giving waits the stakes that they have changes no finding" {
+  var cluster = TimedCluster { ..TimedCluster(), aborts_victims: false }
+  (first, second) = cluster.block_pair(:cost(3), :protected)
+  var untouched = copy cluster
+  untouched.run_until(3s)
+  while cluster.elapsed < 3s {
+    expect cluster.set_stake(first, :cost(3))
+    expect cluster.set_stake(second, :protected)
+    cluster.step()
+  }
+
+  expect cluster.reports == untouched.reports
+}
+
+// A node reads its own wait last, so it sees that one as further along.
+fn TimedCluster.drift_until(edit self, end: Duration, waits: [WaitId], slope: Int) {
+  while @elapsed < end {
+    for wait in waits { @set_stake(wait, :cost(slope * @elapsed.ms())) }
+    @step()
+  }
+}
+
+test "a ring whose costs rise or fall together loses one task, and not its costly one" {
+  size = each(3, 4, 6)
+  var cluster = TimedCluster(size)
+  ring = List.filled_by(size, node => task(node + 1, node))
+  waits =
+    List.filled_by(size, at => cluster.block(ring[at], [ring[(at + 1) % size]], :cost(1 << 40)))
+  cluster.drift_until(each(3500ms, 10s), waits[..size - 1], each(1, -1))
+  expect cluster.aborted is [victim] and victim != waits[size - 1]
+}
+
+test "a pair whose costs rise or fall together loses one task" {
+  var cluster = TimedCluster()
+  (first, second) = cluster.block_pair(:cost(0), :cost(0))
+  cluster.drift_until(each(1500ms, 10s), [first, second], each(1, -1))
+  expect cluster.aborted.size == 1
+}
+
+test "no ruling outlives its dispute, for a caller that only logs findings" {
+  var cluster = TimedCluster { ..TimedCluster(), aborts_victims: false }
+  (first, second) = cluster.block_pair(:cost(0), :cost(0))
+  cluster.drift_until(3s + 100ms * each(0..12), [first, second], 1)
+  cheaper = each(first, second)
+  cluster.set_stake(cheaper, :cost(0))
+  cluster.run_until(cluster.elapsed + 1200ms)
+  cluster.reports.clear()
+  cluster.run_until(8s)
+  for node in 0..2 {
+    expect Set.of(cluster.log_of(node)).keys() == ["[1, 2] loses [{cheaper.task.number}]"]
+  }
+}

@@ -50,6 +50,10 @@ type World {
   stake_rng: Rng,
   waits: Waits = Map(),
   ended: List<WaitId> = [],
+  // If so, a task's wait gets a new stake before each tick and each message.
+  keeps_restaking: Bool = false,
+  // All the stakes that each of those waits has had.
+  restaked: Map<WaitId, Set<Stake>> = Map(),
   // In a calm, this task times out and waits again between any two messages.
   restless: Task? = none,
   // In a calm, these do so just before the nodes tick, so their waits are never long.
@@ -263,6 +267,35 @@ fn World.retry(edit self, task: Task) {
   @block(task, needed, awaited)
 }
 
+fn World.restake_a_wait(edit self) {
+  (task, stake) = (@any_task(), @stakes[@stake_rng.below(@stakes.size)])
+  if @ended.last_where(id => id.task == task) is some(id) {
+    expect not @nodes[task.node].detector.set_stake(id, stake)
+  }
+
+  edit wait = @waits.get(task) else return
+  expect @nodes[task.node].detector.set_stake(wait.id, stake)
+  @restaked.get_or_insert(wait.id, Set.of([wait.stake])).add(stake)
+  wait.stake = stake
+}
+
+// Whether this holds for some choice among the stakes that these tasks' waits have had.
+fn World.holds_for_some_stakes(
+  self,
+  take waits: Waits,
+  tasks: [Task],
+  holds: fn(Waits) -> Bool,
+) -> Bool {
+  at = tasks.find_where(task => waits.get(task) is some(wait) and @restaked.has(wait.id))
+    else return holds(waits)
+  for stake in @restaked[waits[tasks[at]].id] {
+    waits[tasks[at]].stake = stake
+    if @holds_for_some_stakes(waits, tasks[at + 1..], holds) { return true }
+  }
+
+  false
+}
+
 // Has a task begin and end many waits, so that its node's stamps run ahead of the others'.
 fn World.churn(edit self, task: Task) {
   edit detector = @nodes[task.node].detector
@@ -307,11 +340,13 @@ fn Node.restore(edit self, other: NodeId) {
 }
 
 fn World.tick(edit self, node: NodeId) {
+  if @keeps_restaking { @restake_a_wait() }
   output = @nodes[node].detector.tick(@now)
   @act_on(node, output)
 }
 
 fn World.deliver(edit self, envelope: Envelope) {
+  if @keeps_restaking { @restake_a_wait() }
   edit node = @nodes.get(envelope.to) else return
   output = node.detector.receive(envelope.payload, @now)
   @act_on(envelope.to, output)
@@ -347,17 +382,25 @@ fn World.judge(edit self, node: NodeId, finding: Finding) {
       "all clear"
     }
     :deadlock(found) => {
-      expect @nodes[node].history.any(stuck => is_deadlock_in(stuck, found))
+      expect @nodes[node].history.any(
+        stuck => @holds_for_some_stakes(
+          stuck,
+          found.stuck.keys(),
+          own => is_deadlock_in(own, found),
+        )
+      )
       for victim in found.victims {
         if not @nodes[node].detector.end_wait(victim) { continue }
-        expect @waits[victim.task].id == victim
+        expect @waits[victim.task].id == victim and @waits[victim.task].stake is :cost(_)
         @end_wait(victim.task)
       }
 
       "deadlock"
     }
     :unbreakable(tasks) => {
-      expect @nodes[node].history.any(stuck => is_unbreakable_in(stuck, tasks))
+      expect @nodes[node].history.any(
+        stuck => @holds_for_some_stakes(stuck, tasks.keys(), own => is_unbreakable_in(own, tasks))
+      )
       @alarms.add_all(tasks)
       "unbreakable"
     }
@@ -459,6 +502,17 @@ test "that holds with protected waits too, if an operator acts on unbreakable de
   task_count: TaskCount,
 ) {
   _ = run_world(seed, task_count, 2000, half_protected)
+}
+
+test "that holds too while stakes keep changing" (seed: Int, task_count: TaskCount) {
+  var world = World { ..World(seed, task_count, half_protected), keeps_restaking: true }
+  world.run_in_turmoil(1500)
+
+  // Costs go on changing, so each abort may take a probe, a tip, a pinned tip and a ruling.
+  world.stakes = costs
+  world.run_in_calm(4 * (1 + world.stuck().size) * (1 + world.departures))
+  expect world.stuck().is_empty()
+  world.expect_to_settle()
 }
 
 test "every deadlock is broken while one task keeps retrying" (seed: Int, task_count: TaskCount) {

@@ -147,16 +147,20 @@ test "a lasting deadlock gets an abort if its own nodes can reach each other" (s
   }
 }
 
+fn Stage.expect_word_to_die_down(edit self) {
+  for edit role in @roles { role.is_fickle = true }
+  @run(2 * @roles.size)
+  @messages_sent = 0
+  @run(3)
+  expect @messages_sent == 0
+}
+
 test "word dies down once no wait is long, however the costs keep changing" (seed: Int) {
   var rng = random.new(seed)
   for _ in 0..10 {
     var stage = Stage(random_roles(edit rng))
     stage.run(1)
-    for edit role in stage.roles { role.is_fickle = true }
-    stage.run(2 * stage.roles.size)
-    stage.messages_sent = 0
-    stage.run(3)
-    expect stage.messages_sent == 0
+    stage.expect_word_to_die_down()
   }
 }
 
@@ -215,5 +219,14 @@ test "a lasting deadlock gets an abort however its stakes change" (seed: Int) {
     for left_out in [one, other] {
       expect not has_a_cycle(lasting.filter(role => role.task.node != left_out))
     }
+  }
+}
+
+test "word of a dispute dies down too" (seed: Int) {
+  var rng = random.new(seed)
+  for _ in 0..10 {
+    var stage = Stage(random_roles(edit rng).map(role => Role { ..role, is_restaking: true }))
+    stage.run(1 + rng.below(3))
+    stage.expect_word_to_die_down()
   }
 }

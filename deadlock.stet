@@ -56,7 +56,7 @@ pub type Detector {
   // All the long waits share one probe, since a probe each would gather a long queue over and over.
   running: Probe? = none,
   // What the latest probe has read, even once it has ended.
-  record: ProofOnly<Record> = proof_only(Record.blank([])),
+  record: ProofOnly<Record> = proof_only(Record.blank([], [])),
   probe_at: MonotonicTime = MonotonicTime.distant_past(),
   // Word of deadlocks that have victims here, or are in dispute. The next probe takes it all.
   tips: Set<Tip> = Set(),
@@ -149,7 +149,11 @@ pub fn Detector.set_stake(edit self, wait: WaitId, stake: Stake) -> ignorable Bo
 
   claim result == (before?.id == wait)
   claim if result { @ledger.wait_of(wait.task)?.stake == stake }
-  claim if not result or before?.stake == stake { identical(self, old self) }
+  claim if not result or before?.stake == stake {
+    identical(self, old self)
+  } else {
+    @ledger.wait_of(wait.task)?.was_restaked == true
+  }
 
   // The wait loses no grant and gets no younger, and nothing else is touched.
   claim if before is some(was) {
@@ -274,11 +278,16 @@ pub fn Detector.tick(edit self, now: MonotonicTime) -> Output {
   claim if old @running is not none {
     @reports(result.findings, old @record)
   } else if is_probe_due {
-    @reports(result.findings, Record.blank(long_waits))
+    @reports(result.findings, Record.blank(long_waits, @record.tips))
   } else if checks_tips {
-    @reports(result.findings, Record.blank([]))
+    @reports(result.findings, Record.blank([], @record.tips))
   } else {
     result.findings.is_empty() and @running is none
+  }
+
+  // A probe can only follow a ruling that the node was holding.
+  claim if old @running is none and (is_probe_due or checks_tips) {
+    every tip in @record.tips { (old @tips).has(tip) }
   }
 
   claim @check_tips_at == if checks_tips { now + @timing.probe_after } else { old @check_tips_at }
@@ -397,6 +406,7 @@ fn Detector.check_tips(edit self, now: MonotonicTime) {
 // Most victims' own nodes find them first, and then their tips aren't worth a probe.
 fn Detector.take_tips(edit self) -> List<Tip> {
   claim result.is_empty() != has_a_waiting_victim(old @tips, @ledger)
+  claim every tip in result { (old @tips).has(tip) }
 
   var tips = replace(edit @tips, Set()).into_list()
   tips.retain(
@@ -410,7 +420,7 @@ fn Detector.start_probe(edit self, take long_waits: List<WaitId>, take tips: Lis
   claim @last_stamp.serial > old @last_stamp.serial
 
   stamp = @next_stamp()
-  @record = proof_only(Record.blank(long_waits))
+  @record = proof_only(Record.blank(long_waits, tips))
   @running = Probe(@node, stamp, @timing, long_waits, tips)
 }
 

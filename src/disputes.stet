@@ -5,11 +5,14 @@
 // victims' nodes still confirm the deadlock, but choose by the ruling. Only a wait that has become
 // protected overrides it, and then stays protected in the next ruling, so rulings come to an end.
 
+part disputes_proofs
+
 import ./findings { Finding, breakable_deadlocks }
-import ./knots { Deadlock }
+import ./knots { Deadlock, has_right_victims }
 import ./snapshot { Snapshot }
 import ./tips { Dispute, Tip }
-import ./waits { Grant, Stake, Task, WaitId }
+import ./victims { no_protected_wait_is_a_victim }
+import ./waits { Grant, Stake, Task, Wait, WaitId }
 
 // Voids each deadlock to which the first check's stakes give other victims, since another node may
 // be aborting those, and returns the word to send of them. A tip's tasks are never put off this
@@ -20,9 +23,15 @@ pub fn void_doubtful(
   latest: Snapshot,
   heard: [Tip],
 ) -> List<Tip> {
+  claim findings.size == (old findings).size and every at, finding in findings {
+    is_kept_or_voided(finding, (old findings)[at], first, latest)
+  }
+
   tipped = Set.of(heard.flat_map(tip => tip.stuck))
   var word = List<Tip>()
   for edit finding in findings {
+    invariant word.is_empty() or any task: Task { has_a_new_stake(task, first, latest) }
+
     :deadlock(found) = finding else continue
     if is_doubtful(found, first, latest) and not found.stuck.any(task => tipped.has(task)) {
       word.append(word_of(found, latest, :open))
@@ -45,6 +54,9 @@ fn is_doubtful(found: Deadlock, first: Snapshot, latest: Snapshot) -> Bool {
 
 // Applies the rulings that a probe has heard to its findings, and returns the rulings to send.
 pub fn settle_all(edit findings: List<Finding>, seen: Snapshot, heard: [Tip]) -> List<Tip> {
+  claim findings.size == (old findings).size
+    and every at, finding in findings { is_kept_or_ruled(finding, (old findings)[at], seen, heard) }
+
   word_on = heard.filter(tip => tip.pinned is not none).group_by(tip => tip.pinned)
   if word_on.is_empty() { return [] }
   var rulings = List<Tip>()
@@ -60,11 +72,17 @@ pub fn settle_all(edit findings: List<Finding>, seen: Snapshot, heard: [Tip]) ->
 }
 
 fn settle(edit found: Deadlock, seen: Snapshot, word: [Tip]) -> List<Tip> {
+  claim identical(found, old found)
+    or (found.stuck == (old found).stuck
+      and may_abort_all(seen, found)
+      and any tip in word { follows_ruling(found, seen, tip) })
+
   for tip in word {
     some(:ruling(stakes)) = tip.dispute else continue
     ruled = part_of(seen, found.stuck, Map.of_pairs(stakes))
     parts = breakable_deadlocks(ruled)
     if parts is [whole] and whole.stuck == found.stuck {
+      proof a_ruling_spares_the_protected(seen, tip, ruled, found.stuck, whole)
       found = whole
       if tip.victims == victims_of(found) { return [] }
     }
@@ -79,8 +97,13 @@ fn settle(edit found: Deadlock, seen: Snapshot, word: [Tip]) -> List<Tip> {
 
 // Just these tasks' waits and grants. Each wait that isn't protected has any stake that's given.
 fn part_of(seen: Snapshot, tasks: Set<Task>, stakes: Map<Task, Stake>) -> Snapshot {
+  claim is_part_with(result, seen, tasks, stakes)
+
   var part = Snapshot {}
   for task in tasks {
+    invariant every done in tasks { _rest.has(done) or has_wait_with(part, seen, done, stakes) }
+    invariant every grant in part.grants { seen.grants.has(grant) }
+
     var wait = seen.waits[task]
     if wait.stake is :cost(_) and stakes.get(task) is some(stake) { wait.stake = stake }
     grants = wait.awaited.map(giver => Grant { giver, wait: wait.id })

@@ -38,14 +38,49 @@ pub fn Suspicion.new(take seen: Snapshot) -> Suspicion {
   Suspicion { seen, suspects }
 }
 
+// A task's wait as the first check saw it, with any new stake if that's all that has changed.
+spec fn Suspicion.latest_wait(self, task: Task, rechecked: Map<Task, Wait>) -> Wait? {
+  earlier = try @seen.waits.get(task)
+  later = rechecked.get(task) else return earlier
+  is_restaked = later.was_restaked and later.is_same_but_for_stake(earlier)
+  if is_restaked { earlier.with_stake_of(later) } else { earlier }
+}
+
+pub spec fn Suspicion.has_latest_stakes_in(
+  self,
+  latest: Snapshot,
+  rechecked: Map<Task, Wait>,
+) -> Bool {
+  opaque
+  identical(latest.grants, @seen.grants) and every task: Task {
+    identical(latest.waits.get(task), @latest_wait(task, rechecked))
+  }
+}
+
 // Returns it with the stakes that the second check saw, or none if it has those already. A new
 // stake frees no task, and if it voided a finding, a cost that kept growing would hide a deadlock
 // forever.
 pub fn Suspicion.with_latest_stakes(self, rechecked: Map<Task, Wait>) -> Suspicion? {
+  claim @has_latest_stakes_in((result else self).seen, rechecked)
+
   restaked = rechecked.filter((task, later) => @has_older_stake(task, later))
   if restaked.is_empty() { return none }
   var seen = copy @seen
-  for task, later in restaked { seen.waits[task] = later }
+  for task, later in restaked {
+    invariant identical(seen.grants, @seen.grants)
+    invariant every other: Task {
+      is_done = restaked.has(other) and not _rest.has(other)
+      identical(
+        seen.waits.get(other),
+        if is_done { @latest_wait(other, rechecked) } else { @seen.waits.get(other) },
+      )
+    }
+
+    edit wait = seen.waits[task]
+    wait.stake = later.stake
+    wait.was_restaked = true
+  }
+
   Suspicion(seen)
 }
 
@@ -396,6 +431,8 @@ pub fn deadlocks_in(findings: [Finding]) -> List<Deadlock> {
 
 // The deadlocks that would have victims, if all these waits were confirmed.
 pub fn breakable_deadlocks(seen: Snapshot) -> List<Deadlock> {
+  claim every found in result { has_right_victims(seen, found) }
+
   deadlocks_in(Suspicion(seen).deadlocks_that_lasted(seen.waits))
 }
 

@@ -12,8 +12,8 @@ import ./findings { Finding, Suspicion, deadlocks_in }
 import ./ledger { Ledger }
 import ./messages { Answer, Message, Question, RoundId }
 import ./readings {
-  Reading, Record, adds_only_readings_of, are_grants_of, are_up_to_date, are_waits_of, began_during,
-  was_asked,
+  Reading, Record, Workings, adds_only_readings_of, are_grants_of, are_up_to_date, are_waits_of,
+  began_during, was_asked,
 }
 import ./snapshot { Snapshot }
 import ./tips { Tip, tips_from }
@@ -80,8 +80,8 @@ pub spec fn Probe.stamp(self) -> Stamp { @rounds.current.probe }
 
 pub spec fn Probe.record(self) -> Record {
   match @phase {
-    :gathering(gathering) => gathering.record(@probed, @rounds)
-    :rechecking(recheck) => recheck.record(@probed, @rounds)
+    :gathering(gathering) => gathering.record(@probed, @tips, @rounds)
+    :rechecking(recheck) => recheck.record(@probed, @tips, @rounds)
   }
 }
 
@@ -112,7 +112,7 @@ pub fn Probe.new(
   take tips: List<Tip>,
 ) -> Probe {
   claim result.is_under_way() and result.node() == node and result.stamp() == stamp
-  claim identical(result.record(), Record.blank(old probed))
+  claim identical(result.record(), Record.blank(old probed, old tips))
 
   var met = Set.of(probed.map(wait => wait.task))
   for tip in tips { met.extend(tip.stuck) }
@@ -193,7 +193,7 @@ pub fn Probe.advance(
     prove gathering.is_on_track(@probed, @rounds)
     if @rounds.is_open() { return none }
 
-    prove gathering.record(@probed, @rounds).has_gathered(gathering.seen)
+    prove gathering.record(@probed, @tips, @rounds).has_gathered(gathering.seen)
     Gathering { seen, readings, .. } =
       replace(edit gathering, Gathering { frontier: [], met: Set(), follows_waits: false })
     suspicion = Suspicion(seen)
@@ -356,17 +356,17 @@ fn Recheck.finish(
   tips: [Tip],
   rounds: Rounds,
 ) -> List<Finding> {
-  proved require @is_on_track(probed, rounds), not rounds.is_open()
+  proved require @is_on_track(probed, tips, rounds), not rounds.is_open()
   claim identical(@first, old @first)
     and adds_only_readings_of(ledger, rounds.node, old @second, @second)
-  claim @record(probed, rounds).supports(result)
+  claim @record(probed, tips, rounds).supports(result)
   claim are_up_to_date(result, rounds.node, ledger)
 
   suspects = @suspicion.suspects.keys()
   news = ledger.describe(suspects)
   spec reading = rounds.own_reading(suspects, news)
   @add(news, proof_only(reading))
-  prove @record(probed, rounds).has_checks(@suspicion, @waits)
+  prove @record(probed, tips, rounds).has_checks(@suspicion, @waits)
 
   restaked = @suspicion.with_latest_stakes(@waits)
   latest = restaked else @suspicion
@@ -376,12 +376,15 @@ fn Recheck.finish(
     latest.conclude(probed, @waits, rounds.silent, tips)
   }
 
-  proof own_waits_are_up_to_date(latest, @waits, found, rounds.node, ledger)
+  spec workings = Workings { first: @suspicion, rechecked: @waits, latest, drafts: found }
   if restaked is not none and not probed.is_empty() {
     @disputed = disputes.void_doubtful(edit found, @suspicion.seen, latest.seen, tips)
   }
 
   @disputed.append(disputes.settle_all(edit found, latest.seen, tips))
+  prove disputes.are_revisions(found, workings.drafts, @suspicion.seen, latest.seen, tips)
+  prove @record(probed, tips, rounds).leads_to(found, workings)
+  proof own_waits_are_up_to_date(workings, tips, found, rounds.node, ledger)
   found
 }
 

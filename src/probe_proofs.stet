@@ -7,16 +7,16 @@ pub spec fn Probe.is_under_way(self) -> Bool {
   opaque
   match @phase {
     :gathering(gathering) => gathering.is_on_track(@probed, @rounds)
-    :rechecking(recheck) => recheck.is_on_track(@probed, @rounds)
+    :rechecking(recheck) => recheck.is_on_track(@probed, @tips, @rounds)
   }
 }
 
-spec fn Gathering.record(self, probed: [WaitId], rounds: Rounds) -> Record {
-  Record { probed, first: @readings, second: [], silent: rounds.silent }
+spec fn Gathering.record(self, probed: [WaitId], tips: [Tip], rounds: Rounds) -> Record {
+  Record { probed, tips, first: @readings, second: [], silent: rounds.silent }
 }
 
-spec fn Recheck.record(self, probed: [WaitId], rounds: Rounds) -> Record {
-  Record { probed, first: @first, second: @second, silent: rounds.silent }
+spec fn Recheck.record(self, probed: [WaitId], tips: [Tip], rounds: Rounds) -> Record {
+  Record { probed, tips, first: @first, second: @second, silent: rounds.silent }
 }
 
 spec fn Gathering.is_on_track(self, probed: [WaitId], rounds: Rounds) -> Bool {
@@ -52,8 +52,10 @@ spec fn Gathering.has_read(self, task: Task) -> Bool {
   @seen.waits.has(task) or was_asked(@readings, task)
 }
 
-spec fn Recheck.is_on_track(self, probed: [WaitId], rounds: Rounds) -> Bool {
-  Record { probed, first: @first, second: [], silent: rounds.silent }.has_gathered(@suspicion.seen)
+spec fn Recheck.is_on_track(self, probed: [WaitId], tips: [Tip], rounds: Rounds) -> Bool {
+  Record { probed, tips, first: @first, second: [], silent: rounds.silent }.has_gathered(
+    @suspicion.seen
+  )
     and are_no_later_than(@first, rounds.current.probe, rounds.current.number - 1)
     and (every reading in @second { reading.round == rounds.current })
     and (every task, _ in @waits { task.node != rounds.node })
@@ -130,29 +132,38 @@ proof fn merging_adds_a_reading(
 }
 
 proof fn own_waits_are_up_to_date(
-  first: Suspicion,
-  rechecked: Map<Task, Wait>,
+  workings: Workings,
+  tips: [Tip],
   found: [Finding],
   node: NodeId,
   ledger: Ledger,
 ) {
-  require every finding in found {
-    if finding is :deadlock(each) { first.confirms(each, rechecked) }
+  spec latest = workings.latest
+
+  require every draft in workings.drafts {
+    if draft is :deadlock(each) { latest.confirms(each, workings.rechecked) }
   }
 
-  require every task in first.suspects {
-    if task.node == node and first.is_same_in(rechecked, task) {
-      ledger.is_blocked(task) and ledger.wait_of(task)?.id == first.seen.waits[task].id
+  require disputes.are_revisions(found, workings.drafts, workings.first.seen, latest.seen, tips)
+  require every task in latest.suspects {
+    if task.node == node and latest.is_same_in(workings.rechecked, task) {
+      ledger.is_blocked(task)
+        and ledger.wait_of(task)?.id == latest.seen.waits[task].id
+        and ledger.wait_of(task)?.stake == latest.seen.waits[task].stake
     }
   }
 
   claim are_up_to_date(found, node, ledger)
 
-  prove every finding in found {
+  prove every at, finding in found {
     if finding is :deadlock(each) {
-      every task in each.stuck {
-        first.suspects.has(task) and first.is_same_in(rechecked, task)
+      disputes.may_abort_all(latest.seen, each) and every task in each.stuck {
+        latest.suspects.has(task) and latest.is_same_in(workings.rechecked, task)
       }
+    }
+  } by {
+    if workings.drafts[at] is :deadlock(drafted) {
+      disputes.right_victims_may_be_aborted(latest.seen, drafted)
     }
   }
 }

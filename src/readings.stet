@@ -2,10 +2,12 @@
 
 part readings_laws
 
+import ./disputes { are_revisions }
 import ./findings { Finding, Suspicion, what_stayed_stuck_is_reported }
 import ./ledger { Ledger }
 import ./messages { RoundId }
 import ./snapshot { Snapshot }
+import ./tips { Tip }
 import ./waits { Grant, NodeId, Stamp, Task, Wait, WaitId }
 
 // What one node's ledger said in one round, when it was asked about some tasks. `latest` is the
@@ -21,18 +23,20 @@ pub spec data Reading {
 // The readings of a probe's first check and of its second.
 pub spec data Record {
   probed: List<WaitId>,
+  tips: List<Tip>,
   first: List<Reading>,
   second: List<Reading>,
   silent: Set<NodeId>,
 }
 
-pub spec fn Record.blank(probed: [WaitId]) -> Record {
-  Record { probed, first: [], second: [], silent: Set() }
+pub spec fn Record.blank(probed: [WaitId], tips: [Tip]) -> Record {
+  Record { probed, tips, first: [], second: [], silent: Set() }
 }
 
 // Whether it's the same probe's record as `before`, and all that's new was read from this ledger.
 pub spec fn Record.follows(self, before: Record, node: NodeId, ledger: Ledger) -> Bool {
   @probed == before.probed
+    and identical(@tips, before.tips)
     and adds_only_readings_of(ledger, node, before.first, @first)
     and adds_only_readings_of(ledger, node, before.second, @second)
 }
@@ -116,11 +120,26 @@ pub spec fn Record.has_checks(self, suspicion: Suspicion, rechecked: Map<Task, W
 // only reports deadlocks, and needn't report all that it saw.
 pub spec fn Record.supports(self, findings: [Finding]) -> Bool {
   opaque
-  any suspicion: Suspicion {
-    any rechecked: Map<Task, Wait> {
-      @has_checks(suspicion, rechecked) and @is_concluded_by(findings, suspicion, rechecked)
+  any workings: Workings { @leads_to(findings, workings) }
+}
+
+// A probe's two checks, the first with the second's stakes, and what it concludes from that.
+pub spec data Workings {
+  first: Suspicion,
+  rechecked: Map<Task, Wait>,
+  latest: Suspicion,
+  drafts: List<Finding>,
+}
+
+pub spec fn Record.leads_to(self, findings: [Finding], workings: Workings) -> Bool {
+  Workings { first, rechecked, latest, drafts } = workings
+  @has_checks(first, rechecked)
+    and first.has_latest_stakes_in(latest.seen, rechecked)
+    and @is_concluded_by(drafts, latest, rechecked)
+    and are_revisions(findings, drafts, first.seen, latest.seen, @tips)
+    and if @probed.is_empty() {
+      every finding in findings { finding is :deadlock(_) }
     }
-  }
 }
 
 pub spec fn Record.is_concluded_by(
@@ -138,13 +157,17 @@ pub spec fn Record.is_concluded_by(
   }
 }
 
-// Whether each of this node's tasks in a deadlock is still blocked, and a victim in the wait named.
+// Whether each of this node's tasks in a deadlock is still blocked, and a victim in the wait named,
+// which isn't protected.
 pub spec fn are_up_to_date(findings: [Finding], node: NodeId, ledger: Ledger) -> Bool {
   every finding in findings {
     if finding is :deadlock(found) {
       (every task in found.stuck { task.node != node or ledger.is_blocked(task) })
         and every victim in found.victims {
-          victim.task.node != node or ledger.wait_of(victim.task)?.id == victim
+          victim.task.node != node
+            or (ledger.wait_of(victim.task) is some(wait)
+              and wait.id == victim
+              and wait.stake is :cost(_))
         }
     }
   }

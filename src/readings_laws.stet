@@ -7,16 +7,18 @@ part of readings
 
 spec fn Record.read_twice(self, task: Task, wait: Wait) -> Bool {
   opaque
-  (any reading in @first { identical(reading.seen.waits.get(task), wait) })
-    and any reading in @second { reading.seen.waits.get(task) == wait }
+  (any reading in @first { reading.seen.has_but_for_stake(task, wait) })
+    and any reading in @second {
+      reading.seen.waits.get(task) is some(later) and later.is_same_but_for_stake(wait)
+    }
 }
 
-// Whether the waits that were the same in both checks were in force at that moment, and the first
-// check read each grant that was then on its way between two of them.
+// Whether the waits that were the same in both checks were in force at that moment, stakes aside,
+// and the first check read each grant that was then on its way between two of them.
 spec fn Record.surrounds(self, truth: Snapshot) -> Bool {
   (every task: Task {
     every wait: Wait {
-      if @read_twice(task, wait) { identical(truth.waits.get(task), wait) }
+      if @read_twice(task, wait) { truth.has_but_for_stake(task, wait) }
     }
   })
     and every waiter, wait in truth.waits {
@@ -39,22 +41,21 @@ pub proof fn no_task_that_could_proceed_is_reported_stuck(
   require record.supports(findings), record.surrounds(truth), truth.can_proceed_in_turn(order)
   claim none_is_reported_stuck(findings, order)
 
-  prove every first: Suspicion {
-    every rechecked: Map<Task, Wait> {
-      if record.has_checks(first, rechecked)
-          and record.is_concluded_by(findings, first, rechecked) {
-        none_is_reported_stuck(findings, order)
-      }
-    }
+  prove every workings: Workings {
+    if record.leads_to(findings, workings) { none_is_reported_stuck(findings, order) }
   } by {
     prove every group: Set<Task> {
-      if first.stayed_stuck(group, rechecked) {
+      if workings.latest.stayed_stuck(group, workings.rechecked) {
         every task in order { not group.has(task) }
       }
     } by {
-      what_stayed_stuck_is_stuck(record, first, rechecked, truth, group)
+      what_stayed_stuck_is_stuck(
+        record, workings.first, workings.rechecked, workings.latest, truth, group,
+      )
       snapshot.stuck_tasks_never_proceed(truth, group, order)
     }
+
+    prove none_is_reported_stuck(workings.drafts, order)
   }
 }
 
@@ -68,20 +69,34 @@ proof fn what_stayed_stuck_is_stuck(
   record: Record,
   first: Suspicion,
   rechecked: Map<Task, Wait>,
+  latest: Suspicion,
   truth: Snapshot,
   group: Set<Task>,
 ) {
   require record.has_checks(first, rechecked),
     record.surrounds(truth),
-    first.stayed_stuck(group, rechecked)
+    first.has_latest_stakes_in(latest.seen, rechecked),
+    latest.stayed_stuck(group, rechecked)
   claim truth.is_stuck_set(group)
 
   prove are_waits_of(record.first, first.seen.waits)
     and are_grants_of(record.first, first.seen.grants)
   prove every task in group { record.read_twice(task, first.seen.waits[task]) }
-  prove every task in group { identical(truth.waits.get(task), first.seen.waits.get(task)) }
+  prove every task in group {
+    truth.waits.has(task) and record.read_twice(task, truth.waits[task])
+  }
 
-  snapshot.stuck_in_both(first.seen, group, truth, group)
+  prove every task in group { truth.has_but_for_stake(task, latest.seen.waits[task]) }
+
+  prove every task in group {
+    every giver in group {
+      if truth.has_granted(giver, first.seen.waits[task]) {
+        first.seen.has_granted(giver, first.seen.waits[task])
+      }
+    }
+  }
+
+  snapshot.stuck_in_both(latest.seen, group, truth, group)
 }
 
 // Whether these tasks' nodes all answered, their waits began before the probe, and every reading of
@@ -112,26 +127,67 @@ pub proof fn a_lasting_deadlock_is_reported(
 ) {
   require record.supports(findings), record.probed.has(probed), stuck.has(probed.task)
   require truth.is_stuck_set(stuck), record.always_shows(truth, stuck)
-  claim raises_the_alarm(findings, probed)
+  claim record.raises_the_alarm(findings, probed)
 
-  prove every first: Suspicion {
-    every rechecked: Map<Task, Wait> {
-      if record.has_checks(first, rechecked)
-          and first.is_concluded_by(findings, record.probed, rechecked, record.silent) {
-        raises_the_alarm(findings, probed)
-      }
-    }
+  prove every workings: Workings {
+    if record.leads_to(findings, workings) { record.raises_the_alarm(findings, probed) }
   } by {
+    Workings { first, rechecked, .. } = workings
     gathered = waiting_among(stuck, first.seen)
     what_is_stuck_stays_stuck(record, first, rechecked, truth, stuck, gathered)
-    what_stayed_stuck_is_reported(first, findings, rechecked, gathered)
+    what_stood_still_raises_the_alarm(record, findings, workings, gathered, probed)
   }
 }
 
-// Whether there's a deadlock of either kind among the findings, and no all clear for this wait.
-spec fn raises_the_alarm(findings: [Finding], wait: WaitId) -> Bool {
-  (any finding in findings { finding is :deadlock(_) | :unbreakable(_) })
-    and not any finding in findings { finding is :all_clear(clear) and clear.has(wait) }
+proof fn what_stood_still_raises_the_alarm(
+  record: Record,
+  findings: [Finding],
+  workings: Workings,
+  group: Set<Task>,
+  probed: WaitId,
+) {
+  require record.leads_to(findings, workings), record.probed.has(probed), group.has(probed.task)
+  require workings.first.stayed_stuck(group, workings.rechecked)
+  claim record.raises_the_alarm(findings, probed)
+
+  Workings { first, rechecked, latest, drafts } = workings
+  snapshot.stuck_in_both(first.seen, group, latest.seen, group)
+  what_stayed_stuck_is_reported(latest, drafts, rechecked, group)
+  prove has_a_deadlock(drafts) and not is_cleared(drafts, probed)
+  prove are_waits_of(record.first, first.seen.waits)
+  prove every task: Task {
+    first.seen.waits.get(task)?.stake == latest.seen.waits.get(task)?.stake
+      or record.saw_a_new_stake()
+  }
+}
+
+// Whether some wait had one stake in the first check and another in the second.
+spec fn Record.saw_a_new_stake(self) -> Bool {
+  opaque
+  any earlier in @first {
+    any later in @second {
+      any task, wait in earlier.seen.waits {
+        later.seen.waits.get(task) is some(same) and same.id == wait.id and same.stake != wait.stake
+      }
+    }
+  }
+}
+
+// Whether there's no all clear for this wait, and a deadlock of either kind is among the findings,
+// unless a new stake voided it.
+spec fn Record.raises_the_alarm(self, findings: [Finding], wait: WaitId) -> Bool {
+  opaque
+  not is_cleared(findings, wait)
+    and (has_a_deadlock(findings)
+      or (@saw_a_new_stake() and any finding in findings { finding is :voided(_) }))
+}
+
+spec fn has_a_deadlock(findings: [Finding]) -> Bool {
+  any finding in findings { finding is :deadlock(_) | :unbreakable(_) }
+}
+
+spec fn is_cleared(findings: [Finding], wait: WaitId) -> Bool {
+  any finding in findings { finding is :all_clear(clear) and clear.has(wait) }
 }
 
 proof fn what_is_stuck_stays_stuck(

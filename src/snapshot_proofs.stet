@@ -60,14 +60,16 @@ proof fn discounting_keeps_the_stuck(
   claim seen.has_all_stuck_among(after, tasks)
 }
 
+pub spec fn Snapshot.has_but_for_stake(self, task: Task, wait: Wait) -> Bool {
+  @waits.get(task) is some(same) and identical(same, wait.with_stake_of(same))
+}
+
 pub proof fn stuck_in_both(seen: Snapshot, stuck: Set<Task>, other: Snapshot, group: Set<Task>) {
   require seen.is_stuck_set(stuck)
   require every task in group {
-    stuck.has(task)
-      and identical(other.waits.get(task), seen.waits.get(task))
-      and every giver in stuck {
-        if seen.depends_on(task, giver) { group.has(giver) and other.depends_on(task, giver) }
-      }
+    stuck.has(task) and other.has_but_for_stake(task, seen.waits[task]) and every giver in stuck {
+      if seen.depends_on(task, giver) { group.has(giver) and other.depends_on(task, giver) }
+    }
   }
 
   claim other.is_stuck_set(group)

@@ -60,6 +60,7 @@ pub data Wait {
   // A task that gives a grant while it waits isn't standing still, so that changes its wait too.
   grants_given: Size = 0,
   stake: Stake = :cost(0),
+  // Whether its stake has ever changed.
   was_restaked: Bool = false,
 }
 
@@ -68,6 +69,10 @@ pub fn Wait.is_same_but_for_stake(self, other: Wait) -> Bool {
     and @awaited == other.awaited
     and @needed == other.needed
     and @grants_given == other.grants_given
+}
+
+pub spec fn Wait.with_stake_of(self, other: Wait) -> Wait {
+  Wait { ..self, stake: other.stake, was_restaked: other.was_restaked }
 }
 
 // Whether this is what's left of `before`, once each awaited task among these givers has counted

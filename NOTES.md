@@ -52,7 +52,8 @@
 - A tip is judged by itself, so a probe can report a part of a deadlock as well as the whole, with
   other victims. It's skipped if the probe has already named all of its victims on that node.
 - A node that confirms only part of a tip, or chooses other victims, sends word of that in turn.
-  Word of the same tasks with other victims only covers those that haven't waited anew since.
+  Word of the same tasks with other victims is pinned, so it only covers those that haven't waited
+  anew since.
 - A tip is dropped if none of its victims on that node is waiting by then. The sender's next probe
   sends another.
 - A probe reads a wait that began after it first reached that node, but doesn't follow it. So it can
@@ -69,10 +70,11 @@
   victims and no tip names any of its tasks. Word of it then goes to all its nodes, the finder too.
 - If pinned word gives other victims, and one of its waits has ever had a new stake, the node sends
   all the deadlock's nodes a ruling. A victim's node follows it for one probe, and for just those
-  waits, but spares any that's protected by then. It ignores one that would leave no way to break
-  the deadlock.
-- Of such word on the same waits, a node keeps one: a ruling before any other, then the one that
-  protects the most waits, then the one with the highest victims.
+  waits, but spares any that's protected by then. If that leaves no way to break the deadlock, it
+  reports by the newest stakes, and sends rulings on the parts that can be broken.
+- Of the rulings and the word of a voided deadlock that it holds on the same waits, a node keeps
+  one: a ruling before any other, then the one that protects the most waits, then the one with the
+  highest victims.
 - A deadlock that grows is a new stuck set, and may get other victims.
 - A task may await itself, which can be a deadlock of one.
 - A wait that needs no grants is accepted, and never probed. One that needs more than the tasks it

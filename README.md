@@ -58,7 +58,7 @@ Both `tick` and `receive` return `messages` to carry and `findings` to act on.
 | `:unbreakable(tasks)` | These are confirmed to be stuck on each other, and are all protected. Tell an operator. Every probe of long waits that reaches them says so again. |
 | `:stuck_behind(tasks)` | These are confirmed to be stuck too, and await those deadlocks. |
 | `:all_clear(waits)` | These long waits could still be satisfied. |
-| `:voided(tasks)` | These looked stuck, but a wait changed or couldn't be rechecked. Any that are stuck on each other even without that wait get a `:deadlock` too. |
+| `:voided(tasks)` | These looked stuck, but a wait changed or couldn't be rechecked, or new stakes changed their victims. Any that are stuck on each other even without a changed wait get a `:deadlock` too. |
 | `:unanswered(nodes)` | These nodes were silent or are forgotten, so there's no all clear. |
 
 A deadlock is a largest group of tasks that all wait for each other, and would be stuck even if
@@ -85,6 +85,24 @@ for two checks are never confirmed.
 how often a message is repeated (`resend_after`, 500 ms), and how long a node has to answer each
 question (`give_up_after`, 5 s).
 
+## Changing a stake
+
+A probe goes by the stakes that it read last, so an operator can break an unbreakable deadlock by
+giving its waits costs. Once `set_stake` has protected a wait, its own node doesn't name it as a
+victim. Another node may, if it read the wait earlier, but can't abort it.
+
+A new stake only delays an abort if it changes the victims while the nodes are choosing them:
+
+- If a probe's two checks give different victims, the deadlock is `:voided`, and a tip has it
+  checked again. That check isn't voided by a new stake.
+- If the victims go on changing, one node's reading of the stakes stands, as a *ruling*. Otherwise
+  each node could choose another's task forever. So **such a victim may be chosen by a cost that's
+  out of date**, and a wait that keeps becoming protected may count as protected throughout. A wait
+  that's protected now is always spared.
+
+Nodes read at different times, so two that see different stakes can still each abort a task of the
+same deadlock.
+
 ## What it relies on
 
 - A task has one wait at a time, and gives no grants until that's over.
@@ -108,43 +126,54 @@ These are proved of one node's detector, whatever calls and messages it gets:
 - **Waits and grants.** A valid wait is accepted, and recorded as it was given. A grant counts once,
   and only for the wait that it names. One for another node is kept until a message says that it was
   counted, or a later call forgets that node. `tick` sends a forgotten node nothing.
+- **New stakes.** `set_stake` returns true, and gives the wait its stake, just when that wait is in
+  force here. The wait keeps its id, its age, the tasks that it awaits and its grants. No other
+  wait, undelivered grant or probe is touched, and giving a wait what it has does nothing.
 - **Answers.** An answer has the wait of each blocked task that was asked about, only waits that are
   in force, and every undelivered grant of the tasks that it describes. It reads back as it was
   sent.
 - **Probes.** `tick` and `receive` report findings only when a probe ends, and draw them from just
-  what it read, here and in answers to its open questions. Its first check has followed every wait
-  to its end, to a silent node or to a wait that began during the probe, and its second was read in
-  a later round. A wait that's newer than its node's first answer leads it to no more tasks. A node
-  only counts as silent if it's forgotten or a deadline has passed, and that probe doesn't ask it
-  again. Each probe's questions carry a new stamp.
+  its tips and what it read, here and in answers to its open questions. Its first check has followed
+  every wait to its end, to a silent node or to a wait that began during the probe, and its second
+  was read in a later round. A wait that's newer than its node's first answer leads it to no more
+  tasks. A node only counts as silent if it's forgotten or a deadline has passed, and that probe
+  doesn't ask it again. Each probe's questions carry a new stamp.
 - **Stuck tasks.** In what the probe read, a task that's reported stuck has too few awaited tasks
   that have granted it or could proceed. Its wait, and those that it's stuck on, were the same in
-  both checks. This node's own tasks in a `:deadlock` are still blocked when it's reported.
+  both checks, stakes aside. This node's own tasks in a `:deadlock` are still blocked when it's
+  reported.
 - **Victims.** In what the probe read, a deadlock's tasks all wait for each other, none is in a
-  confirmed unbreakable deadlock, and its victims are just those that taking turns gives. So no
-  protected wait is a victim, the victims leave none of its other tasks stuck on each other, and
-  leaving out any one would. Two nodes that read the same waits and grants for a stuck set choose
-  the same victims (src/victims_laws.stet). An unbreakable deadlock's tasks all wait for each other,
-  and are all protected.
+  confirmed unbreakable deadlock, and its victims are just those that taking turns gives. They go by
+  the second check's stakes or, if one of its waits has had a new stake, by a ruling that the node
+  held. So no protected wait is a victim, the victims leave none of its other tasks stuck on each
+  other, and leaving out any one would. A victim on this node isn't protected when it's reported.
+  Two nodes that go by the same waits, stakes and grants for a stuck set choose the same victims
+  (src/victims_laws.stet). An unbreakable deadlock's tasks all wait for each other, and are all
+  protected.
 - **Tips.** A tip gives no finding by itself. A probe for tips alone starts at most once in each
   `probe_after`, follows no waits, and reports only deadlocks, confirmed as above.
 - **Nothing is left out** by a probe of long waits. Every deadlock among the waits that were the
-  same in both checks is reported whole, unbreakable or not. Any tasks that stayed stuck by
-  themselves have one of theirs in a deadlock, and every task that looked stuck is in some finding.
-  A probed wait gets an all clear just when its task didn't look stuck and no node was silent.
+  same in both checks is reported whole, unbreakable or not, or is voided whole because one of its
+  stakes differed between them. Any tasks that stayed stuck by themselves have one of theirs in such
+  a deadlock, and every task that looked stuck is in some finding. A probed wait gets an all clear
+  just when its task didn't look stuck and no node was silent.
 
 Two laws in src/readings_laws.stet carry that over to the cluster, each on a condition:
 
-- If the waits that were the same in both checks were in force at one moment, and the first check
-  read the grants then on their way between them, no task that could then proceed is reported stuck.
+- If the waits that were the same in both checks, stakes aside, were in force at one moment, and the
+  first check read the grants then on their way between them, no task that could then proceed is
+  reported stuck.
 - If a probed task is in a stuck set whose waits began before the probe and whose nodes all answer,
-  and every reading shows that set as it is, the probe reports a deadlock of either kind, and gives
-  that task no all clear.
+  and every reading shows that set as it is, the probe gives that task no all clear. It reports a
+  deadlock of either kind, or voids one if its two checks read different stakes.
 
 The proofs stop there. These are only tested:
 
 - That a real cluster meets those two conditions, and that each deadlock that shares no task with an
-  unbreakable one gets an abort in the end, if its own nodes can reach each other.
+  unbreakable one gets an abort in the end, if its own nodes can reach each other, however its costs
+  change.
+- That a new stake only voids a deadlock whose victims it changes, when rulings are sent and
+  followed, and that they stop once the stakes are steady.
 - When probes and deadlines fall due, and that `tick` and `receive` send out the questions and
   grants that are due.
 - That tips are sent, that each victim's node then reports the deadlock, and that tips die down.
@@ -156,7 +185,8 @@ The proofs stop there. These are only tested:
 
 tests/cluster.tests judges the findings against a model that sees the whole cluster, of up to 120
 tasks. Messages are lost, repeated and reordered, nodes restart, leave and come back, grants come
-too late, and tasks keep retrying. tests/disagreements.tests has nodes that choose differently.
+too late, stakes change, and tasks keep retrying. tests/disagreements.tests has nodes that choose
+differently.
 
 ## Speed
 
@@ -177,6 +207,9 @@ it's spent in the one call of `tick` or `receive` that ends the probe.
 
 Costs matter too. A ring of 100,000 tasks that each also await the seventh before them takes half a
 second without costs, and 4 s with random ones.
+
+A probe that meets changing stakes may choose a deadlock's victims twice. With 100,000 tasks whose
+costs all kept changing, the slowest probe took 2.4 s (test/new_costs.stet).
 
 A node keeps each different tip until its next probe, so with a very long `probe_after` it holds
 every version of a deadlock that keeps changing.

@@ -11,7 +11,6 @@ import ./findings { Finding, breakable_deadlocks }
 import ./knots { Deadlock, has_right_victims }
 import ./snapshot { Snapshot }
 import ./tips { Dispute, Tip }
-import ./victims { no_protected_wait_is_a_victim }
 import ./waits { Grant, Stake, Task, Wait, WaitId }
 
 // Voids each deadlock to which the first check's stakes give other victims, since another node may

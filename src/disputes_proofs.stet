@@ -95,8 +95,6 @@ spec fn has_wait_with(
 pub proof fn right_victims_may_be_aborted(seen: Snapshot, found: Deadlock) {
   require has_right_victims(seen, found)
   claim may_abort_all(seen, found)
-
-  no_protected_wait_is_a_victim(seen, found.stuck, found.victims.map(victim => victim.task))
 }
 
 proof fn a_ruling_spares_the_protected(
@@ -111,8 +109,6 @@ proof fn a_ruling_spares_the_protected(
   require found.stuck == tasks, has_right_victims(ruled, found)
   claim follows_ruling(found, seen, tip) and may_abort_all(seen, found)
 
-  right_victims_may_be_aborted(ruled, found)
-  prove every task in found.stuck { tasks.has(task) }
   if tip.dispute is some(:ruling(given)) {
     prove is_part_with(ruled, seen, found.stuck, Map.of_pairs(given))
   }

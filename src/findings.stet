@@ -68,7 +68,6 @@ pub fn Suspicion.with_latest_stakes(self, rechecked: Map<Task, Wait>) -> Suspici
   if restaked.is_empty() { return none }
   var seen = copy @seen
   for task, later in restaked {
-    invariant identical(seen.grants, @seen.grants)
     invariant every other: Task {
       is_done = restaked.has(other) and not _rest.has(other)
       identical(

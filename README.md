@@ -142,38 +142,45 @@ These are proved of one node's detector, whatever calls and messages it gets:
   that have granted it or could proceed. Its wait, and those that it's stuck on, were the same in
   both checks, stakes aside. This node's own tasks in a `:deadlock` are still blocked when it's
   reported.
-- **Victims.** In what the probe read, a deadlock's tasks all wait for each other, none is in a
-  confirmed unbreakable deadlock, and its victims are just those that taking turns gives. They go by
-  the second check's stakes or, if one of its waits has had a new stake, by a ruling that the node
-  held. So no protected wait is a victim, the victims leave none of its other tasks stuck on each
-  other, and leaving out any one would. A victim on this node isn't protected when it's reported.
-  Two nodes that go by the same waits, stakes and grants for a stuck set choose the same victims
-  (src/victims_laws.stet). An unbreakable deadlock's tasks all wait for each other, and are all
-  protected.
+- **Deadlocks.** In what the probe read, a deadlock's tasks all wait for each other. Those of an
+  unbreakable one were each protected when the second check read them, though perhaps never all at
+  once. None of them is also in a `:deadlock` of that probe.
+- **Victims.** In what the probe read, a deadlock's victims leave none of its other tasks stuck on
+  each other, and leaving out any one would. No victim was protected in the second check, and one on
+  this node isn't protected when it's reported.
+- **Choosing by cost.** The victims are just those that taking turns gives, by the second check's
+  stakes. So two nodes that read the same waits, stakes and grants for a stuck set choose the same
+  victims (src/victims_laws.stet). The exception is a deadlock in which a wait has ever had a new
+  stake. There a node may take the stakes from a ruling that it holds, and so can disagree with a
+  node that read just what it did.
 - **Tips.** A tip gives no finding by itself. A probe for tips alone starts at most once in each
   `probe_after`, follows no waits, and reports only deadlocks, confirmed as above.
-- **Nothing is left out** by a probe of long waits. Every deadlock among the waits that were the
-  same in both checks is reported whole, unbreakable or not, or is voided whole because one of its
-  stakes differed between them. Any tasks that stayed stuck by themselves have one of theirs in such
-  a deadlock, and every task that looked stuck is in some finding. A probed wait gets an all clear
-  just when its task didn't look stuck and no node was silent.
+- **Nothing is left out** by a probe of long waits. If a deadlock's waits were the same in both
+  checks, stakes aside, it's reported whole, unbreakable or not. But if one of its stakes differed,
+  it may be voided whole instead. Any group of tasks that stayed stuck by itself shares a task with
+  such a deadlock, and every task that looked stuck is in some finding. A probed wait gets an all
+  clear just when its task didn't look stuck and no node was silent.
 
 Two laws in src/readings_laws.stet carry that over to the cluster, each on a condition:
 
 - If the waits that were the same in both checks, stakes aside, were in force at one moment, and the
   first check read the grants then on their way between them, no task that could then proceed is
   reported stuck.
-- If a probed task is in a stuck set whose waits began before the probe and whose nodes all answer,
-  and every reading shows that set as it is, the probe gives that task no all clear. It reports a
-  deadlock of either kind, or voids one if its two checks read different stakes.
+- Say that a probed task is in a stuck set whose waits began before the probe, and whose nodes all
+  answer. If every reading shows that set as it is, with no change even to a stake, that task gets
+  no all clear. The probe also reports some deadlock, unbreakable or not, though this law lets a
+  `:voided` stand in for it if any other wait's stake differed between the checks.
 
 The proofs stop there. These are only tested:
 
-- That a real cluster meets those two conditions, and that each deadlock that shares no task with an
-  unbreakable one gets an abort in the end, if its own nodes can reach each other, however its costs
-  change.
-- That a new stake only voids a deadlock whose victims it changes, when rulings are sent and
-  followed, and that they stop once the stakes are steady.
+- That a real cluster meets those two conditions.
+- That a deadlock isn't voided forever, and gets an abort in the end, however its costs change. It
+  has to share no task with an unbreakable one, and its own nodes have to reach each other. This can
+  fail if stakes change while one of its own tasks keeps waiting anew (see REVIEWS.md).
+- That a new stake only voids a deadlock whose victims it changes.
+- That a ruling has stakes that some node really read, and is only used for the waits that it's
+  about.
+- When rulings are sent and followed, and that they stop once the stakes are steady.
 - When probes and deadlines fall due, and that `tick` and `receive` send out the questions and
   grants that are due.
 - That tips are sent, that each victim's node then reports the deadlock, and that tips die down.

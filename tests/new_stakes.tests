@@ -217,3 +217,17 @@ test "no ruling outlives its dispute, for a caller that only logs findings" {
     expect Set.of(cluster.log_of(node)).keys() == ["[1, 2] loses [{cheaper.task.number}]"]
   }
 }
+
+test "a pair loses one task, though its costs changed again after the nodes disagreed" {
+  var cluster = TimedCluster()
+  (first, second) = cluster.block_pair(:cost(3), :cost(1))
+  last_change = each(1200ms, 1500ms, 2s)
+  changes = [(1020ms, second, 8), (1120ms, first, 9), (last_change, second, 1_000_000)]
+  for (time, wait, cost) in changes {
+    cluster.run_until(time)
+    cluster.set_stake(wait, :cost(cost))
+  }
+
+  cluster.run_until(each(5s, 20s))
+  expect cluster.aborted.size == 1
+}

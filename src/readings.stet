@@ -4,10 +4,12 @@ part readings_laws
 
 import ./disputes { are_revisions }
 import ./findings { Finding, Suspicion, what_stayed_stuck_is_reported }
+import ./knots { Deadlock, has_right_victims }
 import ./ledger { Ledger }
 import ./messages { RoundId }
 import ./snapshot { Snapshot }
 import ./tips { Tip }
+import ./victims
 import ./waits { Grant, NodeId, Stamp, Task, Wait, WaitId }
 
 // What one node's ledger said in one round, when it was asked about some tasks. `latest` is the

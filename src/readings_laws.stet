@@ -231,3 +231,93 @@ spec fn waiting_among(tasks: Set<Task>, seen: Snapshot) -> Set<Task> {
   waiting.retain(task => seen.waits.has(task))
   waiting
 }
+
+// Whether the second check read these tasks' waits and stakes as `seen` has them, and the first
+// read the grants that it has from them.
+spec fn Record.agrees_with(self, seen: Snapshot, tasks: Set<Task>) -> Bool {
+  (every reading in @second {
+    every task in tasks {
+      if reading.seen.waits.get(task) is some(wait) {
+        seen.has_but_for_stake(task, wait) and seen.waits.get(task)?.stake == wait.stake
+      }
+    }
+  })
+    and every grant: Grant {
+      if tasks.has(grant.giver) {
+        seen.grants.has(grant) == any reading in @first { reading.seen.grants.has(grant) }
+      }
+    }
+}
+
+spec fn Record.reports(self, found: Deadlock, findings: [Finding]) -> Bool {
+  @supports(findings) and any finding in findings { identical(finding, Finding.deadlock(found)) }
+}
+
+// Neither the first check's stakes nor any word that a node has had can make a difference.
+pub proof fn probes_that_read_the_same_name_the_same_victims(
+  one: Record,
+  findings: [Finding],
+  found: Deadlock,
+  other: Record,
+  others_findings: [Finding],
+  rival: Deadlock,
+  seen: Snapshot,
+) {
+  require one.reports(found, findings), other.reports(rival, others_findings)
+  require identical(found.stuck, rival.stuck)
+  require one.agrees_with(seen, found.stuck), other.agrees_with(seen, found.stuck)
+  claim have_the_same_victims(found, rival)
+
+  victims_are_chosen_by_what_was_read(one, findings, found, seen)
+  victims_are_chosen_by_what_was_read(other, others_findings, rival, seen)
+  prove every ours: Snapshot {
+    every theirs: Snapshot {
+      if is_chosen_as_in(ours, seen, found) and is_chosen_as_in(theirs, seen, rival) {
+        have_the_same_victims(found, rival)
+      }
+    }
+  } by {
+    victims.the_same_stuck_set_has_the_same_victims(
+      ours,
+      theirs,
+      found.stuck,
+      tasks_to_abort(found),
+      tasks_to_abort(rival),
+    )
+  }
+}
+
+spec fn tasks_to_abort(found: Deadlock) -> [Task] { found.victims.map(victim => victim.task) }
+
+spec fn have_the_same_victims(found: Deadlock, rival: Deadlock) -> Bool {
+  every task: Task {
+    tasks_to_abort(found).has(task) == tasks_to_abort(rival).has(task)
+  }
+}
+
+spec fn is_chosen_as_in(own: Snapshot, seen: Snapshot, found: Deadlock) -> Bool {
+  has_right_victims(own, found) and victims.show_the_same(own, seen, found.stuck)
+}
+
+proof fn victims_are_chosen_by_what_was_read(
+  record: Record,
+  findings: [Finding],
+  found: Deadlock,
+  seen: Snapshot,
+) {
+  require record.reports(found, findings), record.agrees_with(seen, found.stuck)
+  claim any own: Snapshot { is_chosen_as_in(own, seen, found) }
+
+  prove every workings: Workings {
+    if record.leads_to(findings, workings) { is_chosen_as_in(workings.latest.seen, seen, found) }
+  } by {
+    Workings { first, rechecked, latest, .. } = workings
+    prove latest.confirms(found, rechecked)
+    prove are_grants_of(record.first, first.seen.grants)
+    prove every task in found.stuck {
+      latest.seen.waits.get(task) is some(wait)
+        and seen.has_but_for_stake(task, wait)
+        and seen.waits.get(task)?.stake == wait.stake
+    }
+  }
+}

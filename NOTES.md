@@ -1,17 +1,14 @@
 # Notes
 
 ## Open questions
-- Should a deadlock get an abort even if its costs never stop overtaking each other? Each node could
-  then choose another's task forever, so the newest costs and rule 5 clash. Rule 5 wins: once the
-  victims have changed twice, one node's reading of the stakes stands (a ruling), though it may be
-  out of date by the abort.
+None.
 
 ## Rules that must always hold
 1. A task is reported stuck only if too few of those it awaits can ever proceed. A grant that's
    still on its way counts as given.
 2. A wait that changed between the two checks voids the finding.
-3. Nodes that find the same stuck set choose the same victims. A task that waits anew makes a new
-   stuck set, and so does a new stake (a cost or the protected mark).
+3. Nodes that read the same waits and stakes (a cost or the protected mark) choose the same victims,
+   whatever those waits cost earlier, and whichever messages were lost.
 4. A victim is part of the deadlock, and never a task that's only queued behind it.
 5. A deadlock that lasts is found once messages get through, and never gets an all clear. Unless it
    shares a task with an unbreakable one, it gets an abort in the end, whatever tasks join and leave
@@ -68,13 +65,13 @@
   can't free a task, so it isn't such a change, and a probe goes by the stakes of its second check.
 - A deadlock is voided all the same, with what's behind it, if its two checks' stakes give different
   victims and no tip names any of its tasks. Word of it then goes to all its nodes, the finder too.
-- If pinned word gives other victims, and one of its waits has ever had a new stake, the node sends
-  all the deadlock's nodes a ruling. A victim's node follows it for one probe, and for just those
-  waits, but spares any that's protected by then. If that leaves no way to break the deadlock, it
-  reports by the newest stakes, and sends rulings on the parts that can be broken.
-- Of the rulings and the word of a voided deadlock that it holds on the same waits, a node keeps
-  one: a ruling before any other, then the one that protects the most waits, then the one with the
-  highest victims.
+- That word opens a dispute, and so does pinned word that gives other victims. Each of the
+  deadlock's nodes then holds its tasks' stakes, until all of those nodes have checked it again.
+- Every probe reads a held wait at the cost that it had when the hold began. If it has been
+  protected since then, it's read as protected, and the nodes check once more.
+- A deadlock that's only unbreakable because of a hold is voided.
+- A node that isn't heard from keeps a hold going for `resend_after` plus `give_up_after`. A hold
+  only ends at a tick when no probe is running on its own node.
 - A deadlock that grows is a new stuck set, and may get other victims.
 - A task may await itself, which can be a deadlock of one.
 - A wait that needs no grants is accepted, and never probed. One that needs more than the tasks it

@@ -8,8 +8,9 @@ pub module
 
 import bytes
 
-import ./src/disputes
+import ./src/disputes { tasks_in_dispute }
 import ./src/findings
+import ./src/holds { Holds }
 import ./src/knots
 import ./src/ledger { Ledger }
 import ./src/messages { Body, Message }
@@ -52,6 +53,7 @@ pub type Detector {
   timing: Timing,
   last_stamp: Stamp,
   ledger: Ledger,
+  holds: Holds,
   forgotten: Set<NodeId> = Set(),
   // All the long waits share one probe, since a probe each would gather a long queue over and over.
   running: Probe? = none,
@@ -74,6 +76,10 @@ pub type Detector {
   claim every task: Task {
     if @ledger.wait_of(task) is some(wait) { not wait.id.stamp.is_newer_than(@last_stamp) }
   }
+  // Probes read a wait's latest stake, unless its task is held.
+  claim every task: Task {
+    @holds.tasks.has(task) or @ledger.wait_of(task)?.stake == @ledger.stake_of(task)
+  }
   claim if @running is some(running) {
     running.is_under_way() and running.node() == @node and identical(running.record(), @record)
   }
@@ -91,7 +97,13 @@ pub fn Detector.new(node: NodeId, incarnation: Int, timing: Timing = Timing {}) 
   claim result.node == node and result.timing == timing
   claim result.last_stamp.incarnation == incarnation and result.forgotten.is_empty()
 
-  Detector { node, timing, last_stamp: Stamp { incarnation, serial: 0 }, ledger: Ledger() }
+  Detector {
+    node,
+    timing,
+    last_stamp: Stamp { incarnation, serial: 0 },
+    ledger: Ledger(),
+    holds: Holds(node, timing.resend_after, timing.give_up_after),
+  }
 }
 
 // Reports that one of this node's tasks is blocked until enough of the awaited tasks grant it. Send
@@ -118,7 +130,7 @@ pub fn Detector.begin_wait(
       and wait.id == result
       and wait.needed == wanted
       and wait.stake == stake
-      and not wait.was_restaked
+      and @ledger.stake_of(task) == stake
       and @ledger.start_of(task) == now
       and every giver: Task { wait.awaited.has(giver) == awaited.has(giver) }
   }
@@ -143,16 +155,19 @@ pub fn Detector.begin_wait(
 }
 
 // Gives one of this node's waits a new cost, or protects it. Returns false if the wait is another
-// node's or has ended.
+// node's or has ended. While nodes are settling a dispute over its deadlock, they go on reading the
+// cost that it had.
 pub fn Detector.set_stake(edit self, wait: WaitId, stake: Stake) -> ignorable Bool {
   spec before = (old @ledger).wait_of(wait.task)
 
   claim result == (before?.id == wait)
-  claim if result { @ledger.wait_of(wait.task)?.stake == stake }
-  claim if not result or before?.stake == stake {
-    identical(self, old self)
-  } else {
-    @ledger.wait_of(wait.task)?.was_restaked == true
+  claim if result { @ledger.stake_of(wait.task) == stake }
+  claim if not result or (old @ledger).stake_of(wait.task) == stake { identical(self, old self) }
+
+  // Probes read it at once, unless it's a cost and its task is held.
+  claim if result {
+    is_kept_back = stake is :cost(_) and @holds.tasks.has(wait.task)
+    @ledger.wait_of(wait.task)?.stake == if is_kept_back { before?.stake } else { stake }
   }
 
   // The wait loses no grant and gets no younger, and nothing else is touched.
@@ -164,7 +179,7 @@ pub fn Detector.set_stake(edit self, wait: WaitId, stake: Stake) -> ignorable Bo
   claim @ledger.differs_only_in(old @ledger, wait.task)
   claim identical(self, Detector { ..old self, ledger: @ledger })
 
-  @ledger.set_stake(wait, stake)
+  @ledger.set_stake(wait, stake, is_held: @holds.tasks.has(wait.task))
 }
 
 // Reports that one of this node's tasks has given a wait, on any node, what it wanted from that
@@ -256,50 +271,69 @@ spec fn Detector.reports(self, found: [Finding], before: Record) -> Bool {
 spec fn has_a_waiting_victim(tips: Set<Tip>, ledger: Ledger) -> Bool {
   opaque
   any tip in tips {
-    any victim in tip.victims { victim.node == tip.to and ledger.is_waiting(victim) }
+    any victim in tip.likely_victims() { victim.node == tip.to and ledger.is_waiting(victim) }
   }
+}
+
+spec fn Detector.long_waits(self, ledger: Ledger, now: MonotonicTime) -> [WaitId] {
+  ledger.waits_since(now - @timing.probe_after)
+}
+
+// Whether a tick that reads this ledger starts a probe of long waits.
+spec fn Detector.probes_long_waits(self, ledger: Ledger, now: MonotonicTime) -> Bool {
+  @running is none and now >= @probe_at and not @long_waits(ledger, now).is_empty()
+}
+
+spec fn Detector.checks_tips(self, ledger: Ledger, now: MonotonicTime) -> Bool {
+  @running is none
+    and now >= @check_tips_at
+    and not @probes_long_waits(ledger, now)
+    and has_a_waiting_victim(@tips, ledger)
 }
 
 // Starts a probe if one is due, and deals with messages that haven't been answered. Call it a few
 // times in each `resend_after`.
 pub fn Detector.tick(edit self, now: MonotonicTime) -> Output {
-  spec long_waits = (old @ledger).waits_since(now - old @timing.probe_after)
-  spec is_probe_due = now >= old @probe_at and not long_waits.is_empty()
-  spec checks_tips = old @running is none
-    and not is_probe_due
-    and now >= old @check_tips_at
-    and has_a_waiting_victim(old @tips, old @ledger)
-
-  claim identical(@ledger, old @ledger)
+  claim @ledger.differs_only_in_holds(old @ledger)
   claim every envelope in result.messages { not @forgotten.has(envelope.to) }
 
   // It carries on the probe that's running, or starts one for all the long waits if that's due.
   // Otherwise only a tip can start one, and no more than once in each `probe_after`.
   claim if old @running is not none {
     @reports(result.findings, old @record)
-  } else if is_probe_due {
-    @reports(result.findings, Record.blank(long_waits, @record.tips))
-  } else if checks_tips {
+  } else if (old self).probes_long_waits(@ledger, now) {
+    @reports(result.findings, Record.blank((old self).long_waits(@ledger, now), @record.tips))
+  } else if (old self).checks_tips(@ledger, now) {
     @reports(result.findings, Record.blank([], @record.tips))
   } else {
     result.findings.is_empty() and @running is none
   }
 
-  // A probe can only follow a ruling that the node was holding.
-  claim if old @running is none and (is_probe_due or checks_tips) {
+  // A probe only checks tips that the node had.
+  claim if (old self).probes_long_waits(@ledger, now) or (old self).checks_tips(@ledger, now) {
     every tip in @record.tips { (old @tips).has(tip) }
   }
 
-  claim @check_tips_at == if checks_tips { now + @timing.probe_after } else { old @check_tips_at }
+  claim @check_tips_at
+    == if (old self).checks_tips(@ledger, now) {
+      now + @timing.probe_after
+    } else {
+      old @check_tips_at
+    }
 
   // A new probe gets the next stamp, so that no answer to an earlier one can pass for its own.
   claim if old @running is none and @running is some(started) {
     started.stamp() == @last_stamp and @last_stamp.serial > old @last_stamp.serial
   }
 
+  hold_requests = @renew_holds(now)
+
+  // A hold doesn't end under this node's own probe, which could then disagree with another's.
+  if @running is none { @release_holds(now) }
   if @running is none and now >= @probe_at { @probe_long_waits(now) }
   if @running is none and now >= @check_tips_at { @check_tips(now) }
   var output = @advance_probe(now)
+  output.messages.append(hold_requests)
   if now >= @send_grants_at {
     @send_grants_at = now + @timing.resend_after
     for node, grants in @ledger.undelivered_grants().group_by(grant => grant.wait.task.node) {
@@ -336,7 +370,9 @@ pub fn Detector.receive(edit self, payload: [u8], now: MonotonicTime) -> Output 
             latest: @last_stamp,
           })),
         ]
-      :answer(_) | :tips(_) => identical(@ledger, old @ledger)
+      :answer(_) => identical(@ledger, old @ledger)
+      :tips(_) | :hold(_) =>
+        @ledger.has_counted(old @ledger, []) and @ledger.differs_only_in_holds(old @ledger)
       :granted(grants) => @ledger.has_counted(old @ledger, grants)
         and @ledger.has_forgotten(old @ledger, [])
         and result.messages == [@envelope(message.sender, :counted(grants))]
@@ -373,10 +409,40 @@ pub fn Detector.receive(edit self, payload: [u8], now: MonotonicTime) -> Output 
       Output {}
     }
     :tips(tips) => {
-      disputes.hold(edit @tips, tips)
+      @keep_tips(tips, now)
+      Output {}
+    }
+    :hold(request) => {
+      @holds.hear(sender, request, now)
       Output {}
     }
   }
+}
+
+fn Detector.keep_tips(edit self, tips: [Tip], now: MonotonicTime) {
+  for tip in tips {
+    if @tips.add(tip) and tip.dispute is not none { @holds.open_dispute(tip.stuck, now) }
+  }
+}
+
+// Asks for the stakes to be held in each dispute that this node has yet to check.
+fn Detector.renew_holds(edit self, now: MonotonicTime) -> List<Envelope> {
+  claim every envelope in result { not @forgotten.has(envelope.to) }
+
+  if not @holds.is_renewal_due(now) { return [] }
+  var disputed = tasks_in_dispute(@tips.keys()), envelopes = List<Envelope>()
+  if @running is some(running) { disputed.append(tasks_in_dispute(running.tips)) }
+  for (node, request) in take @holds.renew(disputed, now).into_list() {
+    if not @forgotten.has(node) { envelopes.push(@envelope(node, :hold(request))) }
+  }
+
+  envelopes
+}
+
+fn Detector.release_holds(edit self, now: MonotonicTime) {
+  claim @ledger.differs_only_in_holds(old @ledger)
+
+  @ledger.release(@holds.release(now))
 }
 
 fn Detector.probe_long_waits(edit self, now: MonotonicTime) {
@@ -410,7 +476,7 @@ fn Detector.take_tips(edit self) -> List<Tip> {
 
   var tips = replace(edit @tips, Set()).into_list()
   tips.retain(
-    tip => tip.victims.any(victim => victim.node == tip.to and @ledger.is_waiting(victim))
+    tip => tip.likely_victims().any(victim => victim.node == tip.to and @ledger.is_waiting(victim))
   )
   tips
 }
@@ -447,8 +513,9 @@ fn Detector.advance_probe(edit self, now: MonotonicTime) -> Output {
   // A stream of tips mustn't keep putting off the long waits' probe.
   if running.is_for_long_waits() { @probe_at = now + @timing.probe_after }
   tips = running.tips_for(found)
-  disputes.hold(edit @tips, tips.filter(tip => tip.to == @node and tip.dispute is not none))
   @running = none
+  @keep_tips(tips.filter(tip => tip.to == @node and tip.dispute is not none), now)
+  @holds.renew_soon()
   Output { messages: @tip_off(tips), findings: found }
 }
 

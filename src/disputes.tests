@@ -1,56 +1,42 @@
-import ./samples { grant, snapshot_of, task, wait, wait_id }
-import ./waits { Wait }
-
-fn restaked(take its_wait: Wait, stake: Stake) -> Wait {
-  Wait { ..its_wait, stake, was_restaked: true }
-}
+import ./samples { grant, snapshot_of, task, wait }
+import ./waits { Stake, Wait }
 
 // Tasks 0, 1 and 2 each await the next.
 fn ring(stakes: [Stake]) -> Snapshot {
-  snapshot_of(List.filled_by(3, at => restaked(wait(at, 1, [(at + 1) % 3]), stakes[at])))
+  snapshot_of(List.filled_by(3, at => Wait { ..wait(at, 1, [(at + 1) % 3]), stake: stakes[at] }))
 }
 
-fn ruling_from(seen: Snapshot) -> Tip { ruling_on(breakable_deadlocks(seen)[0], seen)[0] }
-
-// Returns the victims that a node names on hearing this, and the rulings that it sends.
-fn hearing(tip: Tip, seen: Snapshot) -> (List<WaitId>, List<Tip>) {
-  var found = breakable_deadlocks(seen).map(each => Finding.deadlock(each))
-  rulings = settle_all(edit found, seen, [tip])
-  (findings.deadlocks_in(found)[0].victims, rulings)
+fn pinned_word(seen: Snapshot, victim: Int) -> Tip {
+  pinned = seen.waits.map((_, each) => each.id)
+  Tip { to: victim, stuck: seen.waits.keys(), victims: [task(victim)], pinned }
 }
 
-fn ruling_for_task_0() -> Tip { ruling_from(ring([:cost(1), :cost(2), :cost(3)])) }
+fn replies_to(tip: Tip, seen: Snapshot) -> List<Tip> {
+  disputes_from(breakable_deadlocks(seen), seen, [tip])
+}
 
-test "a ruling outweighs newer costs, but only of the waits that it names" {
+test "all of a deadlock's nodes hear of a dispute, once pinned word gives other victims" {
+  seen = ring([:cost(9), :cost(8), :cost(7)])
+  expect replies_to(pinned_word(seen, 2), seen).is_empty()
+  word = replies_to(pinned_word(seen, 0), seen)
+  expect word.map(tip => tip.to) == [0, 1, 2] and word.all(tip => tip.dispute is not none)
+}
+
+test "a dispute only goes on while more of its waits become protected" {
   var seen = ring([:cost(9), :cost(8), :cost(7)])
-  expect hearing(ruling_for_task_0(), seen) == ([wait_id(0)], [])
-  seen.waits[task(1)].id.stamp.serial += 1
-  expect hearing(ruling_for_task_0(), seen) == ([wait_id(2)], [])
+  var word = replies_to(pinned_word(seen, 0), seen)[0]
+  for number in 0..2 {
+    expect replies_to(word, seen).is_empty()
+    seen.waits[task(number)].stake = :protected
+    word = replies_to(word, seen)[0]
+  }
+
+  expect replies_to(word, seen).is_empty()
 }
 
-test "a wait that has become protected passes a ruling on to the next cheapest" {
-  (victims, rulings) = hearing(ruling_for_task_0(), ring([:protected, :cost(8), :cost(7)]))
-  expect victims == [wait_id(1)] and rulings.map(tip => tip.to) == [0, 1, 2]
-  expect rulings[0] == ruling_from(ring([:protected, :cost(2), :cost(3)]))
-}
-
-test "a grant that's on its way counts under a ruling too" {
-  waits = [wait(0, 2, [0, 1]), wait(1, 1, [0])].map(each => restaked(each, :cost(5)))
-  seen = snapshot_of(waits, [grant(0, 0)])
-  expect hearing(ruling_from(seen), seen) == ([wait_id(1)], [])
-}
-
-test "a node keeps the same one of any rival word, in whatever order it comes" {
-  plain = Tip { ..ruling_for_task_0(), dispute: none }
-  by_rank = [
-    Tip { ..plain, victims: [task(2)], dispute: :open },
-    ruling_for_task_0(),
-    ruling_from(ring([:cost(3), :cost(2), :cost(1)])),
-    ruling_from(ring([:cost(1), :cost(2), :protected])),
-  ]
-
-  (one, other) = (each(0..4), each(0..4))
-  var held = Set<Tip>()
-  for tip in [by_rank[one], plain, by_rank[other]] { hold(edit held, [tip]) }
-  expect held == Set.of([plain, by_rank[max(one, other)]])
+test "a grant that's on its way counts in choosing by the first check's stakes too" {
+  first = snapshot_of([wait(0, 2, [0, 1]), wait(1, 1, [0])], [grant(0, 0)])
+  var latest = copy first
+  latest.waits[task(0)].stake = :cost(5)
+  expect not is_doubtful(breakable_deadlocks(latest)[0], first, latest)
 }

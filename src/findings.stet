@@ -43,8 +43,7 @@ pub fn Suspicion.new(take seen: Snapshot) -> Suspicion {
 spec fn Suspicion.latest_wait(self, task: Task, rechecked: Map<Task, Wait>) -> Wait? {
   earlier = try @seen.waits.get(task)
   later = rechecked.get(task) else return earlier
-  is_restaked = later.was_restaked and later.is_same_but_for_stake(earlier)
-  if is_restaked { earlier.with_stake_of(later) } else { earlier }
+  if later.is_same_but_for_stake(earlier) { earlier.with_stake_of(later) } else { earlier }
 }
 
 pub spec fn Suspicion.has_latest_stakes_in(
@@ -78,16 +77,15 @@ pub fn Suspicion.with_latest_stakes(self, rechecked: Map<Task, Wait>) -> Suspici
 
     edit wait = seen.waits[task]
     wait.stake = later.stake
-    wait.was_restaked = true
+    wait.is_outdated = later.is_outdated
   }
 
   Suspicion(seen)
 }
 
 fn Suspicion.has_older_stake(self, task: Task, later: Wait) -> Bool {
-  later.was_restaked
-    and @seen.waits.get(task) is some(earlier)
-    and later != earlier
+  @seen.waits.get(task) is some(earlier)
+    and (later.stake != earlier.stake or later.is_outdated != earlier.is_outdated)
     and later.is_same_but_for_stake(earlier)
 }
 
@@ -404,7 +402,10 @@ pub fn Suspicion.confirm_tips(
   }
 
   for tip in heard {
-    if tip.victims.all(victim => victim.node != tip.to or named.victims.has(victim)) { continue }
+    if tip.likely_victims().all(victim => victim.node != tip.to or named.victims.has(victim)) {
+      continue
+    }
+
     tasks = Set.of(tip.tasks_in(@seen).filter(task => steady.breakable.has(task)))
     prove every task in tasks { tip.names(task) }
     for found in take @confirm_among(tasks, proof_only(steady), proof_only(rechecked)) {

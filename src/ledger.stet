@@ -17,12 +17,27 @@ pub type Ledger {
   undelivered: Map<Task, Set<WaitId>>,
 }
   claim every task, entry in @entries { entry.wait.id.task == task }
+  claim every task, entry in @entries { entry.is_faithful() }
 
-type Entry { wait: Wait, since: MonotonicTime }
+// `stake` is the latest that the wait was given.
+type Entry { wait: Wait, stake: Stake, since: MonotonicTime }
+
+// Whether probes read its latest stake, unless that's a cost and is being kept back.
+spec fn Entry.is_faithful(self) -> Bool {
+  @wait.is_outdated == (@wait.stake != @stake) and if @wait.is_outdated { @stake is :cost(_) }
+}
+
+fn Entry.set_stake(edit self, stake: Stake, is_held: Bool) {
+  @stake = stake
+  if stake is :protected or not is_held { @wait.stake = stake }
+  @wait.is_outdated = @wait.stake != stake
+}
 
 pub fn Ledger.new() -> Ledger { Ledger { entries: Map(), undelivered: Map() } }
 
 pub spec fn Ledger.wait_of(self, task: Task) -> Wait? { @entries.get(task)?.wait }
+
+pub spec fn Ledger.stake_of(self, task: Task) -> Stake? { @entries.get(task)?.stake }
 
 pub spec fn Ledger.start_of(self, task: Task) -> MonotonicTime? { @entries.get(task)?.since }
 
@@ -42,10 +57,24 @@ pub spec fn Ledger.differs_only_in(self, before: Ledger, task: Task) -> Bool {
   }
 }
 
+// Whether nothing differs, except that probes may now read stakes that were being kept back.
+pub spec fn Ledger.differs_only_in_holds(self, before: Ledger) -> Bool {
+  identical(@undelivered, before.undelivered) and every task: Task {
+    @start_of(task) == before.start_of(task)
+      and @stake_of(task) == before.stake_of(task)
+      and if before.wait_of(task) is some(was) {
+        @wait_of(task) is some(wait)
+          and identical(wait, was.with_stake_of(wait))
+          and (wait.stake == was.stake or not wait.is_outdated)
+      }
+  }
+}
+
 // Whether each wait has counted those of these grants that are for it, and no wait began or ended.
 pub spec fn Ledger.has_counted(self, before: Ledger, grants: [Grant]) -> Bool {
   every task: Task {
     @start_of(task) == before.start_of(task)
+      and @stake_of(task) == before.stake_of(task)
       and if before.wait_of(task) is some(was) {
         @wait_of(task) is some(wait)
           and wait.has_counted(was, grants)
@@ -85,10 +114,10 @@ fn Ledger.is_current(self, wait: WaitId) -> Bool {
 }
 
 pub fn Ledger.begin(edit self, take wait: Wait, now: MonotonicTime) {
-  require not @is_waiting(wait.id.task)
+  require not @is_waiting(wait.id.task), not wait.is_outdated
 
   task = wait.id.task
-  @entries[task] = Entry { wait, since: now }
+  @entries[task] = Entry { stake: wait.stake, wait, since: now }
 }
 
 // Returns false, and changes nothing, if the wait isn't its task's current one.
@@ -103,15 +132,23 @@ pub fn Ledger.end(edit self, wait: WaitId) -> Bool {
 }
 
 // Returns false, and changes nothing, if the wait isn't its task's current one.
-pub fn Ledger.set_stake(edit self, id: WaitId, stake: Stake) -> Bool {
+pub fn Ledger.set_stake(edit self, id: WaitId, stake: Stake, is_held: Bool) -> Bool {
   if not @is_current(id) { return false }
-  edit wait = @entries[id.task].wait
-  if wait.stake != stake {
-    wait.stake = stake
-    wait.was_restaked = true
-  }
-
+  @entries[id.task].set_stake(stake, is_held)
   true
+}
+
+// Lets probes read the latest stakes of these tasks, which are no longer held.
+pub fn Ledger.release(edit self, tasks: [Task]) {
+  claim @differs_only_in_holds(old self)
+  claim every task in tasks { @wait_of(task)?.stake == @stake_of(task) }
+
+  for at, task in tasks {
+    invariant @differs_only_in_holds(old self)
+    invariant every done in tasks[..at] { @wait_of(done)?.stake == @stake_of(done) }
+
+    if edit @entries.get(task) is some(entry) { entry.set_stake(entry.stake, is_held: false) }
+  }
 }
 
 // Records a grant from one of this node's tasks.

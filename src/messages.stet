@@ -2,6 +2,7 @@
 
 import bytes { Bytes }
 
+import ./holds { HoldRequest }
 import ./snapshot { Snapshot }
 import ./tips { Tip }
 import ./waits { Grant, NodeId, Stamp, Task }
@@ -23,6 +24,8 @@ pub type Body =
   // The sender has confirmed deadlocks that have victims on the receiver, or whose victims are in
   // dispute. If this is lost, the sender's next probe sends it again.
   | tips(List<Tip>)
+  // The sender has yet to check the disputes that these tasks of the receiver's are in.
+  | hold(HoldRequest)
 
 // Both checks ask the same question, which is what some tasks are waiting for.
 pub data Question { round: RoundId, tasks: List<Task> }
@@ -71,7 +74,7 @@ pub fn read_message(payload: [u8], receiver: NodeId) -> Message fails MessageErr
 // only says where to look.
 fn Message.is_first_hand(self) -> Bool {
   match @body {
-    :question(_) | :tips(_) => true
+    :question(_) | :tips(_) | :hold(_) => true
     :answer(answer) => answer.seen.waits.all(
       (task, wait) => task.node == @sender and wait.id.task == task
     ) and answer.seen.grants.all(grant => grant.giver.node == @sender)

@@ -10,6 +10,7 @@ fn bodies() -> List<Body> {
     :granted([grant(1, 2)]),
     :counted([grant(2, 1)]),
     :tips([Tip { to: 2, stuck: [task(1), task(2)], victims: [task(2)] }]),
+    :hold(HoldRequest { tasks: [task(2)], lasts: 5s }),
   ]
 }
 

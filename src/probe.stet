@@ -33,7 +33,7 @@ pub data Timing {
 
 // Without long waits to probe, it only checks its tips. It then follows no waits, so that it's over
 // in two rounds, before a brief wait is.
-pub type Probe { probed: List<WaitId>, tips: List<Tip>, phase: Phase, rounds: Rounds }
+pub type Probe { probed: List<WaitId>, pub readonly tips: List<Tip>, phase: Phase, rounds: Rounds }
 
 type Phase = gathering(Gathering) | rechecking(Recheck)
 
@@ -377,14 +377,14 @@ fn Recheck.finish(
   }
 
   spec workings = Workings { first: @suspicion, rechecked: @waits, latest, drafts: found }
-  if restaked is not none and not probed.is_empty() {
+  if not probed.is_empty() {
     @disputed = disputes.void_doubtful(edit found, @suspicion.seen, latest.seen, tips)
   }
 
-  @disputed.append(disputes.settle_all(edit found, latest.seen, tips))
-  prove disputes.are_revisions(found, workings.drafts, @suspicion.seen, latest.seen, tips)
+  @disputed.append(disputes.disputes_from(deadlocks_in(found), latest.seen, tips))
+  prove disputes.are_revisions(found, workings.drafts, @suspicion.seen, latest.seen)
   prove @record(probed, tips, rounds).leads_to(found, workings)
-  proof own_waits_are_up_to_date(workings, tips, found, rounds.node, ledger)
+  proof own_waits_are_up_to_date(workings, found, rounds.node, ledger)
   found
 }
 

@@ -133,7 +133,6 @@ proof fn merging_adds_a_reading(
 
 proof fn own_waits_are_up_to_date(
   workings: Workings,
-  tips: [Tip],
   found: [Finding],
   node: NodeId,
   ledger: Ledger,
@@ -144,7 +143,7 @@ proof fn own_waits_are_up_to_date(
     if draft is :deadlock(each) { latest.confirms(each, workings.rechecked) }
   }
 
-  require disputes.are_revisions(found, workings.drafts, workings.first.seen, latest.seen, tips)
+  require disputes.are_revisions(found, workings.drafts, workings.first.seen, latest.seen)
   require every task in latest.suspects {
     if task.node == node and latest.is_same_in(workings.rechecked, task) {
       ledger.is_blocked(task)
@@ -156,14 +155,6 @@ proof fn own_waits_are_up_to_date(
   claim are_up_to_date(found, node, ledger)
 
   prove every at, finding in found {
-    if finding is :deadlock(each) {
-      disputes.may_abort_all(latest.seen, each) and every task in each.stuck {
-        latest.suspects.has(task) and latest.is_same_in(workings.rechecked, task)
-      }
-    }
-  } by {
-    if workings.drafts[at] is :deadlock(drafted) {
-      disputes.right_victims_may_be_aborted(latest.seen, drafted)
-    }
+    if finding is :deadlock(_) { identical(finding, workings.drafts[at]) }
   }
 }

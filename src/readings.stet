@@ -138,7 +138,7 @@ pub spec fn Record.leads_to(self, findings: [Finding], workings: Workings) -> Bo
   @has_checks(first, rechecked)
     and first.has_latest_stakes_in(latest.seen, rechecked)
     and @is_concluded_by(drafts, latest, rechecked)
-    and are_revisions(findings, drafts, first.seen, latest.seen, @tips)
+    and are_revisions(findings, drafts, first.seen, latest.seen)
     and if @probed.is_empty() {
       every finding in findings { finding is :deadlock(_) }
     }
@@ -169,7 +169,7 @@ pub spec fn are_up_to_date(findings: [Finding], node: NodeId, ledger: Ledger) ->
           victim.task.node != node
             or (ledger.wait_of(victim.task) is some(wait)
               and wait.id == victim
-              and wait.stake is :cost(_))
+              and ledger.stake_of(victim.task) is some(:cost(_)))
         }
     }
   }

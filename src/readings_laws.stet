@@ -156,20 +156,26 @@ proof fn what_stood_still_raises_the_alarm(
   prove has_a_deadlock(drafts) and not is_cleared(drafts, probed)
   prove are_waits_of(record.first, first.seen.waits)
   prove every task: Task {
-    first.seen.waits.get(task)?.stake == latest.seen.waits.get(task)?.stake
-      or record.saw_a_new_stake()
+    if disputes.is_unsettled(task, first.seen, latest.seen) { record.saw_a_new_stake() }
   }
 }
 
-// Whether some wait had one stake in the first check and another in the second.
+// Whether some wait had one stake in the first check and another in the second, or had one that a
+// hold was keeping back.
 spec fn Record.saw_a_new_stake(self) -> Bool {
   opaque
-  any earlier in @first {
+  has_an_outdated_stake(@first) or has_an_outdated_stake(@second) or any earlier in @first {
     any later in @second {
       any task, wait in earlier.seen.waits {
         later.seen.waits.get(task) is some(same) and same.id == wait.id and same.stake != wait.stake
       }
     }
+  }
+}
+
+spec fn has_an_outdated_stake(readings: [Reading]) -> Bool {
+  any reading in readings {
+    any _, wait in reading.seen.waits { wait.is_outdated }
   }
 }
 

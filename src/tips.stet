@@ -5,22 +5,27 @@
 
 import ./knots { Deadlock }
 import ./snapshot { Snapshot }
-import ./waits { NodeId, Stake, Task, WaitId }
+import ./waits { NodeId, Task, WaitId }
 
 // The lists are in order, so that the same word from several nodes is one tip.
 pub data Tip {
   to: NodeId,
   stuck: List<Task>,
-  victims: List<Task>,
+  // It's empty if the sender can't say.
+  victims: List<Task> = [],
   // A pinned tip is only about these waits. Any other is about whatever waits its tasks have when
   // it's checked.
   pinned: List<WaitId>? = none,
   dispute: Dispute? = none,
 }
 
-// Marks pinned word of a deadlock whose victims have been changing with its stakes. A ruling has
-// the stakes to choose them by.
-pub type Dispute = open | ruling(List<(Task, Stake)>)
+// Marks word of a deadlock whose victims have been changing with its stakes, which are to be held.
+// It counts the waits that have been read as protected since the hold began.
+pub data Dispute { protected_count: Size }
+
+pub fn Tip.likely_victims(self) -> [Task] {
+  if @victims.is_empty() { @stuck } else { @victims }
+}
 
 pub spec fn Tip.names(self, task: Task) -> Bool {
   opaque

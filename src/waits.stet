@@ -59,9 +59,10 @@ pub data Wait {
   needed: Size,
   // A task that gives a grant while it waits isn't standing still, so that changes its wait too.
   grants_given: Size = 0,
+  // The stake that probes go by.
   stake: Stake = :cost(0),
-  // Whether its stake has ever changed.
-  was_restaked: Bool = false,
+  // Whether it has been given another stake, which a hold is keeping back.
+  is_outdated: Bool = false,
 }
 
 pub fn Wait.is_same_but_for_stake(self, other: Wait) -> Bool {
@@ -72,7 +73,7 @@ pub fn Wait.is_same_but_for_stake(self, other: Wait) -> Bool {
 }
 
 pub spec fn Wait.with_stake_of(self, other: Wait) -> Wait {
-  Wait { ..self, stake: other.stake, was_restaked: other.was_restaked }
+  Wait { ..self, stake: other.stake, is_outdated: other.is_outdated }
 }
 
 // Whether this is what's left of `before`, once each awaited task among these givers has counted
@@ -80,7 +81,7 @@ pub spec fn Wait.with_stake_of(self, other: Wait) -> Wait {
 pub spec fn Wait.has_counted(self, before: Wait, grants: [Grant]) -> Bool {
   @id == before.id
     and @stake == before.stake
-    and @was_restaked == before.was_restaked
+    and @is_outdated == before.is_outdated
     and @needed == max(before.needed - (before.awaited.size - @awaited.size), 0)
     and every giver: Task {
       @awaited.has(giver)

@@ -508,7 +508,7 @@ test "that holds too while stakes keep changing" (seed: Int, task_count: TaskCou
   var world = World { ..World(seed, task_count, half_protected), keeps_restaking: true }
   world.run_in_turmoil(1500)
 
-  // Costs go on changing, so each abort may take a probe, a tip, a pinned tip and a ruling.
+  // Costs go on changing, so each abort may take a probe, a tip, a pinned tip and a dispute.
   world.stakes = costs
   world.run_in_calm(4 * (1 + world.stuck().size) * (1 + world.departures))
   expect world.stuck().is_empty()

@@ -1,8 +1,11 @@
 // Waits whose cost or mark changes while they run.
 
-import deadlock { Stake, WaitId }
+import deadlock { Detector, Stake, Timing, WaitId }
 
 import ./timed { TimedCluster, task }
+import /src/holds { HoldRequest }
+import /src/messages { Body, Message }
+import /src/tips { Dispute, Tip }
 
 // Task 1 on node 0 and task 2 on node 1 await each other.
 fn TimedCluster.block_pair(edit self, first: Stake, second: Stake) -> (WaitId, WaitId) {
@@ -204,7 +207,7 @@ test "a pair whose costs rise or fall together loses one task" {
   expect cluster.aborted.size == 1
 }
 
-test "no ruling outlives its dispute, for a caller that only logs findings" {
+test "no hold outlives its dispute, for a caller that only logs findings" {
   var cluster = TimedCluster { ..TimedCluster(), aborts_victims: false }
   (first, second) = cluster.block_pair(:cost(0), :cost(0))
   cluster.drift_until(3s + 100ms * each(0..12), [first, second], 1)
@@ -230,4 +233,71 @@ test "a pair loses one task, though its costs changed again after the nodes disa
 
   cluster.run_until(each(5s, 20s))
   expect cluster.aborted.size == 1
+}
+
+// Node 0 opens a dispute at 1,020 ms, and holds the cost of task 1, whose wait this returns, at 1.
+fn TimedCluster.open_a_dispute(edit self) -> WaitId {
+  (first, _) = @block_pair(:cost(9), :cost(5))
+  @run_until(1010ms)
+  @set_stake(first, :cost(1))
+  @run_until(1025ms)
+  expect @log_of(0) == ["[1, 2] voided"]
+  first
+}
+
+test "a hold lasts until a busy node has checked, and both nodes go by the held cost" {
+  var cluster = TimedCluster { ..TimedCluster(), aborts_victims: false }
+  cluster.nodes[1] = Detector(1, 0, Timing { probe_after: 500ms, give_up_after: 20s })
+  distraction = cluster.block(task(3, 1), [task(4, 9)])
+  cluster.set_stake(cluster.open_a_dispute(), :cost(9))
+  cluster.nodes[1].end_wait(distraction)
+  cluster.run_until(20650ms)
+  for node in 0..2 { expect cluster.log_of(node).last() == "[1, 2] loses [1]" }
+  expect not cluster.log_of(0).has("[1, 2] loses [2]")
+
+  cluster.run_until(23s)
+  for node in 0..2 { expect cluster.log_of(node).last() == "[1, 2] loses [2]" }
+}
+
+test "a hold runs out if the other node is never heard from" {
+  var cluster = TimedCluster()
+  first = cluster.block(task(1, 0), [task(3, 0)], :cost(1))
+  cluster.nodes[0].forget_node(1)
+  word = Tip { to: 0, stuck: [first.task, task(2, 1)], dispute: Dispute { protected_count: 0 } }
+  body = each(Body.tips([word]), Body.hold(HoldRequest { tasks: [first.task], lasts: 5500ms }))
+  cluster.arrivals[0] = [Message { sender: 1, receiver: 0, body }.envelope()]
+  (closed_at, victim) = each((2s, 1), (5500ms, 3))
+  cluster.run_until(1s)
+  cluster.set_stake(first, :cost(9))
+  cluster.run_until(closed_at)
+  cluster.block(task(3, 0), [first.task], :cost(5))
+  cluster.run_until(10s)
+  expect cluster.aborted_numbers() == [victim]
+}
+
+test "a held wait is protected at once" {
+  var cluster = TimedCluster()
+  cluster.set_stake(cluster.open_a_dispute(), :protected)
+  cluster.run_until(each(1500ms, 10s))
+  expect cluster.aborted_numbers() == [2]
+}
+
+test "a pair that only a hold keeps protected isn't called unbreakable" {
+  var cluster = TimedCluster()
+  (first, second) = cluster.block_pair(:cost(9), :cost(5))
+  cluster.run_until(1010ms)
+  cluster.set_stake(second, :protected)
+  cluster.run_until(1050ms)
+  cluster.set_stake(second, :cost(5))
+  cluster.set_stake(first, :protected)
+
+  // The requests that would end the hold are lost.
+  cluster.run_until(1150ms)
+  cluster.cuts = [(0, 1)]
+  cluster.run_until(1250ms)
+  cluster.cuts = []
+  cluster.run_until(10s)
+  expect cluster.log_of(0)[..2] == ["[1, 2] voided", "[1, 2] voided"]
+  expect cluster.reports.all(report => report.finding is not :unbreakable(_))
+  expect cluster.aborted == [second]
 }

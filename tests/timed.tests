@@ -20,6 +20,8 @@ pub data TimedCluster {
   laggard: NodeId? = none,
   // Every message between one of these pairs of nodes is lost, in either direction.
   cuts: List<(NodeId, NodeId)> = [],
+  // How much later than the others these nodes tick.
+  tick_delays: Map<NodeId, Duration> = Map(),
   // The messages that will arrive at each millisecond.
   arrivals: Map<Int, List<Envelope>> = Map(),
   // The sender and the receiver of each message that wasn't a reply.
@@ -74,11 +76,10 @@ pub fn TimedCluster.step(edit self) {
     @act_on(envelope.to, output)
   }
 
-  if @elapsed.ms() % 100 == 0 {
-    for node in 0..@nodes.size {
-      output = @nodes[node].tick(now)
-      @act_on(node, output)
-    }
+  for node in 0..@nodes.size {
+    if @elapsed.ms() % 100 != (@tick_delays.get(node) else 0s).ms() { continue }
+    output = @nodes[node].tick(now)
+    @act_on(node, output)
   }
 
   @elapsed += latency

@@ -1,7 +1,9 @@
-import random
+import random { Rng }
 
 import ./knots { deadlock_of }
-import ./samples { grant, left_waiting, snapshot_of, tangle, task, tasks, wait, wait_id }
+import ./samples {
+  grant, left_waiting, left_waiting_among, snapshot_of, tangle, task, tasks, wait, wait_id,
+}
 
 // Tasks 1 and 2 are a knot, 3 is behind them, 4 is a knot by itself, and 5 awaits a running task.
 fn suspicion() -> Suspicion {
@@ -147,5 +149,40 @@ test "the unchanged waits have the deadlocks that they'd have if no others were 
     waits = seen.waits.filter((_, _) => rng.below(6) > 0)
     expect Suspicion(seen).conclude([], waits, Set()).filter(is_a_deadlock)
       == verdicts_on(Snapshot { ..seen, waits }).filter(is_a_deadlock)
+  }
+}
+
+// Word for node 0, of some of these waits' tasks.
+fn random_tip(edit rng: Rng, seen: Snapshot) -> Tip {
+  stuck = seen.waits.keys().filter(_ => rng.below(4) > 0).sorted()
+  Tip { to: 0, stuck, victims: stuck.filter(_ => rng.below(2) == 0) }
+}
+
+// Moves the tasks to two nodes, so that one can have several victims.
+fn on_two_nodes(seen: Snapshot) -> Snapshot {
+  snapshot_of(seen.waits.map((_, each) => Wait {
+    ..each,
+    id: WaitId { ..each.id, task: by_parity(each.id.task) },
+    awaited: Set.of(each.awaited.map(by_parity)),
+  }))
+}
+
+fn by_parity(moved: Task) -> Task { Task { ..moved, node: moved.number % 2 } }
+
+test "each deadlock is still stuck when a caller who aborts as it goes comes to it" (seed: Int) {
+  var rng = random.new(seed)
+  for size in 2..=12 {
+    first = Suspicion(on_two_nodes(tangle(edit rng, size)))
+    tips = List.filled_by(1 + rng.below(4), _ => random_tip(edit rng, first.seen))
+    rechecked = first.seen.waits
+    for found in [first.conclude([], rechecked, Set(), tips), first.confirm_tips(tips, rechecked)] {
+      var left = copy first.seen
+      for each in deadlocks_in(found) {
+        expect left_waiting_among(left, each.stuck) == each.stuck
+        left.waits.retain(
+          (waiter, its_wait) => waiter.node != 0 or not each.victims.has(its_wait.id)
+        )
+      }
+    }
   }
 }

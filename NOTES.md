@@ -26,6 +26,8 @@ None.
 12. Word of deadlocks dies down once no wait is long.
 13. Changing a wait's stake loses none of its grants, and doesn't make it younger.
 14. It touches no other wait, including the same task's next one.
+15. A call names no further victim for a deadlock that's broken by the victims that it has already
+    named on its own node.
 
 ## Other rules
 - A task's "grants" are those that it gives, since only the giver's node knows of one that's still
@@ -47,7 +49,8 @@ None.
   due, a tick starts one for tips alone, which reports just the deadlocks among each tip's tasks,
   wherever their victims are, and nothing as unbreakable.
 - A tip is judged by itself, so a probe can report a part of a deadlock as well as the whole, with
-  other victims. It's skipped if the probe has already named all of its victims on that node.
+  other victims. It's skipped if the probe has already named all of its victims on that node. Larger
+  tips are judged first, and each without the tasks that are already victims on that node.
 - A node that confirms only part of a tip, or chooses other victims, sends word of that in turn.
   Word of the same tasks with other victims is pinned, so it only covers those that haven't waited
   anew since.

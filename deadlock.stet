@@ -469,7 +469,8 @@ fn Detector.check_tips(edit self, now: MonotonicTime) {
   @start_probe([], tips)
 }
 
-// Most victims' own nodes find them first, and then their tips aren't worth a probe.
+// Most victims' own nodes find them first, and then their tips aren't worth a probe. The largest
+// come first, since a whole deadlock's victims may break its parts.
 fn Detector.take_tips(edit self) -> List<Tip> {
   claim result.is_empty() != has_a_waiting_victim(old @tips, @ledger)
   claim every tip in result { (old @tips).has(tip) }
@@ -478,6 +479,7 @@ fn Detector.take_tips(edit self) -> List<Tip> {
   tips.retain(
     tip => tip.likely_victims().any(victim => victim.node == tip.to and @ledger.is_waiting(victim))
   )
+  tips.sort_by(tip => -tip.stuck.size)
   tips
 }
 

@@ -385,7 +385,8 @@ pub spec fn Suspicion.confirms_a_tip(
 
 // Returns the deadlocks among each tip's tasks, apart from any that are `reported` already. Each
 // tip is judged by itself, since its sender may not see the rest of a deadlock, and so may never
-// agree to the victims of the whole.
+// agree to the victims of the whole. But the victims that have been named on this node are as good
+// as aborted, so they're left out.
 pub fn Suspicion.confirm_tips(
   self,
   heard: [Tip],
@@ -406,7 +407,9 @@ pub fn Suspicion.confirm_tips(
       continue
     }
 
-    tasks = Set.of(tip.tasks_in(@seen).filter(task => steady.breakable.has(task)))
+    tipped = tip.tasks_in(@seen).filter(task => steady.breakable.has(task))
+    if named.stuck_sets.has(tipped) { continue }
+    tasks = Set.of(tipped.filter(task => task.node != tip.to or not named.victims.has(task)))
     prove every task in tasks { tip.names(task) }
     for found in take @confirm_among(tasks, proof_only(steady), proof_only(rechecked)) {
       prove @confirms_a_tip(:deadlock(found), heard, rechecked)

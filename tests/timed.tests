@@ -7,15 +7,31 @@ import deadlock {
 
 import /src/messages { read_message }
 
-const latency = 5ms
+const time_step = 5ms
 
 pub data Report { node: NodeId, finding: Finding }
+
+// A task's first wait ends at one time, and then it keeps backing off and waiting again.
+pub data Pace { first_ends_at: Duration, wait: Duration, backoff: Duration = 0s }
+
+pub fn every_period(period: Duration) -> Pace { Pace { first_ends_at: period, wait: period } }
+
+pub data Retrier {
+  task: Task,
+  awaited: List<Task>,
+  pace: Pace,
+  due_at: Duration,
+  is_backing_off: Bool = false,
+}
 
 pub data TimedCluster {
   nodes: List<Detector>,
   start: MonotonicTime,
   elapsed: Duration = 0s,
+  latency: Duration = 5ms,
   aborts_victims: Bool = true,
+  retriers: List<Retrier> = [],
+  latest_waits: Map<Task, WaitId> = Map(),
   // Once this node has confirmed a deadlock, what it sends arrives 300 ms late, and twice.
   laggard: NodeId? = none,
   // Every message between one of these pairs of nodes is lost, in either direction.
@@ -56,7 +72,20 @@ pub fn TimedCluster.block(
   stake: Stake = :cost(0),
   need: Need = :all,
 ) -> ignorable WaitId {
-  @nodes[waiter.node].begin_wait(waiter, need, awaited, @start + @elapsed, stake)
+  wait = @nodes[waiter.node].begin_wait(waiter, need, awaited, @start + @elapsed, stake)
+  @latest_waits[waiter] = wait
+  wait
+}
+
+// Has a task wait, and retry until it's aborted.
+pub fn TimedCluster.keep_retrying(edit self, waiter: Task, awaited: [Task], pace: Pace) {
+  @block(waiter, awaited)
+  @retriers.push(Retrier { task: waiter, awaited, pace, due_at: pace.first_ends_at })
+}
+
+// Stops early if there has been an abort.
+pub fn TimedCluster.run_until_an_abort(edit self, limit: Duration) {
+  while @aborted.is_empty() and @elapsed < limit { @step() }
 }
 
 pub fn TimedCluster.set_stake(edit self, wait: WaitId, stake: Stake) -> ignorable Bool {
@@ -82,7 +111,19 @@ pub fn TimedCluster.step(edit self) {
     @act_on(node, output)
   }
 
-  @elapsed += latency
+  @elapsed += time_step
+  for at in 0..@retriers.size {
+    if @retriers[at].due_at == @elapsed { @take_turn(at) }
+  }
+}
+
+fn TimedCluster.take_turn(edit self, at: Int) {
+  Retrier { task: waiter, awaited, pace, is_backing_off, .. } = @retriers[at]
+  if not is_backing_off and not @nodes[waiter.node].end_wait(@latest_waits[waiter]) { return }
+  backs_off = not is_backing_off and pace.backoff > 0s
+  if not backs_off { @block(waiter, awaited) }
+  @retriers[at].is_backing_off = backs_off
+  @retriers[at].due_at += if backs_off { pace.backoff } else { pace.wait }
 }
 
 fn TimedCluster.act_on(edit self, node: NodeId, output: Output) {
@@ -100,7 +141,7 @@ fn TimedCluster.act_on(edit self, node: NodeId, output: Output) {
     if not is_reply(envelope) { @approaches.add((node, envelope.to)) }
     if @is_cut(node, envelope.to) { continue }
     for delay in delays {
-      @arrivals.get_or_insert((@elapsed + latency + delay).ms(), []).push(envelope)
+      @arrivals.get_or_insert((@elapsed + @latency + delay).ms(), []).push(envelope)
     }
   }
 }

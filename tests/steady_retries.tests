@@ -1,5 +1,7 @@
 // Tasks that retry at a steady pace, which mustn't stay in step with the checks.
 
+import random
+
 import ./timed { Pace, TimedCluster, task }
 
 fn pair_that_retries(pace: Pace, latency: Duration) -> TimedCluster {
@@ -20,4 +22,17 @@ test "a task that retries in step with a fixed rest is aborted" {
   var cluster = pair_that_retries(pace, latency)
   cluster.run_until(60s)
   expect cluster.aborted_numbers() == [2]
+}
+
+test "no steady pace hides a pair whose waits last for a tick and two checks" (seed: Int) {
+  var rng = random.new(seed)
+  for _ in 0..10 {
+    latency = 5ms * rng.between(1, 10)
+    wait = (100ms + latency * 4).round_up(50ms) + 50ms * rng.below(14)
+    backoff = if rng.below(2) == 0 { 0s } else { 50ms * rng.below(20) }
+    pace = Pace { first_ends_at: 5ms * rng.between(1, 200), wait, backoff }
+    var cluster = pair_that_retries(pace, latency)
+    cluster.run_until_an_abort(1h)
+    expect cluster.aborted_numbers() == [2]
+  }
 }

@@ -54,8 +54,10 @@ None.
 - A node that confirms only part of a tip, or chooses other victims, sends word of that in turn.
   Word of the same tasks with other victims is pinned, so it only covers those that haven't waited
   anew since.
-- A tip is dropped if none of its victims on that node is waiting by then. The sender's next probe
-  sends another.
+- A tip is only checked while one of its victims on that node is waiting. It's kept for
+  `probe_after` in case one is backing off, and then dropped. The sender's next probe sends another.
+- Each rest between probes, of long waits or of tips, is drawn from one to one and a half times
+  `probe_after`. The draws depend only on the node's id and incarnation.
 - A probe reads a wait that began after it first reached that node, but doesn't follow it. So it can
   give an all clear despite a deadlock that formed while it ran, or formed again after a retry.
 - A silent node's tasks count as able to proceed, so a deadlock that doesn't depend on them is still

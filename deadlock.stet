@@ -7,6 +7,7 @@
 pub module
 
 import bytes
+import random { Rng }
 
 import ./src/disputes { tasks_in_dispute }
 import ./src/findings
@@ -14,7 +15,7 @@ import ./src/holds { Holds }
 import ./src/knots
 import ./src/ledger { Ledger }
 import ./src/messages { Body, Message }
-import ./src/probe { Probe }
+import ./src/probe { Probe, draw_rest }
 import ./src/readings { Record, are_up_to_date }
 import ./src/tips { Tip }
 import ./src/waits { Grant, Wait }
@@ -51,6 +52,7 @@ pub ReportError is Shown {
 pub type Detector {
   pub readonly node: NodeId,
   timing: Timing,
+  rng: Rng,
   last_stamp: Stamp,
   ledger: Ledger,
   holds: Holds,
@@ -60,8 +62,9 @@ pub type Detector {
   // What the latest probe has read, even once it has ended.
   record: ProofOnly<Record> = proof_only(Record.blank([], [])),
   probe_at: MonotonicTime = MonotonicTime.distant_past(),
-  // Word of deadlocks that have victims here, or are in dispute. The next probe takes it all.
-  tips: Set<Tip> = Set(),
+  // Word of deadlocks that have victims here, or are in dispute. Each has the time until which it's
+  // kept for a victim that's between two waits.
+  tips: Map<Tip, MonotonicTime> = Map(),
   check_tips_at: MonotonicTime = MonotonicTime.distant_past(),
   send_grants_at: MonotonicTime = MonotonicTime.distant_past(),
 }
@@ -100,6 +103,7 @@ pub fn Detector.new(node: NodeId, incarnation: Int, timing: Timing = Timing {}) 
   Detector {
     node,
     timing,
+    rng: random.stream(incarnation, node),
     last_stamp: Stamp { incarnation, serial: 0 },
     ledger: Ledger(),
     holds: Holds(node, timing.resend_after, timing.give_up_after),
@@ -268,11 +272,9 @@ spec fn Detector.reports(self, found: [Finding], before: Record) -> Bool {
     }
 }
 
-spec fn has_a_waiting_victim(tips: Set<Tip>, ledger: Ledger) -> Bool {
+spec fn has_a_waiting_victim(tips: Map<Tip, MonotonicTime>, ledger: Ledger) -> Bool {
   opaque
-  any tip in tips {
-    any victim in tip.likely_victims() { victim.node == tip.to and ledger.is_waiting(victim) }
-  }
+  any tip, _ in tips { is_worth_checking(tip, ledger) }
 }
 
 spec fn Detector.long_waits(self, ledger: Ledger, now: MonotonicTime) -> [WaitId] {
@@ -314,12 +316,12 @@ pub fn Detector.tick(edit self, now: MonotonicTime) -> Output {
     every tip in @record.tips { (old @tips).has(tip) }
   }
 
-  claim @check_tips_at
-    == if (old self).checks_tips(@ledger, now) {
-      now + @timing.probe_after
-    } else {
-      old @check_tips_at
-    }
+  claim if (old self).checks_tips(@ledger, now) {
+    rest = @timing.probe_after
+    now + rest <= @check_tips_at <= now + (rest + rest / 2)
+  } else {
+    @check_tips_at == old @check_tips_at
+  }
 
   // A new probe gets the next stamp, so that no answer to an earlier one can pass for its own.
   claim if old @running is none and @running is some(started) {
@@ -370,9 +372,7 @@ pub fn Detector.receive(edit self, payload: [u8], now: MonotonicTime) -> Output 
             latest: @last_stamp,
           })),
         ]
-      :answer(_) => identical(@ledger, old @ledger)
-      :tips(_) | :hold(_) =>
-        @ledger.has_counted(old @ledger, []) and @ledger.differs_only_in_holds(old @ledger)
+      :answer(_) | :tips(_) | :hold(_) => identical(@ledger, old @ledger)
       :granted(grants) => @ledger.has_counted(old @ledger, grants)
         and @ledger.has_forgotten(old @ledger, [])
         and result.messages == [@envelope(message.sender, :counted(grants))]
@@ -421,7 +421,8 @@ pub fn Detector.receive(edit self, payload: [u8], now: MonotonicTime) -> Output 
 
 fn Detector.keep_tips(edit self, tips: [Tip], now: MonotonicTime) {
   for tip in tips {
-    if @tips.add(tip) and tip.dispute is not none { @holds.open_dispute(tip.stuck, now) }
+    is_new = @tips.put(tip, now + @timing.probe_after) is none
+    if is_new and tip.dispute is not none { @holds.open_dispute(tip.stuck, now) }
   }
 }
 
@@ -457,28 +458,30 @@ fn Detector.probe_long_waits(edit self, now: MonotonicTime) {
   if long_waits.is_empty() {
     @probe_at = (@ledger.oldest_start() else now) + @timing.probe_after
   } else {
-    tips = @take_tips()
+    tips = @take_tips(now)
     @start_probe(long_waits, tips)
   }
 }
 
 fn Detector.check_tips(edit self, now: MonotonicTime) {
-  tips = @take_tips()
+  tips = @take_tips(now)
   if tips.is_empty() { return }
-  @check_tips_at = now + @timing.probe_after
+  @check_tips_at = now + draw_rest(@timing, edit @rng)
   @start_probe([], tips)
 }
 
-// Most victims' own nodes find them first, and then their tips aren't worth a probe. The largest
-// come first, since a whole deadlock's victims may break its parts.
-fn Detector.take_tips(edit self) -> List<Tip> {
+// Most victims' own nodes find them first, and then their tips aren't worth a probe.
+fn is_worth_checking(tip: Tip, ledger: Ledger) -> Bool {
+  tip.likely_victims().any(victim => victim.node == tip.to and ledger.is_waiting(victim))
+}
+
+// The largest come first, since a whole deadlock's victims may break its parts.
+fn Detector.take_tips(edit self, now: MonotonicTime) -> List<Tip> {
   claim result.is_empty() != has_a_waiting_victim(old @tips, @ledger)
   claim every tip in result { (old @tips).has(tip) }
 
-  var tips = replace(edit @tips, Set()).into_list()
-  tips.retain(
-    tip => tip.likely_victims().any(victim => victim.node == tip.to and @ledger.is_waiting(victim))
-  )
+  var tips = @tips.keys().filter(tip => is_worth_checking(tip, @ledger))
+  @tips.retain((tip, kept_until) => now < kept_until and not is_worth_checking(tip, @ledger))
   tips.sort_by(tip => -tip.stuck.size)
   tips
 }
@@ -513,7 +516,7 @@ fn Detector.advance_probe(edit self, now: MonotonicTime) -> Output {
   }
 
   // A stream of tips mustn't keep putting off the long waits' probe.
-  if running.is_for_long_waits() { @probe_at = now + @timing.probe_after }
+  if running.is_for_long_waits() { @probe_at = now + draw_rest(@timing, edit @rng) }
   tips = running.tips_for(found)
   @running = none
   @keep_tips(tips.filter(tip => tip.to == @node and tip.dispute is not none), now)

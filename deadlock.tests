@@ -56,15 +56,15 @@ test "a wait is probed once it's long, and again for as long as it lasts" {
   var cluster = Cluster()
   wait = cluster.block(ann, :any, [bob, cat])
   cluster.block(bob, :all, [ann])
-  for _ in 0..2 {
+  for leeway in [0s, 500ms] {
     cluster.now += 999ms
     expect cluster.nodes[0].tick(cluster.now) == Output {}
-    cluster.now += 1ms
+    cluster.now += 1ms + leeway
     expect cluster.run(0) == [:all_clear([wait])]
   }
 
   cluster.block(cat, :at_least(1), [ann, bob])
-  cluster.now += 1s
+  cluster.now += 1.5s
   expect cluster.run(0) is [:deadlock(found)] and found.stuck.keys() == [ann, bob, cat]
 }
 
@@ -83,7 +83,7 @@ test "a node keeps to its own timing, with a peer that never answers" {
   var detector = Detector(0, incarnation: 0, timing: timing)
   start = Clock.monotonic()
   var asked_at = List<Int>(), gave_up_at = List<Int>()
-  for ms in 0..260 {
+  for ms in 0..=280 {
     now = start + Duration.from_ms(ms)
     if ms == 5 { _ = detector.begin_wait(ann, :all, [bob], now) }
     output = detector.tick(now)
@@ -91,7 +91,7 @@ test "a node keeps to its own timing, with a peer that never answers" {
     if output.findings == [:unanswered(Set.of([1]))] { gave_up_at.push(ms) }
   }
 
-  expect asked_at == [75, 105, 135, 165, 245]
+  expect asked_at[..4] == [75, 105, 135, 165] and 245 <= asked_at[4] <= 280
   expect gave_up_at == [175]
 }
 

@@ -7,6 +7,8 @@
 
 part probe_proofs
 
+import random { Rng }
+
 import ./disputes
 import ./findings { Finding, Suspicion, deadlocks_in }
 import ./ledger { Ledger }
@@ -23,12 +25,19 @@ pub type Period = Duration where it > 0s
 
 // These only affect how soon a deadlock is found. No choice of them can cause a false report.
 pub data Timing {
-  // How long a wait lasts before it's probed, and how long a node rests between probes.
+  // How long a wait lasts before it's probed, and the least that a node rests between probes.
   probe_after: Period = 1s,
   // How often a message is sent until it's answered.
   resend_after: Period = 500ms,
   // How long a node has to answer one question, before the probe goes on without it.
   give_up_after: Period = 5s,
+}
+
+// Rests vary, so that a task that retries at a steady pace can't stay in step with the checks.
+pub fn draw_rest(timing: Timing, edit rng: Rng) -> Duration {
+  claim timing.probe_after <= result <= timing.probe_after + timing.probe_after / 2
+
+  timing.probe_after + 1us * rng.between(0, (timing.probe_after / 2).micros())
 }
 
 // Without long waits to probe, it only checks its tips. It then follows no waits, so that it's over

@@ -42,7 +42,7 @@ fn main() {
       waits.push(nodes[task(number).node].begin_wait(task(number), :all, [awaited], start))
     }
 
-    for second in 1..=3 {
+    for round in 1..=3 {
       for ticked in 0..node_count {
         for wait in waits {
           cost = (wait.task.node - ticked - 1).floor_mod(node_count)
@@ -50,7 +50,7 @@ fn main() {
         }
 
         ticked_at = Clock.monotonic()
-        aborts += probe_from(edit nodes, ticked, start + 1s * second)
+        aborts += probe_from(edit nodes, ticked, start + 1.5s * round)
         slowest = max(slowest, Clock.monotonic() - ticked_at)
       }
     }

@@ -70,7 +70,7 @@ test "an unbreakable deadlock is reported until it ends, and only then is what's
   cluster.run_until(1100ms)
   expect cluster.log_of(0) == ["[1, 2] unbreakable", "[4, 5] loses [4]", "[3] behind"]
 
-  cluster.run_until(10s)
+  cluster.run_until(13s)
   expect cluster.aborted_numbers() == [4]
   expect cluster.log_of(0).count(line => line == "[1, 2] unbreakable") >= 8
   for report in cluster.reports {
@@ -78,7 +78,7 @@ test "an unbreakable deadlock is reported until it ends, and only then is what's
   }
 
   cluster.nodes[1].end_wait(promised)
-  cluster.run_until(12s)
+  cluster.run_until(15s)
   expect cluster.aborted_numbers() == [3, 4]
 }
 

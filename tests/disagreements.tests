@@ -48,9 +48,10 @@ fn Stage.wait_anew(edit self, role: Role, cost: Int) {
   @waits[role.task] = node.begin_wait(role.task, :all, role.awaited, @now, :cost(cost))
 }
 
-fn Stage.run(edit self, seconds: Size) {
-  for _ in 0..seconds {
-    @now += 1s
+// A round is as long as the longest rest.
+fn Stage.run(edit self, rounds: Size) {
+  for _ in 0..rounds {
+    @now += 1.5s
     for node in 0..node_count {
       for role in @roles.filter(each => each.is_fickle) { @wait_anew(role, role.costs[node]) }
       for role in @roles.filter(each => each.is_restaking) {

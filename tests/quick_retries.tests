@@ -70,9 +70,10 @@ test "a flood of tips adds one probe a second, and doesn't put off a long wait's
   var attempt = cluster.block(hasty, [patient])
   cluster.retry_until(10s, edit attempt)
 
-  // Every probe on node 1 finds the deadlock, and nine of them are for the long wait.
-  expect cluster.findings_on(1).count(finding => finding == :all_clear([healthy])) == 9
-  expect cluster.deadlocks_on(1).size == 9 + 10
+  // Every probe on node 1 finds the deadlock, and each kind comes every 1 to 1.6 s.
+  for_the_long_wait = cluster.findings_on(1).count(finding => finding == :all_clear([healthy]))
+  expect 6 <= for_the_long_wait <= 9
+  expect 7 <= cluster.deadlocks_on(1).size - for_the_long_wait <= 10
 }
 
 test "tips don't keep each other going once no wait is long" {

@@ -21,7 +21,9 @@ test "a grant to a forgotten node that has come back still counts" {
   cluster.run_until(10s)
   expect cluster.reported_stuck().is_empty()
   expect not cluster.approaches.has((0, 1))
-  expect cluster.findings_on(0) == List.filled(9, Finding.unanswered(Set.of([1])))
+  probes = cluster.findings_on(0).size
+  expect 6 <= probes <= 9
+  expect cluster.findings_on(0) == List.filled(probes, Finding.unanswered(Set.of([1])))
 
   cluster.nodes[0].restore_node(1)
   cluster.reports.clear()

@@ -36,6 +36,8 @@ pub data TimedCluster {
   laggard: NodeId? = none,
   // Every message between one of these pairs of nodes is lost, in either direction.
   cuts: List<(NodeId, NodeId)> = [],
+  // How much longer these nodes' messages take.
+  slow_nodes: Map<NodeId, Duration> = Map(),
   // How much later than the others these nodes tick.
   tick_delays: Map<NodeId, Duration> = Map(),
   // The messages that will arrive at each millisecond.
@@ -136,7 +138,7 @@ fn TimedCluster.act_on(edit self, node: NodeId, output: Output) {
   }
 
   is_lagging = @laggard == node and not @deadlocks_on(node).is_empty()
-  delays: List<Duration> = if is_lagging { [300ms, 300ms] } else { [0s] }
+  delays: List<Duration> = if is_lagging { [300ms, 300ms] } else { [@slow_nodes.get(node) else 0s] }
   for envelope in output.messages {
     if not is_reply(envelope) { @approaches.add((node, envelope.to)) }
     if @is_cut(node, envelope.to) { continue }

@@ -58,8 +58,9 @@ None.
   `probe_after` in case one is backing off, and then dropped. The sender's next probe sends another.
 - Each rest between probes, of long waits or of tips, is drawn from one to one and a half times
   `probe_after`. The draws depend only on the node's id and incarnation.
-- A probe reads a wait that began after it first reached that node, but doesn't follow it. So it can
-  give an all clear despite a deadlock that formed while it ran, or formed again after a retry.
+- A probe reads a wait that began after it first reached that node, but only follows it if the last
+  probe of long waits met its task. So it can give an all clear despite a deadlock that formed while
+  it ran.
 - A silent node's tasks count as able to proceed, so a deadlock that doesn't depend on them is still
   reported.
 - A late message from a forgotten node still gets its reply. A node that restarts has to be told

@@ -62,6 +62,8 @@ pub type Detector {
   // What the latest probe has read, even once it has ended.
   record: ProofOnly<Record> = proof_only(Record.blank([], [])),
   probe_at: MonotonicTime = MonotonicTime.distant_past(),
+  // The tasks that the last probe of long waits met, for the next one.
+  familiar: Set<Task> = Set(),
   // Word of deadlocks that have victims here, or are in dispute. Each has the time until which it's
   // kept for a victim that's between two waits.
   tips: Map<Tip, MonotonicTime> = Map(),
@@ -455,11 +457,12 @@ fn Detector.probe_long_waits(edit self, now: MonotonicTime) {
   }
 
   long_waits = @ledger.waits_since(now - @timing.probe_after)
+  familiar = replace(edit @familiar, Set())
   if long_waits.is_empty() {
     @probe_at = (@ledger.oldest_start() else now) + @timing.probe_after
   } else {
     tips = @take_tips(now)
-    @start_probe(long_waits, tips)
+    @start_probe(long_waits, tips, familiar)
   }
 }
 
@@ -467,7 +470,7 @@ fn Detector.check_tips(edit self, now: MonotonicTime) {
   tips = @take_tips(now)
   if tips.is_empty() { return }
   @check_tips_at = now + draw_rest(@timing, edit @rng)
-  @start_probe([], tips)
+  @start_probe([], tips, Set())
 }
 
 // Most victims' own nodes find them first, and then their tips aren't worth a probe.
@@ -486,13 +489,18 @@ fn Detector.take_tips(edit self, now: MonotonicTime) -> List<Tip> {
   tips
 }
 
-fn Detector.start_probe(edit self, take long_waits: List<WaitId>, take tips: List<Tip>) {
+fn Detector.start_probe(
+  edit self,
+  take long_waits: List<WaitId>,
+  take tips: List<Tip>,
+  take familiar: Set<Task>,
+) {
   claim @running is some(started) and started.stamp() == @last_stamp
   claim @last_stamp.serial > old @last_stamp.serial
 
   stamp = @next_stamp()
   @record = proof_only(Record.blank(long_waits, tips))
-  @running = Probe(@node, stamp, @timing, long_waits, tips)
+  @running = Probe(@node, stamp, @timing, long_waits, tips, familiar)
 }
 
 fn Detector.advance_probe(edit self, now: MonotonicTime) -> Output {
@@ -516,7 +524,11 @@ fn Detector.advance_probe(edit self, now: MonotonicTime) -> Output {
   }
 
   // A stream of tips mustn't keep putting off the long waits' probe.
-  if running.is_for_long_waits() { @probe_at = now + draw_rest(@timing, edit @rng) }
+  if running.is_for_long_waits() {
+    @probe_at = now + draw_rest(@timing, edit @rng)
+    @familiar = running.tasks_met()
+  }
+
   tips = running.tips_for(found)
   @running = none
   @keep_tips(tips.filter(tip => tip.to == @node and tip.dispute is not none), now)

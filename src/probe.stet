@@ -2,8 +2,9 @@
 //
 // It works in rounds, each of which has one question for each node that it needs to hear from. It
 // gathers waits until a round leads to no new task, and then spends one more round on the recheck.
-// It reads a wait that began after it reached that node, but doesn't follow it, so new waits can't
-// keep it going.
+// It reads a wait that began after it reached that node, but only follows it if the probe before
+// met its task. So new waits can't keep it going, and a task that retries can't always stop it
+// short.
 
 part probe_proofs
 
@@ -53,6 +54,8 @@ type Gathering {
   frontier: List<Task>,
   met: Set<Task>,
   follows_waits: Bool,
+  // The tasks that this node's last probe of long waits met.
+  familiar: Set<Task> = Set(),
   // Each node's latest stamp when the probe first reached it.
   horizons: Map<NodeId, Stamp> = Map(),
   readings: ProofOnly<List<Reading>> = proof_only([]),
@@ -63,6 +66,7 @@ type Gathering {
 
 type Recheck {
   suspicion: Suspicion,
+  met: Set<Task>,
   waits: Map<Task, Wait> = Map(),
   // Once it has finished, the word to send of deadlocks whose victims are in dispute.
   disputed: List<Tip> = [],
@@ -119,13 +123,20 @@ pub fn Probe.new(
   timing: Timing,
   take probed: List<WaitId>,
   take tips: List<Tip>,
+  take familiar: Set<Task> = Set(),
 ) -> Probe {
   claim result.is_under_way() and result.node() == node and result.stamp() == stamp
   claim identical(result.record(), Record.blank(old probed, old tips))
 
   var met = Set.of(probed.map(wait => wait.task))
   for tip in tips { met.extend(tip.stuck) }
-  gathering = Gathering { frontier: met.keys(), met, follows_waits: not probed.is_empty() }
+  gathering = Gathering {
+    frontier: met.keys(),
+    met,
+    follows_waits: not probed.is_empty(),
+    familiar,
+  }
+
   Probe {
     probed,
     tips,
@@ -203,12 +214,12 @@ pub fn Probe.advance(
     if @rounds.is_open() { return none }
 
     prove gathering.record(@probed, @tips, @rounds).has_gathered(gathering.seen)
-    Gathering { seen, readings, .. } =
+    Gathering { seen, met, readings, .. } =
       replace(edit gathering, Gathering { frontier: [], met: Set(), follows_waits: false })
     suspicion = Suspicion(seen)
     @rounds.ask_about(suspicion.suspects.keys(), now)
     @rounds.give_up_on(forgotten, now)
-    @phase = :rechecking(Recheck { suspicion, first: readings })
+    @phase = :rechecking(Recheck { suspicion, met, first: readings })
     prove @is_under_way()
     if @rounds.is_open() { return none }
   }
@@ -222,6 +233,11 @@ pub fn Probe.tips_for(self, found: [Finding]) -> List<Tip> {
   :rechecking(recheck) = @phase else panic("the gathering has ended")
   tips_from(deadlocks_in(found), recheck.suspicion.seen, @tips, @is_for_long_waits())
     + recheck.disputed
+}
+
+pub fn Probe.tasks_met(self) -> Set<Task> {
+  :rechecking(recheck) = @phase else panic("the gathering has ended")
+  recheck.met
 }
 
 // Returns the questions that it's time to send, or to send again.
@@ -262,11 +278,14 @@ fn Gathering.add(
 
   claim has_grown(@met, @frontier, old @met, old @frontier)
 
-  // A horizon never moves, and only a wait from before it leads to more tasks.
+  // A horizon never moves, and only a wait from before it, or a familiar task's, leads to more
+  // tasks.
+  claim identical(@familiar, old @familiar)
   claim @horizons.get(node) == ((old @horizons).get(node) else latest)
   claim every other, horizon in old @horizons { @horizons.get(other) == horizon }
   claim every giver in @met {
-    (old @met).has(giver) or (@follows_waits and leads_on_to(giver, reading.seen, @horizons))
+    (old @met).has(giver)
+      or (@follows_waits and leads_on_to(giver, reading.seen, @horizons, @familiar))
   }
 
   if not @horizons.has(node) { @horizons[node] = latest }
@@ -281,14 +300,16 @@ fn Gathering.add(
     invariant has_grown(@met, @frontier, old @met, old @frontier)
     invariant if @follows_waits { are_followed(@seen.waits, @met, readings) }
     invariant every giver in @met {
-      (old @met).has(giver) or (@follows_waits and leads_on_to(giver, reading.seen, @horizons))
+      (old @met).has(giver)
+        or (@follows_waits and leads_on_to(giver, reading.seen, @horizons, @familiar))
     }
 
     invariant has_merged(@seen.waits, old @seen.waits, reading.seen.waits)
     invariant every done in all[..at] { @seen.waits.has(done.0) }
 
     if @seen.waits.has(task) { continue }
-    if @follows_waits and not is_beyond(@horizons, task.node, wait.id.stamp) {
+    if @follows_waits
+        and (not is_beyond(@horizons, task.node, wait.id.stamp) or @familiar.has(task)) {
       meet(edit @met, edit @frontier, wait.awaited)
     }
 

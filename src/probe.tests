@@ -3,12 +3,19 @@ import ./samples { latest, snapshot_of, task, tasks, wait, wait_id }
 // Node 1's probe of task 1, with the test in the place of the other nodes.
 type Bench { probe: Probe, ledger: Ledger, now: MonotonicTime }
 
-fn Bench.new(awaited: [Int]) -> Bench {
+fn Bench.new(awaited: [Int], familiar: [Task] = []) -> Bench {
   now = Clock.monotonic()
   var ledger = Ledger()
   ledger.begin(wait(1, awaited.size, awaited), now)
   Bench {
-    probe: Probe(1, Stamp { incarnation: 0, serial: 1 }, Timing {}, [wait_id(1)], []),
+    probe: Probe(
+      1,
+      Stamp { incarnation: 0, serial: 1 },
+      Timing {},
+      [wait_id(1)],
+      [],
+      Set.of(familiar),
+    ),
     ledger,
     now,
   }
@@ -114,9 +121,9 @@ test "a node that falls silent before the recheck voids the finding" {
 }
 
 // Leads the probe from node 2 to node 3, and back to a wait on node 2 that has this stamp.
-fn bench_that_returns_to(stamp: Stamp, awaited: Int) -> Bench {
-  var bench = Bench([2])
+fn bench_that_returns_to(stamp: Stamp, awaited: Int, is_familiar: Bool = false) -> Bench {
   waiter = Task { number: 9, node: 2 }
+  var bench = Bench([2], if is_familiar { [waiter] } else { [task(2)] })
   bench.answer(bench.questions()[2], 2, 3)
   leads_back = snapshot_of([Wait { ..wait(3, 1, []), awaited: Set.of([waiter]) }])
   second = bench.questions()[3].round
@@ -136,6 +143,11 @@ test "a wait is only followed if it began before its node's first answer" {
   var newer =
     bench_that_returns_to(each(Stamp { ..latest, serial: 1 }, after_a_restart), awaited: 4)
   expect newer.advance() is some([:all_clear(_)])
+}
+
+test "a newer wait is followed after all if the probe before met its task" {
+  var bench = bench_that_returns_to(Stamp { ..latest, serial: 1 }, awaited: 4, is_familiar: true)
+  expect bench.questions().has(4)
 }
 
 test "a wait that began during the probe can still close a deadlock" {

@@ -36,9 +36,15 @@ spec fn are_followed(waits: Map<Task, Wait>, met: Set<Task>, readings: [Reading]
   }
 }
 
-spec fn leads_on_to(giver: Task, seen: Snapshot, horizons: Map<NodeId, Stamp>) -> Bool {
+spec fn leads_on_to(
+  giver: Task,
+  seen: Snapshot,
+  horizons: Map<NodeId, Stamp>,
+  familiar: Set<Task>,
+) -> Bool {
   any task, wait in seen.waits {
-    wait.awaited.has(giver) and not is_beyond(horizons, task.node, wait.id.stamp)
+    wait.awaited.has(giver)
+      and (not is_beyond(horizons, task.node, wait.id.stamp) or familiar.has(task))
   }
 }
 

@@ -51,13 +51,21 @@ None.
 - A tip is judged by itself, so a probe can report a part of a deadlock as well as the whole, with
   other victims. It's skipped if the probe has already named all of its victims on that node. Larger
   tips are judged first, and each without the tasks that are already victims on that node.
+- When a changed wait voids tasks that looked stuck on each other, the node takes a second look at
+  just those, as a tip to itself. That counts toward the limit on probes for tips, but one at a time
+  may go before a probe of long waits.
+- If a second look is voided too, or meets a silent node, the next leaves out its silent nodes, or
+  else its slowest. Otherwise what it didn't confirm is tried again on the toss of a coin, while some
+  wait on that node is long.
 - A node that confirms only part of a tip, or chooses other victims, sends word of that in turn.
   Word of the same tasks with other victims is pinned, so it only covers those that haven't waited
   anew since.
-- A tip is only checked while one of its victims on that node is waiting. It's kept for
-  `probe_after` in case one is backing off, and then dropped. The sender's next probe sends another.
+- A tip is only checked while one of its victims on that node is waiting. In case one is backing
+  off, it's kept for `probe_after`, and a random while longer if some wait there is long. The
+  sender's next probe sends another.
 - Each rest between probes, of long waits or of tips, is drawn from one to one and a half times
-  `probe_after`. The draws depend only on the node's id and incarnation.
+  `probe_after`. A probe that outlasts both rests is followed by a pause of up to half `probe_after`. The
+  draws are seeded by the node's id and incarnation.
 - A probe reads a wait that began after it first reached that node, but only follows it if the last
   probe of long waits met its task. So it can give an all clear despite a deadlock that formed while
   it ran.

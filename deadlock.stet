@@ -12,11 +12,13 @@ import random { Rng }
 import ./src/disputes { tasks_in_dispute }
 import ./src/findings
 import ./src/holds { Holds }
+import ./src/inbox { Inbox }
 import ./src/knots
 import ./src/ledger { Ledger }
 import ./src/messages { Body, Message }
-import ./src/probe { Probe, draw_rest }
+import ./src/probe { Probe, draw_pause, draw_rest }
 import ./src/readings { Record, are_up_to_date }
+import ./src/second_looks { unconfirmed }
 import ./src/tips { Tip }
 import ./src/waits { Grant, Wait }
 
@@ -64,10 +66,13 @@ pub type Detector {
   probe_at: MonotonicTime = MonotonicTime.distant_past(),
   // The tasks that the last probe of long waits met, for the next one.
   familiar: Set<Task> = Set(),
-  // Word of deadlocks that have victims here, or are in dispute. Each has the time until which it's
-  // kept for a victim that's between two waits.
-  tips: Map<Tip, MonotonicTime> = Map(),
+  // Word of deadlocks that have victims here, are in dispute, or need a second look.
+  inbox: Inbox = Inbox(),
+  // How many looks the latest probe's tips had had before it.
+  looks: Size = 0,
   check_tips_at: MonotonicTime = MonotonicTime.distant_past(),
+  // No probe starts before this.
+  paused_until: MonotonicTime = MonotonicTime.distant_past(),
   send_grants_at: MonotonicTime = MonotonicTime.distant_past(),
 }
   // A node only keeps its own tasks' waits and grants, and its stamps never go back.
@@ -274,25 +279,22 @@ spec fn Detector.reports(self, found: [Finding], before: Record) -> Bool {
     }
 }
 
-spec fn has_a_waiting_victim(tips: Map<Tip, MonotonicTime>, ledger: Ledger) -> Bool {
-  opaque
-  any tip, _ in tips { is_worth_checking(tip, ledger) }
-}
-
 spec fn Detector.long_waits(self, ledger: Ledger, now: MonotonicTime) -> [WaitId] {
   ledger.waits_since(now - @timing.probe_after)
 }
 
-// Whether a tick that reads this ledger starts a probe of long waits.
-spec fn Detector.probes_long_waits(self, ledger: Ledger, now: MonotonicTime) -> Bool {
-  @running is none and now >= @probe_at and not @long_waits(ledger, now).is_empty()
+spec fn Detector.is_probe_due(self, ledger: Ledger, now: MonotonicTime) -> Bool {
+  @running is none
+    and now >= max(@probe_at, @paused_until)
+    and not @long_waits(ledger, now).is_empty()
 }
 
+// Whether a tick that reads this ledger starts a probe for tips alone.
 spec fn Detector.checks_tips(self, ledger: Ledger, now: MonotonicTime) -> Bool {
   @running is none
-    and now >= @check_tips_at
-    and not @probes_long_waits(ledger, now)
-    and has_a_waiting_victim(@tips, ledger)
+    and now >= max(@check_tips_at, @paused_until)
+    and @inbox.most_looks(ledger) is some(looks)
+    and ((looks > 0 and @looks == 0) or not @is_probe_due(ledger, now))
 }
 
 // Starts a probe if one is due, and deals with messages that haven't been answered. Call it a few
@@ -301,21 +303,22 @@ pub fn Detector.tick(edit self, now: MonotonicTime) -> Output {
   claim @ledger.differs_only_in_holds(old @ledger)
   claim every envelope in result.messages { not @forgotten.has(envelope.to) }
 
-  // It carries on the probe that's running, or starts one for all the long waits if that's due.
-  // Otherwise only a tip can start one, and no more than once in each `probe_after`.
+  // It carries on the probe that's running, or starts one for all the long waits if that's due and
+  // no second look goes first. Otherwise only a tip can start one, and no more than once in each
+  // `probe_after`.
   claim if old @running is not none {
     @reports(result.findings, old @record)
-  } else if (old self).probes_long_waits(@ledger, now) {
-    @reports(result.findings, Record.blank((old self).long_waits(@ledger, now), @record.tips))
   } else if (old self).checks_tips(@ledger, now) {
     @reports(result.findings, Record.blank([], @record.tips))
+  } else if (old self).is_probe_due(@ledger, now) {
+    @reports(result.findings, Record.blank((old self).long_waits(@ledger, now), @record.tips))
   } else {
     result.findings.is_empty() and @running is none
   }
 
   // A probe only checks tips that the node had.
-  claim if (old self).probes_long_waits(@ledger, now) or (old self).checks_tips(@ledger, now) {
-    every tip in @record.tips { (old @tips).has(tip) }
+  claim if (old self).is_probe_due(@ledger, now) or (old self).checks_tips(@ledger, now) {
+    every tip in @record.tips { (old @inbox).has(tip) }
   }
 
   claim if (old self).checks_tips(@ledger, now) {
@@ -332,10 +335,13 @@ pub fn Detector.tick(edit self, now: MonotonicTime) -> Output {
 
   hold_requests = @renew_holds(now)
 
-  // A hold doesn't end under this node's own probe, which could then disagree with another's.
-  if @running is none { @release_holds(now) }
-  if @running is none and now >= @probe_at { @probe_long_waits(now) }
-  if @running is none and now >= @check_tips_at { @check_tips(now) }
+  if @running is none {
+    // A hold doesn't end under this node's own probe, which could then disagree with another's.
+    @release_holds(now)
+    if now >= @paused_until { @start_any_probe(now) }
+    if not @inbox.is_empty() and @gives_up(now, one_in: 16) { @inbox.drop_stale(@ledger, now) }
+  }
+
   var output = @advance_probe(now)
   output.messages.append(hold_requests)
   if now >= @send_grants_at {
@@ -411,7 +417,7 @@ pub fn Detector.receive(edit self, payload: [u8], now: MonotonicTime) -> Output 
       Output {}
     }
     :tips(tips) => {
-      @keep_tips(tips, now)
+      @hear_tips(tips, now)
       Output {}
     }
     :hold(request) => {
@@ -421,11 +427,17 @@ pub fn Detector.receive(edit self, payload: [u8], now: MonotonicTime) -> Output 
   }
 }
 
-fn Detector.keep_tips(edit self, tips: [Tip], now: MonotonicTime) {
+fn Detector.hear_tips(edit self, tips: [Tip], now: MonotonicTime) {
   for tip in tips {
-    is_new = @tips.put(tip, now + @timing.probe_after) is none
-    if is_new and tip.dispute is not none { @holds.open_dispute(tip.stuck, now) }
+    if tip.dispute is not none and not @inbox.has(tip) { @holds.open_dispute(tip.stuck, now) }
   }
+
+  @keep_tips(tips, 0, now)
+}
+
+fn Detector.keep_tips(edit self, tips: [Tip], looks: Size, now: MonotonicTime) {
+  kept_until = max(now, @check_tips_at) + @timing.probe_after
+  for tip in tips { @inbox.add(tip, looks, kept_until) }
 }
 
 // Asks for the stakes to be held in each dispute that this node has yet to check.
@@ -433,7 +445,7 @@ fn Detector.renew_holds(edit self, now: MonotonicTime) -> List<Envelope> {
   claim every envelope in result { not @forgotten.has(envelope.to) }
 
   if not @holds.is_renewal_due(now) { return [] }
-  var disputed = tasks_in_dispute(@tips.keys()), envelopes = List<Envelope>()
+  var disputed = tasks_in_dispute(@inbox.tips()), envelopes = List<Envelope>()
   if @running is some(running) { disputed.append(tasks_in_dispute(running.tips)) }
   for (node, request) in take @holds.renew(disputed, now).into_list() {
     if not @forgotten.has(node) { envelopes.push(@envelope(node, :hold(request))) }
@@ -446,6 +458,15 @@ fn Detector.release_holds(edit self, now: MonotonicTime) {
   claim @ledger.differs_only_in_holds(old @ledger)
 
   @ledger.release(@holds.release(now))
+}
+
+// A probe of long waits could be due at every tick, so one second look at a time may go before it.
+fn Detector.start_any_probe(edit self, now: MonotonicTime) {
+  may_check_tips = now >= @check_tips_at
+  looks = if may_check_tips { @inbox.most_looks(@ledger) else 0 } else { 0 }
+  goes_first = looks > 0 and @looks == 0
+  if now >= @probe_at and not goes_first { @probe_long_waits(now) }
+  if @running is none and may_check_tips { @check_tips(looks, now) }
 }
 
 fn Detector.probe_long_waits(edit self, now: MonotonicTime) {
@@ -461,32 +482,18 @@ fn Detector.probe_long_waits(edit self, now: MonotonicTime) {
   if long_waits.is_empty() {
     @probe_at = (@ledger.oldest_start() else now) + @timing.probe_after
   } else {
-    tips = @take_tips(now)
+    tips = @inbox.take_tips(0, @ledger)
+    @looks = 0
     @start_probe(long_waits, tips, familiar)
   }
 }
 
-fn Detector.check_tips(edit self, now: MonotonicTime) {
-  tips = @take_tips(now)
+fn Detector.check_tips(edit self, looks: Size, now: MonotonicTime) {
+  tips = @inbox.take_tips(looks, @ledger)
   if tips.is_empty() { return }
+  @looks = looks
   @check_tips_at = now + draw_rest(@timing, edit @rng)
   @start_probe([], tips, Set())
-}
-
-// Most victims' own nodes find them first, and then their tips aren't worth a probe.
-fn is_worth_checking(tip: Tip, ledger: Ledger) -> Bool {
-  tip.likely_victims().any(victim => victim.node == tip.to and ledger.is_waiting(victim))
-}
-
-// The largest come first, since a whole deadlock's victims may break its parts.
-fn Detector.take_tips(edit self, now: MonotonicTime) -> List<Tip> {
-  claim result.is_empty() != has_a_waiting_victim(old @tips, @ledger)
-  claim every tip in result { (old @tips).has(tip) }
-
-  var tips = @tips.keys().filter(tip => is_worth_checking(tip, @ledger))
-  @tips.retain((tip, kept_until) => now < kept_until and not is_worth_checking(tip, @ledger))
-  tips.sort_by(tip => -tip.stuck.size)
-  tips
 }
 
 fn Detector.start_probe(
@@ -529,11 +536,25 @@ fn Detector.advance_probe(edit self, now: MonotonicTime) -> Output {
     @familiar = running.tasks_met()
   }
 
+  // Probes that outlast the rests would otherwise follow each other at a steady pace.
+  if now >= max(@probe_at, @check_tips_at) { @paused_until = now + draw_pause(@timing, edit @rng) }
+
   tips = running.tips_for(found)
+  next_look = running.next_look(found, @looks)
+  missed = if @looks > 0 and next_look.is_empty() { unconfirmed(running.tips, found) } else { [] }
   @running = none
-  @keep_tips(tips.filter(tip => tip.to == @node and tip.dispute is not none), now)
+  @keep_tips(next_look, @looks + 1, now)
+  if not missed.is_empty() and not @gives_up(now, one_in: 2) { @keep_tips(missed, @looks, now) }
+  @hear_tips(tips.filter(tip => tip.to == @node and tip.dispute is not none), now)
   @holds.renew_soon()
   Output { messages: @tip_off(tips), findings: found }
+}
+
+// Whether to give up on tips that have missed their deadlocks. A tip's turn can come a steady time
+// after its deadlock was seen, when a task that backs off is never waiting. No fixed number of
+// tries would cover that, so it's left to chance, but only while some wait here is long.
+fn Detector.gives_up(edit self, now: MonotonicTime, one_in: Int) -> Bool {
+  @ledger.waits_since(now - @timing.probe_after).is_empty() or @rng.below(one_in) == 0
 }
 
 fn Detector.tip_off(self, all_tips: [Tip]) -> List<Envelope> {

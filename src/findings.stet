@@ -403,10 +403,7 @@ pub fn Suspicion.confirm_tips(
   }
 
   for tip in heard {
-    if tip.likely_victims().all(victim => victim.node != tip.to or named.victims.has(victim)) {
-      continue
-    }
-
+    if tip.is_dealt_with(victim => named.victims.has(victim)) { continue }
     tipped = tip.tasks_in(@seen).filter(task => steady.breakable.has(task))
     if named.stuck_sets.has(tipped) { continue }
     tasks = Set.of(tipped.filter(task => task.node != tip.to or not named.victims.has(task)))

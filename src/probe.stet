@@ -18,6 +18,7 @@ import ./readings {
   Reading, Record, Workings, adds_only_readings_of, are_grants_of, are_up_to_date, are_waits_of,
   began_during, was_asked,
 }
+import ./second_looks { hunches_from, unconfirmed, was_voided, without_nodes }
 import ./snapshot { Snapshot }
 import ./tips { Tip, tips_from }
 import ./waits { NodeId, Stamp, Task, Wait, WaitId }
@@ -38,7 +39,11 @@ pub data Timing {
 pub fn draw_rest(timing: Timing, edit rng: Rng) -> Duration {
   claim timing.probe_after <= result <= timing.probe_after + timing.probe_after / 2
 
-  timing.probe_after + 1us * rng.between(0, (timing.probe_after / 2).micros())
+  timing.probe_after + draw_pause(timing, edit rng)
+}
+
+pub fn draw_pause(timing: Timing, edit rng: Rng) -> Duration {
+  1us * rng.between(0, (timing.probe_after / 2).micros())
 }
 
 // Without long waits to probe, it only checks its tips. It then follows no waits, so that it's over
@@ -67,6 +72,8 @@ type Gathering {
 type Recheck {
   suspicion: Suspicion,
   met: Set<Task>,
+  // The nodes that the first check heard from, quickest first.
+  answered: List<NodeId>,
   waits: Map<Task, Wait> = Map(),
   // Once it has finished, the word to send of deadlocks whose victims are in dispute.
   disputed: List<Tip> = [],
@@ -214,12 +221,12 @@ pub fn Probe.advance(
     if @rounds.is_open() { return none }
 
     prove gathering.record(@probed, @tips, @rounds).has_gathered(gathering.seen)
-    Gathering { seen, met, readings, .. } =
+    Gathering { seen, met, horizons, readings, .. } =
       replace(edit gathering, Gathering { frontier: [], met: Set(), follows_waits: false })
     suspicion = Suspicion(seen)
     @rounds.ask_about(suspicion.suspects.keys(), now)
     @rounds.give_up_on(forgotten, now)
-    @phase = :rechecking(Recheck { suspicion, met, first: readings })
+    @phase = :rechecking(Recheck { suspicion, met, answered: horizons.keys(), first: readings })
     prove @is_under_way()
     if @rounds.is_open() { return none }
   }
@@ -233,6 +240,21 @@ pub fn Probe.tips_for(self, found: [Finding]) -> List<Tip> {
   :rechecking(recheck) = @phase else panic("the gathering has ended")
   tips_from(deadlocks_in(found), recheck.suspicion.seen, @tips, @is_for_long_waits())
     + recheck.disputed
+}
+
+// Returns the tips to give a quicker look, once it has ended with these findings. `looks` is how
+// many its own tips had had before.
+pub fn Probe.next_look(self, found: [Finding], looks: Size) -> List<Tip> {
+  :rechecking(recheck) = @phase else panic("the gathering has ended")
+  tips = @tips + hunches_from(found, @rounds.node)
+  voided = tips.filter(tip => was_voided(tip, recheck.suspicion, recheck.waits))
+  silent = @rounds.silent
+  if looks == 0 { return without_nodes(voided, silent) }
+  if voided.is_empty() and silent.is_empty() { return [] }
+
+  // The rest come too, since their tasks may just have been backing off.
+  slowest = if silent.is_empty() { Set.of(recheck.answered.last_items(1)) } else { silent }
+  without_nodes(voided + unconfirmed(@tips, found), slowest)
 }
 
 pub fn Probe.tasks_met(self) -> Set<Task> {

@@ -23,8 +23,14 @@ pub data Tip {
 // It counts the waits that have been read as protected since the hold began.
 pub data Dispute { protected_count: Size }
 
-pub fn Tip.likely_victims(self) -> [Task] {
-  if @victims.is_empty() { @stuck } else { @victims }
+// Whether it's a node's word to itself of tasks that only looked stuck.
+pub fn Tip.is_a_hunch(self) -> Bool { @victims.is_empty() and @dispute is none }
+
+// Whether its receiver has tasks that it may have to abort, and they're all out of the way.
+pub fn Tip.is_dealt_with(self, is_gone: fn(Task) -> Bool) -> Bool {
+  candidates = if @victims.is_empty() { @stuck[..] } else { @victims[..] }
+  candidates.any(task => task.node == @to)
+    and candidates.all(task => task.node != @to or is_gone(task))
 }
 
 pub spec fn Tip.names(self, task: Task) -> Bool {
@@ -52,7 +58,7 @@ pub fn tips_from(
   heard: [Tip],
   is_for_long_waits: Bool,
 ) -> List<Tip> {
-  heard_of = heard.group_by(tip => tip.stuck)
+  heard_of = heard.filter(tip => not tip.is_a_hunch()).group_by(tip => tip.stuck)
   var tips = List<Tip>()
   for found in deadlocks {
     stuck = found.stuck.keys()

@@ -450,10 +450,14 @@ fn World.run_in_calm(edit self, periods: Size) {
     @now += longest_period
     for task in replace(edit @alarms, Set()) { @end_wait(task) }
     for task in copy @hasty { @retry(task) }
-    for node in @nodes.keys() { @tick(node) }
-    while @network.pop() is some(envelope) {
-      if @restless is some(task) { @retry(task) }
-      @deliver(envelope)
+
+    // A second look can put off a probe of long waits by a tick.
+    for _ in 0..2 {
+      for node in @nodes.keys() { @tick(node) }
+      while @network.pop() is some(envelope) {
+        if @restless is some(task) { @retry(task) }
+        @deliver(envelope)
+      }
     }
   }
 }
@@ -600,7 +604,7 @@ test "a cluster settles after a restart has lost a grant" {
 }
 
 test "a long run comes across every kind of finding" {
-  expect run_world(1, each(3, 4, 6), 100_000, half_protected).kinds_found.size == 6
+  expect run_world(1, each(3, 4, 6), 200_000, half_protected).kinds_found.size == 6
 }
 
 test "findings are true in a cluster that's too large for one answer to describe" (seed: Int) {

@@ -36,3 +36,9 @@ test "no steady pace hides a pair whose waits last for a tick and two checks" (s
     expect cluster.aborted_numbers() == [2]
   }
 }
+
+test "a victim is aborted though it always backs off just as its node checks the tip" {
+  var cluster = pair_that_retries(Pace { first_ends_at: 5ms, wait: 150ms, backoff: 850ms }, 5ms)
+  cluster.run_until_an_abort(2m)
+  expect cluster.aborted_numbers() == [2]
+}

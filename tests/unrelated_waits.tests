@@ -25,6 +25,15 @@ test "neither a healthy queue nor a silent node hides a pair whose task retries"
   expect cluster.reported_stuck() == Set.of([patient, hasty])
 }
 
+test "nor does a silent node hide a pair whose task is backing off whenever a probe ends" {
+  var cluster = TimedCluster()
+  cluster.block(task(1, 0), [task(2, 1)])
+  cluster.keep_retrying(task(2, 1), [task(1, 0)], Pace { ..every_period(500ms), backoff: 1.5s })
+  cluster.block(task(3, 0), [task(4, 9)])
+  cluster.run_until_an_abort(1h)
+  expect cluster.aborted_numbers() == [2]
+}
+
 test "word of such a pair dies down once no wait is long" {
   var cluster = TimedCluster { ..TimedCluster(), aborts_victims: false }
   cluster.keep_retrying(task(1, 0), [task(2, 1)], Pace { first_ends_at: 20s, wait: 900ms })
@@ -70,21 +79,21 @@ fn TimedCluster.slow_partner_of(edit self, awaited: Task) -> Task {
   partner
 }
 
-// Task 0 of the ring waits for good, and some of the others retry.
+// Task 0 of the ring waits for good, and some of the others retry. At most one backs off, since a
+// slow probe may never find several waiting.
 fn TimedCluster.block_in_a_ring(edit self, edit rng: Rng) -> List<Task> {
   ring = List.filled_by(2 + rng.below(4), number => task(number, rng.below(2)))
-  backoff = if rng.below(3) == 0 { 50ms * rng.below(20) } else { 0s }
-  pace = Pace { first_ends_at: 5ms * rng.between(1, 200), wait: 50ms * rng.between(3, 19), backoff }
+  wait = 50ms * rng.between(3, 19)
+  backoff = if rng.below(3) == 0 { min(50ms * rng.below(20), wait) } else { 0s }
+  pace = Pace { first_ends_at: 5ms * rng.between(1, 200), wait, backoff }
   var awaited: List<Task> = [ring[1]]
   if rng.below(4) == 0 { awaited.push(@slow_partner_of(ring[0])) }
   @block(ring[0], awaited)
+  backing_off = rng.between(1, ring.size - 1)
   for at in 1..ring.size {
     next = ring[(at + 1) % ring.size]
-    if rng.below(3) == 0 {
-      @block(ring[at], [next])
-    } else {
-      @keep_retrying(ring[at], [next], pace)
-    }
+    is_patient = if backoff > 0s { at != backing_off } else { rng.below(3) == 0 }
+    if is_patient { @block(ring[at], [next]) } else { @keep_retrying(ring[at], [next], pace) }
   }
 
   ring

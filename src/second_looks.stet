@@ -1,0 +1,40 @@
+// What a node checks again by itself, after a wait has changed between a probe's two checks.
+//
+// The checks may only have been so far apart because of other waits. So the node tips itself off
+// about what looked stuck, and a probe for those tips alone takes just two rounds. One slow node
+// can stretch those too, so each further look leaves out the slowest, until none is left.
+
+import ./findings { Finding, Suspicion, deadlocks_in }
+import ./tips { Tip }
+import ./waits { NodeId, Task, Wait }
+
+pub fn hunches_from(found: [Finding], node: NodeId) -> List<Tip> {
+  found.filter_map(finding => {
+    if finding is :voided(tasks) { Tip { to: node, stuck: tasks.keys().sorted() } } else { none }
+  })
+}
+
+// Whether some of a tip's tasks looked stuck on each other, and one of those has changed.
+pub fn was_voided(tip: Tip, first: Suspicion, rechecked: Map<Task, Wait>) -> Bool {
+  suspects = tip.stuck.filter(task => first.suspects.has(task))
+  changed = suspects.filter(task => {
+    not (rechecked.get(task) is some(later) and later.is_same_but_for_stake(first.seen.waits[task]))
+  })
+
+  not changed.is_empty() and first.seen.stuck_among(Set.of(suspects)).has_any(Set.of(changed))
+}
+
+// The tips that have no task in any of these deadlocks.
+pub fn unconfirmed(tips: [Tip], found: [Finding]) -> List<Tip> {
+  confirmed = Set.of(deadlocks_in(found).flat_map(each => each.stuck.keys()))
+  tips.filter(tip => not tip.stuck.any(task => confirmed.has(task)))
+}
+
+// What's left of each tip is only a hunch, if it has lost any tasks.
+pub fn without_nodes(tips: [Tip], nodes: Set<NodeId>) -> List<Tip> {
+  tips.filter_map(tip => {
+    kept = tip.stuck.filter(task => not nodes.has(task.node))
+    if kept.is_empty() { return none }
+    if kept.size == tip.stuck.size { tip } else { Tip { to: tip.to, stuck: kept } }
+  })
+}

@@ -1,0 +1,24 @@
+import ./samples { snapshot_of, task, wait }
+
+fn tip_on(numbers: [Int]) -> Tip { Tip { to: 1, stuck: numbers.map(task), victims: [task(1)] } }
+
+// Tasks 1 and 2 await each other, and task 3 is behind them.
+fn is_voided_by(changed: Int, tipped: [Int]) -> Bool {
+  seen = snapshot_of([wait(1, 1, [2]), wait(2, 1, [1]), wait(3, 1, [1])])
+  was_voided(
+    tip_on(tipped),
+    Suspicion(seen),
+    seen.waits.filter((waiter, _) => waiter != task(changed)),
+  )
+}
+
+test "a tip is only voided by a change among those of its tasks that are stuck on each other" {
+  expect is_voided_by(2, [1, 2])
+  expect not is_voided_by(3, [1, 2])
+  expect not is_voided_by(3, [1, 3])
+}
+
+test "leaving out a node keeps, shrinks or drops each tip" {
+  expect without_nodes([tip_on([1, 2]), tip_on([1, 3]), tip_on([3])], Set.of([3]))
+    == [tip_on([1, 2]), Tip { to: 1, stuck: [task(1)] }]
+}

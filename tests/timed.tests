@@ -31,6 +31,8 @@ pub data TimedCluster {
   latency: Duration = 5ms,
   aborts_victims: Bool = true,
   retriers: List<Retrier> = [],
+  // The cost that each of those tasks' next wait begins with.
+  retry_costs: Map<Task, Int> = Map(),
   latest_waits: Map<Task, WaitId> = Map(),
   // Once this node has confirmed a deadlock, what it sends arrives 300 ms late, and twice.
   laggard: NodeId? = none,
@@ -81,7 +83,7 @@ pub fn TimedCluster.block(
 
 // Has a task wait, and retry until it's aborted.
 pub fn TimedCluster.keep_retrying(edit self, waiter: Task, awaited: [Task], pace: Pace) {
-  @block(waiter, awaited)
+  @block(waiter, awaited, :cost(@retry_costs.get(waiter) else 0))
   @retriers.push(Retrier { task: waiter, awaited, pace, due_at: pace.first_ends_at })
 }
 
@@ -123,7 +125,7 @@ fn TimedCluster.take_turn(edit self, at: Int) {
   Retrier { task: waiter, awaited, pace, is_backing_off, .. } = @retriers[at]
   if not is_backing_off and not @nodes[waiter.node].end_wait(@latest_waits[waiter]) { return }
   backs_off = not is_backing_off and pace.backoff > 0s
-  if not backs_off { @block(waiter, awaited) }
+  if not backs_off { @block(waiter, awaited, :cost(@retry_costs.get(waiter) else 0)) }
   @retriers[at].is_backing_off = backs_off
   @retriers[at].due_at += if backs_off { pace.backoff } else { pace.wait }
 }

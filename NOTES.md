@@ -79,10 +79,13 @@ None.
   can't free a task, so it isn't such a change, and a probe goes by the stakes of its second check.
 - A deadlock is voided all the same, with what's behind it, if its two checks' stakes give different
   victims and no tip names any of its tasks. Word of it then goes to all its nodes, the finder too.
-- That word opens a dispute, and so does pinned word that gives other victims. Each of the
-  deadlock's nodes then holds its tasks' stakes, until all of those nodes have checked it again.
+- That word opens a dispute, and so does pinned word that gives other victims, or one of whose tasks
+  has waited anew. Each of the deadlock's nodes then holds its tasks' stakes, until all of those
+  nodes have checked whatever waits they have by then.
 - Every probe reads a held wait at the cost that it had when the hold began. If it has been
   protected since then, it's read as protected, and the nodes check once more.
+- A held task's next wait is read at the cost that it begins with. So are its later waits for the
+  same tasks, unless they're protected.
 - A deadlock that's only unbreakable because of a hold is voided.
 - A node that isn't heard from keeps a hold going for `resend_after` plus `give_up_after`. A hold
   only ends at a tick when no probe is running on its own node.

@@ -140,7 +140,8 @@ pub fn Detector.begin_wait(
     @ledger.wait_of(task) is some(wait)
       and wait.id == result
       and wait.needed == wanted
-      and wait.stake == stake
+      and (wait.stake == stake
+        or (@holds.tasks.has(task) and stake is :cost(_) and wait.stake is :cost(_)))
       and @ledger.stake_of(task) == stake
       and @ledger.start_of(task) == now
       and every giver: Task { wait.awaited.has(giver) == awaited.has(giver) }
@@ -161,7 +162,9 @@ pub fn Detector.begin_wait(
   needed = need.out_of(givers.size) else fail :impossible_need
 
   id = WaitId { task, stamp: @next_stamp() }
-  @ledger.begin(Wait { id, awaited: givers, needed, stake }, now)
+  shown = @holds.stake_to_show(task, givers, stake)
+  @ledger.begin(Wait { id, awaited: givers, needed, stake: shown }, now)
+  if shown != stake { _ = @ledger.set_stake(id, stake, is_held: true) }
   id
 }
 

@@ -11,7 +11,7 @@ import ./findings { Finding, breakable_deadlocks }
 import ./knots { Deadlock }
 import ./snapshot { Snapshot }
 import ./tips { Dispute, Tip }
-import ./waits { Grant, Task, WaitId }
+import ./waits { Grant, Task }
 
 // Voids each deadlock to which the first check's stakes give other victims, since another node may
 // be aborting those, and returns the word to send of them. A tip's tasks are never put off this
@@ -34,7 +34,7 @@ pub fn void_doubtful(
     if finding is :deadlock(found)
         and is_doubtful(found, first, latest)
         and not found.stuck.any(task => tipped.has(task)) {
-      word.append(word_of(found, latest))
+      word.append(word_of(found.stuck.keys()))
       finding = :voided(found.stuck)
       has_voided = true
     } else if finding is :unbreakable(tasks) and tasks.any(task => latest.waits[task].is_outdated) {
@@ -70,37 +70,47 @@ fn part_of(seen: Snapshot, tasks: Set<Task>) -> Snapshot {
 }
 
 // Returns the word of disputes to send for a probe's deadlocks, where `heard` are the tips that it
-// checked. A dispute begins when even pinned word gives other victims.
+// checked.
 //
-// A held wait can still become protected, and then the nodes that checked earlier have to check
-// again. It stays protected for the rest of the hold, so that comes to an end.
+// A dispute begins when pinned word fails to settle the victims, because it gives others or because
+// a task has waited anew again. A held wait can still become protected, and then the nodes that
+// checked earlier have to check again. It stays protected for the rest of the hold, so that ends.
 pub fn disputes_from(deadlocks: [Deadlock], seen: Snapshot, heard: [Tip]) -> List<Tip> {
-  word_on = heard.filter(tip => tip.pinned is not none).group_by(tip => tip.pinned)
+  word_on = heard
+    .filter(tip => tip.pinned is not none or tip.dispute is not none)
+    .group_by(tip => tip.stuck)
   if word_on.is_empty() { return [] }
+  victims_of =
+    Map.of(deadlocks, found => (found.stuck.keys(), found.victims.map(victim => victim.task)))
   var disputes = List<Tip>()
-  for found in deadlocks {
-    word = word_on.get(waits_of(found, seen)) else continue
-    victims = found.victims.map(victim => victim.task)
+  for stuck, word in word_on {
     if word.filter_map(tip => tip.dispute?.protected_count).max() is some(known) {
-      protected_count = found.stuck.count(task => seen.is_protected(task))
-      if protected_count > known { disputes.append(word_of(found, seen, protected_count)) }
-    } else if word.any(tip => tip.victims != victims) {
-      disputes.append(word_of(found, seen))
+      protected_count = stuck.count(task => seen.is_protected(task))
+      if victims_of.has(stuck) and protected_count > known {
+        disputes.append(word_of(stuck, protected_count))
+      }
+    } else {
+      has_other_victims =
+        victims_of.get(stuck) is some(victims) and word.any(tip => tip.victims != victims)
+      if has_other_victims or word.any(tip => has_a_new_wait(tip, seen)) {
+        disputes.append(word_of(stuck))
+      }
     }
   }
 
   disputes
 }
 
-// It goes to all the deadlock's nodes, since any of them may turn out to have a victim.
-fn word_of(found: Deadlock, seen: Snapshot, protected_count: Size = 0) -> List<Tip> {
-  (stuck, pinned) = (found.stuck.keys(), waits_of(found, seen))
-  dispute = Dispute { protected_count }
-  Set.of(stuck.map(task => task.node)).map(to => Tip { to, stuck, pinned, dispute })
+fn has_a_new_wait(tip: Tip, seen: Snapshot) -> Bool {
+  tip.pinned is some(pinned)
+    and pinned.any(id => seen.waits.get(id.task) is some(wait) and wait.id != id)
 }
 
-fn waits_of(found: Deadlock, seen: Snapshot) -> List<WaitId> {
-  found.stuck.map(task => seen.waits[task].id)
+// It goes to all the deadlock's nodes, since any of them may turn out to have a victim. It isn't
+// pinned, since the deadlock may need a task that keeps retrying.
+fn word_of(stuck: [Task], protected_count: Size = 0) -> List<Tip> {
+  dispute = Dispute { protected_count }
+  Set.of(stuck.map(task => task.node)).map(to => Tip { to, stuck, dispute })
 }
 
 pub fn tasks_in_dispute(tips: [Tip]) -> List<Task> {

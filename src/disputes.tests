@@ -22,6 +22,13 @@ test "all of a deadlock's nodes hear of a dispute, once pinned word gives other 
   expect word.map(tip => tip.to) == [0, 1, 2] and word.all(tip => tip.dispute is not none)
 }
 
+test "so they do if one of the pinned waits has been replaced" {
+  var seen = ring([:cost(9), :cost(8), :cost(7)])
+  word = pinned_word(seen, 2)
+  seen.waits[task(1)].id.stamp.serial += 1
+  expect disputes_from([], seen, [word]) == word_of(word.stuck)
+}
+
 test "a dispute only goes on while more of its waits become protected" {
   var seen = ring([:cost(9), :cost(8), :cost(7)])
   var word = replies_to(pinned_word(seen, 0), seen)[0]

@@ -4,7 +4,7 @@
 // busy with another probe for any length of time. So a node keeps asking for the hold until it's
 // done. A request runs out unless it's renewed, in case its node has gone or the last one was lost.
 
-import ./waits { NodeId, Task }
+import ./waits { NodeId, Stake, Task }
 
 // It replaces its sender's earlier requests, so one with no tasks withdraws them.
 pub data HoldRequest { tasks: List<Task>, lasts: Duration }
@@ -14,12 +14,16 @@ pub type Holds {
   renew_after: Duration,
   lasts: Duration,
   pub readonly tasks: Set<Task> = Set(),
+  // How those of them that have waited anew began the first such wait.
+  retries: Map<Task, Retry> = Map(),
   // Until when each node, this one included, wants each task here to be held.
   wanted_by: Map<NodeId, Map<Task, MonotonicTime>> = Map(),
   // The nodes that may be holding tasks for this one.
   asked: Set<NodeId> = Set(),
   renew_at: MonotonicTime = MonotonicTime.distant_past(),
 }
+
+type Retry { awaited: Set<Task>, cost: Int }
 
 pub fn Holds.new(node: NodeId, resend_after: Duration, give_up_after: Duration) -> Holds {
   Holds { node, renew_after: resend_after, lasts: resend_after + give_up_after }
@@ -37,6 +41,18 @@ pub fn Holds.open_dispute(edit self, tasks: [Task], now: MonotonicTime) {
   }
 
   @renew_soon()
+}
+
+// Returns the stake that probes are to read for a new wait. A held task's first retry sets the cost
+// of those like it, or it could dodge the hold by retrying. No cost from `set_stake` is passed on.
+pub fn Holds.stake_to_show(edit self, task: Task, awaited: Set<Task>, stake: Stake) -> Stake {
+  claim result == stake or (@tasks.has(task) and stake is :cost(_) and result is :cost(_))
+
+  :cost(cost) = stake else return stake
+  if not @tasks.has(task) { return stake }
+  if @retries.get(task) is some(first) and first.awaited == awaited { return :cost(first.cost) }
+  @retries[task] = Retry { awaited, cost }
+  stake
 }
 
 pub fn Holds.renew_soon(edit self) { @renew_at = MonotonicTime.distant_past() }
@@ -76,5 +92,6 @@ pub fn Holds.release(edit self, now: MonotonicTime) -> List<Task> {
   @wanted_by.retain((_, wanted) => not wanted.is_empty())
   released = @tasks.keys().filter(task => not still_wanted.has(task))
   @tasks.retain(task => still_wanted.has(task))
+  @retries.retain((task, _) => still_wanted.has(task))
   released
 }

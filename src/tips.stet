@@ -69,7 +69,7 @@ pub fn tips_from(
     }
 
     if heard_of.get(stuck) is some(same)
-        and same.any(tip => tip.pinned is none and tip.victims != victims) {
+        and same.any(tip => tip.pinned is none and tip.dispute is none and tip.victims != victims) {
       pinned = stuck.map(task => seen.waits[task].id)
       tips.append(nodes.map(to => Tip { to, stuck, victims, pinned }))
     }

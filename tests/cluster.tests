@@ -52,8 +52,10 @@ type World {
   ended: List<WaitId> = [],
   // If so, a task's wait gets a new stake before each tick and each message.
   keeps_restaking: Bool = false,
-  // All the stakes that each of those waits has had.
+  // All the stakes that a wait may be read at, if it has had several or is a retry in a dispute.
   restaked: Map<WaitId, Set<Stake>> = Map(),
+  // How each task's waits have begun, since nodes were first seen to disagree about it.
+  disputed: Map<Task, List<TrueWait>> = Map(),
   // In a calm, this task times out and waits again between any two messages.
   restless: Task? = none,
   // In a calm, these do so just before the nodes tick, so their waits are never long.
@@ -234,6 +236,11 @@ fn World.block(edit self, task: Task, needed: Int, take awaited: Set<Task>) {
   stake = @stakes[@stake_rng.below(@stakes.size)]
   id = @nodes[task.node].detector.begin_wait(task, need, awaited.keys(), @now, stake)
   @waits[task] = TrueWait { id, needed, awaited, stake }
+  if stake is :cost(_) and edit @disputed.get(task) is some(retries) {
+    retries.push(@waits[task])
+    @restaked[id] = Set.of(retries.filter(each => each.awaited == awaited).map(each => each.stake))
+  }
+
   @remember()
 }
 
@@ -356,11 +363,19 @@ fn World.act_on(edit self, node: NodeId, output: Output) {
   expect output.messages.all(sent => not @nodes[node].forgotten.has(sent.to) or is_reply(sent))
   @network.extend(output.messages)
   @answers_cut_short += output.messages.count(envelope => @is_cut_short(envelope))
+  for envelope in output.messages { @note_disputes(envelope) }
   if output.findings.is_empty() { return }
   for finding in output.findings { @judge(node, finding) }
   stuck = @stuck()
   @nodes[node].lasting = Set.of(stuck.keys())
   @nodes[node].history = [stuck]
+}
+
+fn World.note_disputes(edit self, envelope: Envelope) {
+  :tips(tips) = read_message(envelope.payload, envelope.to).body else return
+  for tip in tips.filter(each => each.pinned is not none or each.dispute is not none) {
+    for task in tip.stuck { _ = @disputed.get_or_insert(task, []) }
+  }
 }
 
 // Whether a new answer leaves out a wait that it leads to on its own node. This only shows that a

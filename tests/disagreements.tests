@@ -94,8 +94,12 @@ test "a fickle bystander can't keep two nodes each choosing the other's task" {
     Role { task: bystander, awaited: [second], costs: [9, 0, 9, 9], is_fickle: true },
   ])
 
-  stage.run(each(3, 20))
-  expect stage.aborted == Set.of([first])
+  stage.run(2)
+  expect stage.aborted.keys().first() == first
+
+  // The bystander's own deadlock is broken too.
+  stage.run(each(1, 18))
+  expect stage.aborted == Set.of([first, second])
 }
 
 test "a victim that has come back at a higher cost is spared" {

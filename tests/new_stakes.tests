@@ -1,6 +1,7 @@
 // Waits whose cost or mark changes while they run.
 
 import deadlock { Detector, Stake, Timing, WaitId }
+import random
 
 import ./timed { TimedCluster, task }
 import /src/holds { HoldRequest }
@@ -235,6 +236,28 @@ test "a pair loses one task, though its costs changed again after the nodes disa
   expect cluster.aborted.size == 1
 }
 
+test "a pair loses one task once its costs are steady, whichever messages are lost" (seed: Int) {
+  var rng = random.new(seed), cluster = TimedCluster(2)
+  (first, second) = cluster.block_pair(:cost(3), :cost(1))
+  (steady_from, losses_in_ten, slope) =
+    (1s + 5ms * rng.below(300), rng.below(4), rng.between(-1, 1))
+  var is_judged = false
+  while cluster.elapsed < 10s or (cluster.aborted.is_empty() and cluster.elapsed < 5m) {
+    if cluster.elapsed < steady_from {
+      for wait in [first, second] {
+        cluster.set_stake(wait, :cost(slope * cluster.elapsed.ms() + rng.below(9)))
+      }
+    }
+
+    // Until then, an answer with an earlier cost may be on its way.
+    if cluster.elapsed == steady_from + 5ms { is_judged = cluster.aborted.is_empty() }
+    cluster.cuts = if rng.below(10) < losses_in_ten { [(0, 1)] } else { [] }
+    cluster.step()
+  }
+
+  expect cluster.aborted.size == 1 or not is_judged
+}
+
 // Node 0 opens a dispute at 1,020 ms, and holds the cost of task 1, whose wait this returns, at 1.
 fn TimedCluster.open_a_dispute(edit self) -> WaitId {
   (first, _) = @block_pair(:cost(9), :cost(5))
@@ -273,6 +296,15 @@ test "a hold runs out if the other node is never heard from" {
   cluster.block(task(3, 0), [first.task], :cost(5))
   cluster.run_until(10s)
   expect cluster.aborted_numbers() == [victim]
+}
+
+test "a held cost isn't passed on to its task's next wait" {
+  var cluster = TimedCluster()
+  first = cluster.open_a_dispute()
+  cluster.nodes[0].end_wait(first)
+  cluster.block(first.task, [task(2, 1)], :cost(9))
+  cluster.run_until(each(1500ms, 10s))
+  expect cluster.aborted_numbers() == [2]
 }
 
 test "a held wait is protected at once" {

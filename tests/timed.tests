@@ -125,7 +125,10 @@ fn TimedCluster.take_turn(edit self, at: Int) {
   Retrier { task: waiter, awaited, pace, is_backing_off, .. } = @retriers[at]
   if not is_backing_off and not @nodes[waiter.node].end_wait(@latest_waits[waiter]) { return }
   backs_off = not is_backing_off and pace.backoff > 0s
-  if not backs_off { @block(waiter, awaited, :cost(@retry_costs.get(waiter) else 0)) }
+  if not backs_off {
+    @block(waiter, awaited, :cost(@retry_costs.get(waiter) else 0))
+  }
+
   @retriers[at].is_backing_off = backs_off
   @retriers[at].due_at += if backs_off { pace.backoff } else { pace.wait }
 }

@@ -294,10 +294,19 @@ spec fn Detector.is_probe_due(self, ledger: Ledger, now: MonotonicTime) -> Bool 
 
 // Whether a tick that reads this ledger starts a probe for tips alone.
 spec fn Detector.checks_tips(self, ledger: Ledger, now: MonotonicTime) -> Bool {
-  @running is none
-    and now >= max(@check_tips_at, @paused_until)
-    and @inbox.most_looks(ledger) is some(looks)
-    and ((looks > 0 and @looks == 0) or not @is_probe_due(ledger, now))
+  @running is none and now >= max(@check_tips_at, @paused_until) and any looks: Size {
+    @inbox.has_work(looks, ledger)
+      and ((looks > 0 and @looks == 0) or not @is_probe_due(ledger, now))
+  }
+}
+
+// Whether it has just started a probe of these waits, with tips that it had before.
+spec fn Detector.has_started(self, before: Detector, probed: [WaitId]) -> Bool {
+  @running is some(started)
+    and started.stamp() == @last_stamp
+    and @last_stamp.serial > before.last_stamp.serial
+    and identical(@record, Record.blank(probed, @record.tips))
+    and every tip in @record.tips { before.inbox.has(tip) }
 }
 
 // Starts a probe if one is due, and deals with messages that haven't been answered. Call it a few
@@ -465,6 +474,20 @@ fn Detector.release_holds(edit self, now: MonotonicTime) {
 
 // A probe of long waits could be due at every tick, so one second look at a time may go before it.
 fn Detector.start_any_probe(edit self, now: MonotonicTime) {
+  spec rest = old @timing.probe_after
+
+  proved require @running is none, now >= @paused_until
+  claim if (old self).checks_tips(@ledger, now) {
+    @has_started(old self, []) and now + rest <= @check_tips_at <= now + (rest + rest / 2)
+  } else {
+    @check_tips_at == old @check_tips_at
+      and if (old self).is_probe_due(@ledger, now) {
+        @has_started(old self, @long_waits(@ledger, now))
+      } else {
+        @running is none
+      }
+  }
+
   may_check_tips = now >= @check_tips_at
   looks = if may_check_tips { @inbox.most_looks(@ledger) else 0 } else { 0 }
   goes_first = looks > 0 and @looks == 0

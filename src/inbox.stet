@@ -26,8 +26,19 @@ fn is_worth_checking(tip: Tip, ledger: Ledger) -> Bool {
   not tip.is_dealt_with(victim => not ledger.is_waiting(victim))
 }
 
+// Whether a tip that has had this many looks is worth another.
+pub spec fn Inbox.has_work(self, looks: Size, ledger: Ledger) -> Bool {
+  opaque
+  any tip, entry in @entries { entry.looks == looks and is_worth_checking(tip, ledger) }
+}
+
 // The most looks that a tip that's worth checking has had, or none if there's no such tip.
 pub fn Inbox.most_looks(self, ledger: Ledger) -> Size? {
+  claim if result is some(most) { @has_work(most, ledger) }
+  claim every looks: Size {
+    if @has_work(looks, ledger) { result is some(most) and looks <= most }
+  }
+
   @entries
     .filter_map((tip, entry) => if is_worth_checking(tip, ledger) { entry.looks } else { none })
     .max()
@@ -36,6 +47,7 @@ pub fn Inbox.most_looks(self, ledger: Ledger) -> Size? {
 // Removes and returns the tips that have had this many looks, and are worth another. The largest
 // come first, since a whole deadlock's victims may break its parts.
 pub fn Inbox.take_tips(edit self, looks: Size, ledger: Ledger) -> List<Tip> {
+  claim result.is_empty() != (old self).has_work(looks, ledger)
   claim every tip in result { (old self).has(tip) }
 
   var tips = @entries.filter_map((tip, entry) => {

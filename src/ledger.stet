@@ -17,7 +17,7 @@ pub type Ledger {
   undelivered: Map<Task, Set<WaitId>>,
 }
   claim every task, entry in @entries { entry.wait.id.task == task }
-  claim every task, entry in @entries { entry.is_faithful() }
+  claim every _, entry in @entries { entry.is_faithful() }
 
 // `stake` is the latest that the wait was given.
 type Entry { wait: Wait, stake: Stake, since: MonotonicTime }

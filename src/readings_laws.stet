@@ -321,9 +321,16 @@ proof fn victims_are_chosen_by_what_was_read(
     prove latest.confirms(found, rechecked)
     prove are_grants_of(record.first, first.seen.grants)
     prove every task in found.stuck {
-      latest.seen.waits.get(task) is some(wait)
+      rechecked.get(task) is some(wait)
         and seen.has_but_for_stake(task, wait)
         and seen.waits.get(task)?.stake == wait.stake
+    }
+
+    prove every task in found.stuck {
+      latest.seen.waits.get(task) is some(wait)
+        and seen.waits.get(task) is some(same)
+        and wait.is_same_but_for_stake(same)
+        and wait.stake == same.stake
     }
   }
 }

@@ -556,24 +556,38 @@ fn Detector.advance_probe(edit self, now: MonotonicTime) -> Output {
     messages: running.take_due_questions(now).map(question => question.envelope()),
   }
 
+  Output { messages: @end_probe(found, now), findings: found }
+}
+
+// Sets the time for the next probe, keeps what it has to check, and returns the word to send.
+fn Detector.end_probe(edit self, found: [Finding], now: MonotonicTime) -> List<Envelope> {
+  claim @running is none and every envelope in result { not @forgotten.has(envelope.to) }
+
+  ended = @running.take() else panic("a probe was running")
+
   // A stream of tips mustn't keep putting off the long waits' probe.
-  if running.is_for_long_waits() {
+  if ended.is_for_long_waits() {
     @probe_at = now + draw_rest(@timing, edit @rng)
-    @familiar = running.tasks_met()
+    @familiar = ended.tasks_met()
   }
 
   // Probes that outlast the rests would otherwise follow each other at a steady pace.
   if now >= max(@probe_at, @check_tips_at) { @paused_until = now + draw_pause(@timing, edit @rng) }
 
-  tips = running.tips_for(found)
-  next_look = running.next_look(found, @looks)
-  missed = if @looks > 0 and next_look.is_empty() { unconfirmed(running.tips, found) } else { [] }
-  @running = none
-  @keep_tips(next_look, @looks + 1, now)
-  if not missed.is_empty() and not @gives_up(now, one_in: 2) { @keep_tips(missed, @looks, now) }
+  @plan_second_looks(ended, found, now)
+  tips = ended.tips_for(found)
   @hear_tips(tips.filter(tip => tip.to == @node and tip.dispute is not none), now)
   @holds.renew_soon()
-  Output { messages: @tip_off(tips), findings: found }
+  @tip_off(tips)
+}
+
+fn Detector.plan_second_looks(edit self, ended: Probe, found: [Finding], now: MonotonicTime) {
+  next_look = ended.next_look(found, @looks)
+  if not next_look.is_empty() {
+    @keep_tips(next_look, @looks + 1, now)
+  } else if @looks > 0 and not @gives_up(now, one_in: 2) {
+    @keep_tips(unconfirmed(ended.tips, found), @looks, now)
+  }
 }
 
 // Whether to give up on tips that have missed their deadlocks. A tip's turn can come a steady time

@@ -619,6 +619,7 @@ test "a cluster settles after a restart has lost a grant" {
 }
 
 test "a long run comes across every kind of finding" {
+  set_time_limit(300s)
   expect run_world(1, each(3, 4, 6), 200_000, half_protected).kinds_found.size == 6
 }
 

@@ -80,7 +80,12 @@ test "a ring with retrying tasks gets an abort, however any of its costs change"
     }
   }
 
-  while cluster.aborted.is_empty() and cluster.elapsed < 2m {
+  // Some of its nodes are also slowed by a silent one.
+  for node in 0..3 {
+    if rng.below(4) == 0 { cluster.block(task(100, node), [task(0, 9)]) }
+  }
+
+  while cluster.aborted.is_empty() and cluster.elapsed < 30m {
     for at, waiter in ring {
       cluster.set_cost(waiter, cluster.cost_at(cluster.elapsed, waiter, habits[at]))
       cluster.retry_costs[waiter] = cluster.cost_at(cluster.elapsed + 5ms, waiter, habits[at])

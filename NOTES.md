@@ -1,7 +1,10 @@
 # Notes
 
 ## Open questions
-None.
+- May a retry be judged by the cost that its task's earlier wait began with? A task whose every wait
+  begins at another cost could otherwise keep two nodes each choosing the other's, against rule 16.
+  So during a hold it is, as a cost that's out of date. No cost from `set_stake` is passed on, which
+  keeps rule 14.
 
 ## Rules that must always hold
 1. A task is reported stuck only if too few of those it awaits can ever proceed. A grant that's
@@ -28,6 +31,8 @@ None.
 14. It touches no other wait, including the same task's next one.
 15. A call names no further victim for a deadlock that's broken by the victims that it has already
     named on its own node.
+16. Neither unrelated waits nor changing costs keep a deadlock from getting an abort, even if one of
+    its tasks keeps retrying, so long as its waits last for two checks of those waits alone.
 
 ## Other rules
 - A task's "grants" are those that it gives, since only the giver's node knows of one that's still
@@ -55,8 +60,8 @@ None.
   just those, as a tip to itself. That counts toward the limit on probes for tips, but one at a time
   may go before a probe of long waits.
 - If a second look is voided too, or meets a silent node, the next leaves out its silent nodes, or
-  else its slowest. Otherwise what it didn't confirm is tried again on the toss of a coin, while some
-  wait on that node is long.
+  else its slowest. Otherwise what it didn't confirm is tried again on the toss of a coin, while
+  some wait on that node is long.
 - A node that confirms only part of a tip, or chooses other victims, sends word of that in turn.
   Word of the same tasks with other victims is pinned, so it only covers those that haven't waited
   anew since.
@@ -64,8 +69,8 @@ None.
   off, it's kept for `probe_after`, and a random while longer if some wait there is long. The
   sender's next probe sends another.
 - Each rest between probes, of long waits or of tips, is drawn from one to one and a half times
-  `probe_after`. A probe that outlasts both rests is followed by a pause of up to half `probe_after`. The
-  draws are seeded by the node's id and incarnation.
+  `probe_after`. A probe that outlasts both rests is followed by a pause of up to half
+  `probe_after`. The draws are seeded by the node's id and incarnation.
 - A probe reads a wait that began after it first reached that node, but only follows it if the last
   probe of long waits met its task. So it can give an all clear despite a deadlock that formed while
   it ran.

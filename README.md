@@ -58,7 +58,7 @@ Both `tick` and `receive` return `messages` to carry and `findings` to act on.
 | `:unbreakable(tasks)` | These are confirmed to be stuck on each other, and are all protected. Tell an operator. Every probe of long waits that reaches them says so again. |
 | `:stuck_behind(tasks)` | These are confirmed to be stuck too, and await those deadlocks. |
 | `:all_clear(waits)` | These long waits could still be satisfied. |
-| `:voided(tasks)` | These looked stuck, but a wait changed or couldn't be rechecked, or new stakes changed their victims. Any that are stuck on each other even without a changed wait get a `:deadlock` too. |
+| `:voided(tasks)` | These looked stuck, but a wait changed or couldn't be rechecked, or new stakes put their victims in doubt. Any that are stuck on each other even without a changed wait get a `:deadlock` too. |
 | `:unanswered(nodes)` | These nodes were silent or are forgotten, so there's no all clear. |
 
 A deadlock is a largest group of tasks that all wait for each other, and would be stuck even if
@@ -77,13 +77,32 @@ cost 2 each.
 No abort has to be sent. A node that confirms a deadlock sends a tip to each victim's node, which
 confirms it afresh and reports it too, even if the victim's wait never gets long. If that node can
 only confirm a part, or finds other costs, it reports what it found and tips off those victims'
-nodes. So a task can be in more than one finding. Tips add at most one probe on a node in each
-`probe_after`, and give no all clear. They die down once no wait anywhere is long. Waits too brief
-for two checks are never confirmed.
+nodes. So a task can be in more than one finding, but a call names no further victim for a deadlock
+that its victims on this node have already broken.
 
-`Timing` sets how old a wait is when it's probed and the rest between probes (`probe_after`, 1 s),
-how often a message is repeated (`resend_after`, 500 ms), and how long a node has to answer each
-question (`give_up_after`, 5 s).
+Other waits can stretch a probe until a task has retried. So a node takes a *second look* at what a
+changed wait has voided, by a tip to itself. That reads just those tasks, and if it's voided too,
+the next look leaves out the slowest node. Tips of all kinds add at most one probe on a node in each
+`probe_after`, and give no all clear. They die down once no wait anywhere is long.
+
+## Timing
+
+`Timing` sets how old a wait is when it's probed (`probe_after`, 1 s), how often a message is
+repeated (`resend_after`, 500 ms), and how long a node has to answer each question (`give_up_after`,
+5 s). The rest between probes is drawn at random, from one to one and a half times `probe_after`, so
+that a task that retries at a steady pace can't stay in step with them.
+
+**Timing can still hide a deadlock that needs a retrying task:**
+
+- Waits too brief for two checks, which is two round trips, are never confirmed.
+- Probes start at ticks. So a task is missed if it's never waiting at one, or always retries just
+  after one, as it might on the same timer.
+- The rests don't vary unless ticks are less than half of `probe_after` apart.
+- If several of its tasks back off between their waits, a slow probe reads them at different times,
+  and may never find them all waiting.
+- Otherwise it's a matter of chance, and slow probes make the chances rarer. In tests, a task that
+  backed off for three or four times as long as it waited, beside several slow probes, could last
+  for hours.
 
 ## Changing a stake
 
@@ -91,17 +110,24 @@ A probe goes by the stakes that it read last, so an operator can break an unbrea
 giving its waits costs. Once `set_stake` has protected a wait, its own node doesn't name it as a
 victim. Another node may, if it read the wait earlier, but can't abort it.
 
-A new stake only delays an abort if it changes the victims while the nodes are choosing them:
+A new stake only delays an abort if it changes the victims while the nodes are choosing them. Each
+node could then choose another's task forever. So a *dispute* opens if a probe's two checks give
+different victims, which makes the deadlock `:voided`, or if two rounds of tips fail to settle them.
+The deadlock's nodes then *hold* its stakes, until each has checked it again:
 
-- If a probe's two checks give different victims, the deadlock is `:voided`, and a tip has it
-  checked again. That check isn't voided by a new stake.
-- If the victims go on changing, one node's reading of the stakes stands, as a *ruling*. Otherwise
-  each node could choose another's task forever. So **such a victim may be chosen by a cost that's
-  out of date**, and a wait that keeps becoming protected may count as protected throughout. A wait
-  that's protected now is always spared.
+- Every probe reads a held wait at the cost that it had when the hold began, so **a victim may be
+  chosen by a cost that's out of date**.
+- If a held task keeps retrying, **its retries are read at the cost that the first of them began
+  with**.
+- A wait that's protected now is always spared, and counts as protected for the rest of the hold. A
+  deadlock that's only unbreakable because of that is `:voided`.
 
-Nodes read at different times, so two that see different stakes can still each abort a task of the
-same deadlock.
+A hold usually lasts a few ticks, or one rest. It lasts longer if one of the nodes is busy with
+another probe or has a long `probe_after`, and for 5.5 s by default if one goes silent.
+
+Nodes that read the same waits and stakes always name the same victims. But they read at different
+times, so two that read different stakes, on either side of a change or of a hold's end, can still
+each abort a task of the same deadlock.
 
 ## What it relies on
 
@@ -116,8 +142,8 @@ same deadlock.
 
 A deadlock was real at a moment between the two checks. An abort or a timeout on another node may
 have broken it since. A probe has no limit on time or length. It ends because on each node it only
-follows the waits that had begun when it first got there. So an all clear doesn't cover a deadlock
-that formed while the probe ran.
+follows the waits that had begun when it first got there, and those of tasks that the probe before
+met. So an all clear doesn't cover a deadlock that formed while the probe ran.
 
 ## What's proved, and what's tested
 
@@ -128,7 +154,8 @@ These are proved of one node's detector, whatever calls and messages it gets:
   counted, or a later call forgets that node. `tick` sends a forgotten node nothing.
 - **New stakes.** `set_stake` returns true, and gives the wait its stake, just when that wait is in
   force here. The wait keeps its id, its age, the tasks that it awaits and its grants. No other
-  wait, undelivered grant or probe is touched, and giving a wait what it has does nothing.
+  wait, undelivered grant or probe is touched, and giving a wait what it has does nothing. Probes
+  read a wait's latest stake, unless that's a cost and its task is held.
 - **Answers.** An answer has the wait of each blocked task that was asked about, only waits that are
   in force, and every undelivered grant of the tasks that it describes. It reads back as it was
   sent.
@@ -136,30 +163,31 @@ These are proved of one node's detector, whatever calls and messages it gets:
   its tips and what it read, here and in answers to its open questions. Its first check has followed
   every wait to its end, to a silent node or to a wait that began during the probe, and its second
   was read in a later round. A wait that's newer than its node's first answer leads it to no more
-  tasks. A node only counts as silent if it's forgotten or a deadline has passed, and that probe
-  doesn't ask it again. Each probe's questions carry a new stamp.
+  tasks, unless its task is one of a set that the probe began with. A node only counts as silent if
+  it's forgotten or a deadline has passed, and that probe doesn't ask it again. Each probe's
+  questions carry a new stamp.
 - **Stuck tasks.** In what the probe read, a task that's reported stuck has too few awaited tasks
   that have granted it or could proceed. Its wait, and those that it's stuck on, were the same in
   both checks, stakes aside. This node's own tasks in a `:deadlock` are still blocked when it's
   reported.
 - **Deadlocks.** In what the probe read, a deadlock's tasks all wait for each other. Those of an
-  unbreakable one were each protected when the second check read them, though perhaps never all at
+  unbreakable one were each read as protected by the second check, though perhaps never all at
   once. None of them is also in a `:deadlock` of that probe.
 - **Victims.** In what the probe read, a deadlock's victims leave none of its other tasks stuck on
   each other, and leaving out any one would. No victim was protected in the second check, and one on
   this node isn't protected when it's reported.
 - **Choosing by cost.** The victims are just those that taking turns gives, by the second check's
-  stakes. So two nodes that read the same waits, stakes and grants for a stuck set choose the same
-  victims (src/victims_laws.stet). The exception is a deadlock in which a wait has ever had a new
-  stake. There a node may take the stakes from a ruling that it holds, and so can disagree with a
-  node that read just what it did.
+  stakes. So two probes that read the same waits, stakes and grants for a stuck set name the same
+  victims, whatever those waits cost earlier and whatever word either has had
+  (src/readings_laws.stet).
 - **Tips.** A tip gives no finding by itself. A probe for tips alone starts at most once in each
   `probe_after`, follows no waits, and reports only deadlocks, confirmed as above.
 - **Nothing is left out** by a probe of long waits. If a deadlock's waits were the same in both
-  checks, stakes aside, it's reported whole, unbreakable or not. But if one of its stakes differed,
-  it may be voided whole instead. Any group of tasks that stayed stuck by itself shares a task with
-  such a deadlock, and every task that looked stuck is in some finding. A probed wait gets an all
-  clear just when its task didn't look stuck and no node was silent.
+  checks, stakes aside, it's reported whole, unbreakable or not. But it may be voided whole
+  instead if one of its stakes differed, or if it's unbreakable and a hold is keeping back one of
+  its costs. Any group of tasks that stayed stuck by itself shares a task with such a deadlock, and
+  every task that looked stuck is in some finding. A probed wait gets an all clear just when its
+  task didn't look stuck and no node was silent.
 
 Two laws in src/readings_laws.stet carry that over to the cluster, each on a condition:
 
@@ -169,18 +197,20 @@ Two laws in src/readings_laws.stet carry that over to the cluster, each on a con
 - Say that a probed task is in a stuck set whose waits began before the probe, and whose nodes all
   answer. If every reading shows that set as it is, with no change even to a stake, that task gets
   no all clear. The probe also reports some deadlock, unbreakable or not, though this law lets a
-  `:voided` stand in for it if any other wait's stake differed between the checks.
+  `:voided` stand in for it if any other wait's stake differed between the checks, or any cost was
+  being kept back.
 
 The proofs stop there. These are only tested:
 
 - That a real cluster meets those two conditions.
-- That a deadlock isn't voided forever, and gets an abort in the end, however its costs change. It
-  has to share no task with an unbreakable one, and its own nodes have to reach each other. This can
-  fail if stakes change while one of its own tasks keeps waiting anew (see REVIEWS.md).
-- That a new stake only voids a deadlock whose victims it changes.
-- That a ruling has stakes that some node really read, and is only used for the waits that it's
-  about.
-- When rulings are sent and followed, and that they stop once the stakes are steady.
+- That a deadlock isn't voided forever, and gets an abort in the end, however its costs change,
+  whatever else is waiting, and even if its tasks keep retrying (but see Timing). It has to share no
+  task with an unbreakable one, and its own nodes have to reach each other.
+- That a new stake only voids a deadlock whose victims it changes, and that a hold never makes one
+  `:unbreakable`.
+- When holds begin and end, and which cost a held task's retries are read at.
+- That a call names no further victim for a deadlock that it has already broken.
+- Which tasks get a second look, and which a probe begins with from the one before.
 - When probes and deadlines fall due, and that `tick` and `receive` send out the questions and
   grants that are due.
 - That tips are sent, that each victim's node then reports the deadlock, and that tips die down.
@@ -215,8 +245,9 @@ it's spent in the one call of `tick` or `receive` that ends the probe.
 Costs matter too. A ring of 100,000 tasks that each also await the seventh before them takes half a
 second without costs, and 4 s with random ones.
 
-A probe that meets changing stakes may choose a deadlock's victims twice. With 100,000 tasks whose
-costs all kept changing, the slowest probe took 2.4 s (test/new_costs.stet).
+A probe that meets changing stakes may choose a deadlock's victims twice, which takes seconds for
+100,000 tasks (test/new_costs.stet). While a node has long waits, it keeps a set of the tasks that
+their last probe met.
 
 A node keeps each different tip until its next probe, so with a very long `probe_after` it holds
 every version of a deadlock that keeps changing.

@@ -1,5 +1,8 @@
 # Reviews
 
+Two of the bugs below are still open: the first review's third, on a probe's memory, and the second
+review's second, on a slow `tick`. The others have been mended.
+
 ## 2027-01-08, at 605538c
 
 Cases are written as in TICKET.md: timing is the default, nodes tick together every 100 ms, messages

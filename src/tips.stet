@@ -51,7 +51,7 @@ pub fn Tip.tasks_in(self, seen: Snapshot) -> List<Task> {
 // If a tip's own tasks now give other victims, one has probably waited anew. It could do so
 // forever, and keep two nodes each choosing the other's task. So the reply is pinned, which leaves
 // that task out if it waits anew again. Each tip thus leads only to smaller ones, or once to a
-// pinned one, so word dies down.
+// pinned one and from that to a dispute, so word dies down.
 pub fn tips_from(
   deadlocks: [Deadlock],
   seen: Snapshot,

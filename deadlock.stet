@@ -556,14 +556,18 @@ fn Detector.advance_probe(edit self, now: MonotonicTime) -> Output {
     messages: running.take_due_questions(now).map(question => question.envelope()),
   }
 
-  Output { messages: @end_probe(found, now), findings: found }
+  ended = @running.take() else panic("a probe was running")
+  Output { messages: @follow_up(ended, found, now), findings: found }
 }
 
 // Sets the time for the next probe, keeps what it has to check, and returns the word to send.
-fn Detector.end_probe(edit self, found: [Finding], now: MonotonicTime) -> List<Envelope> {
-  claim @running is none and every envelope in result { not @forgotten.has(envelope.to) }
-
-  ended = @running.take() else panic("a probe was running")
+fn Detector.follow_up(
+  edit self,
+  ended: Probe,
+  found: [Finding],
+  now: MonotonicTime,
+) -> List<Envelope> {
+  claim every envelope in result { not @forgotten.has(envelope.to) }
 
   // A stream of tips mustn't keep putting off the long waits' probe.
   if ended.is_for_long_waits() {

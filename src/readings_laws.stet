@@ -151,6 +151,8 @@ proof fn what_stood_still_raises_the_alarm(
   claim record.raises_the_alarm(findings, probed)
 
   Workings { first, rechecked, latest, drafts } = workings
+
+  // New stakes free no task.
   snapshot.stuck_in_both(first.seen, group, latest.seen, group)
   what_stayed_stuck_is_reported(latest, drafts, rechecked, group)
   prove has_a_deadlock(drafts) and not is_cleared(drafts, probed)

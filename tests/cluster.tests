@@ -463,7 +463,7 @@ fn World.run_in_turmoil(edit self, steps: Size) {
 fn World.run_in_calm(edit self, periods: Size) {
   for _ in 0..periods {
     @now += longest_period
-    for task in replace(edit @alarms, Set()) { @end_wait(task) }
+    @answer_alarms()
     for task in copy @hasty { @retry(task) }
 
     // A second look can put off a probe of long waits by a tick.
@@ -475,6 +475,12 @@ fn World.run_in_calm(edit self, periods: Size) {
       }
     }
   }
+
+  @answer_alarms()
+}
+
+fn World.answer_alarms(edit self) {
+  for task in replace(edit @alarms, Set()) { @end_wait(task) }
 }
 
 fn World.expect_to_settle(edit self) {
@@ -616,6 +622,10 @@ test "no finding is false while nodes leave, are forgotten and come back" (
 
 test "a cluster settles after a restart has lost a grant" {
   _ = run_world(124554051614, 3, 5000, [:cost(0)])
+}
+
+test "a cluster settles though its last alarm comes in the last period" {
+  _ = run_world(12884901889, 2, 2000, half_protected)
 }
 
 test "a long run comes across every kind of finding" {

@@ -1,38 +1,32 @@
 # Notes
 
-## Open questions
-- May a retry be judged by the cost that its task's earlier wait began with? A task whose every wait
-  begins at another cost could otherwise keep two nodes each choosing the other's, against rule 16.
-  So during a hold it is, as a cost that's out of date. No cost from `set_stake` is passed on, which
-  keeps rule 14.
-
 ## Rules that must always hold
-1. A task is reported stuck only if too few of those it awaits can ever proceed. A grant that's
-   still on its way counts as given.
-2. A wait that changed between the two checks voids the finding.
-3. Nodes that read the same waits and stakes (a cost or the protected mark) choose the same victims,
-   whatever those waits cost earlier, and whichever messages were lost.
-4. A victim is part of the deadlock, and never a task that's only queued behind it.
-5. A deadlock that lasts is found once messages get through, and never gets an all clear. Unless it
-   shares a task with an unbreakable one, it gets an abort in the end, whatever tasks join and leave
-   it, however their costs change, and even where nodes see different parts of it, so long as its
-   own nodes can reach each other. A wait that keeps becoming protected may count as protected.
-6. Messages that are lost, late, repeated or out of order never cause a false report.
-7. A node that leaves, is forgotten and comes back never causes a false report, whichever nodes have
+1. A task is reported stuck only if too few of those it awaits can ever proceed, and a grant that's
+   still on its way counts as given. That holds however messages are lost, delayed, repeated or
+   reordered. It also holds when a node leaves, is forgotten and comes back, whichever nodes have
    restored it so far.
-8. Waits that begin during a probe can't keep it from ending. It has no limit on time or length.
-9. A victim is only reported on a deadlock that the reporting node has itself checked twice.
-10. A protected wait is never a victim. Its own node goes by the mark that it has now, and any other
-    by the mark that it read last.
-11. Aborting a deadlock's victims leaves none of its other tasks stuck on each other, and leaving
-    out any one victim would.
-12. Word of deadlocks dies down once no wait is long.
-13. Changing a wait's stake loses none of its grants, and doesn't make it younger.
-14. It touches no other wait, including the same task's next one.
-15. A call names no further victim for a deadlock that's broken by the victims that it has already
-    named on its own node.
-16. Neither unrelated waits nor changing costs keep a deadlock from getting an abort, even if one of
-    its tasks keeps retrying, so long as its waits last for two checks of those waits alone.
+2. A node only names victims for a deadlock that it has itself checked twice. A wait that changed
+   between the two checks voids the finding.
+3. Nodes that read the same waits and stakes choose the same victims, whatever those waits cost
+   earlier, and whichever messages were lost.
+4. The victims are just enough. They're part of the deadlock, and never only queued behind it.
+   Aborting them leaves none of its other tasks stuck on each other, and leaving out any one would.
+   A call names no more for a deadlock that's broken by those that it has named on its own node.
+5. A protected wait is never a victim. Its own node goes by the stake that it has now, and any other
+   by the stake that it read last.
+6. A deadlock that lasts is found once messages get through, and never gets an all clear. It gets an
+   abort in the end, if its own nodes can reach each other and it shares no task with an unbreakable
+   one. That holds whatever tasks join and leave it, however their costs change, whatever else is
+   waiting, and even where nodes see different parts of it. It also holds if one of its tasks keeps
+   retrying, so long as its waits last for two checks of those waits alone. There are two
+   exceptions:
+   - The timing that README.md lists under Limits can hide a deadlock that needs a retrying task.
+     That includes several tasks that back off.
+   - A wait that keeps becoming protected may count as protected.
+7. Waits that begin during a probe can't keep it from ending. It has no limit on time or length.
+8. Tips die down once no wait is long.
+9. Changing a wait's stake loses none of its grants, and doesn't make it younger. It touches no
+   other wait, including the same task's next one.
 
 ## Other rules
 - A task's "grants" are those that it gives, since only the giver's node knows of one that's still

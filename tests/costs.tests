@@ -12,8 +12,7 @@ test "both nodes name the cheaper of a pair, or else the higher" {
   )
 
   var cluster = TimedCluster()
-  cluster.block(task(1, 0), [task(2, 1)], first)
-  cluster.block(task(2, 1), [task(1, 0)], second)
+  cluster.block_pair(first, second)
   cluster.run_until(1100ms)
   for node in 0..2 { expect cluster.log_of(node) == ["[1, 2] loses [{victim}]"] }
   cluster.run_until(10s)

@@ -22,9 +22,7 @@ test "a chain that keeps growing doesn't hold back a deadlock" {
 
 test "a ring is found however long it takes to follow" {
   var cluster = TimedCluster()
-  for node in 1..=2 {
-    cluster.nodes[node] = Detector(node, 0, Timing { probe_after: 1h })
-  }
+  for node in 1..=2 { cluster.set_probe_after(node, 1h) }
 
   ring = List.filled_by(1999, at => link(at + 1)) + [task(2000, 0)]
   for at, waiter in ring { cluster.block(waiter, [ring[(at + 1) % ring.size]]) }

@@ -8,11 +8,6 @@ import /src/holds { HoldRequest }
 import /src/messages { Body, Message }
 import /src/tips { Dispute, Tip }
 
-// Task 1 on node 0 and task 2 on node 1 await each other.
-fn TimedCluster.block_pair(edit self, first: Stake, second: Stake) -> (WaitId, WaitId) {
-  (@block(task(1, 0), [task(2, 1)], first), @block(task(2, 1), [task(1, 0)], second))
-}
-
 test "both nodes go by a cost that has risen" {
   var cluster = TimedCluster()
   (first, second) = cluster.block_pair(:cost(3), :cost(8))

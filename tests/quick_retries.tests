@@ -1,46 +1,37 @@
 import deadlock { Detector, Task, Timing, WaitId }
 import random
 
-import ./timed { TimedCluster, task, tasks_of }
+import ./timed { TimedCluster, every_period, hasty, patient, task, tasks_of }
 
-const patient = task(1, 0)
-const hasty = task(2, 1)
+// At this pace, a wait never gets long.
+const quickly = every_period(900ms)
 
 // Ends a wait, and begins another unless it was aborted.
 fn TimedCluster.retry(edit self, edit attempt: WaitId, awaited: [Task]) {
   if @nodes[attempt.task.node].end_wait(attempt) { attempt = @block(attempt.task, awaited) }
 }
 
-// Retries a wait for the patient task every 900 ms, so that it never gets long.
-fn TimedCluster.retry_until(edit self, end: Duration, edit attempt: WaitId) {
-  while @elapsed < end {
-    @step()
-    if @elapsed.ms() % 900 == 0 { @retry(edit attempt, [patient]) }
-  }
-}
-
 test "a victim whose wait never gets long is aborted, once" {
   var cluster = TimedCluster()
-  cluster.block(patient, [hasty])
-  var attempt = cluster.block(hasty, [patient])
-  cluster.retry_until(1500ms, edit attempt)
+  cluster.block_retrying_pair(quickly)
+  cluster.run_until(1500ms)
+  attempt = cluster.latest_waits[hasty]
   expect cluster.deadlocks_on(1) is [found]
     and found.stuck == Set.of([patient, hasty])
     and found.victims == [attempt]
 
-  cluster.retry_until(10s, edit attempt)
+  cluster.run_until(10s)
   expect cluster.aborted == [attempt]
 }
 
 test "late word of a deadlock that's over aborts nobody" {
   var cluster = TimedCluster { ..TimedCluster(), laggard: 0 }
-  wait = cluster.block(patient, [hasty])
-  var attempt = cluster.block(hasty, [patient])
-  cluster.retry_until(1025ms, edit attempt)
+  wait = cluster.block_retrying_pair(quickly)
+  cluster.run_until(1025ms)
   expect cluster.deadlocks_on(0).size == 1
 
   cluster.nodes[0].end_wait(wait)
-  cluster.retry_until(10s, edit attempt)
+  cluster.run_until(10s)
   expect cluster.approaches.has((1, 0))
   expect cluster.findings_on(1).is_empty() and cluster.aborted.is_empty()
 }
@@ -64,11 +55,10 @@ test "a caller that only logs findings gets about one or two a second" {
 
 test "a flood of tips adds one probe a second, and doesn't put off a long wait's" {
   var cluster = TimedCluster { ..TimedCluster(), aborts_victims: false }
-  cluster.nodes[0] = Detector(0, 0, Timing { probe_after: 1ms })
-  cluster.block(patient, [hasty])
+  cluster.set_probe_after(0, 1ms)
   healthy = cluster.block(task(3, 1), [task(4, 2)])
-  var attempt = cluster.block(hasty, [patient])
-  cluster.retry_until(10s, edit attempt)
+  cluster.block_retrying_pair(quickly)
+  cluster.run_until(10s)
 
   // Every probe on node 1 finds the deadlock, and each kind comes every 1 to 1.6 s.
   for_the_long_wait = cluster.findings_on(1).count(finding => finding == :all_clear([healthy]))
@@ -92,22 +82,20 @@ test "tips don't keep each other going once no wait is long" {
 }
 
 test "a hasty victim is aborted in a ring that takes longer to follow than it waits" {
-  var cluster = TimedCluster()
-  cluster.nodes.push(Detector(3, 0))
+  var cluster = TimedCluster(4)
   ring = [patient] + List.filled_by(200, at => task(at + 2, 1 + at % 2)) + [task(999, 3)]
   for at in 1..ring.size { cluster.block(ring[at - 1], [ring[at]]) }
-  var attempt = cluster.block(task(999, 3), [patient])
-  cluster.retry_until(3500ms, edit attempt)
-  expect cluster.aborted == [attempt]
+  cluster.keep_retrying(task(999, 3), [patient], quickly)
+  cluster.run_until(3500ms)
+  expect cluster.aborted == [cluster.latest_waits[task(999, 3)]]
 }
 
 test "a hasty victim is aborted though a silent node slows its node's other probes" {
   var cluster = TimedCluster()
   cluster.block(task(3, 1), [task(4, 9)])
-  cluster.block(patient, [hasty])
-  var attempt = cluster.block(hasty, [patient])
-  cluster.retry_until(6200ms, edit attempt)
-  expect cluster.aborted == [attempt]
+  cluster.block_retrying_pair(quickly)
+  cluster.run_until(6200ms)
+  expect cluster.aborted == [cluster.latest_waits[hasty]]
 }
 
 test "a retrying bystander can't hide any of a deadlock's victims" {

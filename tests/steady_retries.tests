@@ -6,8 +6,7 @@ import ./timed { Pace, TimedCluster, task }
 
 fn pair_that_retries(pace: Pace, latency: Duration) -> TimedCluster {
   var cluster = TimedCluster { ..TimedCluster(2), latency }
-  cluster.block(task(1, 0), [task(2, 1)])
-  cluster.keep_retrying(task(2, 1), [task(1, 0)], pace)
+  cluster.block_retrying_pair(pace)
   cluster
 }
 

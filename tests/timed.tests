@@ -9,6 +9,10 @@ import /src/messages { read_message }
 
 const time_step = 5ms
 
+// "The pair" is these two awaiting each other. Where just one of them retries, it's the hasty one.
+pub const patient = task(1, 0)
+pub const hasty = task(2, 1)
+
 pub data Report { node: NodeId, finding: Finding }
 
 // A task's first wait ends at one time, and then it keeps backing off and waiting again.
@@ -85,6 +89,25 @@ pub fn TimedCluster.block(
 pub fn TimedCluster.keep_retrying(edit self, waiter: Task, awaited: [Task], pace: Pace) {
   @block(waiter, awaited, :cost(@retry_costs.get(waiter) else 0))
   @retriers.push(Retrier { task: waiter, awaited, pace, due_at: pace.first_ends_at })
+}
+
+pub fn TimedCluster.block_pair(
+  edit self,
+  first: Stake = :cost(0),
+  second: Stake = :cost(0),
+) -> ignorable (WaitId, WaitId) {
+  (@block(patient, [hasty], first), @block(hasty, [patient], second))
+}
+
+// Returns the patient task's wait.
+pub fn TimedCluster.block_retrying_pair(
+  edit self,
+  pace: Pace,
+  first: Stake = :cost(0),
+) -> ignorable WaitId {
+  wait = @block(patient, [hasty], first)
+  @keep_retrying(hasty, [patient], pace)
+  wait
 }
 
 // Stops early if there has been an abort.

@@ -3,7 +3,7 @@
 import deadlock { NodeId, Task }
 import random { Rng }
 
-import ./timed { Pace, TimedCluster, every_period, task }
+import ./timed { Pace, TimedCluster, every_period, hasty, patient, task }
 
 fn link(number: Int) -> Task { task(number, 2 + number % 2) }
 
@@ -14,21 +14,20 @@ fn TimedCluster.block_in_a_queue(edit self) {
 
 test "neither a healthy queue nor a silent node hides a pair whose task retries" {
   var cluster = TimedCluster(4)
-  (patient, hasty) = (task(1, 0), task(2, each(1, 0)))
-  cluster.block(patient, [hasty])
-  cluster.keep_retrying(hasty, [patient], every_period(each(900ms, 500ms, 700ms)))
+  partner = task(2, each(1, 0))
+  cluster.block(patient, [partner])
+  cluster.keep_retrying(partner, [patient], every_period(each(900ms, 500ms, 700ms)))
   has_a_queue = each(true, false)
   if has_a_queue { cluster.block_in_a_queue() }
   cluster.block(task(3, 0), [if has_a_queue { link(100) } else { task(4, 9) }])
   cluster.run_until(20s)
   expect cluster.aborted_numbers() == [2]
-  expect cluster.reported_stuck() == Set.of([patient, hasty])
+  expect cluster.reported_stuck() == Set.of([patient, partner])
 }
 
 test "nor does a silent node hide a pair whose task is backing off whenever a probe ends" {
   var cluster = TimedCluster()
-  cluster.block(task(1, 0), [task(2, 1)])
-  cluster.keep_retrying(task(2, 1), [task(1, 0)], Pace { ..every_period(500ms), backoff: 1.5s })
+  cluster.block_retrying_pair(Pace { ..every_period(500ms), backoff: 1.5s })
   cluster.block(task(3, 0), [task(4, 9)])
   cluster.run_until_an_abort(1h)
   expect cluster.aborted_numbers() == [2]
@@ -36,8 +35,8 @@ test "nor does a silent node hide a pair whose task is backing off whenever a pr
 
 test "word of such a pair dies down once no wait is long" {
   var cluster = TimedCluster { ..TimedCluster(), aborts_victims: false }
-  cluster.keep_retrying(task(1, 0), [task(2, 1)], Pace { first_ends_at: 20s, wait: 900ms })
-  cluster.keep_retrying(task(2, 1), [task(1, 0)], every_period(900ms))
+  cluster.keep_retrying(patient, [hasty], Pace { first_ends_at: 20s, wait: 900ms })
+  cluster.keep_retrying(hasty, [patient], every_period(900ms))
   unrelated = cluster.block(task(3, 0), [task(4, 9)])
   cluster.run_until(20s)
   cluster.nodes[0].end_wait(unrelated)

@@ -3,7 +3,7 @@
 import deadlock { Detector, Stake, Timing, WaitId }
 import random
 
-import ./timed { TimedCluster, task }
+import ./timed { TimedCluster, hasty, patient, task }
 import /src/holds { HoldRequest }
 import /src/messages { Body, Message }
 import /src/tips { Dispute, Tip }
@@ -164,6 +164,20 @@ test "a deadlock whose two checks give different victims is voided, and checked 
   expect cluster.log_of(0) == ["[1, 2] voided", "[3] voided", "[1, 2] loses [1]"]
 }
 
+test "a victim's node that reads a new cost tips off the new victim's, and voids nothing" {
+  var cluster = TimedCluster()
+  first = cluster.block(patient, [hasty], :cost(9))
+  cluster.run_until(100ms)
+  second = cluster.block(hasty, [patient], :cost(5))
+  cluster.run_until(1110ms)
+  cluster.set_stake(second, :cost(20))
+  cluster.run_until(10s)
+  expect cluster.timeline_of(0)[0] == "1020 ms: [1, 2] loses [2]"
+  expect cluster.timeline_of(1)[0] == "1120 ms: [1, 2] loses [1]"
+  expect cluster.aborted == [first] and cluster.last_abort_at == 1220ms
+  expect cluster.reports.all(report => report.finding is not :voided(_))
+}
+
 test "giving waits the stakes that they have changes no finding" {
   var cluster = TimedCluster { ..TimedCluster(), aborts_victims: false }
   (first, second) = cluster.block_pair(:cost(3), :protected)
@@ -300,6 +314,25 @@ test "a held cost isn't passed on to its task's next wait" {
   cluster.block(first.task, [task(2, 1)], :cost(9))
   cluster.run_until(each(1500ms, 10s))
   expect cluster.aborted_numbers() == [2]
+}
+
+test "a held task's retries are read at the cost that the first of them began with" {
+  var cluster = TimedCluster()
+  var attempt = cluster.open_a_dispute()
+  retries_twice = each(true, false)
+  for (time, cost) in [(1030ms, 2), (1040ms, 9)].last_items(if retries_twice { 2 } else { 1 }) {
+    cluster.run_until(time)
+    cluster.nodes[0].end_wait(attempt)
+    attempt = cluster.block(patient, [hasty], :cost(cost))
+  }
+
+  cluster.run_until(10s)
+  for node in 0..2 {
+    expect cluster.timeline_of(node)[0] == "1020 ms: [1, 2] voided"
+  }
+
+  expect cluster.aborted == [if retries_twice { attempt } else { cluster.latest_waits[hasty] }]
+  expect cluster.last_abort_at == 1120ms
 }
 
 test "a held wait is protected at once" {

@@ -13,7 +13,7 @@ const time_step = 5ms
 pub const patient = task(1, 0)
 pub const hasty = task(2, 1)
 
-pub data Report { node: NodeId, finding: Finding }
+pub data Report { time: Duration, node: NodeId, finding: Finding }
 
 // A task's first wait ends at one time, and then it keeps backing off and waiting again.
 pub data Pace { first_ends_at: Duration, wait: Duration, backoff: Duration = 0s }
@@ -52,6 +52,7 @@ pub data TimedCluster {
   approaches: Set<(NodeId, NodeId)> = Set(),
   reports: List<Report> = [],
   aborted: List<WaitId> = [],
+  last_abort_at: Duration? = none,
 }
 
 pub fn task(number: Int, node: NodeId) -> Task { Task { number, node } }
@@ -158,10 +159,13 @@ fn TimedCluster.take_turn(edit self, at: Int) {
 
 fn TimedCluster.act_on(edit self, node: NodeId, output: Output) {
   for finding in output.findings {
-    @reports.push(Report { node, finding })
+    @reports.push(Report { time: @elapsed, node, finding })
     :deadlock(found) = finding else continue
     for victim in found.victims {
-      if @aborts_victims and @nodes[node].end_wait(victim) { @aborted.push(victim) }
+      if @aborts_victims and @nodes[node].end_wait(victim) {
+        @aborted.push(victim)
+        @last_abort_at = @elapsed
+      }
     }
   }
 
@@ -201,6 +205,12 @@ pub fn numbers(tasks: [Task]) -> List<Int> { tasks.map(each => each.number) }
 pub fn TimedCluster.aborted_numbers(self) -> List<Int> { numbers(tasks_of(@aborted)).sorted() }
 
 pub fn TimedCluster.log_of(self, node: NodeId) -> List<Text> { @findings_on(node).map(summary) }
+
+pub fn TimedCluster.timeline_of(self, node: NodeId) -> List<Text> {
+  @reports
+    .filter(report => report.node == node)
+    .map(report => "{report.time.ms()} ms: {summary(report.finding)}")
+}
 
 fn summary(finding: Finding) -> Text {
   match finding {

@@ -16,6 +16,7 @@ import ./src/inbox { Inbox }
 import ./src/knots
 import ./src/ledger { Ledger }
 import ./src/messages { Body, Message }
+import ./src/packed_tips { PackedTip, pack, unpack }
 import ./src/probe { Probe, draw_pause, draw_rest }
 import ./src/readings { Record, are_up_to_date }
 import ./src/second_looks { unconfirmed }
@@ -428,7 +429,9 @@ pub fn Detector.receive(edit self, payload: [u8], now: MonotonicTime) -> Output 
       for grant in grants { @ledger.forget(grant) }
       Output {}
     }
-    :tips(tips) => {
+    :tips(packed) => {
+      var tips = List<Tip>()
+      for tip in take packed { tips.push(unpack(tip)) }
       @hear_tips(tips, now)
       Output {}
     }
@@ -441,7 +444,7 @@ pub fn Detector.receive(edit self, payload: [u8], now: MonotonicTime) -> Output 
 
 fn Detector.hear_tips(edit self, tips: [Tip], now: MonotonicTime) {
   for tip in tips {
-    if tip.dispute is not none and not @inbox.has(tip) { @holds.open_dispute(tip.stuck, now) }
+    if tip.kind is :dispute(_) and not @inbox.has(tip) { @holds.open_dispute(tip.stuck, now) }
   }
 
   @keep_tips(tips, 0, now)
@@ -580,7 +583,7 @@ fn Detector.follow_up(
 
   @plan_second_looks(ended, found, now)
   tips = ended.tips_for(found)
-  @hear_tips(tips.filter(tip => tip.to == @node and tip.dispute is not none), now)
+  @hear_tips(tips.filter(tip => tip.to == @node and tip.kind is :dispute(_)), now)
   @holds.renew_soon()
   @tip_off(tips)
 }
@@ -601,12 +604,17 @@ fn Detector.gives_up(edit self, now: MonotonicTime, one_in: Int) -> Bool {
   @ledger.waits_since(now - @timing.probe_after).is_empty() or @rng.below(one_in) == 0
 }
 
-fn Detector.tip_off(self, all_tips: [Tip]) -> List<Envelope> {
+fn Detector.tip_off(self, take tips: List<Tip>) -> List<Envelope> {
   claim every envelope in result { not @forgotten.has(envelope.to) }
 
-  var envelopes = List<Envelope>()
-  for (node, tips) in take all_tips.group_by(tip => tip.to).into_list() {
-    if node != @node and not @forgotten.has(node) { envelopes.push(@envelope(node, :tips(tips))) }
+  var batches = Map<NodeId, List<PackedTip>>(), envelopes = List<Envelope>()
+  for tip in take tips {
+    edit batch = batches.get_or_insert(tip.to, [])
+    batch.push(pack(tip))
+  }
+
+  for (node, batch) in take batches.into_list() {
+    if node != @node and not @forgotten.has(node) { envelopes.push(@envelope(node, :tips(batch))) }
   }
 
   envelopes

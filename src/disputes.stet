@@ -10,7 +10,7 @@ part disputes_proofs
 import ./findings { Finding, breakable_deadlocks }
 import ./knots { Deadlock }
 import ./snapshot { Snapshot }
-import ./tips { Dispute, Tip }
+import ./tips { Dispute, Kind, Tip }
 import ./waits { Grant, Task }
 
 // Voids each deadlock to which the first check's stakes give other victims, since another node may
@@ -76,43 +76,44 @@ fn part_of(seen: Snapshot, tasks: Set<Task>) -> Snapshot {
 // a task has waited anew again. A held wait can still become protected, and then the nodes that
 // checked earlier have to check again. It stays protected for the rest of the hold, so that ends.
 pub fn disputes_from(deadlocks: [Deadlock], seen: Snapshot, heard: [Tip]) -> List<Tip> {
-  word_on = heard
-    .filter(tip => tip.pinned is not none or tip.dispute is not none)
-    .group_by(tip => tip.stuck)
+  word_on = heard.filter(tip => tip.kind is :pinned(_, _) | :dispute(_)).group_by(tip => tip.stuck)
   if word_on.is_empty() { return [] }
   victims_of =
     Map.of(deadlocks, found => (found.stuck.keys(), found.victims.map(victim => victim.task)))
   var disputes = List<Tip>()
   for stuck, word in word_on {
-    if word.filter_map(tip => tip.dispute?.protected_count).max() is some(known) {
+    if most_protected(word) is some(known) {
       protected_count = stuck.count(task => seen.is_protected(task))
       if victims_of.has(stuck) and protected_count > known {
         disputes.append(word_of(stuck, protected_count))
       }
-    } else {
-      has_other_victims =
-        victims_of.get(stuck) is some(victims) and word.any(tip => tip.victims != victims)
-      if has_other_victims or word.any(tip => has_a_new_wait(tip, seen)) {
-        disputes.append(word_of(stuck))
-      }
+    } else if word.any(tip => fails_to_settle(tip, victims_of, seen)) {
+      disputes.append(word_of(stuck))
     }
   }
 
   disputes
 }
 
-fn has_a_new_wait(tip: Tip, seen: Snapshot) -> Bool {
-  tip.pinned is some(pinned)
-    and pinned.any(id => seen.waits.get(id.task) is some(wait) and wait.id != id)
+// The most protected waits that a dispute among these tips has counted, or none if there's no
+// dispute.
+fn most_protected(word: [Tip]) -> Size? {
+  word.filter_map(tip => if tip.kind is :dispute(each) { each.protected_count } else { none }).max()
+}
+
+fn fails_to_settle(tip: Tip, victims_of: Map<List<Task>, List<Task>>, seen: Snapshot) -> Bool {
+  :pinned(named, pinned) = tip.kind else return false
+  (victims_of.get(tip.stuck) is some(victims) and victims != named)
+    or pinned.any(id => seen.waits.get(id.task) is some(wait) and wait.id != id)
 }
 
 // It goes to all the deadlock's nodes, since any of them may turn out to have a victim. It isn't
 // pinned, since the deadlock may need a task that keeps retrying.
 fn word_of(stuck: [Task], protected_count: Size = 0) -> List<Tip> {
-  dispute = Dispute { protected_count }
-  Set.of(stuck.map(task => task.node)).map(to => Tip { to, stuck, dispute })
+  kind = Kind.dispute(Dispute { protected_count })
+  Set.of(stuck.map(task => task.node)).map(to => Tip { to, stuck, kind })
 }
 
 pub fn tasks_in_dispute(tips: [Tip]) -> List<Task> {
-  tips.flat_map(tip => if tip.dispute is none { [] } else { tip.stuck })
+  tips.flat_map(tip => if tip.kind is :dispute(_) { tip.stuck } else { [] })
 }

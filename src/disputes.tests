@@ -8,7 +8,7 @@ fn ring(stakes: [Stake]) -> Snapshot {
 
 fn pinned_word(seen: Snapshot, victim: Int) -> Tip {
   pinned = seen.waits.map((_, each) => each.id)
-  Tip { to: victim, stuck: seen.waits.keys(), victims: [task(victim)], pinned }
+  Tip { to: victim, stuck: seen.waits.keys(), kind: :pinned([task(victim)], pinned) }
 }
 
 fn replies_to(tip: Tip, seen: Snapshot) -> List<Tip> {
@@ -19,7 +19,7 @@ test "all of a deadlock's nodes hear of a dispute, once pinned word gives other 
   seen = ring([:cost(9), :cost(8), :cost(7)])
   expect replies_to(pinned_word(seen, 2), seen).is_empty()
   word = replies_to(pinned_word(seen, 0), seen)
-  expect word.map(tip => tip.to) == [0, 1, 2] and word.all(tip => tip.dispute is not none)
+  expect word.map(tip => tip.to) == [0, 1, 2] and word.all(tip => tip.kind is :dispute(_))
 }
 
 test "so they do if one of the pinned waits has been replaced" {

@@ -61,7 +61,7 @@ test "one finding has all the victims that a deadlock needs" {
 }
 
 fn tip(stuck: [Int], victim: Int) -> Tip {
-  Tip { to: victim, stuck: stuck.map(task), victims: [task(victim)] }
+  Tip { to: victim, stuck: stuck.map(task), kind: :ordinary([task(victim)]) }
 }
 
 test "a larger deadlock doesn't hide a tip, unless it has the tip's victims" {
@@ -155,7 +155,8 @@ test "the unchanged waits have the deadlocks that they'd have if no others were 
 // Word for node 0, of some of these waits' tasks.
 fn random_tip(edit rng: Rng, seen: Snapshot) -> Tip {
   stuck = seen.waits.keys().filter(_ => rng.below(4) > 0).sorted()
-  Tip { to: 0, stuck, victims: stuck.filter(_ => rng.below(2) == 0) }
+  victims = stuck.filter(_ => rng.below(2) == 0)
+  Tip { to: 0, stuck, kind: if victims.is_empty() { :hunch } else { :ordinary(victims) } }
 }
 
 // Moves the tasks to two nodes, so that one can have several victims.

@@ -3,8 +3,8 @@
 import bytes { Bytes }
 
 import ./holds { HoldRequest }
+import ./packed_tips { PackedTip }
 import ./snapshot { Snapshot }
-import ./tips { Tip }
 import ./waits { Grant, NodeId, Stamp, Task }
 
 // A message for the caller to carry to another node.
@@ -23,7 +23,7 @@ pub type Body =
   | counted(List<Grant>)
   // The sender has confirmed deadlocks that have victims on the receiver, or whose victims are in
   // dispute. If this is lost, the sender's next probe sends it again.
-  | tips(List<Tip>)
+  | tips(List<PackedTip>)
   // The sender has yet to check the disputes that these tasks of the receiver's are in.
   | hold(HoldRequest)
 

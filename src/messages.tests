@@ -1,4 +1,8 @@
-import ./samples { grant, latest, snapshot_of, task, tasks, wait }
+import codec
+
+import ./packed_tips { pack, unpack }
+import ./samples { grant, latest, snapshot_of, task, tasks, wait, wait_id }
+import ./tips { Dispute, Kind, Tip }
 
 const round = RoundId { probe: Stamp { incarnation: -1, serial: 5 }, number: 2 }
 
@@ -9,7 +13,7 @@ fn bodies() -> List<Body> {
     :answer(Answer { round, latest, seen: snapshot_of([wait(1, 1, [2, 3])], [grant(1, 2)]) }),
     :granted([grant(1, 2)]),
     :counted([grant(2, 1)]),
-    :tips([Tip { to: 2, stuck: [task(1), task(2)], victims: [task(2)] }]),
+    :tips([PackedTip { to: 2, stuck: [task(1), task(2)], victims: [task(2)] }]),
     :hold(HoldRequest { tasks: [task(2)], lasts: 5s }),
   ]
 }
@@ -36,4 +40,21 @@ test "an answer is refused for any one thing that its sender can't know" {
 
   message = Message { sender: 1, receiver: 2, body: :answer(Answer { round, latest, seen }) }
   expect read_message(message.envelope().payload, 2) fails :malformed
+}
+
+test "each kind of word is sent in the bytes that running nodes read" {
+  kinds = [
+    Kind.ordinary([task(2)]),
+    Kind.pinned([task(2)], [wait_id(1), wait_id(2)]),
+    Kind.dispute(Dispute { protected_count: 1 }),
+  ]
+
+  word = kinds.map(kind => Tip { to: 2, stuck: [task(1), task(2)], kind })
+  payload =
+    Message { sender: 1, receiver: 2, body: :tips(word.map(tip => pack(tip))) }.envelope().payload
+  expect codec.hex(payload)
+    == "83dc0c3a74dfa20201c1ca13a305610add69f791e0932fde02a202766bccff01010202a102766bcc"
+      + "ff0202e0e002a202766bccff01010202a102766bccff0202a202c60d247c82b416f5ce000082766b"
+      + "ccff010182b416f5ce000082766bccff0202e002a202766bccff0101020260e081125b01"
+  expect read_message(payload, 2).body is :tips(packed) and packed.map(tip => unpack(tip)) == word
 }

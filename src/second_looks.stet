@@ -10,7 +10,8 @@ import ./waits { NodeId, Task, Wait }
 
 pub fn hunches_from(found: [Finding], node: NodeId) -> List<Tip> {
   found.filter_map(finding => {
-    if finding is :voided(tasks) { Tip { to: node, stuck: tasks.keys().sorted() } } else { none }
+    :voided(tasks) = finding else return none
+    Tip { to: node, stuck: tasks.keys().sorted(), kind: :hunch }
   })
 }
 
@@ -35,6 +36,6 @@ pub fn without_nodes(tips: [Tip], nodes: Set<NodeId>) -> List<Tip> {
   tips.filter_map(tip => {
     kept = tip.stuck.filter(task => not nodes.has(task.node))
     if kept.is_empty() { return none }
-    if kept.size == tip.stuck.size { tip } else { Tip { to: tip.to, stuck: kept } }
+    if kept.size == tip.stuck.size { tip } else { Tip { to: tip.to, stuck: kept, kind: :hunch } }
   })
 }

@@ -1,6 +1,8 @@
 import ./samples { snapshot_of, task, wait }
 
-fn tip_on(numbers: [Int]) -> Tip { Tip { to: 1, stuck: numbers.map(task), victims: [task(1)] } }
+fn tip_on(numbers: [Int]) -> Tip {
+  Tip { to: 1, stuck: numbers.map(task), kind: :ordinary([task(1)]) }
+}
 
 // Tasks 1 and 2 await each other, and task 3 is behind them.
 fn is_voided_by(changed: Int, tipped: [Int]) -> Bool {
@@ -20,5 +22,5 @@ test "a tip is only voided by a change among those of its tasks that are stuck o
 
 test "leaving out a node keeps, shrinks or drops each tip" {
   expect without_nodes([tip_on([1, 2]), tip_on([1, 3]), tip_on([3])], Set.of([3]))
-    == [tip_on([1, 2]), Tip { to: 1, stuck: [task(1)] }]
+    == [tip_on([1, 2]), Tip { to: 1, stuck: [task(1)], kind: :hunch }]
 }

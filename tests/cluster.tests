@@ -8,6 +8,7 @@ import random { Rng }
 
 import ./timed { is_reply, tasks_of }
 import /src/messages { read_message }
+import /src/packed_tips { unpack }
 
 const node_count = 3
 const longest_period = 10s
@@ -373,7 +374,7 @@ fn World.act_on(edit self, node: NodeId, output: Output) {
 
 fn World.note_disputes(edit self, envelope: Envelope) {
   :tips(tips) = read_message(envelope.payload, envelope.to).body else return
-  for tip in tips.filter(each => each.pinned is not none or each.dispute is not none) {
+  for tip in tips.filter(each => unpack(each).kind is :pinned(_, _) | :dispute(_)) {
     for task in tip.stuck { _ = @disputed.get_or_insert(task, []) }
   }
 }

@@ -6,6 +6,7 @@ import random
 import ./timed { TimedCluster, hasty, patient, task }
 import /src/holds { HoldRequest }
 import /src/messages { Body, Message }
+import /src/packed_tips { pack }
 import /src/tips { Dispute, Tip }
 
 test "both nodes go by a cost that has risen" {
@@ -295,8 +296,14 @@ test "a hold runs out if the other node is never heard from" {
   var cluster = TimedCluster()
   first = cluster.block(task(1, 0), [task(3, 0)], :cost(1))
   cluster.nodes[0].forget_node(1)
-  word = Tip { to: 0, stuck: [first.task, task(2, 1)], dispute: Dispute { protected_count: 0 } }
-  body = each(Body.tips([word]), Body.hold(HoldRequest { tasks: [first.task], lasts: 5500ms }))
+  word = Tip {
+    to: 0,
+    stuck: [first.task, task(2, 1)],
+    kind: :dispute(Dispute { protected_count: 0 }),
+  }
+
+  body =
+    each(Body.tips([pack(word)]), Body.hold(HoldRequest { tasks: [first.task], lasts: 5500ms }))
   cluster.arrivals[0] = [Message { sender: 1, receiver: 0, body }.envelope()]
   (closed_at, victim) = each((2s, 1), (5500ms, 3))
   cluster.run_until(1s)

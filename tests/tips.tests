@@ -2,6 +2,7 @@
 
 import ./timed { TimedCluster, hasty, patient, task }
 import /src/messages { Body, Message, read_message }
+import /src/packed_tips { pack }
 import /src/tips { Dispute, Tip }
 
 test "a deadlock that grows while a tip is on its way loses just the victim of the whole" {
@@ -24,8 +25,8 @@ test "word of a whole deadlock is judged before word of its part, whichever came
   cluster.block(stuck[1], stuck[2..], :cost(5))
   cluster.block(stuck[2], [stuck[0]], :cost(1))
   cluster.block(stuck[3], [stuck[1]], :cost(9))
-  part = Tip { to: 1, stuck: stuck[..3], victims: [stuck[2]] }
-  whole = Tip { to: 1, stuck, victims: [stuck[1]] }
+  part = pack(Tip { to: 1, stuck: stuck[..3], kind: :ordinary([stuck[2]]) })
+  whole = pack(Tip { to: 1, stuck, kind: :ordinary([stuck[1]]) })
   body = each(Body.tips([part, whole]), Body.tips([whole, part]))
   cluster.arrivals[0] = [Message { sender: 0, receiver: 1, body }.envelope()]
   cluster.run_until(500ms)
@@ -50,11 +51,11 @@ test "pinned word that gives other victims is answered by a dispute, and by no m
   var cluster = TimedCluster()
   (first, second) = cluster.block_pair(:cost(1), :cost(5))
   stuck = [patient, hasty]
-  pinned = Tip { to: 1, stuck, victims: [hasty], pinned: [first, second] }
+  pinned = pack(Tip { to: 1, stuck, kind: :pinned([hasty], [first, second]) })
   cluster.arrivals[0] = [Message { sender: 0, receiver: 1, body: :tips([pinned]) }.envelope()]
   cluster.run_until(25ms)
   expect cluster.timeline_of(1) == ["20 ms: [1, 2] loses [1]"]
 
-  dispute = Tip { to: 0, stuck, dispute: Dispute { protected_count: 0 } }
+  dispute = pack(Tip { to: 0, stuck, kind: :dispute(Dispute { protected_count: 0 }) })
   expect cluster.arrivals[25] is [sent] and read_message(sent.payload, 0).body == :tips([dispute])
 }

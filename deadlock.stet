@@ -16,10 +16,11 @@ import ./src/inbox { Inbox }
 import ./src/knots
 import ./src/ledger { Ledger }
 import ./src/messages { Body, Message }
+import ./src/outcome { Outcome }
 import ./src/packed_tips { PackedTip, pack, unpack }
 import ./src/probe { Probe, draw_pause, draw_rest }
 import ./src/readings { Record, are_up_to_date }
-import ./src/second_looks { unconfirmed }
+import ./src/second_looks { next_look, unconfirmed }
 import ./src/tips { Tip }
 import ./src/waits { Grant, Wait }
 
@@ -553,47 +554,43 @@ fn Detector.advance_probe(edit self, now: MonotonicTime) -> Output {
   claim every envelope in result.messages { not @forgotten.has(envelope.to) }
 
   edit running = @running else return Output {}
-  outcome = running.advance(@ledger, @forgotten, now)
+  progress = running.advance(@ledger, @forgotten, now)
   @record = proof_only(running.record())
-  found = take outcome else return Output {
+  ended = take progress else return Output {
     messages: running.take_due_questions(now).map(question => question.envelope()),
   }
 
-  ended = @running.take() else panic("a probe was running")
-  Output { messages: @follow_up(ended, found, now), findings: found }
+  @running = none
+  @follow_up(ended, now)
 }
 
-// Sets the time for the next probe, keeps what it has to check, and returns the word to send.
-fn Detector.follow_up(
-  edit self,
-  ended: Probe,
-  found: [Finding],
-  now: MonotonicTime,
-) -> List<Envelope> {
-  claim every envelope in result { not @forgotten.has(envelope.to) }
+// Sets the time for the next probe, keeps what it has to check, and adds the word to send.
+fn Detector.follow_up(edit self, take ended: Outcome, now: MonotonicTime) -> Output {
+  claim identical(result.findings, old ended.findings)
+  claim every envelope in result.messages { not @forgotten.has(envelope.to) }
 
   // A stream of tips mustn't keep putting off the long waits' probe.
-  if ended.is_for_long_waits() {
+  if ended.is_for_long_waits {
     @probe_at = now + draw_rest(@timing, edit @rng)
-    @familiar = ended.tasks_met()
+    @familiar = replace(edit ended.met, Set())
   }
 
   // Probes that outlast the rests would otherwise follow each other at a steady pace.
   if now >= max(@probe_at, @check_tips_at) { @paused_until = now + draw_pause(@timing, edit @rng) }
 
-  @plan_second_looks(ended, found, now)
-  tips = ended.tips_for(found)
-  @hear_tips(tips.filter(tip => tip.to == @node and tip.kind is :dispute(_)), now)
+  @plan_second_looks(ended, now)
+  Outcome { findings: found, new_tips, .. } = take ended
+  @hear_tips(new_tips.filter(tip => tip.to == @node and tip.kind is :dispute(_)), now)
   @holds.renew_soon()
-  @tip_off(tips)
+  Output { messages: @tip_off(new_tips), findings: found }
 }
 
-fn Detector.plan_second_looks(edit self, ended: Probe, found: [Finding], now: MonotonicTime) {
-  next_look = ended.next_look(found, @looks)
-  if not next_look.is_empty() {
-    @keep_tips(next_look, @looks + 1, now)
+fn Detector.plan_second_looks(edit self, ended: Outcome, now: MonotonicTime) {
+  quicker = next_look(ended, @looks)
+  if not quicker.is_empty() {
+    @keep_tips(quicker, @looks + 1, now)
   } else if @looks > 0 and not @gives_up(now, one_in: 2) {
-    @keep_tips(unconfirmed(ended.tips, found), @looks, now)
+    @keep_tips(unconfirmed(ended), @looks, now)
   }
 }
 

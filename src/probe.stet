@@ -14,11 +14,12 @@ import ./disputes
 import ./findings { Finding, Suspicion, deadlocks_in }
 import ./ledger { Ledger }
 import ./messages { Answer, Message, Question, RoundId }
+import ./outcome { Outcome }
 import ./readings {
   Reading, Record, Workings, adds_only_readings_of, are_grants_of, are_up_to_date, are_waits_of,
   began_during, was_asked,
 }
-import ./second_looks { hunches_from, unconfirmed, was_voided, without_nodes }
+import ./second_looks { voided_tips }
 import ./snapshot { Snapshot }
 import ./tips { Tip, tips_from }
 import ./waits { NodeId, Stamp, Task, Wait, WaitId }
@@ -63,6 +64,8 @@ type Gathering {
   familiar: Set<Task> = Set(),
   // Each node's latest stamp when the probe first reached it.
   horizons: Map<NodeId, Stamp> = Map(),
+  // The node whose first answer came last.
+  slowest: NodeId? = none,
   readings: ProofOnly<List<Reading>> = proof_only([]),
 }
   claim are_waits_of(@readings, @seen.waits) and are_grants_of(@readings, @seen.grants)
@@ -72,11 +75,8 @@ type Gathering {
 type Recheck {
   suspicion: Suspicion,
   met: Set<Task>,
-  // The nodes that the first check heard from, quickest first.
-  answered: List<NodeId>,
+  slowest: NodeId?,
   waits: Map<Task, Wait> = Map(),
-  // Once it has finished, the word to send of deadlocks whose victims are in dispute.
-  disputed: List<Tip> = [],
   first: ProofOnly<List<Reading>>,
   second: ProofOnly<List<Reading>> = proof_only([]),
 }
@@ -152,8 +152,6 @@ pub fn Probe.new(
   }
 }
 
-pub fn Probe.is_for_long_waits(self) -> Bool { not @probed.is_empty() }
-
 pub fn Probe.hear(edit self, sender: NodeId, take answer: Answer) {
   proved require @is_under_way(), every task, _ in answer.seen.waits { task.node == sender }
   claim @is_under_way() and @node() == (old self).node()
@@ -178,18 +176,18 @@ pub fn Probe.hear(edit self, sender: NodeId, take answer: Answer) {
   }
 }
 
-// Goes as far as the answers so far allow. Returns the findings if that's the end of the probe.
+// Goes as far as the answers so far allow. Returns the outcome if that's the end of the probe.
 pub fn Probe.advance(
   edit self,
   ledger: Ledger,
   forgotten: Set<NodeId>,
   now: MonotonicTime,
-) -> List<Finding>? {
+) -> Outcome? {
   proved require @is_under_way()
   claim @node() == (old self).node() and @record().follows((old self).record(), @node(), ledger)
   claim @stamp() == (old self).stamp()
-  claim if result is some(findings) {
-    @record().supports(findings) and are_up_to_date(findings, @node(), ledger)
+  claim if result is some(ended) {
+    @record().supports(ended.findings) and are_up_to_date(ended.findings, @node(), ledger)
   } else {
     @is_under_way()
   }
@@ -221,45 +219,20 @@ pub fn Probe.advance(
     if @rounds.is_open() { return none }
 
     prove gathering.record(@probed, @tips, @rounds).has_gathered(gathering.seen)
-    Gathering { seen, met, horizons, readings, .. } =
+    Gathering { seen, met, slowest, readings, .. } =
       replace(edit gathering, Gathering { frontier: [], met: Set(), follows_waits: false })
     suspicion = Suspicion(seen)
     @rounds.ask_about(suspicion.suspects.keys(), now)
     @rounds.give_up_on(forgotten, now)
-    @phase = :rechecking(Recheck { suspicion, met, answered: horizons.keys(), first: readings })
+    @phase = :rechecking(Recheck { suspicion, met, slowest, first: readings })
     prove @is_under_way()
-    if @rounds.is_open() { return none }
   }
 
-  :rechecking(recheck) = edit @phase else panic("the gathering has ended")
-  recheck.finish(ledger, @probed, @tips, @rounds)
-}
+  if not @rounds.is_open() and edit @phase is :rechecking(recheck) {
+    return recheck.finish(ledger, @probed, @tips, @rounds)
+  }
 
-// Returns the tips to send, once it has ended with these findings.
-pub fn Probe.tips_for(self, found: [Finding]) -> List<Tip> {
-  :rechecking(recheck) = @phase else panic("the gathering has ended")
-  tips_from(deadlocks_in(found), recheck.suspicion.seen, @tips, @is_for_long_waits())
-    + recheck.disputed
-}
-
-// Returns the tips to give a quicker look, once it has ended with these findings. `looks` is how
-// many its own tips had had before.
-pub fn Probe.next_look(self, found: [Finding], looks: Size) -> List<Tip> {
-  :rechecking(recheck) = @phase else panic("the gathering has ended")
-  tips = @tips + hunches_from(found, @rounds.node)
-  voided = tips.filter(tip => was_voided(tip, recheck.suspicion, recheck.waits))
-  silent = @rounds.silent
-  if looks == 0 { return without_nodes(voided, silent) }
-  if voided.is_empty() and silent.is_empty() { return [] }
-
-  // The rest come too, since their tasks may just have been backing off.
-  slowest = if silent.is_empty() { Set.of(recheck.answered.last_items(1)) } else { silent }
-  without_nodes(voided + unconfirmed(@tips, found), slowest)
-}
-
-pub fn Probe.tasks_met(self) -> Set<Task> {
-  :rechecking(recheck) = @phase else panic("the gathering has ended")
-  recheck.met
+  none
 }
 
 // Returns the questions that it's time to send, or to send again.
@@ -310,7 +283,11 @@ fn Gathering.add(
       or (@follows_waits and leads_on_to(giver, reading.seen, @horizons, @familiar))
   }
 
-  if not @horizons.has(node) { @horizons[node] = latest }
+  if not @horizons.has(node) {
+    @horizons[node] = latest
+    @slowest = node
+  }
+
   spec readings = @readings + [reading]
   prove identical(readings[readings.size - 1], reading)
   prove are_horizons_of(readings, @horizons)
@@ -407,12 +384,12 @@ fn Recheck.finish(
   probed: [WaitId],
   tips: [Tip],
   rounds: Rounds,
-) -> List<Finding> {
+) -> Outcome {
   proved require @is_on_track(probed, tips, rounds), not rounds.is_open()
   claim identical(@first, old @first)
     and adds_only_readings_of(ledger, rounds.node, old @second, @second)
-  claim @record(probed, tips, rounds).supports(result)
-  claim are_up_to_date(result, rounds.node, ledger)
+  claim @record(probed, tips, rounds).supports(result.findings)
+  claim are_up_to_date(result.findings, rounds.node, ledger)
 
   suspects = @suspicion.suspects.keys()
   news = ledger.describe(suspects)
@@ -422,22 +399,36 @@ fn Recheck.finish(
 
   restaked = @suspicion.with_latest_stakes(@waits)
   latest = restaked else @suspicion
-  var found = if probed.is_empty() {
-    latest.confirm_tips(tips, @waits)
-  } else {
+  is_for_long_waits = not probed.is_empty()
+  var found = if is_for_long_waits {
     latest.conclude(probed, @waits, rounds.silent, tips)
+  } else {
+    latest.confirm_tips(tips, @waits)
   }
 
   spec workings = Workings { first: @suspicion, rechecked: @waits, latest, drafts: found }
-  if not probed.is_empty() {
-    @disputed = disputes.void_doubtful(edit found, @suspicion.seen, latest.seen, tips)
+  var doubts = List<Tip>()
+  if is_for_long_waits {
+    doubts = disputes.void_doubtful(edit found, @suspicion.seen, latest.seen, tips)
   }
 
-  @disputed.append(disputes.disputes_from(deadlocks_in(found), latest.seen, tips))
   prove disputes.are_revisions(found, workings.drafts, @suspicion.seen, latest.seen)
   prove @record(probed, tips, rounds).leads_to(found, workings)
   proof own_waits_are_up_to_date(workings, found, rounds.node, ledger)
-  found
+
+  deadlocks = deadlocks_in(found)
+  Outcome {
+    is_for_long_waits,
+    new_tips: tips_from(deadlocks, @suspicion.seen, tips, is_for_long_waits)
+      + doubts
+      + disputes.disputes_from(deadlocks, latest.seen, tips),
+    checked_tips: tips,
+    voided_tips: voided_tips(tips, found, rounds.node, @suspicion, @waits),
+    met: replace(edit @met, Set()),
+    silent: rounds.silent,
+    slowest: @slowest,
+    findings: found,
+  }
 }
 
 // Starts the next round, which asks the other nodes about those of these tasks that are theirs.

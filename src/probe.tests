@@ -21,7 +21,7 @@ fn Bench.new(awaited: [Int], familiar: [Task] = []) -> Bench {
   }
 }
 
-fn Bench.advance(edit self) -> List<Finding>? { @probe.advance(@ledger, Set(), @now) }
+fn Bench.advance(edit self) -> List<Finding>? { @probe.advance(@ledger, Set(), @now)?.findings }
 
 fn Bench.questions(edit self) -> Map<NodeId, Question> {
   if @advance() is not none { panic("the probe ended early") }
@@ -51,6 +51,19 @@ test "a probe follows waits from node to node, and then rechecks them" {
   expect bench.advance() is none
   bench.answer(recheck[3], 3, 1)
   expect bench.advance() is some([:deadlock(found)]) and found.stuck == tasks([1, 2, 3])
+}
+
+test "the slowest node is the one whose first answer came last" {
+  var bench = Bench([2, 3])
+  (quick, slow) = each((2, 3), (3, 2))
+  for order in [[quick, slow], [slow, quick]] {
+    asked = bench.questions()
+    for node in order { bench.answer(asked[node], node, 1) }
+  }
+
+  expect bench.probe.advance(bench.ledger, Set(), bench.now) is some(ended)
+    and ended.slowest == slow
+    and ended.met == tasks([1, 2, 3])
 }
 
 test "an all clear needs no recheck" {

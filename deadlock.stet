@@ -7,20 +7,19 @@
 pub module
 
 import bytes
-import random { Rng }
+import random
 
 import ./src/disputes { tasks_in_dispute }
 import ./src/findings
 import ./src/holds { Holds }
-import ./src/inbox { Inbox }
 import ./src/knots
 import ./src/ledger { Ledger }
 import ./src/messages { Body, Message }
 import ./src/outcome { Outcome }
 import ./src/packed_tips { PackedTip, pack, unpack }
-import ./src/probe { Probe, draw_pause, draw_rest }
+import ./src/probe { Probe }
 import ./src/readings { Record, are_up_to_date }
-import ./src/second_looks { next_look, unconfirmed }
+import ./src/schedule { Plan, Schedule }
 import ./src/tips { Tip }
 import ./src/waits { Grant, Wait }
 
@@ -56,25 +55,15 @@ pub ReportError is Shown {
 pub type Detector {
   pub readonly node: NodeId,
   timing: Timing,
-  rng: Rng,
   last_stamp: Stamp,
   ledger: Ledger,
   holds: Holds,
+  schedule: Schedule,
   forgotten: Set<NodeId> = Set(),
   // All the long waits share one probe, since a probe each would gather a long queue over and over.
   running: Probe? = none,
   // What the latest probe has read, even once it has ended.
   record: ProofOnly<Record> = proof_only(Record.blank([], [])),
-  probe_at: MonotonicTime = MonotonicTime.distant_past(),
-  // The tasks that the last probe of long waits met, for the next one.
-  familiar: Set<Task> = Set(),
-  // Word of deadlocks that have victims here, are in dispute, or need a second look.
-  inbox: Inbox = Inbox(),
-  // How many looks the latest probe's tips had had before it.
-  looks: Size = 0,
-  check_tips_at: MonotonicTime = MonotonicTime.distant_past(),
-  // No probe starts before this.
-  paused_until: MonotonicTime = MonotonicTime.distant_past(),
   send_grants_at: MonotonicTime = MonotonicTime.distant_past(),
 }
   // A node only keeps its own tasks' waits and grants, and its stamps never go back.
@@ -95,12 +84,13 @@ pub type Detector {
   claim if @running is some(running) {
     running.is_under_way() and running.node() == @node and identical(running.record(), @record)
   }
+  claim @schedule.probe_after == @timing.probe_after
   claim every method {
     @last_stamp.incarnation == old @last_stamp.incarnation
       and @last_stamp.serial >= old @last_stamp.serial
   }
   claim every pub method except [tick, receive] { identical(@running, old @running) }
-  claim every pub method except [tick] { @check_tips_at == old @check_tips_at }
+  claim every pub method except [tick] { @schedule.check_tips_at == old @schedule.check_tips_at }
   claim every method except [forget_node, restore_node] { identical(@forgotten, old @forgotten) }
 
 // The incarnation has to be different each time that a node starts, so that messages from before a
@@ -112,10 +102,10 @@ pub fn Detector.new(node: NodeId, incarnation: Int, timing: Timing = Timing {}) 
   Detector {
     node,
     timing,
-    rng: random.stream(incarnation, node),
     last_stamp: Stamp { incarnation, serial: 0 },
     ledger: Ledger(),
     holds: Holds(node, timing.resend_after, timing.give_up_after),
+    schedule: Schedule(timing.probe_after, random.stream(incarnation, node)),
   }
 }
 
@@ -284,31 +274,13 @@ spec fn Detector.reports(self, found: [Finding], before: Record) -> Bool {
     }
 }
 
-spec fn Detector.long_waits(self, ledger: Ledger, now: MonotonicTime) -> [WaitId] {
-  ledger.waits_since(now - @timing.probe_after)
-}
-
 spec fn Detector.is_probe_due(self, ledger: Ledger, now: MonotonicTime) -> Bool {
-  @running is none
-    and now >= max(@probe_at, @paused_until)
-    and not @long_waits(ledger, now).is_empty()
+  @running is none and @schedule.is_probe_due(ledger, now)
 }
 
 // Whether a tick that reads this ledger starts a probe for tips alone.
 spec fn Detector.checks_tips(self, ledger: Ledger, now: MonotonicTime) -> Bool {
-  @running is none and now >= max(@check_tips_at, @paused_until) and any looks: Size {
-    @inbox.has_work(looks, ledger)
-      and ((looks > 0 and @looks == 0) or not @is_probe_due(ledger, now))
-  }
-}
-
-// Whether it has just started a probe of these waits, with tips that it had before.
-spec fn Detector.has_started(self, before: Detector, probed: [WaitId]) -> Bool {
-  @running is some(started)
-    and started.stamp() == @last_stamp
-    and @last_stamp.serial > before.last_stamp.serial
-    and identical(@record, Record.blank(probed, @record.tips))
-    and every tip in @record.tips { before.inbox.has(tip) }
+  @running is none and @schedule.checks_tips(ledger, now)
 }
 
 // Starts a probe if one is due, and deals with messages that haven't been answered. Call it a few
@@ -325,21 +297,21 @@ pub fn Detector.tick(edit self, now: MonotonicTime) -> Output {
   } else if (old self).checks_tips(@ledger, now) {
     @reports(result.findings, Record.blank([], @record.tips))
   } else if (old self).is_probe_due(@ledger, now) {
-    @reports(result.findings, Record.blank((old self).long_waits(@ledger, now), @record.tips))
+    @reports(result.findings, Record.blank(@schedule.long_waits(@ledger, now), @record.tips))
   } else {
     result.findings.is_empty() and @running is none
   }
 
   // A probe only checks tips that the node had.
   claim if (old self).is_probe_due(@ledger, now) or (old self).checks_tips(@ledger, now) {
-    every tip in @record.tips { (old @inbox).has(tip) }
+    every tip in @record.tips { (old @schedule.inbox).has(tip) }
   }
 
   claim if (old self).checks_tips(@ledger, now) {
     rest = @timing.probe_after
-    now + rest <= @check_tips_at <= now + (rest + rest / 2)
+    now + rest <= @schedule.check_tips_at <= now + (rest + rest / 2)
   } else {
-    @check_tips_at == old @check_tips_at
+    @schedule.check_tips_at == old @schedule.check_tips_at
   }
 
   // A new probe gets the next stamp, so that no answer to an earlier one can pass for its own.
@@ -352,8 +324,9 @@ pub fn Detector.tick(edit self, now: MonotonicTime) -> Output {
   if @running is none {
     // A hold doesn't end under this node's own probe, which could then disagree with another's.
     @release_holds(now)
-    if now >= @paused_until { @start_any_probe(now) }
-    if not @inbox.is_empty() and @gives_up(now, one_in: 16) { @inbox.drop_stale(@ledger, now) }
+    plan = @schedule.next_probe(@ledger, now)
+    if take plan is some(due) { @start_probe(due) }
+    @schedule.expire_tips(@ledger, now)
   }
 
   var output = @advance_probe(now)
@@ -445,15 +418,12 @@ pub fn Detector.receive(edit self, payload: [u8], now: MonotonicTime) -> Output 
 
 fn Detector.hear_tips(edit self, tips: [Tip], now: MonotonicTime) {
   for tip in tips {
-    if tip.kind is :dispute(_) and not @inbox.has(tip) { @holds.open_dispute(tip.stuck, now) }
+    if tip.kind is :dispute(_) and not @schedule.inbox.has(tip) {
+      @holds.open_dispute(tip.stuck, now)
+    }
   }
 
-  @keep_tips(tips, 0, now)
-}
-
-fn Detector.keep_tips(edit self, tips: [Tip], looks: Size, now: MonotonicTime) {
-  kept_until = max(now, @check_tips_at) + @timing.probe_after
-  for tip in tips { @inbox.add(tip, looks, kept_until) }
+  @schedule.add_tips(tips, :first, now)
 }
 
 // Asks for the stakes to be held in each dispute that this node has yet to check.
@@ -461,7 +431,7 @@ fn Detector.renew_holds(edit self, now: MonotonicTime) -> List<Envelope> {
   claim every envelope in result { not @forgotten.has(envelope.to) }
 
   if not @holds.is_renewal_due(now) { return [] }
-  var disputed = tasks_in_dispute(@inbox.tips()), envelopes = List<Envelope>()
+  var disputed = tasks_in_dispute(@schedule.inbox.tips()), envelopes = List<Envelope>()
   if @running is some(running) { disputed.append(tasks_in_dispute(running.tips)) }
   for (node, request) in take @holds.renew(disputed, now).into_list() {
     if not @forgotten.has(node) { envelopes.push(@envelope(node, :hold(request))) }
@@ -476,65 +446,12 @@ fn Detector.release_holds(edit self, now: MonotonicTime) {
   @ledger.release(@holds.release(now))
 }
 
-// A probe of long waits could be due at every tick, so one second look at a time may go before it.
-fn Detector.start_any_probe(edit self, now: MonotonicTime) {
-  spec rest = old @timing.probe_after
-
-  proved require @running is none, now >= @paused_until
-  claim if (old self).checks_tips(@ledger, now) {
-    @has_started(old self, []) and now + rest <= @check_tips_at <= now + (rest + rest / 2)
-  } else {
-    @check_tips_at == old @check_tips_at
-      and if (old self).is_probe_due(@ledger, now) {
-        @has_started(old self, @long_waits(@ledger, now))
-      } else {
-        @running is none
-      }
-  }
-
-  may_check_tips = now >= @check_tips_at
-  looks = if may_check_tips { @inbox.most_looks(@ledger) else 0 } else { 0 }
-  goes_first = looks > 0 and @looks == 0
-  if now >= @probe_at and not goes_first { @probe_long_waits(now) }
-  if @running is none and may_check_tips { @check_tips(looks, now) }
-}
-
-fn Detector.probe_long_waits(edit self, now: MonotonicTime) {
-  // If no wait is long yet, it looks again as soon as one will be.
-  claim every task: Task {
-    if @running is none and @ledger.is_blocked(task) and @ledger.start_of(task) is some(start) {
-      @probe_at <= start + @timing.probe_after
-    }
-  }
-
-  long_waits = @ledger.waits_since(now - @timing.probe_after)
-  familiar = replace(edit @familiar, Set())
-  if long_waits.is_empty() {
-    @probe_at = (@ledger.oldest_start() else now) + @timing.probe_after
-  } else {
-    tips = @inbox.take_tips(0, @ledger)
-    @looks = 0
-    @start_probe(long_waits, tips, familiar)
-  }
-}
-
-fn Detector.check_tips(edit self, looks: Size, now: MonotonicTime) {
-  tips = @inbox.take_tips(looks, @ledger)
-  if tips.is_empty() { return }
-  @looks = looks
-  @check_tips_at = now + draw_rest(@timing, edit @rng)
-  @start_probe([], tips, Set())
-}
-
-fn Detector.start_probe(
-  edit self,
-  take long_waits: List<WaitId>,
-  take tips: List<Tip>,
-  take familiar: Set<Task>,
-) {
+fn Detector.start_probe(edit self, take plan: Plan) {
   claim @running is some(started) and started.stamp() == @last_stamp
   claim @last_stamp.serial > old @last_stamp.serial
+  claim identical(@record, Record.blank(old plan.long_waits, old plan.tips))
 
+  Plan { long_waits, tips, familiar } = take plan
   stamp = @next_stamp()
   @record = proof_only(Record.blank(long_waits, tips))
   @running = Probe(@node, stamp, @timing, long_waits, tips, familiar)
@@ -564,41 +481,16 @@ fn Detector.advance_probe(edit self, now: MonotonicTime) -> Output {
   @follow_up(ended, now)
 }
 
-// Sets the time for the next probe, keeps what it has to check, and adds the word to send.
+// Plans what follows a probe, and returns its findings with the word to send.
 fn Detector.follow_up(edit self, take ended: Outcome, now: MonotonicTime) -> Output {
   claim identical(result.findings, old ended.findings)
   claim every envelope in result.messages { not @forgotten.has(envelope.to) }
 
-  // A stream of tips mustn't keep putting off the long waits' probe.
-  if ended.is_for_long_waits {
-    @probe_at = now + draw_rest(@timing, edit @rng)
-    @familiar = replace(edit ended.met, Set())
-  }
-
-  // Probes that outlast the rests would otherwise follow each other at a steady pace.
-  if now >= max(@probe_at, @check_tips_at) { @paused_until = now + draw_pause(@timing, edit @rng) }
-
-  @plan_second_looks(ended, now)
+  @schedule.follow_up(edit ended, @ledger, now)
   Outcome { findings: found, new_tips, .. } = take ended
   @hear_tips(new_tips.filter(tip => tip.to == @node and tip.kind is :dispute(_)), now)
   @holds.renew_soon()
   Output { messages: @tip_off(new_tips), findings: found }
-}
-
-fn Detector.plan_second_looks(edit self, ended: Outcome, now: MonotonicTime) {
-  quicker = next_look(ended, @looks)
-  if not quicker.is_empty() {
-    @keep_tips(quicker, @looks + 1, now)
-  } else if @looks > 0 and not @gives_up(now, one_in: 2) {
-    @keep_tips(unconfirmed(ended), @looks, now)
-  }
-}
-
-// Whether to give up on tips that have missed their deadlocks. A tip's turn can come a steady time
-// after its deadlock was seen, when a task that backs off is never waiting. No fixed number of
-// tries would cover that, so it's left to chance, but only while some wait here is long.
-fn Detector.gives_up(edit self, now: MonotonicTime, one_in: Int) -> Bool {
-  @ledger.waits_since(now - @timing.probe_after).is_empty() or @rng.below(one_in) == 0
 }
 
 fn Detector.tip_off(self, take tips: List<Tip>) -> List<Envelope> {

@@ -1,13 +1,14 @@
 // The tips that a node has yet to check.
 
 import ./ledger { Ledger }
+import ./second_looks { Look }
 import ./tips { Tip }
 
 pub type Inbox { entries: Map<Tip, Entry> }
 
-// `looks` counts the probes that have already tried it, and `kept_until` only matters while its
-// victims are between two waits.
-type Entry { looks: Size, kept_until: MonotonicTime }
+// `look` is the one that it's due, and `kept_until` only matters while its victims are between two
+// waits.
+type Entry { look: Look, kept_until: MonotonicTime }
 
 pub fn Inbox.new() -> Inbox { Inbox { entries: Map() } }
 
@@ -17,8 +18,10 @@ pub fn Inbox.is_empty(self) -> Bool { @entries.is_empty() }
 
 pub fn Inbox.tips(self) -> List<Tip> { @entries.keys() }
 
-pub fn Inbox.add(edit self, tip: Tip, looks: Size, kept_until: MonotonicTime) {
-  @entries[tip] = Entry { looks: max(looks, @entries.get(tip)?.looks else 0), kept_until }
+// A tip that's here already keeps the deeper of the two looks.
+pub fn Inbox.add(edit self, tip: Tip, look: Look, kept_until: MonotonicTime) {
+  due = @entries.get(tip)?.look else look
+  @entries[tip] = Entry { look: if due.depth() > look.depth() { due } else { look }, kept_until }
 }
 
 // Most victims' own nodes find them first, and then their tips aren't worth a probe.
@@ -26,32 +29,36 @@ fn is_worth_checking(tip: Tip, ledger: Ledger) -> Bool {
   not tip.is_dealt_with(victim => not ledger.is_waiting(victim))
 }
 
-// Whether a tip that has had this many looks is worth another.
-pub spec fn Inbox.has_work(self, looks: Size, ledger: Ledger) -> Bool {
+// Whether a tip that's due this look is worth checking.
+pub spec fn Inbox.has_work(self, look: Look, ledger: Ledger) -> Bool {
   opaque
-  any tip, entry in @entries { entry.looks == looks and is_worth_checking(tip, ledger) }
+  any tip, entry in @entries { entry.look == look and is_worth_checking(tip, ledger) }
 }
 
-// The most looks that a tip that's worth checking has had, or none if there's no such tip.
-pub fn Inbox.most_looks(self, ledger: Ledger) -> Size? {
-  claim if result is some(most) { @has_work(most, ledger) }
-  claim every looks: Size {
-    if @has_work(looks, ledger) { result is some(most) and looks <= most }
+// The deepest look that's due to a tip that's worth checking, or none if there's no such tip.
+pub fn Inbox.deepest_look(self, ledger: Ledger) -> Look? {
+  claim if result is some(deepest) { @has_work(deepest, ledger) }
+  claim every look: Look {
+    if @has_work(look, ledger) { result is some(deepest) and look.depth() <= deepest.depth() }
   }
 
-  @entries
-    .filter_map((tip, entry) => if is_worth_checking(tip, ledger) { entry.looks } else { none })
-    .max()
+  looks = @entries.filter_map((tip, entry) => if is_worth_checking(tip, ledger) {
+    entry.look
+  } else {
+    none
+  })
+
+  looks.max_by(look => look.depth())
 }
 
-// Removes and returns the tips that have had this many looks, and are worth another. The largest
-// come first, since a whole deadlock's victims may break its parts.
-pub fn Inbox.take_tips(edit self, looks: Size, ledger: Ledger) -> List<Tip> {
-  claim result.is_empty() != (old self).has_work(looks, ledger)
+// Removes and returns the tips that are due this look, and are worth checking. The largest come
+// first, since a whole deadlock's victims may break its parts.
+pub fn Inbox.take_tips(edit self, look: Look, ledger: Ledger) -> List<Tip> {
+  claim result.is_empty() != (old self).has_work(look, ledger)
   claim every tip in result { (old self).has(tip) }
 
   var tips = @entries.filter_map((tip, entry) => {
-    if entry.looks == looks and is_worth_checking(tip, ledger) { tip } else { none }
+    if entry.look == look and is_worth_checking(tip, ledger) { tip } else { none }
   })
 
   for tip in tips { @entries.swap_remove(tip) }

@@ -8,8 +8,6 @@
 
 part probe_proofs
 
-import random { Rng }
-
 import ./disputes
 import ./findings { Finding, Suspicion, deadlocks_in }
 import ./ledger { Ledger }
@@ -34,17 +32,6 @@ pub data Timing {
   resend_after: Period = 500ms,
   // How long a node has to answer one question, before the probe goes on without it.
   give_up_after: Period = 5s,
-}
-
-// Rests vary, so that a task that retries at a steady pace can't stay in step with the checks.
-pub fn draw_rest(timing: Timing, edit rng: Rng) -> Duration {
-  claim timing.probe_after <= result <= timing.probe_after + timing.probe_after / 2
-
-  timing.probe_after + draw_pause(timing, edit rng)
-}
-
-pub fn draw_pause(timing: Timing, edit rng: Rng) -> Duration {
-  1us * rng.between(0, (timing.probe_after / 2).micros())
 }
 
 // Without long waits to probe, it only checks its tips. It then follows no waits, so that it's over

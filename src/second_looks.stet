@@ -4,14 +4,56 @@
 // about what looked stuck, and a probe for those tips alone takes just two rounds. One slow node
 // can stretch those too, so each further look leaves out the slowest, until none is left.
 
+import random { Rng }
+
 import ./findings { Finding, Suspicion, deadlocks_in }
 import ./outcome { Outcome }
 import ./tips { Tip }
 import ./waits { NodeId, Task, Wait }
 
-// Returns the tips to give a quicker look. `looks` is how many the probe's own tips had had before.
-pub fn next_look(ended: Outcome, looks: Size) -> List<Tip> {
-  if looks == 0 { return without_nodes(ended.voided_tips, ended.silent) }
+// A second look can come a steady time after its deadlock was seen, when a task that backs off is
+// never waiting. No fixed number of tries would cover that, so a node gives up after one miss in
+// this many. The odds are short, since each try takes a probe. These add one on average.
+const missed_look_odds = 2
+
+// Which look a tip is due. The tips that are due the same look share a probe, and the deepest go
+// first, so that those that have shed their slow nodes aren't held up by those that haven't.
+pub type Look = first | second(Depth)
+
+// How many looks have been voided, or met a silent node, on the way to this one.
+pub type Depth = Size where it >= 1
+
+pub fn Look.depth(self) -> Size {
+  match self {
+    :first => 0
+    :second(depth) => depth
+  }
+}
+
+// A probe of long waits could be due at every tick, so one second look at a time may go before it.
+pub fn Look.goes_before_long_waits(self, latest: Look) -> Bool {
+  self is :second(_) and latest is :first
+}
+
+// Returns the second look that follows a probe, if any does, and the tips that are due it. `taken`
+// is the look that the probe took.
+pub fn next_look(
+  ended: Outcome,
+  taken: Look,
+  edit rng: Rng,
+  has_long_waits: fn() -> Bool,
+) -> (Look, List<Tip>)? {
+  narrowed = narrowed_tips(ended, taken)
+  if not narrowed.is_empty() { return (:second(taken.depth() + 1), narrowed) }
+
+  // A miss is only tried again while some wait here is long, so that word dies down.
+  if taken is :first or not has_long_waits() or rng.below(missed_look_odds) == 0 { return none }
+  (taken, unconfirmed(ended))
+}
+
+// The tips that a quicker look might confirm.
+fn narrowed_tips(ended: Outcome, taken: Look) -> List<Tip> {
+  if taken is :first { return without_nodes(ended.voided_tips, ended.silent) }
   if ended.voided_tips.is_empty() and ended.silent.is_empty() { return [] }
 
   // The rest come too, since their tasks may just have been backing off.
@@ -57,7 +99,7 @@ fn was_voided(tip: Tip, first: Suspicion, rechecked: Map<Task, Wait>) -> Bool {
 }
 
 // The probe's tips that have no task in any of its deadlocks.
-pub fn unconfirmed(ended: Outcome) -> List<Tip> {
+fn unconfirmed(ended: Outcome) -> List<Tip> {
   confirmed = Set.of(deadlocks_in(ended.findings).flat_map(each => each.stuck.keys()))
   ended.checked_tips.filter(tip => not tip.stuck.any(task => confirmed.has(task)))
 }

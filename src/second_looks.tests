@@ -1,3 +1,5 @@
+import random
+
 import ./samples { snapshot_of, task, wait }
 
 fn tip_on(numbers: [Int]) -> Tip {
@@ -23,4 +25,25 @@ test "a tip is only voided by a change among those of its tasks that are stuck o
 test "leaving out a node keeps, shrinks or drops each tip" {
   expect without_nodes([tip_on([1, 2]), tip_on([1, 3]), tip_on([3])], Set.of([3]))
     == [tip_on([1, 2]), Tip { to: 1, stuck: [task(1)], kind: :hunch }]
+}
+
+test "only a second look that's voided again leaves out its slowest node" {
+  tip = tip_on([1, 2, 3])
+  ended = Outcome {
+    is_for_long_waits: false,
+    findings: [],
+    new_tips: [],
+    checked_tips: [tip],
+    voided_tips: [tip],
+    met: Set.of(tip.stuck),
+    silent: Set(),
+    slowest: 3,
+  }
+
+  var rng = random.new(0)
+  expect next_look(ended, :first, edit rng, () => false) is some((:second(1), due)) and due == [tip]
+
+  // A tip that's both voided and unconfirmed is listed twice, and an inbox keeps it once.
+  expect next_look(ended, :second(1), edit rng, () => false) is some((:second(2), due))
+    and Set.of(due) == Set.of([Tip { to: 1, stuck: [task(1), task(2)], kind: :hunch }])
 }

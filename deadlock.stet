@@ -77,9 +77,9 @@ pub type Detector {
   claim every task: Task {
     if @ledger.wait_of(task) is some(wait) { not wait.id.stamp.is_newer_than(@last_stamp) }
   }
-  // Probes read a wait's latest stake, unless its task is held.
+  // Probes read the stake that a wait was last given, unless its task is held.
   claim every task: Task {
-    @holds.tasks.has(task) or @ledger.wait_of(task)?.stake == @ledger.stake_of(task)
+    @holds.tasks.has(task) or @ledger.wait_of(task)?.shown_stake == @ledger.given_stake_of(task)
   }
   claim if @running is some(running) {
     running.is_under_way() and running.node() == @node and identical(running.record(), @record)
@@ -132,9 +132,9 @@ pub fn Detector.begin_wait(
     @ledger.wait_of(task) is some(wait)
       and wait.id == result
       and wait.needed == wanted
-      and (wait.stake == stake
-        or (@holds.tasks.has(task) and stake is :cost(_) and wait.stake is :cost(_)))
-      and @ledger.stake_of(task) == stake
+      and (wait.shown_stake == stake
+        or (@holds.tasks.has(task) and stake is :cost(_) and wait.shown_stake is :cost(_)))
+      and @ledger.given_stake_of(task) == stake
       and @ledger.start_of(task) == now
       and every giver: Task { wait.awaited.has(giver) == awaited.has(giver) }
   }
@@ -154,9 +154,9 @@ pub fn Detector.begin_wait(
   needed = need.out_of(givers.size) else fail :impossible_need
 
   id = WaitId { task, stamp: @next_stamp() }
-  shown = @holds.stake_to_show(task, givers, stake)
-  @ledger.begin(Wait { id, awaited: givers, needed, stake: shown }, now)
-  if shown != stake { _ = @ledger.set_stake(id, stake, is_held: true) }
+  shown_stake = @holds.stake_to_show(task, givers, stake)
+  is_outdated = shown_stake != stake
+  @ledger.begin(Wait { id, awaited: givers, needed, shown_stake, is_outdated }, stake, now)
   id
 }
 
@@ -167,13 +167,16 @@ pub fn Detector.set_stake(edit self, wait: WaitId, stake: Stake) -> ignorable Bo
   spec before = (old @ledger).wait_of(wait.task)
 
   claim result == (before?.id == wait)
-  claim if result { @ledger.stake_of(wait.task) == stake }
-  claim if not result or (old @ledger).stake_of(wait.task) == stake { identical(self, old self) }
+  claim if result { @ledger.given_stake_of(wait.task) == stake }
+  claim if not result or (old @ledger).given_stake_of(wait.task) == stake {
+    identical(self, old self)
+  }
 
   // Probes read it at once, unless it's a cost and its task is held.
   claim if result {
     is_kept_back = stake is :cost(_) and @holds.tasks.has(wait.task)
-    @ledger.wait_of(wait.task)?.stake == if is_kept_back { before?.stake } else { stake }
+    @ledger.wait_of(wait.task)?.shown_stake
+      == if is_kept_back { before?.shown_stake } else { stake }
   }
 
   // The wait loses no grant and gets no younger, and nothing else is touched.

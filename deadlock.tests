@@ -322,8 +322,8 @@ test "a backlog of grants isn't sent again for each link of a chain" {
   expect bytes_to_follow_chain(400) < 3 * bytes_to_follow_chain(200)
 }
 
-fn Cluster.stake_of(self, task: Task) -> Stake {
-  @nodes[task.node].ledger.describe([task]).waits[task].stake
+fn Cluster.shown_stake_of(self, task: Task) -> Stake {
+  @nodes[task.node].ledger.describe([task]).waits[task].shown_stake
 }
 
 test "a stake outlasts a grant, but not its wait" {
@@ -332,9 +332,9 @@ test "a stake outlasts a grant, but not its wait" {
   wait = cluster.nodes[0].begin_wait(ann, :all, [bob, cat], cluster.now, stake)
   cluster.nodes[1].grant(bob, wait)
   expect cluster.run(1).is_empty()
-  expect cluster.stake_of(ann) == stake
+  expect cluster.shown_stake_of(ann) == stake
 
   cluster.nodes[0].end_wait(wait)
   cluster.block(ann, :all, [bob])
-  expect cluster.stake_of(ann) == :cost(0)
+  expect cluster.shown_stake_of(ann) == :cost(0)
 }

@@ -13,10 +13,10 @@ import ./snapshot { Snapshot }
 import ./tips { Dispute, Kind, Tip }
 import ./waits { Grant, Task }
 
-// Voids each deadlock to which the first check's stakes give other victims, since another node may
-// be aborting those, and returns the word to send of them. A tip's tasks are never put off this
-// way. It also voids a deadlock that only looks unbreakable because a hold has kept back a cost.
-pub fn void_doubtful(
+// Voids the findings that rest on unsettled stakes, and what's behind them. A stake is unsettled if
+// it changed between the checks, or if a hold is keeping back another. Returns the word to send of
+// the disputes that this opens. A deadlock with a tip's task is never put off by one.
+pub fn void_unsettled(
   edit findings: List<Finding>,
   first: Snapshot,
   latest: Snapshot,
@@ -37,7 +37,7 @@ pub fn void_doubtful(
       word.append(word_of(found.stuck.keys()))
       finding = :voided(found.stuck)
       has_voided = true
-    } else if finding is :unbreakable(tasks) and tasks.any(task => latest.waits[task].is_outdated) {
+    } else if finding is :unbreakable(tasks) and is_protected_by_a_hold(tasks, latest) {
       finding = :voided(tasks)
       has_voided = true
     }
@@ -51,8 +51,14 @@ pub fn void_doubtful(
   word
 }
 
+// Whether these tasks only look unbreakable because a hold has kept back a cost.
+fn is_protected_by_a_hold(tasks: Set<Task>, latest: Snapshot) -> Bool {
+  tasks.any(task => latest.waits[task].is_outdated)
+}
+
+// Whether the first check's stakes give it other victims, which another node may be aborting.
 fn is_doubtful(found: Deadlock, first: Snapshot, latest: Snapshot) -> Bool {
-  found.stuck.any(task => first.waits[task].stake != latest.waits[task].stake)
+  found.stuck.any(task => first.waits[task].shown_stake != latest.waits[task].shown_stake)
     and breakable_deadlocks(part_of(first, found.stuck)) != [found]
 }
 

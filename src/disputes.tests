@@ -3,7 +3,10 @@ import ./waits { Stake, Wait }
 
 // Tasks 0, 1 and 2 each await the next.
 fn ring(stakes: [Stake]) -> Snapshot {
-  snapshot_of(List.filled_by(3, at => Wait { ..wait(at, 1, [(at + 1) % 3]), stake: stakes[at] }))
+  snapshot_of(List.filled_by(3, at => Wait {
+    ..wait(at, 1, [(at + 1) % 3]),
+    shown_stake: stakes[at],
+  }))
 }
 
 fn pinned_word(seen: Snapshot, victim: Int) -> Tip {
@@ -34,7 +37,7 @@ test "a dispute only goes on while more of its waits become protected" {
   var word = replies_to(pinned_word(seen, 0), seen)[0]
   for number in 0..2 {
     expect replies_to(word, seen).is_empty()
-    seen.waits[task(number)].stake = :protected
+    seen.waits[task(number)].shown_stake = :protected
     word = replies_to(word, seen)[0]
   }
 
@@ -44,6 +47,6 @@ test "a dispute only goes on while more of its waits become protected" {
 test "a grant that's on its way counts in choosing by the first check's stakes too" {
   first = snapshot_of([wait(0, 2, [0, 1]), wait(1, 1, [0])], [grant(0, 0)])
   var latest = copy first
-  latest.waits[task(0)].stake = :cost(5)
+  latest.waits[task(0)].shown_stake = :cost(5)
   expect not is_doubtful(breakable_deadlocks(latest)[0], first, latest)
 }

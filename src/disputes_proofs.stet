@@ -33,7 +33,7 @@ pub spec fn is_kept_or_voided(
 }
 
 spec fn has_a_new_stake(task: Task, first: Snapshot, latest: Snapshot) -> Bool {
-  first.waits.get(task)?.stake != latest.waits.get(task)?.stake
+  first.waits.get(task)?.shown_stake != latest.waits.get(task)?.shown_stake
 }
 
 pub spec fn is_unsettled(task: Task, first: Snapshot, latest: Snapshot) -> Bool {

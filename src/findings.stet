@@ -76,7 +76,7 @@ pub fn Suspicion.with_latest_stakes(self, rechecked: Map<Task, Wait>) -> Suspici
     }
 
     edit wait = seen.waits[task]
-    wait.stake = later.stake
+    wait.shown_stake = later.shown_stake
     wait.is_outdated = later.is_outdated
   }
 
@@ -85,7 +85,7 @@ pub fn Suspicion.with_latest_stakes(self, rechecked: Map<Task, Wait>) -> Suspici
 
 fn Suspicion.has_older_stake(self, task: Task, later: Wait) -> Bool {
   @seen.waits.get(task) is some(earlier)
-    and (later.stake != earlier.stake or later.is_outdated != earlier.is_outdated)
+    and (later.shown_stake != earlier.shown_stake or later.is_outdated != earlier.is_outdated)
     and later.is_same_but_for_stake(earlier)
 }
 

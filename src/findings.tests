@@ -66,7 +66,7 @@ fn tip(stuck: [Int], victim: Int) -> Tip {
 
 test "a larger deadlock doesn't hide a tip, unless it has the tip's victims" {
   var seen = snapshot_of([wait(1, 1, [2]), wait(2, 2, [1, 3]), wait(3, 1, [2])])
-  for waiter, edit its_wait in seen.waits { its_wait.stake = :cost(waiter.number) }
+  for waiter, edit its_wait in seen.waits { its_wait.shown_stake = :cost(waiter.number) }
   tips = [tip([1, 2, 3], 2), tip([1, 2, 3], 3), tip([2, 3], 2), tip([1, 2], 1), tip([1, 2, 4], 4)]
   expect stuck_sets(Suspicion(seen).conclude([], seen.waits, Set(), tips))
     == [tasks([1, 2, 3]), tasks([1, 2])]
@@ -85,7 +85,7 @@ fn stuck_sets(findings: [Finding]) -> List<Set<Task>> {
   findings.filter_map(finding => if finding is :deadlock(found) { found.stuck } else { none })
 }
 
-fn protected(take its_wait: Wait) -> Wait { Wait { ..its_wait, stake: :protected } }
+fn protected(take its_wait: Wait) -> Wait { Wait { ..its_wait, shown_stake: :protected } }
 
 // Tasks 1 and 2 are unbreakable, and task 3 is in a cycle with task 1.
 fn with_an_unbreakable_pair() -> Snapshot {
@@ -122,7 +122,10 @@ test "a change voids an unbreakable deadlock, and what's left has victims of its
 // The rules, step by step, for waits that are all confirmed.
 fn verdicts_on(seen: Snapshot) -> List<Finding> {
   var findings = List<Finding>(), left = left_waiting(seen)
-  for knot in knots_among(seen, left.filter(waiter => seen.waits[waiter].stake is :protected)) {
+  for knot in knots_among(
+    seen,
+    left.filter(waiter => seen.waits[waiter].shown_stake is :protected),
+  ) {
     findings.push(:unbreakable(knot))
     left.remove_all(knot)
   }

@@ -19,25 +19,26 @@ pub type Ledger {
   claim every task, entry in @entries { entry.wait.id.task == task }
   claim every _, entry in @entries { entry.is_faithful() }
 
-// `stake` is the latest that the wait was given.
-type Entry { wait: Wait, stake: Stake, since: MonotonicTime }
+// `given_stake` is the last that the caller gave the wait. Probes read `wait.shown_stake` instead.
+type Entry { wait: Wait, given_stake: Stake, since: MonotonicTime }
 
-// Whether probes read its latest stake, unless that's a cost and is being kept back.
+// Whether it shows the stake that it was given, unless that's a cost and is being kept back.
 spec fn Entry.is_faithful(self) -> Bool {
-  @wait.is_outdated == (@wait.stake != @stake) and if @wait.is_outdated { @stake is :cost(_) }
+  @wait.is_outdated == (@wait.shown_stake != @given_stake)
+    and if @wait.is_outdated { @given_stake is :cost(_) }
 }
 
 fn Entry.set_stake(edit self, stake: Stake, is_held: Bool) {
-  @stake = stake
-  if stake is :protected or not is_held { @wait.stake = stake }
-  @wait.is_outdated = @wait.stake != stake
+  @given_stake = stake
+  if stake is :protected or not is_held { @wait.shown_stake = stake }
+  @wait.is_outdated = @wait.shown_stake != stake
 }
 
 pub fn Ledger.new() -> Ledger { Ledger { entries: Map(), undelivered: Map() } }
 
 pub spec fn Ledger.wait_of(self, task: Task) -> Wait? { @entries.get(task)?.wait }
 
-pub spec fn Ledger.stake_of(self, task: Task) -> Stake? { @entries.get(task)?.stake }
+pub spec fn Ledger.given_stake_of(self, task: Task) -> Stake? { @entries.get(task)?.given_stake }
 
 pub spec fn Ledger.start_of(self, task: Task) -> MonotonicTime? { @entries.get(task)?.since }
 
@@ -61,11 +62,11 @@ pub spec fn Ledger.differs_only_in(self, before: Ledger, task: Task) -> Bool {
 pub spec fn Ledger.differs_only_in_holds(self, before: Ledger) -> Bool {
   identical(@undelivered, before.undelivered) and every task: Task {
     @start_of(task) == before.start_of(task)
-      and @stake_of(task) == before.stake_of(task)
+      and @given_stake_of(task) == before.given_stake_of(task)
       and if before.wait_of(task) is some(was) {
         @wait_of(task) is some(wait)
           and identical(wait, was.with_stake_of(wait))
-          and (wait.stake == was.stake or not wait.is_outdated)
+          and (wait.shown_stake == was.shown_stake or not wait.is_outdated)
       }
   }
 }
@@ -74,7 +75,7 @@ pub spec fn Ledger.differs_only_in_holds(self, before: Ledger) -> Bool {
 pub spec fn Ledger.has_counted(self, before: Ledger, grants: [Grant]) -> Bool {
   every task: Task {
     @start_of(task) == before.start_of(task)
-      and @stake_of(task) == before.stake_of(task)
+      and @given_stake_of(task) == before.given_stake_of(task)
       and if before.wait_of(task) is some(was) {
         @wait_of(task) is some(wait)
           and wait.has_counted(was, grants)
@@ -113,11 +114,13 @@ fn Ledger.is_current(self, wait: WaitId) -> Bool {
   @entries.get(wait.task) is some(entry) and entry.wait.id == wait
 }
 
-pub fn Ledger.begin(edit self, take wait: Wait, now: MonotonicTime) {
-  require not @is_waiting(wait.id.task), not wait.is_outdated
+// A held task's retry may show another cost than it was given.
+pub fn Ledger.begin(edit self, take wait: Wait, given_stake: Stake, now: MonotonicTime) {
+  require not @is_waiting(wait.id.task), wait.is_outdated == (wait.shown_stake != given_stake)
+  require not wait.is_outdated or given_stake is :cost(_)
 
   task = wait.id.task
-  @entries[task] = Entry { stake: wait.stake, wait, since: now }
+  @entries[task] = Entry { wait, given_stake, since: now }
 }
 
 // Returns false, and changes nothing, if the wait isn't its task's current one.
@@ -138,16 +141,16 @@ pub fn Ledger.set_stake(edit self, id: WaitId, stake: Stake, is_held: Bool) -> B
   true
 }
 
-// Lets probes read the latest stakes of these tasks, which are no longer held.
+// Lets probes read the given stakes of these tasks, which are no longer held.
 pub fn Ledger.release(edit self, tasks: [Task]) {
   claim @differs_only_in_holds(old self)
-  claim every task in tasks { @wait_of(task)?.stake == @stake_of(task) }
+  claim every task in tasks { @wait_of(task)?.shown_stake == @given_stake_of(task) }
 
   for at, task in tasks {
     invariant @differs_only_in_holds(old self)
-    invariant every done in tasks[..at] { @wait_of(done)?.stake == @stake_of(done) }
+    invariant every done in tasks[..at] { @wait_of(done)?.shown_stake == @given_stake_of(done) }
 
-    if edit @entries.get(task) is some(entry) { entry.set_stake(entry.stake, is_held: false) }
+    if edit @entries.get(task) is some(entry) { entry.set_stake(entry.given_stake, is_held: false) }
   }
 }
 

@@ -12,7 +12,10 @@ fn local_wait(number: Int, awaited: Int, serial: Int = 0) -> Wait {
 // Each pair is a task and the task that it awaits.
 fn ledger_of(links: [(Int, Int)]) -> Ledger {
   var ledger = Ledger()
-  for (waiter, awaited) in links { ledger.begin(local_wait(waiter, awaited), Clock.monotonic()) }
+  for (waiter, awaited) in links {
+    ledger.begin(local_wait(waiter, awaited), :cost(0), Clock.monotonic())
+  }
+
   ledger
 }
 
@@ -33,7 +36,7 @@ test "a grant to another node is described until it's delivered" {
   var ledger = Ledger()
   grant = Grant { giver: local(1), wait: wait_id(7) }
   ledger.give(grant)
-  ledger.begin(local_wait(1, 2), Clock.monotonic())
+  ledger.begin(local_wait(1, 2), :cost(0), Clock.monotonic())
   expect ledger.describe([local(1)]).grants.keys() == [grant]
   expect ledger.undelivered_grants() == [grant]
 
@@ -53,7 +56,7 @@ test "an earlier wait's id can neither grant nor end the next" {
   earlier = local_wait(1, 2).id
   next = local_wait(1, 2, serial: 1)
   expect ledger.end(earlier)
-  ledger.begin(next, Clock.monotonic())
+  ledger.begin(next, :cost(0), Clock.monotonic())
 
   ledger.count(Grant { giver: local(2), wait: earlier })
   expect not ledger.end(earlier)
@@ -63,8 +66,8 @@ test "an earlier wait's id can neither grant nor end the next" {
 test "only waits that are old enough are listed" {
   now = Clock.monotonic()
   var ledger = Ledger()
-  ledger.begin(local_wait(1, 3), now)
-  ledger.begin(local_wait(2, 3), now + 1us)
+  ledger.begin(local_wait(1, 3), :cost(0), now)
+  ledger.begin(local_wait(2, 3), :cost(0), now + 1us)
   expect ledger.waits_since(now) == [local_wait(1, 3).id]
 }
 
@@ -79,7 +82,7 @@ test "a wide wait uses up the limit by how many tasks it awaits" {
   for number in 0..10 {
     var wide = local_wait(number, number + 1)
     wide.awaited.extend(List.filled_by(15, at => local(100 + at)))
-    ledger.begin(wide, Clock.monotonic())
+    ledger.begin(wide, :cost(0), Clock.monotonic())
   }
 
   expect ledger.describe([local(0)]).waits.size == 1 + max_volunteered_links / 16
@@ -120,7 +123,7 @@ test "what's volunteered adds little to an answer, whatever the ledger holds" (
     var wait = local_wait(busy.waiter, busy.waiter + 1)
     wait.awaited.extend(busy.awaited.map(number => local(number)))
     wait.awaited.extend(List.filled_by(busy.crowd, at => local(100 + at)))
-    ledger.begin(wait, Clock.monotonic())
+    ledger.begin(wait, :cost(0), Clock.monotonic())
   }
 
   for asked in ledger.entries.keys() {

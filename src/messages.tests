@@ -3,6 +3,7 @@ import codec
 import ./packed_tips { pack, unpack }
 import ./samples { grant, latest, snapshot_of, task, tasks, wait, wait_id }
 import ./tips { Dispute, Kind, Tip }
+import ./waits { Wait }
 
 const round = RoundId { probe: Stamp { incarnation: -1, serial: 5 }, number: 2 }
 
@@ -57,4 +58,13 @@ test "each kind of word is sent in the bytes that running nodes read" {
       + "ff0202e0e002a202766bccff01010202a102766bccff0202a202c60d247c82b416f5ce000082766b"
       + "ccff010182b416f5ce000082766bccff0202e002a202766bccff0101020260e081125b01"
   expect read_message(payload, 2).body is :tips(packed) and packed.map(tip => unpack(tip)) == word
+}
+
+test "so is a wait, with the stake that it shows" {
+  seen = snapshot_of([Wait { ..wait(1, 1, [2]), shown_stake: :cost(7), is_outdated: true }])
+  message = Message { sender: 1, receiver: 2, body: :answer(Answer { round, latest, seen }) }
+  expect codec.hex(message.envelope().payload)
+    == "83dc0c3a74dfa20201c15f9d8336032f9630ad82b416f5ce0000824b13cb36606282766bccff0101"
+      + "86d513f63bd85d8c67c290c9e5c164db070182c60d247c82b416f5ce000082766bccff0101016182"
+      + "766bccff02020082766b53d00282b416f5ce0520"
 }

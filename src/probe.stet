@@ -396,7 +396,7 @@ fn Recheck.finish(
   spec workings = Workings { first: @suspicion, rechecked: @waits, latest, drafts: found }
   var doubts = List<Tip>()
   if is_for_long_waits {
-    doubts = disputes.void_doubtful(edit found, @suspicion.seen, latest.seen, tips)
+    doubts = disputes.void_unsettled(edit found, @suspicion.seen, latest.seen, tips)
   }
 
   prove disputes.are_revisions(found, workings.drafts, @suspicion.seen, latest.seen)

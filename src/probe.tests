@@ -6,7 +6,7 @@ type Bench { probe: Probe, ledger: Ledger, now: MonotonicTime }
 fn Bench.new(awaited: [Int], familiar: [Task] = []) -> Bench {
   now = Clock.monotonic()
   var ledger = Ledger()
-  ledger.begin(wait(1, awaited.size, awaited), now)
+  ledger.begin(wait(1, awaited.size, awaited), :cost(0), now)
   Bench {
     probe: Probe(
       1,

@@ -154,7 +154,7 @@ proof fn own_waits_are_up_to_date(
     if task.node == node and latest.is_same_in(workings.rechecked, task) {
       ledger.is_blocked(task)
         and ledger.wait_of(task)?.id == latest.seen.waits[task].id
-        and ledger.wait_of(task)?.stake == latest.seen.waits[task].stake
+        and ledger.wait_of(task)?.shown_stake == latest.seen.waits[task].shown_stake
     }
   }
 

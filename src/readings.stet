@@ -169,7 +169,7 @@ pub spec fn are_up_to_date(findings: [Finding], node: NodeId, ledger: Ledger) ->
           victim.task.node != node
             or (ledger.wait_of(victim.task) is some(wait)
               and wait.id == victim
-              and ledger.stake_of(victim.task) is some(:cost(_)))
+              and ledger.given_stake_of(victim.task) is some(:cost(_)))
         }
     }
   }

@@ -158,18 +158,20 @@ proof fn what_stood_still_raises_the_alarm(
   prove has_a_deadlock(drafts) and not is_cleared(drafts, probed)
   prove are_waits_of(record.first, first.seen.waits)
   prove every task: Task {
-    if disputes.is_unsettled(task, first.seen, latest.seen) { record.saw_a_new_stake() }
+    if disputes.is_unsettled(task, first.seen, latest.seen) { record.saw_an_unsettled_stake() }
   }
 }
 
 // Whether some wait had one stake in the first check and another in the second, or had one that a
 // hold was keeping back.
-spec fn Record.saw_a_new_stake(self) -> Bool {
+spec fn Record.saw_an_unsettled_stake(self) -> Bool {
   opaque
   has_an_outdated_stake(@first) or has_an_outdated_stake(@second) or any earlier in @first {
     any later in @second {
       any task, wait in earlier.seen.waits {
-        later.seen.waits.get(task) is some(same) and same.id == wait.id and same.stake != wait.stake
+        later.seen.waits.get(task) is some(same)
+          and same.id == wait.id
+          and same.shown_stake != wait.shown_stake
       }
     }
   }
@@ -187,7 +189,7 @@ spec fn Record.raises_the_alarm(self, findings: [Finding], wait: WaitId) -> Bool
   opaque
   not is_cleared(findings, wait)
     and (has_a_deadlock(findings)
-      or (@saw_a_new_stake() and any finding in findings { finding is :voided(_) }))
+      or (@saw_an_unsettled_stake() and any finding in findings { finding is :voided(_) }))
 }
 
 spec fn has_a_deadlock(findings: [Finding]) -> Bool {
@@ -246,7 +248,7 @@ spec fn Record.agrees_with(self, seen: Snapshot, tasks: Set<Task>) -> Bool {
   (every reading in @second {
     every task in tasks {
       if reading.seen.waits.get(task) is some(wait) {
-        seen.has_but_for_stake(task, wait) and seen.waits.get(task)?.stake == wait.stake
+        seen.has_but_for_stake(task, wait) and seen.waits.get(task)?.shown_stake == wait.shown_stake
       }
     }
   })
@@ -325,14 +327,14 @@ proof fn victims_are_chosen_by_what_was_read(
     prove every task in found.stuck {
       rechecked.get(task) is some(wait)
         and seen.has_but_for_stake(task, wait)
-        and seen.waits.get(task)?.stake == wait.stake
+        and seen.waits.get(task)?.shown_stake == wait.shown_stake
     }
 
     prove every task in found.stuck {
       latest.seen.waits.get(task) is some(wait)
         and seen.waits.get(task) is some(same)
         and wait.is_same_but_for_stake(same)
-        and wait.stake == same.stake
+        and wait.shown_stake == same.shown_stake
     }
   }
 }

@@ -50,7 +50,7 @@ pub fn tangle(edit rng: Rng, size: Size) -> Snapshot {
     awaited = Set.of(List.filled_by(1 + rng.below(most_awaited), _ => rng.below(size))).keys()
     needed = if rng.below(2) == 0 { awaited.size } else { 1 + rng.below(awaited.size) }
     stake = stakes[rng.below(stakes.size)]
-    seen.waits[task(number)] = Wait { ..wait(number, needed, awaited), stake }
+    seen.waits[task(number)] = Wait { ..wait(number, needed, awaited), shown_stake: stake }
     if rng.below(10) == 0 { seen.grants.add(grant(awaited[0], number)) }
   }
 

@@ -38,7 +38,7 @@ pub fn Snapshot.has_granted(self, giver: Task, wait: Wait) -> Bool {
 }
 
 pub fn Snapshot.is_protected(self, task: Task) -> Bool {
-  @waits.get(task) is some(wait) and wait.stake is :protected
+  @waits.get(task) is some(wait) and wait.shown_stake is :protected
 }
 
 pub spec fn is_part_of(group: Set<Task>, tasks: Set<Task>) -> Bool {

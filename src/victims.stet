@@ -13,9 +13,9 @@ import ./waits { Stake, Task, Wait }
 
 // Whether one task is spared or made a victim before the other's turn.
 pub spec fn goes_before(seen: Snapshot, one: Task, other: Task) -> Bool {
-  seen.waits.get(other)?.stake is some(:cost(others_cost))
+  seen.waits.get(other)?.shown_stake is some(:cost(others_cost))
     and (seen.is_protected(one)
-      or (seen.waits.get(one)?.stake is some(:cost(cost))
+      or (seen.waits.get(one)?.shown_stake is some(:cost(cost))
         and (cost > others_cost or (cost == others_cost and one < other))))
 }
 
@@ -93,7 +93,7 @@ fn in_turn(seen: Snapshot, stuck: Set<Task>) -> List<Task> {
   proved require seen.are_waiting(stuck)
   claim are_in_turn(seen, stuck, result)
 
-  stuck.keys().sorted_by(task => turn_of(task, seen.waits[task].stake))
+  stuck.keys().sorted_by(task => turn_of(task, seen.waits[task].shown_stake))
 }
 
 // Lower turns come first. Unlike -cost, -1 - cost can't overflow.

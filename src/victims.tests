@@ -7,9 +7,9 @@ fn victims_in(seen: Snapshot) -> List<Task> { victims_among(seen, Set.of(seen.wa
 
 test "a ring loses its cheapest wait that isn't protected" {
   var seen = snapshot_of([wait(1, 1, [2]), wait(2, 1, [3]), wait(3, 1, [1])])
-  seen.waits[task(3)].stake = :protected
+  seen.waits[task(3)].shown_stake = :protected
   expect victims_in(seen) == [task(2)]
-  seen.waits[task(1)].stake = :cost(each(-1, Int.min_value()))
+  seen.waits[task(1)].shown_stake = :cost(each(-1, Int.min_value()))
   expect victims_in(seen) == [task(1)]
 }
 
@@ -30,19 +30,19 @@ test "a spared task that awaits itself can't count on its own grant" {
 
 test "costs aren't added up" {
   var seen = snapshot_of([wait(1, 2, [2, 3]), wait(2, 1, [1]), wait(3, 1, [1])])
-  for at, cost in [3, 2, 2] { seen.waits[task(at + 1)].stake = :cost(cost) }
+  for at, cost in [3, 2, 2] { seen.waits[task(at + 1)].shown_stake = :cost(cost) }
   expect victims_in(seen) == [task(2), task(3)]
 }
 
 fn protected_in(seen: Snapshot) -> Set<Task> {
-  Set.of(seen.waits.keys().filter(waiter => seen.waits[waiter].stake is :protected))
+  Set.of(seen.waits.keys().filter(waiter => seen.waits[waiter].shown_stake is :protected))
 }
 
 // The rule, step by step.
 fn victims_by_turns(seen: Snapshot) -> List<Task> {
   var spared = protected_in(seen), victims = List<Task>()
   var costs = Map.of_pairs(
-    seen.waits.filter_map((waiter, its_wait) => if its_wait.stake is :cost(cost) {
+    seen.waits.filter_map((waiter, its_wait) => if its_wait.shown_stake is :cost(cost) {
       (waiter, cost)
     } else {
       none

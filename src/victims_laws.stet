@@ -4,7 +4,7 @@ part of victims
 
 pub proof fn no_protected_wait_is_a_victim(seen: Snapshot, stuck: Set<Task>, victims: [Task]) {
   require are_victims_of(seen, stuck, victims)
-  claim every victim in victims { seen.waits.get(victim)?.stake is some(:cost(_)) }
+  claim every victim in victims { seen.waits.get(victim)?.shown_stake is some(:cost(_)) }
 }
 
 // Whichever of a deadlock's tasks are stuck on each other, one of them is a victim.
@@ -59,7 +59,7 @@ pub spec fn show_the_same(one: Snapshot, other: Snapshot, stuck: Set<Task>) -> B
   every task in stuck {
     one.waits.get(task) is some(wait)
       and other.waits.get(task) is some(same)
-      and wait.stake == same.stake
+      and wait.shown_stake == same.shown_stake
       and wait.awaited.size - wait.needed == same.awaited.size - same.needed
       and every giver in stuck { one.depends_on(task, giver) == other.depends_on(task, giver) }
   }

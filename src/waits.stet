@@ -59,11 +59,14 @@ pub data Wait {
   needed: Size,
   // A task that gives a grant while it waits isn't standing still, so that changes its wait too.
   grants_given: Size = 0,
-  // The stake that probes go by.
-  stake: Stake = :cost(0),
+  // The stake that its node shows to probes. That's the last that it was given, except in a hold.
+  shown_stake: Stake = :cost(0),
   // Whether it has been given another stake, which a hold is keeping back.
   is_outdated: Bool = false,
 }
+
+// Nodes that are already running know the field by this name.
+pub Wait is Bytes { shown_stake as "stake" }
 
 pub fn Wait.is_same_but_for_stake(self, other: Wait) -> Bool {
   @id == other.id
@@ -73,14 +76,14 @@ pub fn Wait.is_same_but_for_stake(self, other: Wait) -> Bool {
 }
 
 pub spec fn Wait.with_stake_of(self, other: Wait) -> Wait {
-  Wait { ..self, stake: other.stake, is_outdated: other.is_outdated }
+  Wait { ..self, shown_stake: other.shown_stake, is_outdated: other.is_outdated }
 }
 
 // Whether this is what's left of `before`, once each awaited task among these givers has counted
 // once.
 pub spec fn Wait.has_counted(self, before: Wait, grants: [Grant]) -> Bool {
   @id == before.id
-    and @stake == before.stake
+    and @shown_stake == before.shown_stake
     and @is_outdated == before.is_outdated
     and @needed == max(before.needed - (before.awaited.size - @awaited.size), 0)
     and every giver: Task {
@@ -91,7 +94,7 @@ pub spec fn Wait.has_counted(self, before: Wait, grants: [Grant]) -> Bool {
 
 // Counts a grant, unless the giver isn't awaited or has been counted already.
 pub fn Wait.count_grant(edit self, giver: Task) {
-  claim @id == old @id and @stake == old @stake
+  claim @id == old @id and @shown_stake == old @shown_stake
   claim every task: Task {
     @awaited.has(task) == (task != giver and (old @awaited).has(task))
   }

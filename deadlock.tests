@@ -1,37 +1,8 @@
+import ./tests/instant { Cluster, abort_victims }
+
 const ann = Task { number: 1, node: 0 }
 const bob = Task { number: 2, node: 1 }
 const cat = Task { number: 3, node: 2 }
-
-// Three nodes, on a network that delivers every message at once.
-type Cluster { nodes: List<Detector>, now: MonotonicTime }
-
-fn Cluster.new() -> Cluster {
-  Cluster { nodes: List.filled_by(3, node => Detector(node, 0)), now: Clock.monotonic() }
-}
-
-fn Cluster.block(edit self, task: Task, need: Need, awaited: [Task]) -> ignorable WaitId {
-  @nodes[task.node].begin_wait(task, need, awaited, @now)
-}
-
-fn Cluster.run(edit self, node: NodeId) -> List<Finding> {
-  output = @nodes[node].tick(@now)
-  @carry(output)
-}
-
-// Delivers these messages and all that they lead to.
-fn Cluster.carry(edit self, take output: Output) -> List<Finding> {
-  while not output.messages.is_empty() {
-    more = @deliver(output.messages.remove(0))
-    output.messages.extend(more.messages)
-    output.findings.extend(more.findings)
-  }
-
-  output.findings
-}
-
-fn Cluster.deliver(edit self, envelope: Envelope) -> Output {
-  @nodes[envelope.to].receive(envelope.payload, @now)
-}
 
 test "every node finds the same deadlock, and the victim is aborted once" {
   var cluster = Cluster()
@@ -138,23 +109,20 @@ test "a grant that the first check misses at both ends voids the finding" {
 }
 
 test "a task that keeps retrying can't hide a deadlock that doesn't need it" {
-  var cluster = Cluster()
+  var cluster = Cluster(order: :newest_first)
   cluster.block(ann, :all, [bob, cat])
   victim = cluster.block(bob, :all, [ann])
   var attempt = cluster.block(cat, :all, [ann])
   cluster.now += 1s
 
   // Cat times out and waits again between any two messages, so no two checks see the same wait.
-  var output = cluster.nodes[1].tick(cluster.now)
-  while output.messages.pop() is some(envelope) {
-    cluster.nodes[2].end_wait(attempt)
-    attempt = cluster.block(cat, :all, [ann])
-    more = cluster.deliver(envelope)
-    output.messages.extend(more.messages)
-    output.findings.extend(more.findings)
-  }
+  output = cluster.nodes[1].tick(cluster.now)
+  reported = cluster.carry_with(output, (edit meanwhile, _) => {
+    meanwhile.nodes[2].end_wait(attempt)
+    attempt = meanwhile.block(cat, :all, [ann])
+  })
 
-  expect output.findings is [:voided(voided), :deadlock(found)]
+  expect reported is [:voided(voided), :deadlock(found)]
     and voided.keys() == [ann, bob, cat]
     and found.stuck.keys() == [ann, bob]
     and found.victims == [victim]
@@ -173,12 +141,8 @@ test "a victim that keeps coming back can't shield a deadlock that doesn't need 
     if times_out and step % 9 == 0 { cluster.nodes[2].end_wait(attempt) }
     if not cluster.nodes[2].ledger.is_waiting(cat) { attempt = cluster.block(cat, :all, [ann]) }
     for node in 0..3 {
-      for finding in cluster.run(node) {
-        :deadlock(found) = finding else continue
-        for victim in found.victims {
-          if cluster.nodes[node].end_wait(victim) { aborted.add(victim.task) }
-        }
-      }
+      reported = cluster.run(node)
+      for victim in abort_victims(edit cluster.nodes[node], reported) { aborted.add(victim.task) }
     }
   }
 
@@ -293,7 +257,7 @@ test "mistaken reports are refused" {
 // link also awaits a coordinator, which has a grant for each of as many tasks on a node that's
 // down.
 fn bytes_to_follow_chain(links: Size) -> Int {
-  var cluster = Cluster()
+  var cluster = Cluster(order: :newest_first)
   chain = List.filled_by(links + 1, at => Task { number: 10 + at, node: 1 + at % 2 })
   coordinator = bob
   stamp = Stamp { incarnation: 0, serial: 1 }
@@ -305,16 +269,13 @@ fn bytes_to_follow_chain(links: Size) -> Int {
   cluster.block(coordinator, :all, [cat])
   cluster.block(ann, :all, [chain[0]])
   cluster.now += 1s
-  var output = cluster.nodes[0].tick(cluster.now), total = 0
-  while output.messages.pop() is some(question) {
-    answer = cluster.deliver(question).messages[0]
-    total += answer.payload.size
-    more = cluster.deliver(answer)
-    output.messages.extend(more.messages)
-    output.findings.extend(more.findings)
-  }
+  output = cluster.nodes[0].tick(cluster.now)
+  var total = 0
+  reported = cluster.carry_with(output, (_, envelope) => {
+    if envelope.to == 0 { total += envelope.payload.size }
+  })
 
-  expect output.findings is [:all_clear(_)]
+  expect reported is [:all_clear(_)]
   total
 }
 

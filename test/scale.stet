@@ -1,7 +1,9 @@
 // Has every node of a cluster probe a great many waits at once, and prints how long that takes.
 // An argument sets the number of tasks.
 
-import deadlock { Detector, Finding, Output, Task }
+import deadlock { Output, Task }
+
+import /tests/instant { Cluster }
 
 const node_count = 8
 
@@ -52,28 +54,18 @@ table expected_confirmations(shape: Shape, size: Size) -> Int {
   :pairs        | _ => size / 2
 }
 
-fn blocked_nodes(shape: Shape, size: Size, start: MonotonicTime) -> List<Detector> {
-  var nodes = List.filled_by(node_count, node => Detector(node, incarnation: 0))
-  for number in 0..size {
-    waiter = task(number)
-    _ = nodes[waiter.node].begin_wait(waiter, :all, shape.awaited_by(number, size), start)
+// Lets some time pass, ticks each node once and carries all the messages. Returns how many
+// deadlocks were reported.
+fn probe_everywhere(edit cluster: Cluster, delay: Duration) -> Int {
+  cluster.now += delay
+  var output = Output {}
+  for edit node in cluster.nodes {
+    Output { messages, findings } = node.tick(cluster.now)
+    output.messages.append(messages)
+    output.findings.append(findings)
   }
 
-  nodes
-}
-
-// Ticks each node once, carries all the messages, and returns how many deadlocks were reported.
-fn probe_everywhere(edit nodes: List<Detector>, now: MonotonicTime) -> Int {
-  var outputs = Deque<Output>(), findings = List<Finding>()
-  for edit node in nodes { outputs.push_back(node.tick(now)) }
-  while outputs.pop_front() is some(output) {
-    findings.extend(output.findings)
-    for message in output.messages {
-      outputs.push_back(nodes[message.to].receive(message.payload, now))
-    }
-  }
-
-  findings.count(finding => finding is :deadlock(_))
+  cluster.carry(output).count(finding => finding is :deadlock(_))
 }
 
 fn main() {
@@ -84,13 +76,17 @@ fn main() {
 
   for shape in Shape.all {
     start = Clock.monotonic()
-    var nodes = blocked_nodes(shape, size, start)
-    reports = probe_everywhere(edit nodes, start + 1s)
+    var cluster = Cluster(node_count)
+    for number in 0..size {
+      cluster.block(task(number), :all, shape.awaited_by(number, size))
+    }
+
+    reports = probe_everywhere(edit cluster, 1s)
     Console.print("{shape.name} of {size} tasks: {reports} reports in {Clock.monotonic() - start}")
     if reports != expected_reports(shape, size) { panic("that's the wrong number of reports") }
 
     tipped_at = Clock.monotonic()
-    tipped = probe_everywhere(edit nodes, start + 1.1s)
+    tipped = probe_everywhere(edit cluster, 100ms)
     Console.print("  and {tipped} on tips in {Clock.monotonic() - tipped_at}")
     if tipped != expected_confirmations(shape, size) { panic("that's the wrong number on tips") }
   }

@@ -4,9 +4,12 @@
 import deadlock { Detector, NodeId, Output, Stake, Task, WaitId }
 import random { Rng }
 
-import ./timed { task }
+import ./instant { Cluster, Cut, abort_victims }
+import ./timed { task, tasks_of }
 
 const node_count = 4
+const first = task(1, 0)
+const second = task(2, 1)
 
 // A fickle task waits anew just before each node ticks, at its cost for that node, even if it has
 // been aborted. Any other waits once, at its first cost. A restaking task gives that one wait its
@@ -27,35 +30,30 @@ fn Role.stake_for(self, node: NodeId) -> Stake {
 // Nodes tick in turn, and each tick's messages are all carried before the next.
 type Stage {
   roles: List<Role>,
-  cuts: List<(NodeId, NodeId)>,
-  nodes: List<Detector>,
-  now: MonotonicTime,
+  cluster: Cluster,
   waits: Map<Task, WaitId> = Map(),
   aborted: Set<Task> = Set(),
-  messages_sent: Size = 0,
 }
 
-fn Stage.new(roles: [Role], cuts: [(NodeId, NodeId)] = []) -> Stage {
-  nodes = List.filled_by(node_count, node => Detector(node, 0))
-  var stage = Stage { roles, cuts, nodes, now: Clock.monotonic() }
+fn Stage.new(roles: [Role], cuts: [Cut] = []) -> Stage {
+  var stage = Stage { roles, cluster: Cluster { ..Cluster(node_count, :newest_first), cuts } }
   for role in roles { stage.wait_anew(role, role.costs[0]) }
   stage
 }
 
 fn Stage.wait_anew(edit self, role: Role, cost: Int) {
-  edit node = @nodes[role.task.node]
-  if @waits.get(role.task) is some(earlier) { node.end_wait(earlier) }
-  @waits[role.task] = node.begin_wait(role.task, :all, role.awaited, @now, :cost(cost))
+  if @waits.get(role.task) is some(earlier) { @cluster.nodes[role.task.node].end_wait(earlier) }
+  @waits[role.task] = @cluster.block(role.task, :all, role.awaited, :cost(cost))
 }
 
 // A round is as long as the longest rest.
 fn Stage.run(edit self, rounds: Size) {
   for _ in 0..rounds {
-    @now += 1.5s
+    @cluster.now += 1.5s
     for node in 0..node_count {
       for role in @roles.filter(each => each.is_fickle) { @wait_anew(role, role.costs[node]) }
       for role in @roles.filter(each => each.is_restaking) {
-        @nodes[role.task.node].set_stake(@waits[role.task], role.stake_for(node))
+        @cluster.nodes[role.task.node].set_stake(@waits[role.task], role.stake_for(node))
       }
 
       @tick(node)
@@ -63,31 +61,20 @@ fn Stage.run(edit self, rounds: Size) {
   }
 }
 
-fn Stage.tick(edit self, ticked: NodeId) {
-  var outputs: List<(NodeId, Output)> = [(ticked, @nodes[ticked].tick(@now))]
-  while outputs.pop() is some((node, output)) {
-    for finding in output.findings {
-      :deadlock(found) = finding else continue
-      for victim in found.victims {
-        expect not @roles.any(role => role.task == victim.task and role.protected_for.has(node))
-        if @nodes[node].end_wait(victim) { @aborted.add(victim.task) }
-      }
-    }
-
-    for envelope in output.messages {
-      @messages_sent += 1
-      if @is_cut(node, envelope.to) { continue }
-      outputs.push((envelope.to, @nodes[envelope.to].receive(envelope.payload, @now)))
+fn Stage.tick(edit self, node: NodeId) {
+  findings = @cluster.run(node)
+  protected = @roles.filter(role => role.protected_for.has(node)).map(role => role.task)
+  for finding in findings {
+    if finding is :deadlock(found) {
+      expect found.victims.all(victim => not protected.has(victim.task))
     }
   }
-}
 
-fn Stage.is_cut(self, one: NodeId, other: NodeId) -> Bool {
-  @cuts.has((one, other)) or @cuts.has((other, one))
+  @aborted.extend(tasks_of(abort_victims(edit @cluster.nodes[node], findings)))
 }
 
 test "a fickle bystander can't keep two nodes each choosing the other's task" {
-  (first, second, bystander) = (task(1, 0), task(2, 1), task(3, 2))
+  bystander = task(3, 2)
   var stage = Stage([
     Role { task: first, awaited: [second], costs: [1] },
     Role { task: second, awaited: [first, bystander], costs: [5] },
@@ -103,13 +90,12 @@ test "a fickle bystander can't keep two nodes each choosing the other's task" {
 }
 
 test "a victim that has come back at a higher cost is spared" {
-  (first, second) = (task(1, 0), task(2, 1))
   var stage = Stage([
     Role { task: first, awaited: [second], costs: [5] },
     Role { task: second, awaited: [first], costs: [1] },
   ])
 
-  stage.now += 1s
+  stage.cluster.now += 1s
   stage.tick(0)
   stage.wait_anew(stage.roles[1], 9)
   for node in [1, 0] { stage.tick(node) }
@@ -155,9 +141,9 @@ test "a lasting deadlock gets an abort if its own nodes can reach each other" (s
 fn Stage.expect_word_to_die_down(edit self) {
   for edit role in @roles { role.is_fickle = true }
   @run(2 * @roles.size)
-  @messages_sent = 0
+  @cluster.messages_sent = 0
   @run(3)
-  expect @messages_sent == 0
+  expect @cluster.messages_sent == 0
 }
 
 test "word dies down once no wait is long, however the costs keep changing" (seed: Int) {
@@ -174,14 +160,12 @@ fn restaking(waiter: Task, awaited: [Task], costs: [Int], protected_for: [NodeId
 }
 
 test "one of a pair is aborted, though each is the costlier whenever its own node looks" {
-  (first, second) = (task(1, 0), task(2, 1))
   var stage = Stage([restaking(first, [second], [9, 1, 1, 1]), restaking(second, [first], [5; 4])])
   stage.run(each(3, 20))
   expect stage.aborted.size == 1
 }
 
 test "a task that's protected whenever its own node looks can't keep its deadlock going" {
-  (first, second) = (task(1, 0), task(2, 1))
   var stage = Stage([
     restaking(first, [second], [1; 4], protected_for: [0]),
     Role { task: second, awaited: [first], costs: [5] },

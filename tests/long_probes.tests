@@ -1,6 +1,7 @@
 import deadlock { Detector, Need, Task, Timing }
 import random { Rng }
 
+import ./instant { Cluster }
 import ./timed { TimedCluster, task, tasks_of }
 
 // Following these in order takes a round trip each.
@@ -33,27 +34,21 @@ test "a ring is found however long it takes to follow" {
 }
 
 // Chains of waits, whose last tasks keep starting to wait for new ones, on any node.
-type Growth {
-  rng: Rng,
-  nodes: List<Detector>,
-  now: MonotonicTime,
-  last_number: Int = 10,
-  ends: List<Task> = [],
-}
+type Growth { rng: Rng, last_number: Int = 10, ends: List<Task> = [] }
 
-fn Growth.new_task(edit self) -> Task {
+fn Growth.new_task(edit self, node_count: Size) -> Task {
   @last_number += 1
-  task(@last_number, @rng.below(@nodes.size))
+  task(@last_number, @rng.below(node_count))
 }
 
-fn Growth.block(edit self, waiter: Task, awaited: [Task]) {
+fn Growth.block(edit self, edit cluster: Cluster, waiter: Task, awaited: [Task]) {
   need: Need = if @rng.below(2) == 0 { :all } else { :any }
-  _ = @nodes[waiter.node].begin_wait(waiter, need, awaited, @now)
+  cluster.block(waiter, need, awaited)
 }
 
-fn Growth.lengthen(edit self) {
-  next = List.filled_by(1 + @rng.below(3), _ => @new_task())
-  for waiter in replace(edit @ends, next) { @block(waiter, next) }
+fn Growth.lengthen(edit self, edit cluster: Cluster) {
+  next = List.filled_by(1 + @rng.below(3), _ => @new_task(cluster.nodes.size))
+  for waiter in replace(edit @ends, next) { @block(edit cluster, waiter, next) }
 }
 
 test "a probe ends, and finds what was there at its start, however waits keep beginning" (
@@ -62,23 +57,20 @@ test "a probe ends, and finds what was there at its start, however waits keep be
   var rng = random.new(seed)
   nodes = List.filled_by(2 + rng.below(4), node => Detector(node, rng.below(1 << 50)))
   links_per_message = 1 + rng.below(8)
-  var growth = Growth { rng, nodes, now: Clock.monotonic(), ends: [task(3, 0)] }
-  growth.block(task(1, 0), [task(2, 1)])
-  growth.block(task(2, 1), [task(1, 0)])
-  growth.lengthen()
-  growth.now += 1s
+  var cluster = Cluster { nodes, now: Clock.monotonic(), order: :shuffled(random.new(~seed)) }
+  var growth = Growth { rng, ends: [task(3, 0)] }
+  growth.block(edit cluster, task(1, 0), [task(2, 1)])
+  growth.block(edit cluster, task(2, 1), [task(1, 0)])
+  growth.lengthen(edit cluster)
+  cluster.now += 1s
 
   // The clock stands still, so no deadline ends it.
-  var output = growth.nodes[0].tick(growth.now)
-  for _ in 0..1000 {
-    if not output.findings.is_empty() { break }
-    for _ in 0..links_per_message { growth.lengthen() }
-    envelope = output.messages.swap_remove(growth.rng.below(output.messages.size))
-    more = growth.nodes[envelope.to].receive(envelope.payload, growth.now)
-    output.messages.extend(more.messages)
-    output.findings.extend(more.findings)
-  }
+  output = cluster.nodes[0].tick(cluster.now)
+  findings = cluster.carry_with(output, (edit meanwhile, _) => {
+    expect meanwhile.messages_sent <= 1000
+    for _ in 0..links_per_message { growth.lengthen(edit meanwhile) }
+  })
 
-  expect output.findings is [:deadlock(found), :all_clear(_)]
+  expect findings is [:deadlock(found), :all_clear(_)]
     and found.stuck == Set.of([task(1, 0), task(2, 1)])
 }

@@ -5,6 +5,7 @@ import deadlock {
   Deadlock, Detector, Envelope, Finding, Need, NodeId, Output, Stake, Task, Timing, WaitId,
 }
 
+import ./instant { Cut, abort_victims, is_cut }
 import /src/messages { read_message }
 
 const time_step = 5ms
@@ -40,8 +41,7 @@ pub data TimedCluster {
   latest_waits: Map<Task, WaitId> = Map(),
   // Once this node has confirmed a deadlock, what it sends arrives 300 ms late, and twice.
   laggard: NodeId? = none,
-  // Every message between one of these pairs of nodes is lost, in either direction.
-  cuts: List<(NodeId, NodeId)> = [],
+  cuts: List<Cut> = [],
   // How much longer these nodes' messages take.
   slow_nodes: Map<NodeId, Duration> = Map(),
   // How much later than the others these nodes tick.
@@ -158,14 +158,11 @@ fn TimedCluster.take_turn(edit self, at: Int) {
 }
 
 fn TimedCluster.act_on(edit self, node: NodeId, output: Output) {
-  for finding in output.findings {
-    @reports.push(Report { time: @elapsed, node, finding })
-    :deadlock(found) = finding else continue
-    for victim in found.victims {
-      if @aborts_victims and @nodes[node].end_wait(victim) {
-        @aborted.push(victim)
-        @last_abort_at = @elapsed
-      }
+  for finding in output.findings { @reports.push(Report { time: @elapsed, node, finding }) }
+  if @aborts_victims {
+    for victim in abort_victims(edit @nodes[node], output.findings) {
+      @aborted.push(victim)
+      @last_abort_at = @elapsed
     }
   }
 
@@ -173,15 +170,11 @@ fn TimedCluster.act_on(edit self, node: NodeId, output: Output) {
   delays: List<Duration> = if is_lagging { [300ms, 300ms] } else { [@slow_nodes.get(node) else 0s] }
   for envelope in output.messages {
     if not is_reply(envelope) { @approaches.add((node, envelope.to)) }
-    if @is_cut(node, envelope.to) { continue }
+    if is_cut(@cuts, envelope) { continue }
     for delay in delays {
       @arrivals.get_or_insert((@elapsed + @latency + delay).ms(), []).push(envelope)
     }
   }
-}
-
-pub fn TimedCluster.is_cut(self, one: NodeId, other: NodeId) -> Bool {
-  @cuts.has((one, other)) or @cuts.has((other, one))
 }
 
 pub fn TimedCluster.findings_on(self, node: NodeId) -> List<Finding> {

@@ -21,6 +21,9 @@ pub data Pace { first_ends_at: Duration, wait: Duration, backoff: Duration = 0s 
 
 pub fn every_period(period: Duration) -> Pace { Pace { first_ends_at: period, wait: period } }
 
+// At this pace, a wait never gets long.
+pub const quickly = every_period(900ms)
+
 pub data Retrier {
   task: Task,
   awaited: List<Task>,
@@ -84,6 +87,11 @@ pub fn TimedCluster.block(
   wait = @nodes[waiter.node].begin_wait(waiter, need, awaited, @start + @elapsed, stake)
   @latest_waits[waiter] = wait
   wait
+}
+
+// Ends a wait, and begins another unless it was aborted.
+pub fn TimedCluster.retry(edit self, edit attempt: WaitId, awaited: [Task]) {
+  if @nodes[attempt.task.node].end_wait(attempt) { attempt = @block(attempt.task, awaited) }
 }
 
 // Has a task wait, and retry until it's aborted.

@@ -1,6 +1,8 @@
 // What a node does with word of a deadlock from another.
 
-import ./timed { TimedCluster, hasty, patient, task }
+import deadlock { Task }
+
+import ./timed { Pace, TimedCluster, hasty, patient, quickly, task, tasks_of }
 import /src/messages { Body, Message, read_message }
 import /src/packed_tips { pack }
 import /src/tips { Dispute, Tip }
@@ -58,4 +60,75 @@ test "pinned word that gives other victims is answered by a dispute, and by no m
 
   dispute = pack(Tip { to: 0, stuck, kind: :dispute(Dispute { protected_count: 0 }) })
   expect cluster.arrivals[25] is [sent] and read_message(sent.payload, 0).body == :tips([dispute])
+}
+
+test "late word of a deadlock that's over aborts nobody" {
+  var cluster = TimedCluster { ..TimedCluster(), laggard: 0 }
+  wait = cluster.block_retrying_pair(quickly)
+  cluster.run_until(1025ms)
+  expect cluster.deadlocks_on(0).size == 1
+
+  cluster.nodes[0].end_wait(wait)
+  cluster.run_until(10s)
+  expect cluster.approaches.has((1, 0))
+  expect cluster.findings_on(1).is_empty() and cluster.aborted.is_empty()
+}
+
+test "a caller that only logs findings gets about one or two a second" {
+  var cluster = TimedCluster { ..TimedCluster(), aborts_victims: false }
+  pairs = [(task(1, 0), task(2, 1)), (task(3, 1), task(4, 0))]
+  for (older, victim) in pairs {
+    cluster.block(older, [victim])
+    cluster.block(victim, [older])
+  }
+
+  cluster.run_until(60s)
+  (older, victim) = pairs[each(0, 1)]
+  reports = cluster.deadlocks_on(each(0, 1)).filter(found => found.stuck.has(older))
+  expect 40 <= reports.size <= 120
+  expect reports.all(
+    found => found.stuck == Set.of([older, victim]) and tasks_of(found.victims) == [victim]
+  )
+}
+
+test "a flood of tips adds one probe a second, and doesn't put off a long wait's" {
+  var cluster = TimedCluster { ..TimedCluster(), aborts_victims: false }
+  cluster.set_probe_after(0, 1ms)
+  healthy = cluster.block(task(3, 1), [task(4, 2)])
+  cluster.block_retrying_pair(quickly)
+  cluster.run_until(10s)
+
+  // Every probe on node 1 finds the deadlock, and each kind comes every 1 to 1.6 s.
+  for_the_long_wait = cluster.findings_on(1).count(finding => finding == :all_clear([healthy]))
+  expect 6 <= for_the_long_wait <= 9
+  expect 7 <= cluster.deadlocks_on(1).size - for_the_long_wait <= 10
+}
+
+test "tips don't keep each other going once no wait is long" {
+  var cluster = TimedCluster { ..TimedCluster(), aborts_victims: false }
+  tasks = [patient, hasty, task(3, 2)]
+  awaited: List<List<Task>> = [[hasty, task(3, 2)], [patient], [patient]]
+  var attempts = List.filled_by(3, at => cluster.block(tasks[at], awaited[at]))
+  for step in 3..=20 {
+    cluster.run_until(500ms * step)
+    for at, edit attempt in attempts { cluster.retry(edit attempt, awaited[at]) }
+    if step == 3 { cluster.approaches.clear() }
+  }
+
+  expect cluster.reported_stuck() == Set.of(tasks)
+  expect cluster.approaches.is_empty()
+}
+
+test "word of a retrying pair beside a silent node dies down once no wait is long" {
+  var cluster = TimedCluster { ..TimedCluster(), aborts_victims: false }
+  cluster.keep_retrying(patient, [hasty], Pace { first_ends_at: 20s, wait: 900ms })
+  cluster.keep_retrying(hasty, [patient], quickly)
+  unrelated = cluster.block(task(3, 0), [task(4, 9)])
+  cluster.run_until(20s)
+  cluster.nodes[0].end_wait(unrelated)
+  cluster.run_until(45s)
+  cluster.approaches.clear()
+  expect cluster.arrivals.is_empty()
+  cluster.run_until(60s)
+  expect cluster.approaches.is_empty()
 }

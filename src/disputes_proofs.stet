@@ -2,7 +2,7 @@
 
 part of disputes
 
-// Whether each finding is its draft, unless new stakes voided it.
+// Whether each finding is its draft, unless unsettled stakes voided it.
 pub spec fn are_revisions(
   findings: [Finding],
   drafts: [Finding],

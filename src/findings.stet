@@ -23,7 +23,8 @@ pub type Finding =
   | stuck_behind(Set<Task>)
   // These looked stuck, but a wait changed between the checks, or couldn't be checked again. If
   // some of them are stuck on each other even without that wait, they're a deadlock of their own.
-  // New stakes that put a deadlock's victims in doubt can void it too.
+  // New stakes that put a deadlock's victims in doubt can void it too, and so can a hold that makes
+  // it look unbreakable.
   | voided(Set<Task>)
   // These nodes are forgotten or didn't answer in time, so the probe may have missed deadlocks.
   | unanswered(Set<NodeId>)

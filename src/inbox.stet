@@ -42,10 +42,8 @@ pub fn Inbox.deepest_look(self, ledger: Ledger) -> Look? {
     if @has_work(look, ledger) { result is some(deepest) and look.depth() <= deepest.depth() }
   }
 
-  looks = @entries.filter_map((tip, entry) => if is_worth_checking(tip, ledger) {
-    entry.look
-  } else {
-    none
+  looks = @entries.filter_map((tip, entry) => {
+    if is_worth_checking(tip, ledger) { entry.look } else { none }
   })
 
   looks.max_by(look => look.depth())

@@ -1,8 +1,8 @@
 // Which probe a node runs next, and when.
 //
-// A node runs one probe at a time. A probe of long waits takes along any tips that are due their
-// first look. If none is due, a probe for tips alone may run. Each of the two has its own rest, so
-// that neither can keep putting off the other.
+// A node runs one probe at a time, which is either of its long waits or for tips alone. One of long
+// waits takes along any tips that are due their first look. Each kind has its own rest, so that
+// neither can keep putting off the other.
 
 part schedule_proofs
 
